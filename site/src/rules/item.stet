@@ -1,0 +1,72 @@
+// An item is one message: what it says, where it shows, how it's trimmed and when it's allowed.
+import json { Json }
+import ./clock { Hours, all_day }
+
+pub table Area | label: Str {
+  main         | "Main panel"
+  sidebar      | "Sidebar"
+  ticker       | "Ticker"
+  takeover     | "Takeover"
+}
+
+pub Area is Json
+
+// The areas that loop side by side. A takeover covers all three.
+pub const zones: List<Area> = [:main, :sidebar, :ticker]
+
+pub type Picture =
+  | star
+  | coffee
+  | meal
+  | pizza
+  | shoes
+  | shirt
+  | phone
+  | film
+  | book
+  | gift
+  | sale
+  | music
+  | parking
+  | notice
+
+pub Picture is Json
+
+pub type Length = Int where 1 <= it <= clock.seconds_a_day
+
+// A clip is `length` seconds long, and only the part between `from` and `to` is played.
+pub data Clip is Json { length: Length, from: clock.Second, to: Length } where from < to <= length
+
+pub fn Clip.whole(length: Length) -> Clip { Clip { length, from: 0, to: length } }
+
+pub type Repeat = Int where 1 <= it <= clock.minutes_a_day
+
+// A takeover comes back every `repeat` minutes. It restarts the zones in `restarts`, and pauses
+// the others.
+pub data Takeover is Json { repeat: Repeat? = 60, restarts: List<Area> = [] }
+
+pub data Item is Json {
+  key id: Int,
+  area: Area,
+  title: Text,
+  detail: Text = "",
+  picture: Picture = :star,
+  advertiser: Int? = none,  // The center's own messages have none.
+  clip: Clip,
+  hours: List<Hours> = [all_day],
+  takeover: Takeover = Takeover {},  // An item in a zone keeps this, in case it's moved back.
+}
+
+// How many seconds one play lasts, once it's trimmed.
+pub fn Item.duration(self) -> Length { @clip.to - @clip.from }
+
+pub fn Item.is_allowed_at(self, time: Int) -> Bool {
+  claim result == (any hours in @hours { hours.from * 60 <= time < hours.to * 60 })
+
+  @hours.any(hours => hours.has(time))
+}
+
+pub fn Item.hours_label(self) -> Text {
+  if @hours.is_empty() { return "No hours" }
+  if @hours.has(all_day) { "All day" } else { @hours.map(hours => hours.label()).join(", ") }
+}

@@ -1,0 +1,18 @@
+const lunch = Item {
+  id: 1,
+  area: :main,
+  title: "Lunch",
+  clip: Clip { length: 30, from: 4, to: 25 },
+  hours: [Hours { from: 17 * 60, to: 19 * 60 }, Hours { from: 12 * 60, to: 14 * 60 }],
+}
+
+expect lunch.duration() == 21
+expect lunch.hours_label() == "17:00–19:00, 12:00–14:00"
+
+test "an item is allowed in any of its hours, and not between them" {
+  expect [11, 12, 14, 18, 19].filter(hour => lunch.is_allowed_at(hour * 3600)) == [12, 18]
+}
+
+test "an item with no hours is never allowed" (time: Int) {
+  expect not Item { ..lunch, hours: [] }.is_allowed_at(time)
+}
