@@ -73,7 +73,7 @@ pub fn Track.frame_at(self, time: Int) -> Frame? {
 
 // Whether this showing is a whole play, from the item's first second to its last.
 pub fn Track.is_complete(self, showing: Showing) -> Bool {
-  showing.seconds() == @items[showing.slot].duration()
+  @items.get(showing.slot) is some(item) and showing.seconds() == item.duration()
 }
 
 pub fn Track.complete_plays(self, slot: Size) -> Int {
