@@ -25,24 +25,18 @@ pub fn times_due(item: Item, open: Hours) -> Int {
 
 // A takeover that's due while another is on waits its turn, and is missed if its hours end first.
 // Those that are due together go in the order of the list.
-pub fn schedule(take items: List<Item>, open: Hours) -> Track {
+pub fn schedule(items: List<Item>, open: Hours) -> Track {
   claim result.items == items
-  claim every showing in result.showings {
-    open.start() <= showing.start and showing.end <= open.end()
-  }
+  claim result.lies_within(open.start(), open.end())
 
   var track = Track(items), free_at = open.start()
   for minute in open.from..open.to {
     invariant track.items == items
-    invariant every it in track.showings {
-      open.start() <= it.start and it.end <= free_at <= open.end()
-    }
+    invariant track.lies_within(open.start(), free_at) and free_at <= open.end()
 
     for slot, item in items {
       invariant track.items == items
-      invariant every it in track.showings {
-        open.start() <= it.start and it.end <= free_at <= open.end()
-      }
+      invariant track.lies_within(open.start(), free_at) and free_at <= open.end()
 
       start = max(minute * 60, free_at)
       if is_due(item, minute, open) and start < open.end() and item.is_allowed_at(start) {

@@ -28,6 +28,28 @@ pub spec fn can_follow(earlier: Showing, later: Showing) -> Bool {
   if later.played == 0 { earlier.end <= later.start } else { earlier.end < later.start }
 }
 
+pub spec fn Track.lies_within(self, from: Int, to: Int) -> Bool {
+  every showing in @showings { from <= showing.start and showing.end <= to }
+}
+
+pub spec fn Track.keeps_clear_of(self, other: Track) -> Bool {
+  every ours in @showings {
+    every theirs in other.showings { ours.end <= theirs.start or theirs.end <= ours.start }
+  }
+}
+
+pub spec fn Track.has_all_of(self, other: Track) -> Bool {
+  every showing in other.showings { @showings.has(showing) }
+}
+
+pub spec fn Track.is_on(self, time: Int) -> Bool {
+  any showing in @showings { showing.start <= time < showing.end }
+}
+
+pub spec fn Track.is_on_if_allowed(self, time: Second) -> Bool {
+  @is_on(time) or not @items.any(item => item.is_allowed_at(time))
+}
+
 pub fn Track.new(take items: List<Item>) -> Track { Track { items, showings: [] } }
 
 pub fn Track.add(edit self, showing: Showing) {

@@ -1,0 +1,45 @@
+import ./helpers { hours, log, spot }
+import ./item { Takeover }
+import ./takeovers
+
+// Plays the main panel from 9:00 to 9:02, under a takeover from 9:01:00 to 9:01:30.
+fn play(items: List<Item>, restarts: List<Area> = []) -> List<Text> {
+  open = hours("9", "9:02")
+  sale = Item {
+    ..spot("Sale", 30, hours("9:01", "10"), :takeover),
+    takeover: Takeover { restarts },
+  }
+
+  log(schedule(items, :main, open, takeovers.schedule([sale], open)))
+}
+
+test "a paused zone picks up where it left off" {
+  expect play([spot("A", 40), spot("B", 25)], restarts: [:sidebar])
+    == ["A 09:00:00 40s", "B 09:00:40 20s", "B 09:01:30 5s +20", "A 09:01:35 25s"]
+}
+
+test "a restarted zone goes back to the top of its playlist" {
+  expect play([spot("A", 40), spot("B", 25)], restarts: [:main])
+    == ["A 09:00:00 40s", "B 09:00:40 20s", "A 09:01:30 30s"]
+}
+
+test "an item that ends just as a takeover begins isn't paused" {
+  expect play([spot("A", 60), spot("B", 30)]) == ["A 09:00:00 60s", "B 09:01:30 30s"]
+}
+
+test "an item is passed over outside its hours" {
+  expect play([spot("Late", 20, hours("9:01", "10")), spot("B", 30)])
+    == ["B 09:00:00 30s", "B 09:00:30 30s", "Late 09:01:30 20s", "B 09:01:50 10s"]
+}
+
+test "a paused item doesn't come back after its hours" {
+  expect play([spot("Early", 70, hours("9", "9:01")), spot("B", 30)])
+    == ["Early 09:00:00 60s", "B 09:01:30 30s"]
+}
+
+test "an item that starts in time may finish, and then the zone is blank" {
+  track = schedule([spot("A", 45, hours("9:01", "9:02"))], :main, hours("9", "17"), Track([]))
+  expect log(track) == ["A 09:01:00 45s", "A 09:01:45 45s"]
+}
+
+expect play([]) == []
