@@ -1,5 +1,5 @@
 import ./clock { Hours, Second, all_day }
-import ./item { Area, Clip, Item, Length }
+import ./item { Area, Clip, Item, Length, Takeover }
 import ./track { Track }
 
 pub fn at(time: Str) -> Second { clock.read_time(time) else panic("that isn't a time") }
@@ -15,5 +15,43 @@ pub fn log(track: Track) -> List<Text> {
   track.showings.map(it => {
     resumed = if it.played > 0 { " +{it.played}" } else { "" }
     "{track.items[it.slot].title} {clock.time_text(it.start)} {it.seconds()}s{resumed}"
+  })
+}
+
+// Generated days last a few minutes, so that items, hours and takeovers often run into each other.
+type Few = Int where 0 <= it <= 3
+type Minutes = Int where 1 <= it <= 8
+type Seconds = Int where 1 <= it <= 90
+
+pub data Sketch {
+  area: Area,
+  advertiser: Few?,
+  trimmed: Few,
+  seconds: Seconds,
+  hours: (Few, Minutes),
+  later_hours: (Minutes, Minutes)?,
+  repeat: Minutes?,
+  restarts: List<Area>,
+}
+
+pub const short_day = Hours { from: 1, to: 9 }
+
+pub fn sketched(sketches: [Sketch]) -> List<Item> {
+  List.filled_by(sketches.size, id => {
+    sketch = sketches[id]
+    var allowed: List<Hours> = [Hours { from: sketch.hours.0, to: sketch.hours.0 + sketch.hours.1 }]
+    if sketch.later_hours is some((from, length)) {
+      allowed.push(Hours { from, to: from + length })
+    }
+
+    Item {
+      id,
+      area: sketch.area,
+      title: "Item {id}",
+      advertiser: sketch.advertiser,
+      clip: Clip { length: 100, from: sketch.trimmed, to: sketch.trimmed + sketch.seconds },
+      hours: allowed,
+      takeover: Takeover { repeat: sketch.repeat, restarts: sketch.restarts },
+    }
   })
 }
