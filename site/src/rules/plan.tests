@@ -1,0 +1,52 @@
+import ./day { playlist }
+import ./helpers { spot }
+
+// Ann and Bob are 1 and 2, and are rivals. The items A, B and C are 3, 4 and 5.
+fn small_plan() -> Plan {
+  var plan = Plan()
+  (ann, bob) = (plan.find_or_add_advertiser("Ann"), plan.find_or_add_advertiser("Bob"))
+  plan.set_rivals(ann, [bob])
+  plan.add_item(Item { ..spot("A", 10), advertiser: ann })
+  plan.add_item(Item { ..spot("B", 10, area: :ticker), advertiser: bob })
+  plan.add_item(spot("C", 10))
+  plan
+}
+
+fn titles(plan: Plan, area: Area) -> List<Text> { playlist(plan.items, area).map(it => it.title) }
+
+test "an item moves within its playlist, or to another" {
+  var plan = small_plan()
+  plan.move_item(5, :main, 3)
+  expect titles(plan, :main) == ["C", "A"]
+  plan.move_item(5, :ticker, none)
+  expect titles(plan, :main) == ["A"] and titles(plan, :ticker) == ["B", "C"]
+}
+
+test "either side can withdraw a rivalry" {
+  var plan = small_plan()
+  expect plan.are_rivals(2, 1)
+  plan.set_rivals(2, [])
+  expect not plan.are_rivals(1, 2)
+}
+
+test "one name is one advertiser, however it's typed" {
+  var plan = small_plan()
+  expect plan.find_or_add_advertiser(" ANN ") == 1
+  expect not plan.rename_advertiser(2, "ann") and not plan.rename_advertiser(2, " ")
+  expect plan.rename_advertiser(2, "BOB")
+  expect plan.items.map(it => plan.owner_name(it)) == ["Ann", "BOB", "The center"]
+}
+
+test "an advertiser is removed with its items and rivalries" {
+  var plan = small_plan()
+  plan.remove_advertiser(1)
+  expect plan.items.map(it => it.title) == ["B", "C"] and plan.rivalries.is_empty()
+}
+
+test "a plan reads back from JSON, unless it's been damaged" {
+  text = json.encode(small_plan())
+  expect json.try_decode<Plan>(text) == small_plan()
+  expect json.try_decode<Plan>(text.replace(`"id":4`, `"id":3`)) is none
+  expect json.try_decode<Plan>(text.replace(`"next_id":6`, `"next_id":5`)) is none
+  expect json.try_decode<Plan>(text.replace(`"to":10}`, `"to":11}`)) is none
+}
