@@ -1,0 +1,44 @@
+import ./helpers { Sketch, hours, short_day, sketched, spot }
+
+// Advertiser 1 is a rival of 0 and of 2, who aren't rivals of each other.
+fn feud() -> Plan {
+  var plan = Plan()
+  plan.set_rivals(1, [0, 2])
+  plan
+}
+
+fn ad(advertiser: Int, zone: Area, seconds: item.Length) -> Item {
+  Item { ..spot("Ad {advertiser}", seconds, area: zone), advertiser }
+}
+
+test "only rivals are listed, in order, and a second with two overlaps counts once" {
+  items = [
+    ad(0, :main, 20), ad(3, :main, 40), ad(3, :sidebar, 5), ad(2, :sidebar, 55), ad(3, :ticker, 10),
+    ad(1, :ticker, 45),
+  ]
+  found = of_rivals(Day(items, hours("0", "0:01")), feud())
+  expect found.map(it => "{it.first.zone.name} {it.second.zone.name} {it.start}-{it.end}")
+    == ["main ticker 10-20", "sidebar ticker 10-55"]
+  expect total_seconds(found) == 45
+}
+
+test "rivals that only hand over to each other don't overlap" {
+  items = [ad(0, :main, 10), ad(1, :main, 10), ad(0, :ticker, 10), ad(1, :ticker, 10)]
+  expect of_rivals(Day(items, hours("9", "10")), feud()).is_empty()
+}
+
+test "each second that rivals share is listed exactly once" (sketches: List<Sketch>) {
+  day = Day(sketched(sketches), short_day)
+  found = of_rivals(day, feud())
+  var seconds = 0
+  for time in short_day.start()..short_day.end() {
+    on_screen = item.zones.filter_map(
+      zone => day.track(zone).items[(try day.frame_at(zone, time)).slot].advertiser
+    )
+    pairs = on_screen.count(id => id == 1) * on_screen.count(id => id is 0 | 2)
+    expect found.count(it => it.covers(time)) == pairs
+    if pairs > 0 { seconds += 1 }
+  }
+
+  expect total_seconds(found) == seconds
+}
