@@ -58,3 +58,11 @@ pub fn read_minute(text: Str) -> Minute? {
   time = try read_time(text)
   if time % 60 == 0 { time / 60 } else { none }
 }
+
+// As the end of some hours, "00:00" is the midnight that's still to come.
+pub fn read_hours(from_text: Str, to_text: Str) -> Hours? {
+  from = try read_minute(from_text)
+  typed_to = try read_minute(to_text)
+  to = if typed_to == 0 { minutes_a_day } else { typed_to }
+  if from < to { Hours { from, to } } else { none }
+}

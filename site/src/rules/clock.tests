@@ -22,3 +22,8 @@ test "what isn't a time is refused" {
   text = each("", "noon", "9:", "9:5", "9:60", "24:01", "-1", "1:00:00:00", "99999999999999999999")
   expect read_time(text) is none
 }
+
+test "hours have to end after they begin" {
+  expect read_hours("22", "0:00") == Hours { from: 1320, to: 1440 }
+  expect read_hours("9", "9") is none and read_hours("22", "2") is none
+}

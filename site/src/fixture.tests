@@ -1,0 +1,59 @@
+// A three-minute day that's small enough to work out by hand. Ann and Bob are rivals. In minutes
+// and seconds after 9:00, it goes like this, where a star marks a play that's interrupted.
+//
+//   Takeover  Sale 1:00–1:30, which restarts the sidebar and pauses the others
+//   Main      Apples 0:00, Map* 0:40–1:00 and 1:30–1:40, Apples 1:40, Map 2:20, Apples* 2:50
+//   Sidebar   Cakes 0:00, Boots* 0:25–1:00, Cakes 1:30, Boots 1:55, Cakes* 2:40
+//   Ticker    Belts 0:00, Belts* 0:50–1:00 and 1:30–2:10, and then nothing, as its hours end at 2:00
+import json
+import test_tabs { BrowserTab, css, open_blank_tab }
+import ./rules/helpers { hours, spot }
+import ./rules/item { Clip, Item, Takeover }
+import ./rules/plan { Plan }
+
+pub fn small_plan() -> Plan {
+  var plan = Plan()
+  plan.set_open(hours("9", "9:03"))
+  ann = plan.find_or_add_advertiser("Ann")
+  bob = plan.find_or_add_advertiser("Bob")
+  cat = plan.find_or_add_advertiser("Cat")
+  plan.set_rivals(ann, [bob])
+  plan.add_item(Item {
+    ..spot("Apples", 60),
+    advertiser: ann,
+    clip: Clip { length: 60, from: 5, to: 45 },
+  })
+
+  plan.add_item(spot("Map", 30))
+  plan.add_item(Item { ..spot("Cakes", 25, area: :sidebar), advertiser: cat })
+  plan.add_item(Item { ..spot("Boots", 45, area: :sidebar), advertiser: bob })
+  plan.add_item(Item { ..spot("Belts", 50, hours("9", "9:02"), :ticker), advertiser: bob })
+  plan.add_item(Item {
+    ..spot("Sale", 30, hours("9:01", "10"), :takeover),
+    takeover: Takeover { repeat: none, restarts: [:sidebar] },
+  })
+
+  plan
+}
+
+pub fn open_plan(plan: Plan) -> BrowserTab {
+  tab = open_blank_tab()
+  tab.store(:local, "plan", json.encode(plan))
+  tab.visit("/")
+  tab
+}
+
+pub fn open_small_plan() -> BrowserTab { open_plan(small_plan()) }
+
+pub fn enter(tab: BrowserTab, field: Str, text: Str) {
+  tab.type(field, text)
+  tab.press("enter")
+}
+
+// The titles that the preview shows.
+pub fn on_screen(tab: BrowserTab) -> List<Text> { tab.texts(css("#preview strong")) }
+
+pub fn on_screen_at(tab: BrowserTab, time: Str) -> List<Text> {
+  enter(tab, "Time of day", time)
+  on_screen(tab)
+}

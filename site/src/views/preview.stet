@@ -1,0 +1,32 @@
+// The screen as it is at the playhead.
+import ../document
+import ../playhead
+import ../rules/item { Area }
+import ./poster { Poster }
+
+pub view Preview() {
+  <section class="screen" id="preview" aria-label="Preview">
+    if document.today.frame_at(:takeover, playhead.time) is none {
+      for zone in item.zones { <Panel area={zone}/> }
+    } else {
+      <Panel area={:takeover}/>
+    }
+  </section>
+}
+
+view Panel(area: Area) {
+  live has_rival = playhead.overlaps_now.any(it => it.first.zone == area or it.second.zone == area)
+
+  <div class="area at-{area.name}">
+    if document.today.frame_at(area, playhead.time) is some(frame) {
+      shown = document.today.track(area).items[frame.slot]
+      elapsed = F64(frame.elapsed) + playhead.exact - F64(playhead.time)
+      <Poster item={shown} advertiser={document.plan.advertiser_of(shown)}/>
+      <span class="timecode">"clip at {shown.clip.from + frame.elapsed}s"</span>
+      <span class="progress" style.width="{100.0 * elapsed / F64(shown.duration())}%"></span>
+      if @has_rival { <span class="rival"><span>"Rival"</span></span> }
+    } else {
+      <span class="blank">"{area.label}: nothing to play"</span>
+    }
+  </div>
+}
