@@ -1,6 +1,7 @@
 import icons { Icon }
 import widgets/toasts
 import ./views/preview { Preview }
+import ./views/timeline { Timeline }
 import ./views/transport { Transport }
 
 view Page() {
@@ -14,6 +15,7 @@ view Page() {
           <Preview/>
         </div>
         <Transport/>
+        <Timeline/>
       </div>
     </main>
     <toasts.ToastList/>

@@ -110,3 +110,9 @@ pub fn Track.interrupted_plays(self, slot: Size) -> Int {
 pub fn Track.seconds_shown(self, slot: Size) -> Int {
   @showings.sum(it => if it.slot == slot { it.seconds() } else { 0 })
 }
+
+// The showings that are on for any of this stretch.
+pub fn Track.during(self, from: Int, to: Int) -> [Showing] {
+  unfinished = @showings[@count_ended(from)..]
+  unfinished[..unfinished.partition_point(showing => showing.start < to)]
+}

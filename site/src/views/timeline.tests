@@ -1,0 +1,61 @@
+import test_tabs { css }
+import ../fixture { enter, on_screen, open_small_plan }
+import ../rules/helpers { at }
+
+with test_tabs
+
+test "the whole day marks the takeover and the overlaps, and stacks each item's share" {
+  tab = open_small_plan()
+  expect tab.texts(css(".whole-day .ruler span")) == ["09:00", "09:01", "09:02"]
+  expect tab.attribute(css("[data-lane=takeover] path"), "d") == "M32460 0H32490V1H32460Z"
+  expect tab.attribute(css("[data-lane=rivals] path"), "d")
+    == bars([(32_400, 32_440), (32_425, 32_440), (32_500, 32_530), (32_515, 32_540)])
+
+  // In the second minute, the sidebar has 25 seconds of Cakes above 5 of Boots.
+  boots = css("[data-lane=sidebar] rect:nth-of-type(4)")
+  expect ["x", "width", "y", "height"].filter_map(name => tab.attribute(boots, name))
+    == ["32460", "60", "{25.0 / 60.0}", "{5.0 / 60.0}"]
+}
+
+test "the close-up names each showing, and stripes the interrupted ones" {
+  tab = open_small_plan()
+  tab.type("Scrub through the day", "{at("9:01:29")}")
+  expect on_screen(tab) == ["Sale"]
+  expect tab.texts(css("[data-lane=main] .block"))
+    == ["Apples", "Map", "…Map", "Apples", "Map", "Apples"]
+  expect tab.texts(css(".interrupted"))
+    == ["Map", "…Map", "Apples", "Boots", "Cakes", "Belts", "…Belts"]
+  expect tab.count(css("[data-lane=rivals] .block")) == 4
+}
+
+test "the close-up is to scale, and follows a drag or a click" {
+  tab = open_small_plan()
+  tab.resize(1400, 1000)
+  enter(tab, "Time of day", "9:01")
+  film = tab.bounding_box(css(".film"))
+  sale = tab.bounding_box(css("[data-lane=takeover] .block"))
+  second = film.width / 180.0
+  expect (sale.x - film.x - 90.0 * second).abs() < 1.0 and (sale.width - 30.0 * second).abs() < 1.0
+
+  tab.point_at(css(".film"), 100.0 * second, 50.0)
+  tab.pointer_down()
+  tab.point_at(css(".film"), 59.7 * second, 50.0)
+  tab.pointer_up()
+  expect tab.value("Time of day") == "09:01:40"
+
+  tab.point_at(css(".film"), 110.0 * second, 50.0)
+  expect tab.value("Time of day") == "09:01:40"
+  tab.pointer_down()
+  tab.pointer_up()
+  expect tab.value("Time of day") == "09:02:00"
+}
+
+test "a press on the whole day goes to the time that's under it" {
+  tab = open_small_plan()
+  tab.resize(1400, 1000)
+  slider = "Scrub through the day"
+  tab.point_at(slider, tab.bounding_box(slider).width / 6.0, 50.0)
+  tab.pointer_down()
+  tab.pointer_up()
+  expect tab.value("Time of day") == "09:00:30"
+}
