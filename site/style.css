@@ -12,6 +12,19 @@
 .top h1 { display: flex; align-items: center; gap: 0.5rem; margin: 0 1rem 0 0; font-size: 1.1rem; }
 .top h1 svg { color: var(--primary-text); }
 
+.desk { display: grid; grid-template: auto 1fr / minmax(0, 1fr) 25rem; align-items: start; }
+
+/* The playlists stay in reach while the rest scrolls. */
+.setup {
+  position: sticky;
+  top: 0;
+  grid-area: 1 / 2 / 3;
+  height: 100dvh;
+  padding: 0.6rem 1rem;
+  overflow-y: auto;
+  border-left: 1px solid var(--border);
+}
+
 .stage { display: grid; grid-template-columns: minmax(0, 1fr); gap: 0.8rem; padding: 1.1rem 1.25rem; }
 .monitor { display: grid; grid-template-columns: minmax(0, 46rem) minmax(16rem, 1fr); gap: 1.25rem; }
 .clock { width: 6.6rem; font-size: 1.15rem; font-weight: 600; font-variant-numeric: tabular-nums; text-align: center; }
@@ -34,3 +47,8 @@
 .at-sidebar { inset: 0 0 13% 72%; }
 .at-ticker { inset: 87% 0 0; }
 .at-takeover { inset: 0; }
+
+@media (max-width: 1100px) {
+  .desk { display: block; }
+  .setup { position: static; height: auto; border-left: 0; }
+}

@@ -1,15 +1,15 @@
-import icons { Icon }
 import widgets/toasts
+import widgets/tooltips
+import ./views/playlists { Playlists }
 import ./views/preview { Preview }
 import ./views/timeline { Timeline }
+import ./views/toolbar { Toolbar }
 import ./views/transport { Transport }
 
 view Page() {
   <div class="app dark">
-    <header class="top row">
-      <h1><Icon name={icons.layout_panel_left}/>"Split Screen"</h1>
-    </header>
-    <main>
+    <Toolbar/>
+    <main class="desk">
       <div class="stage">
         <div class="monitor">
           <Preview/>
@@ -17,7 +17,9 @@ view Page() {
         <Transport/>
         <Timeline/>
       </div>
+      <aside class="setup"><Playlists/></aside>
     </main>
     <toasts.ToastList/>
+    <tooltips.Tooltips/>
   </div>
 }

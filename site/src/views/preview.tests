@@ -44,6 +44,7 @@ test "a time that can't be shown is explained, and the playhead stays" {
 
 test "playing runs at the chosen speed, stops at closing, and can start over" {
   tab = open_small_plan()
+  tab.set_frame_rate(10)
   tab.click("10×")
   tab.click("Play")
   wait(7s)
