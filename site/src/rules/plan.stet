@@ -41,15 +41,18 @@ pub fn Plan.new() -> Plan {
 
 pub fn Plan.set_open(edit self, hours: Hours) { @open = hours }
 
-pub fn Plan.add_item(edit self, take item: Item) {
+// Gives the item a new id, and returns that.
+pub fn Plan.add_item(edit self, take item: Item) -> ignorable Int {
   @items.push(Item { ..item, id: @next_id })
   @next_id += 1
+  @next_id - 1
 }
 
-// Replaces the item that has this id, or adds it if there's none.
-pub fn Plan.save_item(edit self, take item: Item) {
+// Replaces the item that has this id, or adds it if it has been deleted meanwhile.
+pub fn Plan.save_item(edit self, item: Item) -> ignorable Int {
   index = @items.find_where(it => it.id == item.id) else return @add_item(item)
   @items[index] = item
+  item.id
 }
 
 pub fn Plan.remove_item(edit self, id: Int) {

@@ -1,0 +1,112 @@
+// An item as it's being typed into the form, when it may not make sense yet.
+import unicode
+import ./clock { Hours, Second, all_day }
+import ./item { Area, Clip, Item, Length, Picture, Repeat, Takeover }
+import ./plan { Plan }
+
+pub data TypedHours { from: Text, to: Text }
+
+pub fn TypedHours.of(hours: Hours) -> TypedHours {
+  TypedHours { from: clock.minute_text(hours.from), to: clock.minute_text(hours.to) }
+}
+
+pub data ItemDraft {
+  id: Int? = none,  // A new item has none.
+  area: Area,
+  title: Text = "",
+  detail: Text = "",
+  picture: Picture = :star,
+  advertiser: Text = "",
+  length: Text = "15",
+  cut_from_start: Text = "0",
+  cut_from_end: Text = "0",
+  is_all_day: Bool = true,
+  hours: List<TypedHours>,
+  repeat: Text = "60",
+  restarts: List<Area> = [],
+}
+
+pub table Mistake | message: Str {
+  title           | "Give the item a title."
+  length          | "The clip's length has to be a whole number of seconds, from 1 to 86400."
+  trim            | "Cut whole seconds, and leave at least one to play."
+  hours           | "Write hours like 09:00 to 17:30. If they cross midnight, add them in two parts."
+  repeat          | "Repeat every 1 to 1440 minutes, or leave that blank to play once."
+}
+
+pub fn ItemDraft.blank(area: Area, plan: Plan) -> ItemDraft {
+  ItemDraft { area, is_all_day: area != :takeover, hours: [TypedHours.of(plan.open)] }
+}
+
+pub fn ItemDraft.of(item: Item, plan: Plan) -> ItemDraft {
+  is_all_day = item.hours == [all_day]
+  ItemDraft {
+    id: item.id,
+    area: item.area,
+    title: item.title,
+    detail: item.detail,
+    picture: item.picture,
+    advertiser: plan.advertiser_of(item)?.name else "",
+    length: "{item.clip.length}",
+    cut_from_start: "{item.clip.from}",
+    cut_from_end: "{item.clip.length - item.clip.to}",
+    is_all_day,
+    hours: if is_all_day { [TypedHours.of(plan.open)] } else { item.hours.map(TypedHours.of) },
+    repeat: item.takeover.repeat.map(minutes => "{minutes}") else "",
+    restarts: item.takeover.restarts,
+  }
+}
+
+pub fn ItemDraft.set_restarts(edit self, zone: Area, restarts: Bool) {
+  @restarts = item.zones.filter(it => if it == zone { restarts } else { @restarts.has(it) })
+}
+
+fn read_number(text: Str) -> Second? {
+  if text.is_blank() { 0 } else { Second.of(try text.trim().to_int()) }
+}
+
+pub fn ItemDraft.clip(self) -> Clip fails Mistake {
+  length = Length.of(read_number(@length) else fail Mistake.length) else fail Mistake.length
+  from = read_number(@cut_from_start) else fail Mistake.trim
+  cut = read_number(@cut_from_end) else fail Mistake.trim
+  if from + cut >= length { fail Mistake.trim }
+  Clip { length, from, to: length - cut }
+}
+
+fn ItemDraft.allowed_hours(self) -> List<Hours> fails Mistake {
+  if @is_all_day { return [all_day] }
+  @hours.map(it => clock.read_hours(it.from, it.to) else fail Mistake.hours)
+}
+
+fn ItemDraft.takeover(self) -> Takeover fails Mistake {
+  repeat = if read_number(@repeat) is some(minutes) { Repeat.of(minutes) } else { none }
+
+  // The form hides this field for an item in a zone, so there it can't be a mistake.
+  if repeat is none and not @repeat.is_blank() and @area == :takeover { fail Mistake.repeat }
+  Takeover { repeat, restarts: @restarts }
+}
+
+// Returns the item's id. An advertiser whose name is new is added to the plan too.
+pub fn ItemDraft.save_in(self, edit plan: Plan) -> Int fails Mistake {
+  claim if fails { identical(plan, old plan) }
+
+  title = unicode.trim(@title)
+  if title.is_empty() { fail Mistake.title }
+  (clip, hours, takeover) = (@clip(), @allowed_hours(), @takeover())
+
+  name = unicode.trim(@advertiser)
+  advertiser = if name.is_empty() { none } else { some(plan.find_or_add_advertiser(name)) }
+  item = Item {
+    id: 0,
+    area: @area,
+    title,
+    detail: unicode.trim(@detail),
+    picture: @picture,
+    advertiser,
+    clip,
+    hours,
+    takeover,
+  }
+
+  if @id is some(id) { plan.save_item(Item { ..item, id }) } else { plan.add_item(item) }
+}
