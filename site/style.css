@@ -34,6 +34,7 @@
   position: relative;
   container-type: inline-size;
   align-self: start;
+  width: 100%;
   aspect-ratio: 16 / 9;
   overflow: hidden;
   border: 6px solid black;

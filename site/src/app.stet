@@ -1,5 +1,6 @@
 import widgets/toasts
 import widgets/tooltips
+import ./views/item_editor { ItemEditor }
 import ./views/playlists { Playlists }
 import ./views/preview { Preview }
 import ./views/timeline { Timeline }
@@ -19,6 +20,7 @@ view Page() {
       </div>
       <aside class="setup"><Playlists/></aside>
     </main>
+    <ItemEditor/>
     <toasts.ToastList/>
     <tooltips.Tooltips/>
   </div>

@@ -5,6 +5,7 @@ import ../document
 import ../rules/clock
 import ../rules/day
 import ../rules/item { Area, Item }
+import ./item_editor
 import ./poster { PictureIcon }
 
 fn drop_item(move: sortable.Move<Int>) {
@@ -36,6 +37,13 @@ view Heading(area: Area, items: [Item]) {
     } else if area != :takeover {
       <span class="muted">"{clock.length_text(items.sum(item => item.duration()))} in all"</span>
     }
+    <button
+      class="ghost small end"
+      aria-label="Add to {area.label}"
+      on.click={item_editor.open_new(area)}
+    >
+      <Icon name={icons.plus}/>"Add"
+    </button>
   </header>
 }
 
@@ -53,6 +61,14 @@ view Row(item: Item) {
       </span>
       <small class="muted">{timing(item)}</small>
     </div>
+    <button
+      class="ghost icon small"
+      aria-label="Edit {item.title}"
+      data-tip="Edit"
+      on.click={item_editor.open(item)}
+    >
+      <Icon name={icons.pencil}/>
+    </button>
     <button
       class="ghost icon small"
       aria-label="Delete {item.title}"

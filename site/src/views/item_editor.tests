@@ -1,0 +1,84 @@
+import test_tabs { css, open_tab }
+import ../fixture { on_screen_at, open_small_plan }
+
+with test_tabs
+
+test "a trim is forecast, and then changes the loop" {
+  tab = open_small_plan()
+  tab.click("Edit Apples")
+  expect (tab.value("Cut from start"), tab.value("Cut from end")) == ("5", "15")
+  tab.type("Cut from end", "45")
+  expect tab.value("Ends at") == "15" and tab.is_visible("Each play lasts 10s.")
+
+  // It starts at 0:00, 0:40, 1:50 and 2:30. It meets Belts three times and Boots three times.
+  expect tab.texts(css(".forecast")) == [
+    "It would get 4 complete plays and 0 interrupted. The day would have 6 rival overlaps (now 4).",
+  ]
+  tab.click("Save")
+  expect on_screen_at(tab, "9:00:10") == ["Map", "Cakes", "Belts"]
+}
+
+test "the slider trims too, but never to nothing" {
+  tab = open_small_plan()
+  tab.click("Edit Apples")
+  tab.type("Ends at", "20")
+  expect tab.value("Cut from end") == "40"
+  tab.type("Ends at", "5")
+  expect tab.value("Cut from end") == "40" and tab.value("Ends at") == "20"
+}
+
+test "an item keeps to the hours that it's given" {
+  tab = open_small_plan()
+  tab.click("Edit Apples")
+  tab.click("All day")
+  tab.click("Add hours")
+  tab.type("Hours 2 from", "9:01")
+  tab.type("Hours 2 to", "10")
+  tab.click("Remove hours 1")
+  tab.click("Save")
+  expect tab.is_visible("40s of 1m · 09:01–10:00")
+  expect on_screen_at(tab, "9:00:30")[0] == "Map" and on_screen_at(tab, "9:01:30")[0] == "Apples"
+}
+
+test "a new takeover repeats, and restarts just the zones that are chosen" {
+  tab = open_small_plan()
+  tab.click("Add to Takeover")
+  tab.type("Title", "Drill")
+  tab.type("Minutes between repeats", "2")
+  tab.click("Restart Main panel")
+  tab.click("Save")
+  expect on_screen_at(tab, "9:00:14") == ["Drill"] and on_screen_at(tab, "9:02") == ["Drill"]
+  expect on_screen_at(tab, "9:02:15") == ["Apples", "Boots"]
+  expect tab.texts(css(".timecode")) == ["clip at 5s", "clip at 5s"]
+}
+
+test "a half-filled form is refused, and leaves nothing behind when it's canceled" {
+  tab = open_small_plan()
+  tab.click("Add to Sidebar")
+  tab.type("Advertiser", "Dee")
+  expect tab.is_visible("New, with no rivals yet")
+  tab.click("Save")
+  expect tab.texts(css("dialog .outcome [role=alert]")) == ["Give the item a title."]
+  tab.press("escape")
+  expect tab.is_disabled("Undo")
+  tab.click("Add to Ticker")
+  expect tab.value("Advertiser") == "" and tab.value("Shown in") == "ticker"
+}
+
+test "a copy leaves the original as it was" {
+  tab = open_small_plan()
+  tab.click("Edit Map")
+  tab.type("Shown in", "ticker")
+  tab.click("Save as a copy")
+  expect tab.texts(css("#playlist-main strong")) == ["Apples", "Map"]
+  expect tab.texts(css("#playlist-ticker strong")) == ["Belts", "Map"]
+}
+
+test "a save keeps what another tab did while the form was open" {
+  tab = open_small_plan()
+  tab.click("Edit Map")
+  tab.type("Title", "Guide")
+  open_tab("/").click("Delete Apples")
+  tab.click("Save")
+  expect tab.texts(css("#playlist-main strong")) == ["Guide"]
+}
