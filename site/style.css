@@ -28,6 +28,8 @@
 .stage { display: grid; grid-template-columns: minmax(0, 1fr); gap: 0.8rem; padding: 1.1rem 1.25rem; }
 .monitor { display: grid; grid-template-columns: minmax(0, 46rem) minmax(16rem, 1fr); gap: 1.25rem; }
 .clock { width: 6.6rem; font-size: 1.15rem; font-weight: 600; font-variant-numeric: tabular-nums; text-align: center; }
+[role="tabpanel"] { margin-top: 0; padding-top: 0.7rem; }
+.swatch { display: inline-block; flex: none; width: 0.8rem; height: 0.8rem; border-radius: 3px; }
 
 /* The screen and its areas. */
 .screen {

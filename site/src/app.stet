@@ -1,5 +1,8 @@
+import widgets/dialog
+import widgets/tabs
 import widgets/toasts
 import widgets/tooltips
+import ./views/advertisers { Advertisers }
 import ./views/item_editor { ItemEditor }
 import ./views/playlists { Playlists }
 import ./views/preview { Preview }
@@ -18,10 +21,38 @@ view Page() {
         <Transport/>
         <Timeline/>
       </div>
-      <aside class="setup"><Playlists/></aside>
+      <Setup/>
     </main>
     <ItemEditor/>
+    <dialog.ConfirmDialog/>
     <toasts.ToastList/>
     <tooltips.Tooltips/>
   </div>
+}
+
+table SetupTab | label: Str {
+  playlists    | "Playlists"
+  advertisers  | "Advertisers and rivals"
+}
+
+view Setup() {
+  var shown = SetupTab.playlists
+
+  <aside class="setup">
+    <tabs.Tabs
+      id="setup"
+      aria-label="Setup"
+      items={SetupTab.all}
+      selected={@shown}
+      on.select={@shown = value}
+    >
+      view label(tab) { {tab.label} }
+    </tabs.Tabs>
+    <tabs.Panel id="setup">
+      match @shown {
+        :playlists => <Playlists/>
+        :advertisers => <Advertisers/>
+      }
+    </tabs.Panel>
+  </aside>
 }

@@ -1,0 +1,51 @@
+import test_tabs { BrowserTab, css, role }
+import ../fixture { enter, on_screen, open_small_plan }
+
+with test_tabs
+
+fn open_advertisers() -> BrowserTab {
+  tab = open_small_plan()
+  tab.click("Advertisers and rivals")
+  tab
+}
+
+fn marked(tab: BrowserTab) -> List<Text> { tab.texts(css("#preview .area:has(.rival) strong")) }
+
+test "a rivalry that one side declares, the other can withdraw" {
+  tab = open_advertisers()
+  tab.type("Rivals of Ann", "c")
+  tab.click(role(:option, "Cat"))
+  expect marked(tab) == ["Apples", "Cakes", "Belts"]
+  tab.press_in("Rivals of Cat", "backspace")
+  expect marked(tab) == ["Apples", "Belts"]
+}
+
+test "no two advertisers can have one name" {
+  tab = open_advertisers()
+  enter(tab, "New advertiser", "Dee")
+  tab.type("New advertiser", " dee")
+  expect tab.is_disabled("Add advertiser") and tab.is_visible("That name is already on the list.")
+  enter(tab, "Name of Ann", "DEE")
+  expect tab.is_visible("Each advertiser needs a name of its own.")
+  expect tab.value("Name of Ann") == "Ann"
+}
+
+test "a new name and color reach the preview, and the rivals stay" {
+  tab = open_advertisers()
+  enter(tab, "Name of Ann", "Anna")
+  tab.click("Color of Anna")
+  tab.click(role(:option, "teal"))
+  expect tab.texts(css(".at-main .shop")) == ["Anna"] and marked(tab) == ["Apples", "Belts"]
+  expect tab.attribute(css(".at-main .poster"), "style")?.contains(poster.tint(Color.teal)) == true
+}
+
+test "deleting an advertiser asks before it takes their items" {
+  tab = open_advertisers()
+  tab.click("Delete Bob")
+  expect tab.is_visible("Delete Bob and its 2 items?")
+  tab.click("Cancel")
+  expect on_screen(tab) == ["Apples", "Cakes", "Belts"]
+  tab.click("Delete Bob")
+  tab.click("Delete")
+  expect on_screen(tab) == ["Apples", "Cakes"]
+}
