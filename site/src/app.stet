@@ -6,6 +6,7 @@ import ./views/advertisers { Advertisers }
 import ./views/item_editor { ItemEditor }
 import ./views/playlists { Playlists }
 import ./views/preview { Preview }
+import ./views/reports { Reports }
 import ./views/timeline { Timeline }
 import ./views/toolbar { Toolbar }
 import ./views/transport { Transport }
@@ -22,6 +23,7 @@ view Page() {
         <Timeline/>
       </div>
       <Setup/>
+      <Reports/>
     </main>
     <ItemEditor/>
     <dialog.ConfirmDialog/>

@@ -5,7 +5,7 @@ import ../rules/item { Area }
 import ./poster { Poster }
 
 pub view Preview() {
-  <section class="screen" id="preview" aria-label="Preview">
+  <section class="screen" id="preview" tabindex="-1" aria-label="Preview">
     if document.today.frame_at(:takeover, playhead.time) is none {
       for zone in item.zones { <Panel area={zone}/> }
     } else {

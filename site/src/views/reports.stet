@@ -1,0 +1,129 @@
+// The day's reports, each in a table.
+import browser
+import icons { Icon }
+import extra/data_table { DataTable, column }
+import widgets/tabs
+import ../document
+import ../playhead
+import ../rules/clock
+import ../rules/report { Credit }
+import ./poster
+
+pub table Report | label: Str {
+  overlaps       | "Rival overlaps"
+  plays          | "Play report"
+}
+
+var shown = Report.overlaps
+
+pub view Reports() {
+  <section class="reports">
+    <tabs.Tabs
+      id="reports"
+      aria-label="Reports"
+      items={Report.all}
+      selected={@shown}
+      on.select={@shown = value}
+    >
+      view label(tab) { {tab.label} }
+    </tabs.Tabs>
+    <tabs.Panel id="reports">
+      match @shown {
+        :overlaps => <Overlaps/>
+        :plays => <Plays/>
+      }
+    </tabs.Panel>
+  </section>
+}
+
+view Plays() {
+  live rows = report.plays(document.today, document.plan)
+  live columns = [
+    column("item.title", "Item"),
+    column("item.advertiser", "Advertiser", filter: true),
+    column("item.area", "Shown in", filter: true),
+    column("complete", "Complete"),
+    column("interrupted", "Interrupted"),
+    column("seconds", "Time on screen", searchable: false),
+  ]
+  live table = data_table.table(@rows, row => "{row.id}", @columns)
+
+  <p class="muted">
+    "A play is complete only if it runs from start to end without a break. One that's paused or cut short counts once, as interrupted."
+  </p>
+  <DataTable table={@table} label="Plays" empty="Add an item to a playlist to see its plays.">
+    view buttons() {
+      <Download
+        on.click={Files.download(File([report.plays_sheet(@table.matching_rows())], "plays.csv"))}
+      />
+    }
+    view cell(row, field) {
+      match field {
+        "item.title" => <Title item={row.item}/>
+        "seconds" => "{clock.length_text(row.seconds)}"
+        else => "{@table.cell_text(row, field)}"
+      }
+    }
+  </DataTable>
+}
+
+view Overlaps() {
+  live rows = report.overlap_rows(document.rival_overlaps, document.today, document.plan)
+  live columns = [
+    column("first.advertiser", "Advertiser", also_shows: ["first.title", "first.area"]),
+    column("second.advertiser", "Rival", also_shows: ["second.title", "second.area"]),
+    column("start", "From", searchable: false),
+    column("end", "Until", searchable: false),
+    column("seconds", "Length", searchable: false),
+  ]
+  live table =
+    data_table.table(@rows, row => "{row.start} {row.first.area} {row.second.area}", @columns)
+
+  <p class="muted">
+    "Every time that rivals share the screen. Choose a time to see it in the preview."
+  </p>
+  <DataTable table={@table} label="Overlaps" empty="No rivals share the screen all day.">
+    view buttons() {
+      <Download
+        on.click={Files.download(
+          File([report.overlaps_sheet(@table.matching_rows())], "overlaps.csv")
+        )}
+      />
+    }
+    view cell(row, field) {
+      match field {
+        "first.advertiser" => <Party item={row.first}/>
+        "second.advertiser" => <Party item={row.second}/>
+        "start" => <TimeLink time={row.start}/>
+        "end" => "{clock.time_text(row.end)}"
+        else => "{clock.length_text(row.seconds)}"
+      }
+    }
+  </DataTable>
+}
+
+view Download(...button) {<button ...><Icon name={icons.download}/>"Download CSV"</button>}
+
+view TimeLink(time: Int) {
+  <button
+    class="link"
+    on.click={
+      playhead.go_to(time)
+      Window.focus("preview")
+      Window.scroll_into_view("preview")
+    }
+  >
+    {clock.time_text(time)}
+  </button>
+}
+
+view Title(item: Credit) {
+  <span class="swatch" style.background-color={poster.tint(item.color)}></span>{item.title}
+}
+
+view Party(item: Credit) {
+  <span>
+    <span class="swatch" style.background-color={poster.tint(item.color)}></span>
+    "{item.advertiser} "<span class="muted">"{item.title} · {item.area}"</span>
+  </span>
+}

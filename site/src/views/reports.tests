@@ -1,0 +1,61 @@
+import test_tabs { BrowserTab, css }
+import ../fixture { on_screen, open_plan, open_small_plan }
+import ../rules/plan { Plan }
+
+with test_tabs
+
+fn rows(tab: BrowserTab) -> List<Text> {
+  cells = tab.texts(css(".reports tbody :is(th, td)"))
+  cells.chunks(tab.count(css(".reports thead th"))).map(row => row.join(" | "))
+}
+
+fn downloaded_lines(tab: BrowserTab) -> List<Text> {
+  tab.click("Download CSV")
+  tab.downloads()[0].text().replace("\"", "").lines()[1..].map(line => "{line}")
+}
+
+test "the play report has the counts that were worked out by hand" {
+  tab = open_small_plan()
+  tab.click("Play report")
+  expect rows(tab) == [
+    "Apples | Ann | Main panel | 2 | 1 | 1m 30s",
+    "Map | The center | Main panel | 1 | 1 | 1m",
+    "Cakes | Cat | Sidebar | 2 | 1 | 1m 10s",
+    "Boots | Bob | Sidebar | 1 | 1 | 1m 20s",
+    "Belts | Bob | Ticker | 1 | 1 | 1m 40s",
+    "Sale | The center | Takeover | 1 | 0 | 30s",
+  ]
+
+  tab.click("Delete Sale")
+  expect rows(tab)[..2]
+    == ["Apples | Ann | Main panel | 3 | 0 | 2m", "Map | The center | Main panel | 2 | 0 | 1m"]
+}
+
+test "every overlap is listed with its time, which leads to the preview" {
+  tab = open_small_plan()
+  expect rows(tab) == [
+    "Ann Apples · Main panel | Bob Belts · Ticker | 09:00:00 | 09:00:40 | 40s",
+    "Ann Apples · Main panel | Bob Boots · Sidebar | 09:00:25 | 09:00:40 | 15s",
+    "Ann Apples · Main panel | Bob Belts · Ticker | 09:01:40 | 09:02:10 | 30s",
+    "Ann Apples · Main panel | Bob Boots · Sidebar | 09:01:55 | 09:02:20 | 25s",
+  ]
+
+  expect downloaded_lines(tab)[3] == "09:01:55,09:02:20,25,Apples,Ann,Main panel,Boots,Bob,Sidebar"
+  tab.click("09:01:55")
+  expect tab.value("Time of day") == "09:01:55" and on_screen(tab) == ["Apples", "Boots", "Belts"]
+}
+
+test "a download has just the rows that were searched for" {
+  tab = open_small_plan()
+  tab.click("Play report")
+  tab.type(css(".reports input[type=search]"), "ann")
+  test_tabs.wait(1s)
+  expect downloaded_lines(tab) == ["Apples,Ann,Main panel,2,1,90"]
+}
+
+test "empty reports say why" {
+  tab = open_plan(Plan())
+  expect tab.is_visible("No rivals share the screen all day.")
+  tab.click("Play report")
+  expect tab.is_visible("Add an item to a playlist to see its plays.")
+}
