@@ -124,3 +124,26 @@ pub fn total_seconds(overlaps: [Overlap]) -> Int {
 
   total
 }
+
+// All the overlaps of two items, from the start of their first to the end of their last.
+pub data Pair {
+  first: Side,
+  second: Side,
+  start: Second,
+  end: Second,
+  count: Int = 0,
+  seconds: Int = 0,
+}
+
+pub fn by_pair(overlaps: [Overlap]) -> List<Pair> {
+  var pairs = Map<(Side, Side), Pair>()
+  for it in overlaps {
+    fresh = Pair { first: it.first, second: it.second, start: it.start, end: it.end }
+    edit pair = pairs.get_or_insert((it.first, it.second), fresh)
+    pair.end = it.end
+    pair.count += 1
+    pair.seconds += it.seconds()
+  }
+
+  pairs.values()
+}

@@ -67,6 +67,31 @@ pub fn overlap_rows(found: [Overlap], day: Day, plan: Plan) -> List<OverlapRow> 
   })
 }
 
+pub data PairRow {
+  first: Credit,
+  second: Credit,
+  are_rivals: Bool,
+  start: Int,
+  count: Int,
+  seconds: Int,
+}
+
+pub PairRow is Fields
+
+// Any two items that ever share the screen. Rivals come first, and then the longest together.
+pub fn pair_rows(day: Day, plan: Plan) -> List<PairRow> {
+  rows = overlaps.by_pair(overlaps.all(day)).map(it => PairRow {
+    first: credit(day, plan, it.first.zone, it.first.slot),
+    second: credit(day, plan, it.second.zone, it.second.slot),
+    are_rivals: overlaps.are_rivals(it.first, it.second, day, plan),
+    start: it.start,
+    count: it.count,
+    seconds: it.seconds,
+  })
+
+  rows.sorted_by(row => (not row.are_rivals, -row.seconds))
+}
+
 pub fn plays_sheet(rows: [PlayRow]) -> Text {
   sheet(
     ["Item", "Advertiser", "Shown in", "Complete", "Interrupted", "Seconds on screen"],

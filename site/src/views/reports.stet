@@ -12,6 +12,7 @@ import ./poster
 pub table Report | label: Str {
   overlaps       | "Rival overlaps"
   plays          | "Play report"
+  pairs          | "Shown together"
 }
 
 var shown = Report.overlaps
@@ -31,6 +32,7 @@ pub view Reports() {
       match @shown {
         :overlaps => <Overlaps/>
         :plays => <Plays/>
+        :pairs => <Pairs/>
       }
     </tabs.Panel>
   </section>
@@ -96,6 +98,37 @@ view Overlaps() {
         "second.advertiser" => <Party item={row.second}/>
         "start" => <TimeLink time={row.start}/>
         "end" => "{clock.time_text(row.end)}"
+        else => "{clock.length_text(row.seconds)}"
+      }
+    }
+  </DataTable>
+}
+
+view Pairs() {
+  live rows = report.pair_rows(document.today, document.plan)
+  live columns = [
+    column("first.title", "Item", also_shows: ["first.advertiser"]),
+    column("second.title", "Shown with", also_shows: ["second.advertiser"]),
+    column("start", "First at", searchable: false),
+    column("count", "Times", searchable: false),
+    column("seconds", "Time together", searchable: false),
+  ]
+  live table =
+    data_table.table(@rows, row => "{row.start} {row.first.area} {row.second.area}", @columns)
+
+  <p class="muted">
+    "Any two messages that ever share the screen, so that you can spot an awkward pair before a shopper does."
+  </p>
+  <DataTable table={@table} label="Pairs" empty="No two items share the screen.">
+    view cell(row, field) {
+      match field {
+        "first.title" => <Title item={row.first}/>
+        "second.title" => {
+          <Title item={row.second}/>
+          if row.are_rivals { " " <span class="badge warning">"Rival"</span> }
+        }
+        "start" => <TimeLink time={row.start}/>
+        "count" => "{row.count.with_commas()}"
         else => "{clock.length_text(row.seconds)}"
       }
     }

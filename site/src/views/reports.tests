@@ -45,6 +45,21 @@ test "every overlap is listed with its time, which leads to the preview" {
   expect tab.value("Time of day") == "09:01:55" and on_screen(tab) == ["Apples", "Boots", "Belts"]
 }
 
+test "every pair that shares the screen is summed up, rivals first" {
+  tab = open_small_plan()
+  tab.click("Shown together")
+  expect rows(tab) == [
+    "Apples | Belts Rival | 09:00:00 | 2 | 1m 10s",
+    "Apples | Boots Rival | 09:00:25 | 2 | 40s",
+    "Apples | Cakes | 09:00:00 | 3 | 50s",
+    "Cakes | Belts | 09:00:00 | 2 | 50s",
+    "Boots | Belts | 09:00:25 | 3 | 50s",
+    "Map | Boots | 09:00:40 | 2 | 40s",
+    "Map | Belts | 09:00:40 | 3 | 30s",
+    "Map | Cakes | 09:01:30 | 2 | 20s",
+  ]
+}
+
 test "a download has just the rows that were searched for" {
   tab = open_small_plan()
   tab.click("Play report")
@@ -58,4 +73,6 @@ test "empty reports say why" {
   expect tab.is_visible("No rivals share the screen all day.")
   tab.click("Play report")
   expect tab.is_visible("Add an item to a playlist to see its plays.")
+  tab.click("Shown together")
+  expect tab.is_visible("No two items share the screen.")
 }
