@@ -7,6 +7,7 @@ import ./views/item_editor { ItemEditor }
 import ./views/playlists { Playlists }
 import ./views/preview { Preview }
 import ./views/reports { Reports }
+import ./views/summary { Summary }
 import ./views/timeline { Timeline }
 import ./views/toolbar { Toolbar }
 import ./views/transport { Transport }
@@ -18,6 +19,7 @@ view Page() {
       <div class="stage">
         <div class="monitor">
           <Preview/>
+          <Summary/>
         </div>
         <Transport/>
         <Timeline/>

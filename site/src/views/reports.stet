@@ -17,8 +17,14 @@ pub table Report | label: Str {
 
 var shown = Report.overlaps
 
+pub fn show(wanted: Report) {
+  @shown = wanted
+  Window.focus("report-section")
+  Window.scroll_to("report-section")
+}
+
 pub view Reports() {
-  <section class="reports">
+  <section class="reports" id="report-section" tabindex="-1">
     <tabs.Tabs
       id="reports"
       aria-label="Reports"

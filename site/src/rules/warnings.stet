@@ -1,0 +1,45 @@
+// Things about a day that break no rule, but that the manager probably didn't mean.
+import ./clock
+import ./day { Day }
+import ./item { Area }
+import ./takeovers
+import ./track { Track }
+
+pub fn about(day: Day) -> List<Text> {
+  item.zones.filter_map(zone => blank_time(day, zone))
+    + Area.all.flat_map(area => unplayed(day.track(area)))
+    + missed_takeovers(day)
+}
+
+fn blank_time(day: Day, zone: Area) -> Text? {
+  filled = [zone, Area.takeover].sum(area => day.track(area).showings.sum(it => it.seconds()))
+  blank = day.open.end() - day.open.start() - filled
+  if blank == 0 { none } else { "{zone.label} is blank for {clock.length_text(blank)}." }
+}
+
+fn unplayed(track: Track) -> List<Text> {
+  var found = List<Text>()
+  for slot, item in track.items {
+    if track.complete_plays(slot) > 0 { continue }
+    how = if track.interrupted_plays(slot) == 0 { "never plays" } else { "is always interrupted" }
+    found.push("“{item.title}” {how}.")
+  }
+
+  found
+}
+
+fn missed_takeovers(day: Day) -> List<Text> {
+  track = day.track(:takeover)
+  var found = List<Text>()
+  for slot, item in track.items {
+    due = takeovers.times_due(item, day.open)
+    missed = due - track.complete_plays(slot) - track.interrupted_plays(slot)
+    if missed > 0 {
+      found.push(
+        "“{item.title}” misses {missed.with_noun("turn", "turns")} waiting for the screen."
+      )
+    }
+  }
+
+  found
+}

@@ -1,0 +1,21 @@
+.summary { display: grid; grid-template: auto minmax(0, 1fr) auto / minmax(0, 1fr); gap: 0.5rem; }
+
+/* Beside the preview it takes the preview's height, and a long list scrolls. */
+@media (min-width: 721px) {
+  .summary { contain: size; min-height: 19rem; }
+}
+
+.tile { display: grid; justify-content: stretch; gap: 0.1rem; width: 100%; padding: 0.65rem 0.8rem; border-radius: var(--radius); text-align: start; background: var(--card); }
+.tile:hover { background: var(--accent); }
+.tile strong { display: flex; align-items: center; gap: 0.45rem; font-size: 1.35rem; }
+.tile span { font-size: 0.88rem; color: var(--muted-foreground); }
+
+.verdict { --tone: var(--alarm); color: var(--tone); background: color-mix(in oklab, var(--tone) 13%, transparent); }
+.verdict span { color: var(--foreground); }
+.clear { --tone: #5fdc8f; }
+
+ul { margin: 0; padding: 0; overflow-y: auto; list-style: none; }
+li { margin: 0; overflow-wrap: anywhere; }
+.pair { padding-block: 0.45rem; background: none; outline-offset: -2px; }
+.caution { display: grid; grid-template-columns: auto 1fr; align-items: center; gap: 0.5rem; padding: 0.4rem 0.8rem; }
+.totals { display: grid; grid-template-columns: 1fr 1fr; gap: 0.5rem; }
