@@ -15,6 +15,7 @@ pub live plan = @saved.value
 pub live today = Day(@plan.items, @plan.open)
 pub live rival_overlaps = overlaps.of_rivals(@today, @plan)
 
+pub live is_unreadable = @saved.is_unreadable
 pub live can_undo = @history.can_undo()
 pub live can_redo = @history.can_redo()
 

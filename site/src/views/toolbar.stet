@@ -1,11 +1,15 @@
 // The bar along the top of the page.
 import icons { Icon }
 import ../document
+import ./plan_files { PlanFiles }
+import ./screen_hours { ScreenHours }
 
 pub view Toolbar() {
   <header class="top row">
     <h1><Icon name={icons.layout_panel_left}/>"Split Screen"</h1>
+    <ScreenHours/>
     <div class="row end">
+      <PlanFiles/>
       <button
         class="ghost icon"
         aria-label="Undo"
@@ -26,4 +30,9 @@ pub view Toolbar() {
       </button>
     </div>
   </header>
+  if document.is_unreadable {
+    <p class="alert warning" role="alert">
+      "The plan in this browser couldn't be read, so this is the sample."
+    </p>
+  }
 }
