@@ -3,6 +3,7 @@ import widgets/tabs
 import widgets/toasts
 import widgets/tooltips
 import ./views/advertisers { Advertisers }
+import ./views/help { Help }
 import ./views/item_editor { ItemEditor }
 import ./views/playlists { Playlists }
 import ./views/preview { Preview }
@@ -13,7 +14,7 @@ import ./views/toolbar { Toolbar }
 import ./views/transport { Transport }
 
 view Page() {
-  <div class="app dark">
+  <div class="dark" on.keydown={help.hear_key(event)}>
     <Toolbar/>
     <main class="desk">
       <div class="stage">
@@ -28,6 +29,7 @@ view Page() {
       <Reports/>
     </main>
     <ItemEditor/>
+    <Help/>
     <dialog.ConfirmDialog/>
     <toasts.ToastList/>
     <tooltips.Tooltips/>

@@ -1,6 +1,7 @@
 // The bar along the top of the page.
 import icons { Icon }
 import ../document
+import ./help
 import ./plan_files { PlanFiles }
 import ./screen_hours { ScreenHours }
 
@@ -27,6 +28,9 @@ pub view Toolbar() {
         on.click={document.redo_change()}
       >
         <Icon name={icons.redo_2}/>
+      </button>
+      <button class="ghost icon" aria-label="Help" data-tip="How it works" on.click={help.open()}>
+        <Icon name={icons.info}/>
       </button>
     </div>
   </header>
