@@ -26,7 +26,9 @@
 }
 
 .stage { display: grid; grid-template-columns: minmax(0, 1fr); gap: 0.8rem; padding: 1.1rem 1.25rem; }
-.monitor { display: grid; grid-template-columns: minmax(0, 46rem) minmax(16rem, 1fr); gap: 1.25rem; }
+
+/* The preview grows only as far as leaves the timeline in sight. */
+.monitor { display: grid; grid-template-columns: minmax(0, max(36rem, (100dvh - 33.5rem) * 16 / 9)) minmax(17rem, 1fr); gap: 1.25rem; }
 .clock { width: 6.6rem; font-size: 1.15rem; font-weight: 600; font-variant-numeric: tabular-nums; text-align: center; }
 [role="tabpanel"] { margin-top: 0; padding-top: 0.7rem; }
 .swatch { display: inline-block; flex: none; width: 0.8rem; height: 0.8rem; border-radius: 3px; }
@@ -54,4 +56,10 @@
 @media (max-width: 1100px) {
   .desk { display: block; }
   .setup { position: static; height: auto; border-left: 0; }
+}
+
+@media (max-width: 720px) {
+  .monitor { display: contents; }
+  .top h1 { margin-right: auto; }
+  .top .end, .transport .end { --gap: 0px; flex-basis: 100%; justify-content: space-between; }
 }

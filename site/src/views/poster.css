@@ -14,7 +14,8 @@
 
 .words { display: grid; gap: 1.4cqw; min-width: 0; overflow-wrap: anywhere; }
 .shop { font-size: 2.1cqw; font-weight: 700; letter-spacing: 0.16em; text-transform: uppercase; }
-strong { font-size: 7cqw; font-weight: 800; line-height: 1; letter-spacing: -0.03em; }
+strong { font-size: calc(var(--headline, 7cqw) * var(--shrink, 1)); font-weight: 800; line-height: 1; letter-spacing: -0.03em; }
+.long { --shrink: 0.7; }
 .detail { font-size: 2.6cqw; }
 
 .art {
@@ -34,17 +35,25 @@ strong { font-size: 7cqw; font-weight: 800; line-height: 1; letter-spacing: -0.0
 
 .for-main, .for-takeover { flex-direction: row-reverse; justify-content: space-between; }
 .for-takeover { padding: 8cqw; }
-.for-takeover strong { font-size: 10cqw; }
+.for-takeover strong { --headline: 10cqw; }
 .for-takeover .detail { font-size: 3.4cqw; }
 .for-takeover .art { --size: 27cqw; }
 
 .for-sidebar { flex-direction: column; justify-content: center; gap: 5cqw; padding: 2cqw; text-align: center; }
-.for-sidebar strong { font-size: 4.2cqw; }
+.for-sidebar strong { --headline: 4.2cqw; }
 .for-sidebar .detail { font-size: 2.2cqw; }
 .for-sidebar .shop { font-size: 1.8cqw; }
 .for-sidebar .art { --size: 12cqw; }
 
-.for-ticker { gap: 2cqw; padding: 0 2.5cqw; }
+/* A ticker that's too long for the screen crawls along, and reaches its end as the play does. */
+.for-ticker {
+  gap: 2cqw;
+  width: max-content;
+  min-width: 100%;
+  padding: 0 13cqw 0 2.5cqw;
+  translate: calc((100cqw - 100%) * var(--progress, 0));
+}
+
 .for-ticker .words { display: flex; align-items: baseline; gap: 2cqw; white-space: nowrap; }
 .for-ticker strong { font-size: 2.9cqw; letter-spacing: 0; }
 .for-ticker .shop { font-size: 1.8cqw; }

@@ -3,12 +3,17 @@ import icons { Icon }
 import ../rules/item { Item, Picture }
 import ../rules/plan { Advertiser, Color }
 
-pub view Poster(item: Item, advertiser: Advertiser?) {
-  <div class="poster for-{item.area.name}" style.--tint={tint(advertiser?.color)}>
+// `progress` goes from 0 to 1 as the item plays.
+pub view Poster(item: Item, advertiser: Advertiser?, progress: F64 = 0.0) {
+  <div
+    class="poster for-{item.area.name}"
+    style.--tint={tint(advertiser?.color)}
+    style.--progress={progress}
+  >
     <span class="art"><PictureIcon picture={item.picture}/></span>
     <div class="words">
       if advertiser is some(shop) { <span class="shop">{shop.name}</span> }
-      <strong>{item.title}</strong>
+      <strong class.long={item.title.char_count() > 20}>{item.title}</strong>
       <span class="detail">{item.detail}</span>
     </div>
   </div>

@@ -20,10 +20,10 @@ view Panel(area: Area) {
   <div class="area at-{area.name}">
     if document.today.frame_at(area, playhead.time) is some(frame) {
       shown = document.today.track(area).items[frame.slot]
-      elapsed = F64(frame.elapsed) + playhead.exact - F64(playhead.time)
-      <Poster item={shown} advertiser={document.plan.advertiser_of(shown)}/>
+      progress = (F64(frame.elapsed) + playhead.exact - F64(playhead.time)) / F64(shown.duration())
+      <Poster item={shown} advertiser={document.plan.advertiser_of(shown)} progress={progress}/>
       <span class="timecode">"clip at {shown.clip.from + frame.elapsed}s"</span>
-      <span class="progress" style.width="{100.0 * elapsed / F64(shown.duration())}%"></span>
+      <span class="progress" style.width="{100.0 * progress}%"></span>
       if @has_rival { <span class="rival"><span>"Rival"</span></span> }
     } else {
       <span class="blank">"{area.label}: nothing to play"</span>

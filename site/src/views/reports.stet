@@ -68,6 +68,8 @@ view Plays() {
     view cell(row, field) {
       match field {
         "item.title" => <Title item={row.item}/>
+        "complete" => "{row.complete.with_commas()}"
+        "interrupted" => "{row.interrupted.with_commas()}"
         "seconds" => "{clock.length_text(row.seconds)}"
         else => "{@table.cell_text(row, field)}"
       }

@@ -48,6 +48,7 @@ view RivalPair(pair: Pair) {
     <span>
       "{pair.count.with_noun("time", "times")}, {clock.time_text(pair.start)}–{clock.time_text(pair.end)}"
     </span>
+    <Icon name={icons.chevron_right}/>
   </button>
 }
 

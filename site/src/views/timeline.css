@@ -64,7 +64,6 @@ input::-moz-range-thumb { width: 1px; border: 0; }
   font-size: 0.78rem;
   line-height: 21px;
   text-indent: 5px;
-  text-overflow: ellipsis;
   white-space: nowrap;
   color: white;
   background-color: var(--tint);

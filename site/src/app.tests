@@ -1,0 +1,41 @@
+import test_tabs { css, open_tab }
+import ./fixture { on_screen_at, open_plan, open_small_plan }
+import ./rules/clock
+import ./rules/helpers { spot }
+import ./rules/item { Item, zones }
+import ./rules/plan { Plan }
+
+with test_tabs
+
+test "the page fits a phone" {
+  set_time_limit(120s)
+  tab = open_tab("/")
+  tab.resize(390, 800)
+  for part in ["Playlists", "Advertisers and rivals", "Play report", "Shown together"] {
+    tab.click(part)
+    expect not tab.overflows_horizontally(css("html"))
+  }
+}
+
+test "nothing that's clicked or typed breaks the page" {
+  set_time_limit(120s)
+  open_small_plan().run_random_steps(80)
+}
+
+test "a screen that's on all day, with ninety items, lists all its overlaps" {
+  set_time_limit(120s)
+  var plan = Plan()
+  plan.set_open(clock.all_day)
+  shops = zones.map(zone => plan.find_or_add_advertiser(zone.label))
+  for index, zone in zones {
+    plan.set_rivals(shops[index], shops)
+    for number in 1..=30 {
+      plan.add_item(Item { ..spot("Ad {number}", 10, area: zone), advertiser: shops[index] })
+    }
+  }
+
+  tab = open_plan(plan)
+  expect tab.texts(css(".verdict > *"))
+    == ["25,920 rival overlaps", "Rivals share the screen for 24h."]
+  expect on_screen_at(tab, "23:59:59") == ["Ad 30", "Ad 30", "Ad 30"]
+}
