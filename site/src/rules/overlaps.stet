@@ -78,10 +78,20 @@ pub fn are_rivals(first: Side, second: Side, day: Day, plan: Plan) -> Bool {
     and plan.are_rival_items(one, other)
 }
 
+spec fn are_declared_rivals(first: Side, second: Side, day: Day, plan: Plan) -> Bool {
+  one = day.track(first.zone).items.get(first.slot)?.advertiser else return false
+  other = day.track(second.zone).items.get(second.slot)?.advertiser else return false
+  plan.are_rivals(one, other)
+}
+
 pub fn of_rivals(day: Day, plan: Plan) -> List<Overlap> {
+  claim every it in all(day) {
+    if are_declared_rivals(it.first, it.second, day, plan) { result.has(it) }
+  }
+
   // There are no false alarms.
   claim every it in result {
-    is_real(it, day) and are_rivals(it.first, it.second, day, plan)
+    is_real(it, day) and are_declared_rivals(it.first, it.second, day, plan)
   }
 
   claim every index in 1..result.size { result[index - 1].start <= result[index].start }
@@ -101,9 +111,7 @@ pub proof fn every_rival_overlap_is_listed(
 ) {
   require Int(first.zone) < Int(second.zone)
   require shows(day, first, time) and shows(day, second, time)
-  require first.item(day).advertiser is some(one)
-    and second.item(day).advertiser is some(other)
-    and plan.are_rivals(one, other)
+  require are_declared_rivals(first, second, day, plan)
   claim any it in of_rivals(day, plan) {
     it.first == first and it.second == second and it.start <= time < it.end
   }
