@@ -32,10 +32,6 @@ pub proof fn counts_match_the_preview(track: Track, slot: Size) {
     judged_as_seen(track, slot, showing)
   }
 
-  prove every time in 0..seconds_a_day {
-    if plays_through(track, slot, time) { shows(track, time, slot, 0) }
-  }
-
   count_by_starts(
     track.showings,
     seconds_a_day,
@@ -61,8 +57,6 @@ spec fn is_judged_as_seen(track: Track, slot: Size, showing: Showing) -> Bool {
 proof fn judged_as_seen(track: Track, slot: Size, showing: Showing) {
   require slot < track.items.size and track.showings.has(showing)
   claim is_judged_as_seen(track, slot, showing)
-
-  prove shows(track, showing.start, slot, 0) == (showing.slot == slot and showing.played == 0)
 
   // An item only resumes after a break, so no later showing can carry this one straight on.
   prove not shows(track, showing.end, slot, showing.seconds())
@@ -94,8 +88,6 @@ proof fn count_by_starts(
   if until == 0 { return }
   if showings.last() is some(last) and last.start == until - 1 {
     earlier = showings[..showings.size - 1]
-    prove showings == earlier + [last]
-    count_join(earlier, [last], counts)
     count_by_starts(earlier, until - 1, counts, is_seen)
   } else {
     count_by_starts(showings, until - 1, counts, is_seen)

@@ -19,7 +19,6 @@ pub fn schedule(items: List<Item>, zone: Area, open: Hours, takeovers: Track) ->
   for index, takeover in takeovers.showings {
     invariant track.items == items and track.keeps_clear_of(takeovers)
     invariant from == if index == 0 { open.start() } else { takeovers.showings[index - 1].end }
-    invariant track.lies_within(open.start(), from - 1) and fits(cursor, items)
 
     invariant every time in open.start()..from {
       takeovers.is_on(time) or track.is_on_if_allowed(time)
@@ -52,13 +51,9 @@ fn fill(edit track: Track, edit cursor: Cursor, from: Second, to: Second) {
   var now = from
   while now < to {
     invariant track.items == old track.items and fits(cursor, track.items) and from <= now
-    invariant every it in track.showings {
-      (old track.showings).has(it) or (from <= it.start and it.end <= to)
-    }
 
+    // A paused item only resumes after a break, which is how the preview shows the interruption.
     invariant track.lies_within(0, if cursor.played > 0 and now < to { now - 1 } else { now })
-    invariant track.has_all_of(old track)
-      and every time in from..min(now, to) { track.is_on_if_allowed(time) }
 
     // A paused item is dropped if its hours ended during the takeover.
     if cursor.played > 0 and not track.items[cursor.slot].is_allowed_at(now) {

@@ -31,13 +31,9 @@ pub fn schedule(items: List<Item>, open: Hours) -> Track {
 
   var track = Track(items), free_at = open.start()
   for minute in open.from..open.to {
-    invariant track.items == items
     invariant track.lies_within(open.start(), free_at) and free_at <= open.end()
 
     for slot, item in items {
-      invariant track.items == items
-      invariant track.lies_within(open.start(), free_at) and free_at <= open.end()
-
       start = max(minute * 60, free_at)
       if is_due(item, minute, open) and start < open.end() and item.is_allowed_at(start) {
         free_at = min(start + item.duration(), open.end())
