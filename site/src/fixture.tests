@@ -57,3 +57,10 @@ pub fn on_screen_at(tab: BrowserTab, time: Str) -> List<Text> {
   enter(tab, "Time of day", time)
   on_screen(tab)
 }
+
+// One property of an element's own style, such as "50%" for "left".
+pub fn style_of(tab: BrowserTab, selector: Str, property: Str) -> Text? {
+  style = try tab.attribute(css(selector), "style")
+  rest = try style.cut_text("{property}:").1
+  rest.cut(';').0.trim()
+}

@@ -1,5 +1,5 @@
 import test_tabs { BrowserTab, css, role }
-import ../fixture { enter, on_screen, open_small_plan }
+import ../fixture { enter, on_screen, open_small_plan, style_of }
 
 with test_tabs
 
@@ -36,7 +36,7 @@ test "a new name and color reach the preview, and the rivals stay" {
   tab.click("Color of Anna")
   tab.click(role(:option, "teal"))
   expect tab.texts(css(".at-main .shop")) == ["Anna"] and marked(tab) == ["Apples", "Belts"]
-  expect tab.attribute(css(".at-main .poster"), "style")?.contains(poster.tint(Color.teal)) == true
+  expect style_of(tab, ".at-main .poster", "--tint") == poster.tint(Color.teal)
 }
 
 test "deleting an advertiser asks before it takes their items" {

@@ -82,3 +82,19 @@ test "a save keeps what another tab did while the form was open" {
   tab.click("Save")
   expect tab.texts(css("#playlist-main strong")) == ["Guide"]
 }
+
+test "the forecast is about the item that's being edited" {
+  tab = open_small_plan()
+  tab.click("Edit Map")
+  tab.type("Clip length", "120")
+  expect tab.has_text(css(".forecast"), "It would get 0 complete plays and 1 interrupted.")
+}
+
+test "Escape closes the list of advertisers, and not the form" {
+  tab = open_small_plan()
+  tab.click("Edit Map")
+  tab.type("Advertiser", "b")
+  expect tab.is_visible(test_tabs.role(:option, "Bob"))
+  tab.press("escape")
+  expect tab.value("Advertiser") == "b"
+}

@@ -1,5 +1,5 @@
 import test_tabs { css, open_tab, wait }
-import ../fixture { enter, on_screen, on_screen_at, open_small_plan }
+import ../fixture { enter, on_screen, on_screen_at, open_small_plan, style_of }
 
 with test_tabs
 
@@ -16,6 +16,7 @@ test "the preview follows the zones through a takeover" {
   expect tab.texts(css(".timecode")) == ["clip at 20s", "clip at 0s", "clip at 10s"]
   expect on_screen_at(tab, "9:02:10") == ["Apples", "Boots"]
   expect tab.texts(css(".timecode")) == ["clip at 35s", "clip at 15s"]
+  expect style_of(tab, ".at-main .progress", "width") == "75%"
   expect tab.is_visible("Ticker: nothing to play")
 }
 

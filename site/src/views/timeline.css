@@ -20,7 +20,7 @@ h2 { margin: 0; font-size: 0.88rem; line-height: 1; color: var(--foreground); }
 }
 
 .lane { position: relative; width: 100%; height: 100%; overflow: hidden; border-radius: 3px; background: #ffffff0d; }
-rect { shape-rendering: crispEdges; }
+rect { fill: var(--tint); shape-rendering: crispEdges; }
 
 /* The outline keeps a mark in sight when it's much less than a pixel wide. */
 .marks { fill: var(--tint); stroke: var(--tint); stroke-width: 3px; vector-effect: non-scaling-stroke; }

@@ -107,7 +107,7 @@ view Shares(zone: Area) {
       width={width}
       y={F64(share.above) / F64(width)}
       height={F64(share.seconds) / F64(width)}
-      style.fill={tint_of(zone, share.slot)}
+      style.--tint={tint_of(zone, share.slot)}
     />
   }
 }

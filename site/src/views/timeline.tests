@@ -1,6 +1,7 @@
 import test_tabs { css }
-import ../fixture { enter, on_screen, open_small_plan }
+import ../fixture { enter, on_screen, open_small_plan, style_of }
 import ../rules/helpers { at }
+import ../rules/plan { Color }
 
 with test_tabs
 
@@ -58,4 +59,25 @@ test "a press on the whole day goes to the time that's under it" {
   tab.pointer_down()
   tab.pointer_up()
   expect tab.value("Time of day") == "09:00:30"
+}
+
+test "the playhead, the rulers and the overlaps are drawn at their times" {
+  tab = open_small_plan()
+  enter(tab, "Time of day", "9:00:45")
+  expect style_of(tab, ".whole-day .playhead", "left") == "25%"
+  expect style_of(tab, ".whole-day .ruler span:first-child", "left") == "0%"
+  expect tab.texts(css(".film .ruler span:nth-child(2)")) == ["09:00"]
+  expect style_of(tab, ".film .ruler span:nth-child(2)", "left") == "25%"
+
+  // The first overlap lasts 40 of the close-up's 180 seconds.
+  first = "[data-lane=rivals] .block:first-child"
+  expect style_of(tab, first, "left") == "25%"
+  expect style_of(tab, first, "width")?.starts_with("22.22") == true
+}
+
+test "both strips give an item its advertiser's color" {
+  tab = open_small_plan()
+  for boots in ["rect:nth-of-type(2)", ".block:nth-child(2)"] {
+    expect style_of(tab, "[data-lane=sidebar] {boots}", "--tint") == poster.tint(Color.orange)
+  }
 }
