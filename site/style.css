@@ -25,11 +25,28 @@
   border-left: 1px solid var(--border);
 }
 
-.stage { display: grid; grid-template-columns: minmax(0, 1fr); gap: 0.8rem; padding: 1.1rem 1.25rem; }
+.stage {
+  display: grid;
+  grid-template-columns: minmax(0, 1fr);
+  gap: 0.8rem;
+  padding: 1.1rem 1.25rem;
+}
 
 /* The preview grows only as far as leaves the timeline in sight. */
-.monitor { display: grid; grid-template-columns: minmax(0, max(36rem, (100dvh - 33.5rem) * 16 / 9)) minmax(17rem, 1fr); gap: 1.25rem; }
-.clock { width: 6.6rem; font-size: 1.15rem; font-weight: 600; font-variant-numeric: tabular-nums; text-align: center; }
+.monitor {
+  display: grid;
+  grid-template-columns: minmax(0, max(36rem, (100dvh - 33.5rem) * 16 / 9)) minmax(17rem, 1fr);
+  gap: 1.25rem;
+}
+
+.clock {
+  width: 6.6rem;
+  font-size: 1.15rem;
+  font-weight: 600;
+  font-variant-numeric: tabular-nums;
+  text-align: center;
+}
+
 [role="tabpanel"] { margin-top: 0; padding-top: 0.7rem; }
 .swatch { display: inline-block; flex: none; width: 0.8rem; height: 0.8rem; border-radius: 3px; }
 
@@ -47,7 +64,14 @@
   box-shadow: 0 0 0 1px #ffffff26, 0 12px 32px #0008;
 }
 
-.area { position: absolute; display: grid; place-items: center; outline: 1px solid black; background: #12151d; }
+.area {
+  position: absolute;
+  display: grid;
+  place-items: center;
+  outline: 1px solid black;
+  background: #12151d;
+}
+
 .at-main { inset: 0 28% 13% 0; }
 .at-sidebar { inset: 0 0 13% 72%; }
 .at-ticker { inset: 87% 0 0; }

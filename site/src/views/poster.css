@@ -14,7 +14,14 @@
 
 .words { display: grid; gap: 1.4cqw; min-width: 0; overflow-wrap: anywhere; }
 .shop { font-size: 2.1cqw; font-weight: 700; letter-spacing: 0.16em; text-transform: uppercase; }
-strong { font-size: calc(var(--headline, 7cqw) * var(--shrink, 1)); font-weight: 800; line-height: 1; letter-spacing: -0.03em; }
+
+strong {
+  font-size: calc(var(--headline, 7cqw) * var(--shrink, 1));
+  font-weight: 800;
+  line-height: 1;
+  letter-spacing: -0.03em;
+}
+
 .long { --shrink: 0.7; }
 .detail { font-size: 2.6cqw; }
 
@@ -39,7 +46,14 @@ strong { font-size: calc(var(--headline, 7cqw) * var(--shrink, 1)); font-weight:
 .for-takeover .detail { font-size: 3.4cqw; }
 .for-takeover .art { --size: 27cqw; }
 
-.for-sidebar { flex-direction: column; justify-content: center; gap: 5cqw; padding: 2cqw; text-align: center; }
+.for-sidebar {
+  flex-direction: column;
+  justify-content: center;
+  gap: 5cqw;
+  padding: 2cqw;
+  text-align: center;
+}
+
 .for-sidebar strong { --headline: 4.2cqw; }
 .for-sidebar .detail { font-size: 2.2cqw; }
 .for-sidebar .shop { font-size: 1.8cqw; }

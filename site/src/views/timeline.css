@@ -19,11 +19,25 @@ h2 { margin: 0; font-size: 0.88rem; line-height: 1; color: var(--foreground); }
   color: var(--muted-foreground);
 }
 
-.lane { position: relative; width: 100%; height: 100%; overflow: hidden; border-radius: 3px; background: #ffffff0d; }
+.lane {
+  position: relative;
+  width: 100%;
+  height: 100%;
+  overflow: hidden;
+  border-radius: 3px;
+  background: #ffffff0d;
+}
+
 rect { fill: var(--tint); shape-rendering: crispEdges; }
 
 /* The outline keeps a mark in sight when it's much less than a pixel wide. */
-.marks { fill: var(--tint); stroke: var(--tint); stroke-width: 3px; vector-effect: non-scaling-stroke; }
+.marks {
+  fill: var(--tint);
+  stroke: var(--tint);
+  stroke-width: 3px;
+  vector-effect: non-scaling-stroke;
+}
+
 [data-lane="rivals"] { --tint: var(--alarm); }
 [data-lane="rivals"] .marks { stroke-width: 1px; }
 
@@ -48,10 +62,26 @@ rect { fill: var(--tint); shape-rendering: crispEdges; }
 }
 
 /* The browser's own slider lies unseen over the whole day, and brings its keys and its touch. */
-input { position: absolute; inset: 0; width: 100%; height: 100%; margin: 0; padding: 0; opacity: 0; appearance: none; cursor: ew-resize; }
+input {
+  position: absolute;
+  inset: 0;
+  width: 100%;
+  height: 100%;
+  margin: 0;
+  padding: 0;
+  opacity: 0;
+  appearance: none;
+  cursor: ew-resize;
+}
+
 input::-webkit-slider-thumb { width: 1px; height: 140px; border: 0; appearance: none; }
 input::-moz-range-thumb { width: 1px; border: 0; }
-.lanes:has(input:focus-visible) { outline: 2px solid var(--ring); outline-offset: 3px; border-radius: 3px; }
+
+.lanes:has(input:focus-visible) {
+  outline: 2px solid var(--ring);
+  outline-offset: 3px;
+  border-radius: 3px;
+}
 
 .film { cursor: grab; user-select: none; touch-action: pan-y; }
 .film:active { cursor: grabbing; }
@@ -67,7 +97,7 @@ input::-moz-range-thumb { width: 1px; border: 0; }
   white-space: nowrap;
   color: white;
   background-color: var(--tint);
-  box-shadow: inset -1px 0 var(--background);
+  border-right: 2px solid var(--background);
 }
 
 .interrupted { background-image: repeating-linear-gradient(135deg, #0000 0 4px, #0007 4px 8px); }
