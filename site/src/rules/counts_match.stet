@@ -13,7 +13,7 @@ spec fn shows(track: Track, time: Int, slot: Size, elapsed: Int) -> Bool {
 // From `start`, the preview shows each second of the item in turn, with nothing in between.
 spec fn plays_through(track: Track, slot: Size, start: Int) -> Bool {
   item = track.items.get(slot) else return false
-  every time in start..start + item.duration() { shows(track, time, slot, time - start) }
+  every time in start..start + item.clip.seconds_kept() { shows(track, time, slot, time - start) }
 }
 
 // The preview shows the item's first second at `start`, but doesn't go straight on to its end.

@@ -39,6 +39,12 @@ pub data Clip is Json { length: Length, from: clock.Second, to: Length } where f
 
 pub fn Clip.whole(length: Length) -> Clip { Clip { length, from: 0, to: length } }
 
+// What a trim means: whether this second of the clip is left in. The first is second 0.
+pub spec fn Clip.keeps(self, second: Int) -> Bool { @from <= second < @to }
+
+// The claims use this where the code uses Item.duration, so that one slip can't change both.
+pub spec fn Clip.seconds_kept(self) -> Int { @to - @from }
+
 pub type Repeat = Int where 1 <= it <= clock.minutes_a_day
 
 // A takeover comes back every `repeat` minutes. It restarts the zones in `restarts`, and pauses
@@ -58,7 +64,28 @@ pub data Item is Json {
 }
 
 // How many seconds one play lasts, once it's trimmed.
-pub fn Item.duration(self) -> Length { @clip.to - @clip.from }
+pub fn Item.duration(self) -> Length {
+  claim result == range_list(0, @clip.length).count(second => @clip.keeps(second))
+
+  prove every until in 0..=@clip.length {
+    range_list(0, until).count(second => @clip.keeps(second))
+      == max(0, min(until, @clip.to) - @clip.from)
+  }
+
+  @clip.to - @clip.from
+}
+
+// Which second of the clip is on, this far into a play.
+pub fn Item.clip_second(self, elapsed: Int) -> Int { @clip.from + elapsed }
+
+pub proof fn a_play_is_what_the_trim_keeps(item: Item, elapsed: clock.Second) {
+  // Nothing that was cut is played, and the play doesn't end while there's more to show.
+  claim item.clip.keeps(item.clip_second(elapsed)) == (elapsed < item.duration())
+
+  // Nothing that was kept is skipped.
+  claim not item.clip.keeps(item.clip_second(0) - 1)
+  claim item.clip_second(elapsed + 1) == item.clip_second(elapsed) + 1
+}
 
 pub fn Item.is_allowed_at(self, time: Int) -> Bool {
   claim result == (any hours in @hours { hours.from * 60 <= time < hours.to * 60 })

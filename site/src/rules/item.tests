@@ -7,6 +7,7 @@ const lunch = Item {
 }
 
 expect lunch.duration() == 21
+expect (lunch.clip_second(0), lunch.clip_second(20)) == (4, 24)
 expect lunch.hours_label() == "17:00–19:00, 12:00–14:00"
 
 test "an item is allowed in any of its hours, and not between them" {

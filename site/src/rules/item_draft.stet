@@ -66,6 +66,18 @@ fn read_number(text: Str) -> Second? {
 }
 
 pub fn ItemDraft.clip(self) -> Clip fails Mistake {
+  // Three numbers are accepted if they leave something to play, and each cut comes off its own end.
+  claim if read_number(@length) is some(whole)
+      and read_number(@cut_from_start) is some(head)
+      and read_number(@cut_from_end) is some(tail)
+      and head + tail < whole {
+    succeeds
+      and result.length == whole
+      and every second: Int { result.keeps(second) == (head <= second < whole - tail) }
+  } else {
+    fails
+  }
+
   length = Length.of(read_number(@length) else fail Mistake.length) else fail Mistake.length
   from = read_number(@cut_from_start) else fail Mistake.trim
   cut = read_number(@cut_from_end) else fail Mistake.trim

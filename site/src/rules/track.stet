@@ -20,7 +20,7 @@ pub type Track { pub readonly items: List<Item>, pub readonly showings: List<Sho
 pub spec fn suits(showing: Showing, items: [Item]) -> Bool {
   showing.slot < items.size
     and items[showing.slot].is_allowed_at(showing.start)
-    and showing.played + showing.seconds() <= items[showing.slot].duration()
+    and showing.played + showing.end - showing.start <= items[showing.slot].clip.seconds_kept()
 }
 
 // An area shows one thing at a time, and an item only resumes after a break.
@@ -83,7 +83,7 @@ pub data Frame { slot: Size, elapsed: Int }
 
 pub fn Track.frame_at(self, time: Int) -> Frame? {
   claim if result is some(frame) {
-    frame.slot < @items.size and 0 <= frame.elapsed < @items[frame.slot].duration()
+    frame.slot < @items.size and 0 <= frame.elapsed < @items[frame.slot].clip.seconds_kept()
   }
 
   // Nobody who watches the preview sees an item begin outside its hours.

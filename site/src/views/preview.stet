@@ -22,7 +22,7 @@ view Panel(area: Area) {
       shown = document.today.track(area).items[frame.slot]
       progress = (F64(frame.elapsed) + playhead.exact - F64(playhead.time)) / F64(shown.duration())
       <Poster item={shown} advertiser={document.plan.advertiser_of(shown)} progress={progress}/>
-      <span class="timecode">"clip at {shown.clip.from + frame.elapsed}s"</span>
+      <span class="timecode">"clip at {shown.clip_second(frame.elapsed)}s"</span>
       <span class="progress" style.width="{100.0 * progress}%"></span>
       if @has_rival { <span class="rival"><span>"Rival"</span></span> }
     } else {
