@@ -45,6 +45,12 @@ pub fn open_plan(plan: Plan) -> BrowserTab {
 
 pub fn open_small_plan() -> BrowserTab { open_plan(small_plan()) }
 
+pub fn exported_plan(tab: BrowserTab) -> Plan {
+  tab.click("Export")
+  file = tab.downloads().last() else panic("nothing was exported")
+  json.decode<Plan>(file.text())
+}
+
 pub fn enter(tab: BrowserTab, field: Str, text: Str) {
   tab.type(field, text)
   tab.press("enter")

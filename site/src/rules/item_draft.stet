@@ -58,6 +58,10 @@ pub fn ItemDraft.of(item: Item, plan: Plan) -> ItemDraft {
 }
 
 pub fn ItemDraft.set_restarts(edit self, zone: Area, restarts: Bool) {
+  claim every it in item.zones {
+    @restarts.has(it) == if it == zone { restarts } else { (old @restarts).has(it) }
+  }
+
   @restarts = item.zones.filter(it => if it == zone { restarts } else { @restarts.has(it) })
 }
 
@@ -98,9 +102,44 @@ fn ItemDraft.takeover(self) -> Takeover fails Mistake {
   Takeover { repeat, restarts: @restarts }
 }
 
+pub spec fn ItemDraft.describes(self, item: Item) -> Bool {
+  item.area == @area
+    and item.title == unicode.trim(@title)
+    and @clip() returns clip
+    and item.clip == clip
+    and @allowed_hours() returns hours
+    and item.hours == hours
+    and @takeover() returns takeover
+    and item.takeover == takeover
+}
+
 // Returns the item's id. An advertiser whose name is new is added to the plan too.
 pub fn ItemDraft.save_in(self, edit plan: Plan) -> Int fails Mistake {
   claim if fails { identical(plan, old plan) }
+
+  // The item gets what was typed, and keeps its id unless it's new or was deleted meanwhile.
+  claim if succeeds {
+    any it in plan.items { it.id == result and @describes(it) }
+  }
+
+  claim every index, it in old plan.items {
+    if succeeds {
+      (it.id == result) == (it.id == @id) and plan.items.get(index)?.id == it.id
+    }
+  }
+
+  // The rest of the plan is as it was.
+  claim if succeeds {
+    plan.items_besides(result) == (old plan).items_besides(result)
+  }
+
+  claim plan.open == old plan.open
+  claim every index, it in old plan.advertisers { plan.advertisers.get(index) == it }
+  claim every one: Int {
+    every other: Int {
+      plan.are_rivals(one, other) == (old plan).are_rivals(one, other)
+    }
+  }
 
   title = unicode.trim(@title)
   if title.is_empty() { fail Mistake.title }

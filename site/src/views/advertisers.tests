@@ -1,5 +1,7 @@
 import test_tabs { BrowserTab, css, role }
-import ../fixture { enter, on_screen, open_small_plan, style_of }
+import ../fixture {
+  enter, exported_plan, on_screen, open_plan, open_small_plan, small_plan, style_of,
+}
 
 with test_tabs
 
@@ -48,4 +50,17 @@ test "deleting an advertiser asks before it takes their items" {
   tab.click("Delete Bob")
   tab.click("Delete")
   expect on_screen(tab) == ["Apples", "Cakes"]
+}
+
+test "deleting an advertiser leaves the other items and rivalries as they were" {
+  (ann, bob, cat) = (1, 2, 3)
+  var before = small_plan()
+  before.set_rivals(cat, [ann, bob])
+  tab = open_plan(before)
+  tab.click("Advertisers and rivals")
+  tab.click("Delete Bob")
+  tab.click("Delete")
+  after = exported_plan(tab)
+  expect after.items == [0, 1, 2, 5].map(index => before.items[index])
+  expect after.are_rivals(ann, cat) and not after.are_rivals(bob, cat)
 }

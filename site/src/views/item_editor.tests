@@ -1,5 +1,5 @@
 import test_tabs { css, open_tab }
-import ../fixture { on_screen_at, open_small_plan }
+import ../fixture { exported_plan, on_screen_at, open_small_plan, small_plan }
 
 with test_tabs
 
@@ -97,4 +97,14 @@ test "Escape closes the list of advertisers, and not the form" {
   expect tab.is_visible(test_tabs.role(:option, "Bob"))
   tab.press("escape")
   expect tab.value("Advertiser") == "b"
+}
+
+test "saving each item as it stands leaves the plan as it was" {
+  tab = open_small_plan()
+  for item in small_plan().items {
+    tab.click("Edit {item.title}")
+    tab.click("Save")
+  }
+
+  expect exported_plan(tab) == small_plan()
 }
