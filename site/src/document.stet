@@ -2,6 +2,7 @@
 import storage
 import extra/undo { History }
 import ./rules/day { Day }
+import ./rules/loose_plan
 import ./rules/overlaps
 import ./rules/plan { Plan }
 import ./rules/sample
@@ -9,7 +10,12 @@ import ./rules/sample
 var history = History<Plan>.new()
 
 // Undo mustn't erase what another tab has done.
-live saved = storage.slot("plan", sample.shopping_center(), on.outside_change: @history.clear())
+live saved = storage.slot(
+  "plan",
+  sample.shopping_center(),
+  from_text: loose_plan.read_saved,
+  on.outside_change: @history.clear(),
+)
 
 pub live plan = @saved.value
 pub live today = Day(@plan.items, @plan.open)

@@ -48,7 +48,7 @@ pub fn sketched(sketches: [Sketch]) -> List<Item> {
       id,
       area: sketch.area,
       title: "Item {id}",
-      advertiser: sketch.advertiser,
+      advertiser: sketch.advertiser.map(it => it + 1),
       clip: Clip { length: 100, from: sketch.trimmed, to: sketch.trimmed + sketch.seconds },
       hours: allowed,
       takeover: Takeover { repeat: sketch.repeat, restarts: sketch.restarts },

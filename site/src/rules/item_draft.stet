@@ -2,7 +2,7 @@
 import unicode
 import ./clock { Hours, Second, all_day }
 import ./item { Area, Clip, Item, Length, Picture, Repeat, Takeover }
-import ./plan { Plan }
+import ./plan { Plan, is_blank }
 
 pub data TypedHours { from: Text, to: Text }
 
@@ -102,8 +102,16 @@ fn ItemDraft.takeover(self) -> Takeover fails Mistake {
   Takeover { repeat, restarts: @restarts }
 }
 
-pub spec fn ItemDraft.describes(self, item: Item) -> Bool {
-  item.area == @area
+pub spec fn ItemDraft.describes(self, item: Item, plan: Plan) -> Bool {
+  name = unicode.trim(@advertiser)
+  has_owner = if is_blank(name) {
+    item.advertiser is none
+  } else {
+    plan.advertisers.any(it => it.id == item.advertiser and it.is_called(name))
+  }
+
+  has_owner
+    and item.area == @area
     and item.title == unicode.trim(@title)
     and @clip() returns clip
     and item.clip == clip
@@ -119,7 +127,7 @@ pub fn ItemDraft.save_in(self, edit plan: Plan) -> Int fails Mistake {
 
   // The item gets what was typed, and keeps its id unless it's new or was deleted meanwhile.
   claim if succeeds {
-    any it in plan.items { it.id == result and @describes(it) }
+    any it in plan.items { it.id == result and @describes(it, plan) }
   }
 
   claim every index, it in old plan.items {
@@ -142,11 +150,11 @@ pub fn ItemDraft.save_in(self, edit plan: Plan) -> Int fails Mistake {
   }
 
   title = unicode.trim(@title)
-  if title.is_empty() { fail Mistake.title }
+  if is_blank(title) { fail Mistake.title }
   (clip, hours, takeover) = (@clip(), @allowed_hours(), @takeover())
 
   name = unicode.trim(@advertiser)
-  advertiser = if name.is_empty() { none } else { some(plan.find_or_add_advertiser(name)) }
+  advertiser = if is_blank(name) { none } else { some(plan.find_or_add_advertiser(name)) }
   item = Item {
     id: 0,
     area: @area,

@@ -1,9 +1,10 @@
 import ./helpers { Sketch, hours, short_day, sketched, spot }
 
-// Advertiser 1 is a rival of 0 and of 2, who aren't rivals of each other.
+// Advertiser 1 is a rival of 2 and of 4, who aren't rivals of each other.
 fn feud() -> Plan {
   var plan = Plan()
-  plan.set_rivals(1, [0, 2])
+  for id in 1..=4 { _ = plan.find_or_add_advertiser("Shop {id}") }
+  plan.set_rivals(1, [2, 4])
   plan
 }
 
@@ -13,7 +14,7 @@ fn ad(advertiser: Int, zone: Area, seconds: item.Length) -> Item {
 
 test "only rivals are listed, in order, and a second with two overlaps counts once" {
   items = [
-    ad(0, :main, 20), ad(3, :main, 40), ad(3, :sidebar, 5), ad(2, :sidebar, 55), ad(3, :ticker, 10),
+    ad(4, :main, 20), ad(3, :main, 40), ad(3, :sidebar, 5), ad(2, :sidebar, 55), ad(3, :ticker, 10),
     ad(1, :ticker, 45),
   ]
   found = of_rivals(Day(items, hours("0", "0:01")), feud())
@@ -23,7 +24,7 @@ test "only rivals are listed, in order, and a second with two overlaps counts on
 }
 
 test "rivals that only hand over to each other don't overlap" {
-  items = [ad(0, :main, 10), ad(1, :main, 10), ad(0, :ticker, 10), ad(1, :ticker, 10)]
+  items = [ad(4, :main, 10), ad(1, :main, 10), ad(4, :ticker, 10), ad(1, :ticker, 10)]
   expect of_rivals(Day(items, hours("9", "10")), feud()).is_empty()
 }
 
@@ -35,7 +36,7 @@ test "each second that rivals share is listed exactly once" (sketches: List<Sket
     on_screen = item.zones.filter_map(
       zone => day.track(zone).items[(try day.frame_at(zone, time)).slot].advertiser
     )
-    pairs = on_screen.count(id => id == 1) * on_screen.count(id => id is 0 | 2)
+    pairs = on_screen.count(id => id == 1) * on_screen.count(id => id is 2 | 4)
     expect found.count(it => it.covers(time)) == pairs
     if pairs > 0 { seconds += 1 }
   }

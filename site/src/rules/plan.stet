@@ -10,6 +10,21 @@ pub Color is Json
 
 pub data Advertiser is Json { key id: Int, name: Text, color: Color }
 
+// This is never none. It's optional so that a type's claim can use it (stet doc PROVE-MORE.grows).
+pub fn name_key(name: Str) -> Text? { unicode.name_key(name) }
+
+pub fn Advertiser.is_called(self, typed: Str) -> Bool {
+  name = unicode.trim(typed)
+  @name == name or name_key(@name) == name_key(name)
+}
+
+// Other programs that read JSON round a number that's larger than this.
+const id_limit = (1 << 53) - 1
+
+pub fn is_blank(text: Str) -> Bool { unicode.trim(text).is_empty() }
+
+pub fn is_listed(id: Int, advertisers: [Advertiser]) -> Bool { advertisers.any(it => it.id == id) }
+
 pub type Plan {
   pub readonly open: Hours,
   pub readonly items: List<Item>,
@@ -17,7 +32,7 @@ pub type Plan {
   rivalries: List<(Int, Int)>,
   next_id: Int,
 }
-  // A file that breaks one of these is refused when it's read.
+  // Every edit keeps these, and a file that breaks one is refused when it's read.
   // allow(slow-guard): One screen has dozens of items.
   claim every i, a in @items {
     a.id < @next_id and every j, b in @items { i == j or a.id != b.id }
@@ -26,8 +41,34 @@ pub type Plan {
   claim every i, a in @advertisers {
     a.id < @next_id and every j, b in @advertisers { i == j or a.id != b.id }
   }
+  claim 1 <= @next_id <= id_limit
+  claim every it in @items { not is_blank(it.title) }
+  claim every it in @advertisers { not is_blank(it.name) }
+  // If one shop were entered twice, its rivals would be declared for only some of its items.
+  // allow(slow-guard): Each name's key is worked out just once.
+  claim all_differ(@advertisers.map(it => name_key(it.name)))
+  // Without these two, a new advertiser could come into items or rivals along with its id.
+  // allow(slow-guard): This only compares ids.
+  claim every it in @items {
+    if it.advertiser is some(id) { is_listed(id, @advertisers) }
+  }
+  // allow(slow-guard): So does this.
+  claim every it in @rivalries {
+    is_listed(it.0, @advertisers) and is_listed(it.1, @advertisers)
+  }
+
+pub spec fn all_differ(keys: [Text?]) -> Bool {
+  every i, a in keys {
+    every j, b in keys { i == j or a != b }
+  }
+}
 
 pub Plan is Json
+
+// So no edit can make a plan that's then refused, whether from a file or from the browser.
+pub proof fn every_plan_reads_back(plan: Plan) {
+  claim json.try_decode<Plan>(json.encode(plan)) == plan
+}
 
 pub fn Plan.new() -> Plan {
   Plan {
@@ -53,19 +94,37 @@ pub spec fn Plan.differs_in_items_alone(self, earlier: Plan) -> Bool {
 // All the items but one, with their hours and trims, and in their order.
 pub spec fn Plan.items_besides(self, id: Int) -> [Item] { @items.filter(it => it.id != id) }
 
+// Ids count up, so that a form that's open on a deleted item can't save over a newer one. Only a
+// file that was edited by hand can bring the count to its limit, and then free ids are used again.
+fn Plan.take_id(edit self) -> Int {
+  claim result < @next_id and not @uses_id(result)
+  claim identical(self, Plan { ..old self, next_id: @next_id })
+
+  @next_id = min(@next_id + 1, id_limit)
+  var id = @next_id - 1
+  while @uses_id(id) { id -= 1 }
+  id
+}
+
+fn Plan.uses_id(self, id: Int) -> Bool {
+  @items.any(it => it.id == id) or is_listed(id, @advertisers)
+}
+
 // Gives the item a new id, and returns that.
 pub fn Plan.add_item(edit self, take item: Item) -> ignorable Int {
+  require not is_blank(item.title) and @has_owner_of(item)
   claim every it in old @items { it.id != result }
   claim @items == old @items + [Item { ..old item, id: result }]
   claim @differs_in_items_alone(old self)
 
-  @items.push(Item { ..item, id: @next_id })
-  @next_id += 1
-  @next_id - 1
+  id = @take_id()
+  @items.push(Item { ..item, id })
+  id
 }
 
 // Replaces the item that has this id, or adds it if it has been deleted meanwhile.
 pub fn Plan.save_item(edit self, item: Item) -> ignorable Int {
+  require not is_blank(item.title) and @has_owner_of(item)
   claim if (old @items).any(it => it.id == item.id) {
     result == item.id and @items == (old @items).map(it => if it.id == item.id { item } else { it })
   } else {
@@ -115,6 +174,10 @@ pub fn Plan.move_item(edit self, id: Int, area: Area, before: Int?) {
   @items.insert(to, moved)
 }
 
+pub fn Plan.has_owner_of(self, item: Item) -> Bool {
+  is_listed(item.advertiser else return true, @advertisers)
+}
+
 pub fn Plan.advertiser_of(self, item: Item) -> read Advertiser? {
   @advertisers.first_where(it => it.id == item.advertiser)
 }
@@ -124,27 +187,33 @@ pub const house_name = "The center"
 pub fn Plan.owner_name(self, item: Item) -> Text { @advertiser_of(item)?.name else house_name }
 
 pub fn Plan.advertiser_named(self, name: Str) -> Int? {
-  @advertisers.first_where(it => unicode.name_key(it.name) == unicode.name_key(name))?.id
+  @advertisers.first_where(it => it.is_called(name))?.id
 }
 
 pub spec fn Plan.differs_in_advertisers_alone(self, earlier: Plan) -> Bool {
   @open == earlier.open and @items == earlier.items and @rivalries == earlier.rivalries
 }
 
-// Returns the id of the advertiser with this name, who's added if need be. If one shop were
-// entered twice, its rivals would be declared for only some of its items.
+// Returns the id of the advertiser with this name, who's added if need be.
 pub fn Plan.find_or_add_advertiser(edit self, name: Str) -> Int {
-  claim @advertisers.any(it => it.id == result)
+  require not is_blank(unicode.trim(name))
+  claim any it in @advertisers { it.id == result and it.is_called(name) }
   claim every index, it in old @advertisers { @advertisers.get(index) == it }
   claim @differs_in_advertisers_alone(old self)
 
-  if @advertiser_named(name) is some(id) { return id }
+  // A new advertiser has no rivals and no items.
+  claim if (old self).advertiser_named(name) is none {
+    @items.all(it => it.advertiser != result)
+      and every other: Int { not @are_rivals(result, other) }
+  }
+
+  if @advertiser_named(name) is some(known) { return known }
 
   color = Color.all.min_by(color => @advertisers.count(it => it.color == color))
     else panic("there are colors")
-  @advertisers.push(Advertiser { id: @next_id, name: unicode.trim(name), color })
-  @next_id += 1
-  @next_id - 1
+  id = @take_id()
+  @advertisers.push(Advertiser { id, name: unicode.trim(name), color })
+  id
 }
 
 // Returns false if the name is blank, or is another advertiser's.
@@ -158,7 +227,7 @@ pub fn Plan.rename_advertiser(edit self, id: Int, name: Str) -> Bool {
   claim @differs_in_advertisers_alone(old self)
 
   index = @advertisers.find_where(it => it.id == id) else return false
-  if unicode.trim(name).is_empty() or (@advertiser_named(name) else id) != id { return false }
+  if is_blank(unicode.trim(name)) or (@advertiser_named(name) else id) != id { return false }
   @advertisers[index].name = unicode.trim(name)
   true
 }
@@ -186,19 +255,24 @@ pub fn Plan.remove_advertiser(edit self, id: Int) {
   }
 
   index = @advertisers.find_where(it => it.id == id) else return
-  _ = @advertisers.remove(index)
   @items.retain(item => item.advertiser != id)
   @set_rivals(id, [])
+  _ = @advertisers.remove(index)
 }
 
 pub fn Plan.are_rivals(self, one: Int, other: Int) -> Bool {
   one != other and (@rivalries.has((one, other)) or @rivalries.has((other, one)))
 }
 
+// An id that's no advertiser's is passed over, since another tab may just have deleted it.
 pub fn Plan.set_rivals(edit self, id: Int, rivals: [Int]) {
   // A rivalry goes both ways, whichever side declares or withdraws it.
   claim every other: Int {
-    @are_rivals(other, id) == (other != id and rivals.has(other))
+    @are_rivals(other, id)
+      == (other != id
+        and rivals.has(other)
+        and is_listed(id, @advertisers)
+        and is_listed(other, @advertisers))
   }
 
   claim every one: Int {
@@ -210,7 +284,8 @@ pub fn Plan.set_rivals(edit self, id: Int, rivals: [Int]) {
   claim @open == old @open and @items == old @items and @advertisers == old @advertisers
 
   @rivalries.retain(((one, other)) => one != id and other != id)
-  @rivalries.extend(rivals.map(rival => (id, rival)))
+  if not is_listed(id, @advertisers) { return }
+  @rivalries.extend(rivals.filter(it => is_listed(it, @advertisers)).map(rival => (id, rival)))
 }
 
 pub fn Plan.are_rival_items(self, one: Item, other: Item) -> Bool {

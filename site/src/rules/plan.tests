@@ -50,3 +50,29 @@ test "a plan reads back from JSON, unless it's been damaged" {
   expect json.try_decode<Plan>(text.replace(`"next_id":6`, `"next_id":5`)) is none
   expect json.try_decode<Plan>(text.replace(`"to":10}`, `"to":11}`)) is none
 }
+
+test "a plan is refused if it holds what the forms rule out" {
+  (before, after) = each(
+    (`[[1,2]]`, `[[1,6]]`),
+    (`[[1,2]]`, `[[3,2]]`),
+    (`"advertiser":2`, `"advertiser":6`),
+    (`"Bob"`, `" aNN"`),
+    (`"Bob"`, `"\u00a0"`),
+    (`"title":"C"`, `"title":" "`),
+    (`"next_id":6`, `"next_id":9007199254740992`),
+  )
+  expect json.try_decode<Plan>(json.encode(small_plan()).replace(before, after)) is none
+}
+
+test "only a listed advertiser can be a rival" {
+  var plan = small_plan()
+  plan.set_rivals(1, [2, 6])
+  plan.set_rivals(6, [1])
+  expect plan == small_plan()
+}
+
+test "a deleted item's id isn't given to the next" {
+  var plan = small_plan()
+  plan.remove_item(5)
+  expect plan.add_item(spot("D", 10)) == 6
+}

@@ -1,13 +1,12 @@
 // The advertisers, and who is whose rival.
 import icons { Icon }
 import text_search
-import unicode
 import widgets/combobox { MultiSelect, Option }
 import widgets/dialog
 import widgets/menus
 import widgets/toasts
 import ../document
-import ../rules/plan { Advertiser, Color }
+import ../rules/plan { Advertiser, Color, is_blank }
 import ./poster
 
 pub view Advertisers() {
@@ -43,7 +42,7 @@ view NewAdvertiser() {
         maxlength="40"
         value={edit @name}
       />
-      <button disabled={unicode.trim(@name).is_empty() or @is_taken}>"Add advertiser"</button>
+      <button disabled={is_blank(@name) or @is_taken}>"Add advertiser"</button>
     </div>
     if @is_taken {
       <small class="muted">"That name is already on the list."</small>

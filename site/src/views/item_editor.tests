@@ -108,3 +108,12 @@ test "saving each item as it stands leaves the plan as it was" {
 
   expect exported_plan(tab) == small_plan()
 }
+
+test "an advertiser that's only a no-break space is the center" {
+  tab = open_small_plan()
+  tab.click("Edit Map")
+  tab.type("Advertiser", "\u{a0}")
+  expect not tab.is_visible("New, with no rivals yet")
+  tab.click("Save")
+  expect exported_plan(tab) == small_plan()
+}

@@ -6,6 +6,7 @@ import uploads
 import widgets/menus
 import widgets/toasts
 import ../document
+import ../rules/loose_plan
 import ../rules/plan { Plan }
 import ../rules/sample
 
@@ -18,8 +19,14 @@ fn replace_plan(next: Plan) {
 action open_file(file: File) {
   queue if running
 
-  if await Files.read_text(file) is some(text) and json.try_decode<Plan>(text) is some(opened) {
+  text = await Files.read_text(file) else ""
+  if json.try_decode<Plan>(text) is some(opened) {
     replace_plan(opened)
+  } else if loose_plan.looks_like_a_plan(text) {
+    toasts.show(
+      "That plan has a wrong id, or a blank or repeated name, so nothing has changed.",
+      kind: :error,
+    )
   } else {
     toasts.show("That file isn't a plan, so nothing has changed.", kind: :error)
   }

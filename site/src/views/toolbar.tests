@@ -1,5 +1,6 @@
+import json
 import test_tabs { BrowserTab, css }
-import ../fixture { enter, on_screen, on_screen_at, open_small_plan }
+import ../fixture { enter, exported_plan, on_screen, on_screen_at, open_small_plan, small_plan }
 
 with test_tabs
 
@@ -36,6 +37,50 @@ test "a file that isn't a plan changes nothing" {
   open_file(tab, "other.json", each("", "\{}", "hello"))
   expect tab.is_visible("That file isn't a plan, so nothing has changed.")
     and tab.is_disabled("Undo")
+}
+
+// The small plan's file, with an edit that the forms wouldn't make.
+const edited_files: List<Text> = [
+  json.encode(small_plan()).replace(`"rivalries":[[1,2]]`, `"rivalries":[[1,2],[1,10]]`),
+  json.encode(small_plan()).replace("Cat", "Bob"),
+  json.encode(small_plan()).replace(`"next_id":10`, `"next_id":9223372036854775807`),
+]
+
+fn add_for_dee(tab: BrowserTab, title: Str) {
+  tab.click("Add to Ticker")
+  tab.type("Title", title)
+  tab.type("Advertiser", "Dee")
+  tab.click("Save")
+}
+
+test "a file that holds what the forms rule out changes nothing" {
+  tab = open_small_plan()
+  open_file(tab, "plan.json", edited_files[each(0..edited_files.size)])
+  expect tab.is_visible(
+    "That plan has a wrong id, or a blank or repeated name, so nothing has changed."
+  )
+  expect tab.is_disabled("Undo")
+}
+
+test "such a plan isn't lost if it's already in the browser, and a new advertiser has no rivals" {
+  tab = open_small_plan()
+  tab.store(:local, "plan", edited_files[each(0..edited_files.size)])
+  tab.reload()
+  expect tab.is_visible("4 rival overlaps")
+  add_for_dee(tab, "Drums")
+  plan = exported_plan(tab)
+  expect plan.items[..6] == small_plan().items and plan.owner_name(plan.items[6]) == "Dee"
+  expect not plan.items.any(it => plan.are_rival_items(it, plan.items[6]))
+}
+
+test "a plan whose ids have run out can still be added to, exported and read back" {
+  tab = open_small_plan()
+  text = json.encode(small_plan()).replace(`"next_id":10`, `"next_id":9007199254740991`)
+  open_file(tab, "plan.json", text)
+  expect tab.is_visible("The plan was replaced. Undo brings back the old one.")
+  add_for_dee(tab, "Drums")
+  add_for_dee(tab, "Dolls")
+  expect exported_plan(tab).items[6..].map(it => it.title) == ["Drums", "Dolls"]
 }
 
 test "the page says so when what it saved has been damaged" {

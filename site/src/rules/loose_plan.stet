@@ -1,0 +1,59 @@
+// Earlier versions of the page opened files that break a Plan's rules, and kept them in the
+// browser. Refusing one of those now would lose the manager's work, so it's mended.
+import json { Json }
+import ./clock { Hours }
+import ./item { Item }
+import ./plan { Advertiser, Plan, is_blank }
+
+data LoosePlan is Json {
+  open: Hours,
+  items: List<Item>,
+  advertisers: List<Advertiser>,
+  rivalries: List<(Int, Int)>,
+}
+
+pub fn looks_like_a_plan(text: Str) -> Bool { json.try_decode<LoosePlan>(text) is not none }
+
+pub fn read_saved(text: Str) -> Plan? {
+  if json.try_decode<Plan>(text) is some(sound) { return sound }
+  mend(try json.try_decode<LoosePlan>(text))
+}
+
+// Enters it all again, as the forms would.
+fn mend(loose: LoosePlan) -> Plan {
+  var plan = Plan(), new_ids = Map<Int, Int>()
+  plan.set_open(loose.open)
+  for advertiser in loose.advertisers {
+    id = plan.find_or_add_advertiser(free_name(advertiser.name, plan))
+    plan.recolor_advertiser(id, advertiser.color)
+    new_ids[advertiser.id] = id
+  }
+
+  for old_id, id in new_ids {
+    rivals = loose.rivalries.filter(it => it.0 == old_id).map(it => it.1)
+      + loose.rivalries.filter(it => it.1 == old_id).map(it => it.0)
+    plan.set_rivals(id, rivals.filter_map(it => new_ids.get(it)))
+  }
+
+  for item in loose.items {
+    plan.add_item(Item {
+      ..item,
+      title: if is_blank(item.title) { "Untitled" } else { item.title },
+      advertiser: if item.advertiser is some(id) { new_ids.get(id) } else { none },
+    })
+  }
+
+  plan
+}
+
+// Two advertisers with one name may have different rivals, so they're numbered and not merged.
+fn free_name(wanted: Str, plan: Plan) -> Text {
+  stem = if is_blank(wanted) { "Unnamed" } else { wanted }
+  var name = "{stem}", number = 1
+  while plan.advertiser_named(name) is not none {
+    number += 1
+    name = "{stem} ({number})"
+  }
+
+  name
+}

@@ -1,0 +1,46 @@
+import ./sample
+
+const saved = json.encode(sample.shopping_center())
+
+fn read_edited(before: Str, after: Str) -> Plan {
+  expect saved.contains(before)
+  read_saved(saved.replace(before, after)) else panic("it wasn't mended")
+}
+
+test "a sound plan keeps its ids" {
+  var plan = sample.shopping_center()
+  plan.remove_advertiser(1)
+  expect read_saved(json.encode(plan)) == plan
+}
+
+test "an unlisted rival or a huge count is dropped, and nothing else changes" {
+  (before, after) = each(
+    (`"rivalries":[`, `"rivalries":[[1,24],[24,2],`),
+    (`"next_id":24`, `"next_id":9223372036854775807`),
+  )
+  mended = read_edited(before, after)
+  expect mended.items == sample.shopping_center().items
+  expect mended.advertisers == sample.shopping_center().advertisers
+  for one in 1..=24 {
+    for other in one..=24 {
+      expect mended.are_rivals(one, other) == [(1, 2), (3, 4), (5, 6)].has((one, other))
+    }
+  }
+}
+
+test "advertisers with one name are told apart, and stay rivals" {
+  mended = read_edited("Daily Grind", "bean there")
+  expect mended.advertisers[..2].map(it => it.name) == ["Bean There", "bean there (2)"]
+  expect mended.are_rivals(1, 2)
+}
+
+test "blanks are filled in" {
+  expect read_edited("Bean There", " ").advertisers[0].name == "Unnamed"
+  expect read_edited("Welcome in", "").items[0].title == "Untitled"
+}
+
+test "an item whose advertiser isn't listed stays the center's, and the others keep theirs" {
+  mended = read_edited(`{"id":1,"name":"Bean There","color":"brown"},`, "")
+  expect mended.items[1..3].map(it => mended.owner_name(it)) == ["The center", "Noodle Bar"]
+  expect mended.are_rival_items(mended.items[2], mended.items[7])
+}
