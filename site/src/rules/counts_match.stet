@@ -3,7 +3,7 @@
 import ./clock { seconds_a_day }
 import ./track { Showing, Track }
 
-spec fn shows(track: Track, time: Int, slot: Size, elapsed: Int) -> Bool {
+pub spec fn shows(track: Track, time: Int, slot: Size, elapsed: Int) -> Bool {
   0 <= time <= seconds_a_day
     and track.frame_at(time) is some(frame)
     and frame.slot == slot
@@ -11,22 +11,28 @@ spec fn shows(track: Track, time: Int, slot: Size, elapsed: Int) -> Bool {
 }
 
 // From `start`, the preview shows each second of the item in turn, with nothing in between.
-spec fn plays_through(track: Track, slot: Size, start: Int) -> Bool {
+pub spec fn plays_through(track: Track, slot: Size, start: Int) -> Bool {
   item = track.items.get(slot) else return false
   every time in start..start + item.clip.seconds_kept() { shows(track, time, slot, time - start) }
 }
 
 // The preview shows the item's first second at `start`, but doesn't go straight on to its end.
-spec fn breaks_off(track: Track, slot: Size, start: Int) -> Bool {
+pub spec fn breaks_off(track: Track, slot: Size, start: Int) -> Bool {
   shows(track, start, slot, 0) and not plays_through(track, slot, start)
+}
+
+pub spec fn complete_plays_seen(track: Track, slot: Size) -> Int {
+  range_list(0, seconds_a_day).count(time => plays_through(track, slot, time))
+}
+
+pub spec fn interrupted_plays_seen(track: Track, slot: Size) -> Int {
+  range_list(0, seconds_a_day).count(time => breaks_off(track, slot, time))
 }
 
 pub proof fn counts_match_the_preview(track: Track, slot: Size) {
   require slot < track.items.size
-  claim track.complete_plays(slot)
-    == range_list(0, seconds_a_day).count(time => plays_through(track, slot, time))
-  claim track.interrupted_plays(slot)
-    == range_list(0, seconds_a_day).count(time => breaks_off(track, slot, time))
+  claim track.complete_plays(slot) == complete_plays_seen(track, slot)
+  claim track.interrupted_plays(slot) == interrupted_plays_seen(track, slot)
 
   prove every showing in track.showings { is_judged_as_seen(track, slot, showing) } by {
     judged_as_seen(track, slot, showing)

@@ -25,7 +25,7 @@ fn overlap_of(first: Area, one: Showing, second: Area, other: Showing) -> Overla
   }
 }
 
-spec fn shows(day: Day, side: Side, time: Second) -> Bool {
+pub spec fn shows(day: Day, side: Side, time: Second) -> Bool {
   day.frame_at(side.zone, time) is some(frame) and frame.slot == side.slot
 }
 
@@ -78,7 +78,7 @@ pub fn are_rivals(first: Side, second: Side, day: Day, plan: Plan) -> Bool {
     and plan.are_rival_items(one, other)
 }
 
-spec fn are_declared_rivals(first: Side, second: Side, day: Day, plan: Plan) -> Bool {
+pub spec fn are_declared_rivals(first: Side, second: Side, day: Day, plan: Plan) -> Bool {
   one = day.track(first.zone).items.get(first.slot)?.advertiser else return false
   other = day.track(second.zone).items.get(second.slot)?.advertiser else return false
   plan.are_rivals(one, other)

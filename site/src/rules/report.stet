@@ -1,16 +1,30 @@
 // The rows of the reports, for the page's tables and for spreadsheets.
 import csv
 import fields { Fields }
-import ./clock
+import ./clock { Second }
+import ./counts_match
 import ./day { Day }
 import ./item { Area }
-import ./overlaps { Overlap }
-import ./plan { Color, Plan }
+import ./overlaps { Overlap, Side }
+import ./plan { Color, Plan, house_name }
 
 // How a report names an item.
 pub data Credit { title: Text, advertiser: Text, area: Text, color: Color? }
 
+// The credit has this item's title and area, and its own advertiser's name.
+pub spec fn Credit.names(self, day: Day, plan: Plan, area: Area, slot: Size) -> Bool {
+  item = day.track(area).items.get(slot) else return false
+  @title == item.title
+    and @area == area.label
+    and (item.advertiser is not none or @advertiser == house_name)
+    and every it in plan.advertisers {
+      if it.id == item.advertiser { @advertiser == it.name }
+    }
+}
+
 fn credit(day: Day, plan: Plan, area: Area, slot: Size) -> Credit {
+  claim result.names(day, plan, area, slot)
+
   item = day.track(area).items[slot]
   Credit {
     title: item.title,
@@ -26,19 +40,41 @@ pub data PlayRow { id: Int, item: Credit, complete: Int, interrupted: Int, secon
 
 pub PlayRow is Fields
 
+// There's a row for each item of the playlist, with the counts that you'd get from the preview.
+pub spec fn are_rows_of(rows: [PlayRow], area: Area, day: Day, plan: Plan) -> Bool {
+  track = day.track(area)
+  rows.size == track.items.size and every slot, row in rows {
+    row.id == track.items[slot].id
+      and row.item.names(day, plan, area, slot)
+      and row.complete == counts_match.complete_plays_seen(track, slot)
+      and row.interrupted == counts_match.interrupted_plays_seen(track, slot)
+  }
+}
+
 pub fn plays(day: Day, plan: Plan) -> List<PlayRow> {
+  spec sidebar_row = day.track(:main).items.size
+  spec ticker_row = sidebar_row + day.track(:sidebar).items.size
+  spec takeover_row = ticker_row + day.track(:ticker).items.size
+  claim takeover_row <= result.size
+    and are_rows_of(result[..sidebar_row], :main, day, plan)
+    and are_rows_of(result[sidebar_row..ticker_row], :sidebar, day, plan)
+    and are_rows_of(result[ticker_row..takeover_row], :ticker, day, plan)
+    and are_rows_of(result[takeover_row..], :takeover, day, plan)
+
   Area.all.flat_map(area => plays_in(area, day, plan))
 }
 
 fn plays_in(area: Area, day: Day, plan: Plan) -> List<PlayRow> {
-  claim result.size == day.track(area).items.size
-  claim every slot, row in result {
-    row.id == day.track(area).items[slot].id
-      and row.complete == day.track(area).complete_plays(slot)
-      and row.interrupted == day.track(area).interrupted_plays(slot)
-  }
+  claim are_rows_of(result, area, day, plan)
 
   track = day.track(area)
+  prove every slot in 0..track.items.size {
+    track.complete_plays(slot) == counts_match.complete_plays_seen(track, slot)
+      and track.interrupted_plays(slot) == counts_match.interrupted_plays_seen(track, slot)
+  } by {
+    counts_match.counts_match_the_preview(track, slot)
+  }
+
   List.filled_by(track.items.size, slot => PlayRow {
     id: track.items[slot].id,
     item: credit(day, plan, area, slot),
@@ -55,7 +91,11 @@ pub OverlapRow is Fields
 pub fn overlap_rows(found: [Overlap], day: Day, plan: Plan) -> List<OverlapRow> {
   claim result.size == found.size
   claim every index, row in result {
-    row.start == found[index].start and row.end == found[index].end
+    row.start == found[index].start
+      and row.end == found[index].end
+      and row.seconds == row.end - row.start
+      and row.first.names(day, plan, found[index].first.zone, found[index].first.slot)
+      and row.second.names(day, plan, found[index].second.zone, found[index].second.slot)
   }
 
   found.map(it => OverlapRow {
@@ -65,6 +105,28 @@ pub fn overlap_rows(found: [Overlap], day: Day, plan: Plan) -> List<OverlapRow> 
     first: credit(day, plan, it.first.zone, it.first.slot),
     second: credit(day, plan, it.second.zone, it.second.slot),
   })
+}
+
+// Whenever the preview has rivals in two zones, a row names them both, and covers that time.
+pub proof fn every_rival_overlap_has_a_row(
+  day: Day,
+  plan: Plan,
+  first: Side,
+  second: Side,
+  time: Second,
+) {
+  require Int(first.zone) < Int(second.zone)
+  require overlaps.shows(day, first, time) and overlaps.shows(day, second, time)
+  require overlaps.are_declared_rivals(first, second, day, plan)
+  claim if overlap_rows(overlaps.of_rivals(day, plan), day, plan) returns rows {
+    any row in rows {
+      row.start <= time < row.end
+        and row.first.names(day, plan, first.zone, first.slot)
+        and row.second.names(day, plan, second.zone, second.slot)
+    }
+  }
+
+  overlaps.every_rival_overlap_is_listed(day, plan, first, second, time)
 }
 
 pub data PairRow {

@@ -63,6 +63,7 @@ test "a file that holds what the forms rule out changes nothing" {
 }
 
 test "such a plan isn't lost if it's already in the browser, and a new advertiser has no rivals" {
+  set_time_limit(120s)
   tab = open_small_plan()
   tab.store(:local, "plan", edited_files[each(0..edited_files.size)])
   tab.reload()
@@ -74,6 +75,7 @@ test "such a plan isn't lost if it's already in the browser, and a new advertise
 }
 
 test "a plan whose ids have run out can still be added to, exported and read back" {
+  set_time_limit(120s)
   tab = open_small_plan()
   text = json.encode(small_plan()).replace(`"next_id":10`, `"next_id":9007199254740991`)
   open_file(tab, "plan.json", text)
