@@ -24,6 +24,11 @@ pub fn Day.new(items: [Item], open: Hours) -> Day {
 
   claim every area: Area { result.track(area).lies_within(open.start(), open.end()) }
 
+  claim takeovers.keeps_to_turns(result.track(:takeover), open)
+  claim every minute in open.from..open.to {
+    takeovers.is_on_if_due(result.track(:takeover), open, minute)
+  }
+
   // A zone is never left blank while it has an item that's allowed.
   claim every zone: Area {
     every time in open.start()..open.end() {

@@ -4,7 +4,76 @@ import ./item { Item }
 import ./track { Showing, Track }
 
 // A takeover is due when its hours begin, and then at each repeat until they end.
+pub spec fn falls_due(item: Item, minute: Int, open: Hours) -> Bool {
+  any hours in item.hours {
+    minute < hours.to and match item.takeover.repeat {
+      some(repeat) => minute >= hours.from and (minute - hours.from) % repeat == 0
+      none => minute == max(hours.from, open.from)
+    }
+  }
+}
+
+// Turns go in order of the minute, and then of the list. This is when the turn of the takeover at
+// `slot` comes, if it's due at `minute`: on the minute, or else once those ahead of it are over.
+pub spec fn turn_time(items: [Item], open: Hours, minute: Int, slot: Int) -> Int {
+  require open.from <= minute <= open.to and 0 <= slot <= items.size
+  decreases (minute, slot)
+  claim minute * 60 <= result <= open.end()
+
+  if slot == 0 {
+    if minute == open.from { return open.start() }
+    return max(minute * 60, turn_time(items, open, minute - 1, items.size))
+  }
+
+  ahead = items[slot - 1]
+  start = turn_time(items, open, minute, slot - 1)
+  if takes_its_turn(ahead, open, minute, start) { end_of(ahead, open, start) } else { start }
+}
+
+pub spec fn takes_its_turn(item: Item, open: Hours, minute: Int, time: Int) -> Bool {
+  falls_due(item, minute, open) and 0 <= time < open.end() and item.is_allowed_at(time)
+}
+
+// Only closing time cuts a takeover short.
+pub spec fn end_of(item: Item, open: Hours, start: Int) -> Int {
+  min(start + item.clip.seconds_kept(), open.end())
+}
+
+// Each takeover that's due plays when its turn comes, unless its hours or the screen's have ended.
+pub spec fn has_turn(track: Track, open: Hours, minute: Int, slot: Int) -> Bool {
+  require open.from <= minute <= open.to and 0 <= slot < track.items.size
+
+  start = turn_time(track.items, open, minute, slot)
+  not takes_its_turn(track.items[slot], open, minute, start)
+    or any it in track.showings { it.slot == slot and it.start == start }
+}
+
+// No takeover plays at any other time, and each plays from its first second to its last.
+pub spec fn has_only_turns(track: Track, open: Hours) -> Bool {
+  every it in track.showings {
+    it.played == 0
+      and it.end == end_of(track.items[it.slot], open, it.start)
+      and any minute in open.from..open.to {
+        falls_due(track.items[it.slot], minute, open)
+          and it.start == turn_time(track.items, open, minute, it.slot)
+      }
+  }
+}
+
+pub spec fn keeps_to_turns(track: Track, open: Hours) -> Bool {
+  has_only_turns(track, open) and every minute in open.from..open.to {
+    every slot in 0..track.items.size { has_turn(track, open, minute, slot) }
+  }
+}
+
+// However the turns work out, the zones never have the screen at a moment when a takeover is due.
+pub spec fn is_on_if_due(track: Track, open: Hours, minute: Int) -> Bool {
+  track.is_on(minute * 60) or every item in track.items { not falls_due(item, minute, open) }
+}
+
 fn is_due(item: Item, minute: Int, open: Hours) -> Bool {
+  claim result == falls_due(item, minute, open)
+
   item.hours.any(hours => {
     if not hours.from <= minute < hours.to { return false }
 
@@ -15,6 +84,8 @@ fn is_due(item: Item, minute: Int, open: Hours) -> Bool {
 }
 
 pub fn times_due(item: Item, open: Hours) -> Int {
+  claim result == range_list(open.from, open.to).count(minute => falls_due(item, minute, open))
+
   var count = 0
   for minute in open.from..open.to {
     if is_due(item, minute, open) { count += 1 }
@@ -28,12 +99,35 @@ pub fn times_due(item: Item, open: Hours) -> Int {
 pub fn schedule(items: List<Item>, open: Hours) -> Track {
   claim result.items == items
   claim result.lies_within(open.start(), open.end())
+  claim keeps_to_turns(result, open)
+  claim every minute in open.from..open.to { is_on_if_due(result, open, minute) }
 
   var track = Track(items), free_at = open.start()
   for minute in open.from..open.to {
     invariant track.lies_within(open.start(), free_at) and free_at <= open.end()
+    invariant track.items == items and has_only_turns(track, open)
+    invariant max(minute * 60, free_at) == turn_time(items, open, minute, 0)
+    invariant every time in minute * 60..free_at { track.is_on(time) }
+    invariant every past in open.from..minute { is_on_if_due(track, open, past) }
+    invariant every past in open.from..minute {
+      every slot in 0..items.size { has_turn(track, open, past, slot) }
+    }
 
     for slot, item in items {
+      invariant track.lies_within(open.start(), free_at) and free_at <= open.end()
+      invariant track.items == items and has_only_turns(track, open)
+      invariant max(minute * 60, free_at) == turn_time(items, open, minute, slot)
+      invariant every time in minute * 60..free_at { track.is_on(time) }
+      invariant every past in open.from..minute { is_on_if_due(track, open, past) }
+      invariant every ahead in 0..slot {
+        free_at > minute * 60 or not falls_due(items[ahead], minute, open)
+      }
+
+      invariant every ahead in 0..slot { has_turn(track, open, minute, ahead) }
+      invariant every past in open.from..minute {
+        every other in 0..items.size { has_turn(track, open, past, other) }
+      }
+
       start = max(minute * 60, free_at)
       if is_due(item, minute, open) and start < open.end() and item.is_allowed_at(start) {
         free_at = min(start + item.duration(), open.end())
