@@ -2,6 +2,7 @@
 import ./clock { Hours, Second }
 import ./item { Area, Item }
 import ./loops
+import ./player { Place, Player }
 import ./takeovers
 import ./track { Frame, Track }
 
@@ -15,6 +16,9 @@ pub type Day {
   claim @main.keeps_clear_of(@takeovers)
   claim @sidebar.keeps_clear_of(@takeovers)
   claim @ticker.keeps_clear_of(@takeovers)
+  claim player.would_show(@main, :main, @open, @takeovers)
+  claim player.would_show(@sidebar, :sidebar, @open, @takeovers)
+  claim player.would_show(@ticker, :ticker, @open, @takeovers)
 
 pub fn Day.new(items: [Item], open: Hours) -> Day {
   claim result.open == open
@@ -64,4 +68,17 @@ pub fn Day.frame_at(self, area: Area, time: Int) -> Frame? { @track(area).frame_
 pub proof fn nothing_plays_under_a_takeover(day: Day, zone: Area, time: Second) {
   require zone != :takeover
   claim day.frame_at(:takeover, time) is none or day.frame_at(zone, time) is none
+}
+
+pub spec fn Day.player(self, zone: Area) -> Player {
+  Player { items: @track(zone).items, zone, open: @open, takeovers: @track(:takeover) }
+}
+
+pub proof fn the_preview_is_the_players(day: Day, zone: Area, time: Second) {
+  require zone != :takeover and day.open.has(time)
+  claim match day.frame_at(zone, time) {
+    some(frame) => day.player(zone).shown_at(time)
+      == Place { slot: frame.slot, elapsed: frame.elapsed }
+    none => day.player(zone).shown_at(time) is none
+  }
 }
