@@ -1,0 +1,126 @@
+// What a takeover does to the zones beneath it, as someone who watches the preview would put it.
+// These would be refused if the loop and the plain player shared a mistake. Nothing here runs.
+import ./clock { Second }
+import ./day { Day, the_preview_is_the_players }
+import ./item { Area, Item }
+import ./player { Place }
+import ./track { Frame }
+
+pub spec fn is_covered(day: Day, time: Second) -> Bool { day.frame_at(:takeover, time) is not none }
+
+// The takeover that's on is set to pause this zone.
+pub spec fn is_paused(day: Day, zone: Area, time: Second) -> Bool {
+  day.frame_at(:takeover, time) is some(frame)
+    and not day.track(:takeover).items[frame.slot].takeover.restarts.has(zone)
+}
+
+// One or more takeovers fill the screen from `stop`, and the zones are back at `back`.
+pub spec fn is_break(day: Day, stop: Second, back: Second) -> Bool {
+  day.open.start() <= stop < back < day.open.end()
+    and not is_covered(day, back)
+    and every time in stop..back { is_covered(day, time) }
+}
+
+// A paused item goes on from the second where it stopped. If it had just finished, or its hours
+// have ended, the zone moves on to the start of the next one that's allowed.
+pub proof fn a_paused_zone_goes_on(day: Day, zone: Area, stop: Second, back: Second, last: Frame) {
+  require zone != :takeover and is_break(day, stop, back) and stop > day.open.start()
+  require every time in stop..back { is_paused(day, zone, time) }
+  require day.frame_at(zone, stop - 1) == last
+
+  spec item = day.track(zone).items[last.slot]
+  claim if last.elapsed + 1 < item.clip.seconds_kept() and item.is_allowed_at(back) {
+    day.frame_at(zone, back) == Frame { slot: last.slot, elapsed: last.elapsed + 1 }
+  } else if player.first_allowed(day.track(zone).items, last.slot + 1, back) is some(next) {
+    day.frame_at(zone, back) is some(frame) and frame.slot == next and frame.elapsed == 0
+  } else {
+    day.frame_at(zone, back) is none
+  }
+
+  the_preview_is_the_players(day, zone, stop - 1)
+  passes_over(day.track(zone).items, last.slot, back)
+  the_preview_is_the_players(day, zone, back)
+  place_after_a_break(day, zone, stop, back)
+  the_player_sees_the_takeover(day, zone, stop - 1)
+  the_player_sees_the_takeover(day, zone, back - 1)
+  the_player_sees_the_takeover(day, zone, back)
+  prove day.player(zone).place_at(back)
+    == if last.elapsed + 1 < item.clip.seconds_kept() {
+      Place { slot: last.slot, elapsed: last.elapsed + 1 }
+    } else {
+      Place { slot: last.slot + 1, elapsed: 0 }
+    }
+}
+
+// If any of the takeovers restarts it, a zone begins again with its first item that's allowed.
+pub proof fn a_restarted_zone_goes_to_the_top(day: Day, zone: Area, stop: Second, back: Second) {
+  require zone != :takeover and is_break(day, stop, back)
+  require any time in stop..back { not is_paused(day, zone, time) }
+  claim match day.track(zone).items.find_where(it => it.is_allowed_at(back)) {
+    some(slot) => day.frame_at(zone, back) == Frame { slot, elapsed: 0 }
+    none => day.frame_at(zone, back) is none
+  }
+
+  the_preview_is_the_players(day, zone, back)
+  place_after_a_break(day, zone, stop, back)
+}
+
+// No item is joined partway. The second before it was seen, with nothing but a pause since.
+pub proof fn a_resumed_play_has_an_earlier_part(day: Day, zone: Area, time: Second, frame: Frame) {
+  require zone != :takeover and day.open.has(time)
+  require day.frame_at(zone, time) == frame and frame.elapsed > 0
+  claim any stop in day.open.start() + 1..=time {
+    day.frame_at(zone, stop - 1) == Frame { slot: frame.slot, elapsed: frame.elapsed - 1 }
+      and every since in stop..time { is_paused(day, zone, since) }
+  }
+
+  the_preview_is_the_players(day, zone, time)
+  began = pause_began(day, zone, time)
+  place_after_a_break(day, zone, began, time)
+  prove began > day.open.start()
+  the_player_sees_the_takeover(day, zone, began - 1)
+  the_preview_is_the_players(day, zone, began - 1)
+  prove day.frame_at(zone, began - 1) == Frame { slot: frame.slot, elapsed: frame.elapsed - 1 }
+}
+
+proof fn passes_over(items: [Item], slot: Size, time: Second) {
+  require slot < items.size
+  claim player.first_allowed(items, slot, time)
+    == if items[slot].is_allowed_at(time) {
+      some(slot)
+    } else {
+      player.first_allowed(items, slot + 1, time)
+    }
+}
+
+spec fn pause_began(day: Day, zone: Area, time: Second) -> Second {
+  require day.open.start() <= time
+  decreases time
+  claim day.open.start() <= result <= time
+  claim every since in result..time { is_paused(day, zone, since) }
+  claim result == day.open.start() or not is_paused(day, zone, result - 1)
+
+  if time == day.open.start() or not is_paused(day, zone, time - 1) { return time }
+  pause_began(day, zone, time - 1)
+}
+
+proof fn the_player_sees_the_takeover(day: Day, zone: Area, time: Second) {
+  claim day.track(:takeover).is_on(time) == is_covered(day, time)
+  claim day.player(zone).is_restarted_at(time)
+    == (is_covered(day, time) and not is_paused(day, zone, time))
+}
+
+proof fn place_after_a_break(day: Day, zone: Area, stop: Second, back: Second) {
+  require day.open.start() <= stop <= back and every time in stop..back { is_covered(day, time) }
+  claim day.player(zone).place_at(back)
+    == if every time in stop..back { is_paused(day, zone, time) } {
+      day.player(zone).place_at(stop)
+    } else {
+      Place { slot: 0, elapsed: 0 }
+    }
+
+  if back > stop {
+    place_after_a_break(day, zone, stop, back - 1)
+    the_player_sees_the_takeover(day, zone, back - 1)
+  }
+}
