@@ -1,4 +1,4 @@
-import ./helpers { hours }
+import ./helpers { Sketch, hours, sketched }
 import ./sample
 
 const typed = ItemDraft {
@@ -21,6 +21,11 @@ test "opening an item and saving it changes nothing" {
   }
 
   expect plan == before
+}
+
+test "any trim, hours and repeat come back from the form as they were" (sketch: Sketch) {
+  original = Item { ..sketched([sketch])[0], id: 1, advertiser: none }
+  expect saved(ItemDraft.of(original, Plan())) == original
 }
 
 test "what's typed becomes the item" {

@@ -44,3 +44,10 @@ test "an item whose advertiser isn't listed stays the center's, and the others k
   expect mended.items[1..3].map(it => mended.owner_name(it)) == ["The center", "Noodle Bar"]
   expect mended.are_rival_items(mended.items[2], mended.items[7])
 }
+
+test "any plan can be mended, and keeps its hours, trims and order" (loose: LoosePlan) {
+  mended = mend(loose)
+  expect mended.open == loose.open and mended.advertisers.size == loose.advertisers.size
+  expect mended.items.map(it => (it.area, it.clip, it.hours, it.takeover))
+    == loose.items.map(it => (it.area, it.clip, it.hours, it.takeover))
+}

@@ -1,5 +1,7 @@
 import test_tabs { BrowserTab, css }
 import ../fixture { on_screen, open_plan, open_small_plan }
+import ../rules/helpers { hours, spot }
+import ../rules/item { Item, zones }
 import ../rules/plan { Plan }
 
 with test_tabs
@@ -43,6 +45,28 @@ test "every overlap is listed with its time, which leads to the preview" {
   expect downloaded_lines(tab)[3] == "09:01:55,09:02:20,25,Apples,Ann,Main panel,Boots,Bob,Sidebar"
   tab.click("09:01:55")
   expect tab.value("Time of day") == "09:01:55" and on_screen(tab) == ["Apples", "Boots", "Belts"]
+}
+
+test "overlaps that begin together each get a row, and a download has every page" {
+  var plan = Plan()
+  plan.set_open(hours("9", "10"))
+  shops = ["A", "B", "C"].map(name => plan.find_or_add_advertiser(name))
+  for index, zone in zones {
+    plan.set_rivals(shops[index], shops)
+    plan.add_item(Item { ..spot("Ad", 60, area: zone), advertiser: shops[index] })
+  }
+
+  tab = open_plan(plan)
+  first_page = rows(tab)
+  expect first_page[..3] == [
+    "A Ad · Main panel | B Ad · Sidebar | 09:00:00 | 09:01:00 | 1m",
+    "A Ad · Main panel | C Ad · Ticker | 09:00:00 | 09:01:00 | 1m",
+    "B Ad · Sidebar | C Ad · Ticker | 09:00:00 | 09:01:00 | 1m",
+  ]
+
+  lines = downloaded_lines(tab)
+  expect first_page.size < 180 and lines.size == 180
+  expect lines[179] == "09:59:00,10:00:00,60,Ad,B,Sidebar,Ad,C,Ticker"
 }
 
 test "every pair that shares the screen is summed up, rivals first" {
