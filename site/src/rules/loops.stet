@@ -23,13 +23,9 @@ pub fn schedule(items: List<Item>, zone: Area, open: Hours, takeovers: Track) ->
 
   var track = Track(items), cursor = Cursor {}, from = open.start()
   for index, takeover in takeovers.showings {
-    invariant track.items == items and track.keeps_clear_of(takeovers)
     invariant from == if index == 0 { open.start() } else { takeovers.showings[index - 1].end }
 
-    invariant every time in open.start()..from {
-      takeovers.is_on(time) or track.is_on_if_allowed(time)
-    }
-
+    // The loop keeps step with the plain player, in what it has shown and where it has got to.
     invariant plain.agrees_with(track, from) and cursor.place() == plain.place_at(from)
 
     fill(edit track, edit cursor, from, takeover.start, proof_only(plain))

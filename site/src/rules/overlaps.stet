@@ -119,7 +119,6 @@ pub proof fn every_rival_overlap_is_listed(
   one = day.track(first.zone).showing_at(time) else return
   other = day.track(second.zone).showing_at(time) else return
   prove all(day).has(overlap_of(first.zone, one, second.zone, other))
-  prove of_rivals(day, plan).has(overlap_of(first.zone, one, second.zone, other))
 }
 
 // How long the screen has any of these overlaps on it. They have to be in order of their starts.

@@ -2,7 +2,7 @@
 // These would be refused if the loop and the plain player shared a mistake. Nothing here runs.
 import ./clock { Second }
 import ./day { Day, the_preview_is_the_players }
-import ./item { Area, Item }
+import ./item { Area }
 import ./player { Place }
 import ./track { Frame }
 
@@ -38,18 +38,11 @@ pub proof fn a_paused_zone_goes_on(day: Day, zone: Area, stop: Second, back: Sec
   }
 
   the_preview_is_the_players(day, zone, stop - 1)
-  passes_over(day.track(zone).items, last.slot, back)
   the_preview_is_the_players(day, zone, back)
   place_after_a_break(day, zone, stop, back)
   the_player_sees_the_takeover(day, zone, stop - 1)
   the_player_sees_the_takeover(day, zone, back - 1)
   the_player_sees_the_takeover(day, zone, back)
-  prove day.player(zone).place_at(back)
-    == if last.elapsed + 1 < item.clip.seconds_kept() {
-      Place { slot: last.slot, elapsed: last.elapsed + 1 }
-    } else {
-      Place { slot: last.slot + 1, elapsed: 0 }
-    }
 }
 
 // If any of the takeovers restarts it, a zone begins again with its first item that's allowed.
@@ -77,20 +70,7 @@ pub proof fn a_resumed_play_has_an_earlier_part(day: Day, zone: Area, time: Seco
   the_preview_is_the_players(day, zone, time)
   began = pause_began(day, zone, time)
   place_after_a_break(day, zone, began, time)
-  prove began > day.open.start()
   the_player_sees_the_takeover(day, zone, began - 1)
-  the_preview_is_the_players(day, zone, began - 1)
-  prove day.frame_at(zone, began - 1) == Frame { slot: frame.slot, elapsed: frame.elapsed - 1 }
-}
-
-proof fn passes_over(items: [Item], slot: Size, time: Second) {
-  require slot < items.size
-  claim player.first_allowed(items, slot, time)
-    == if items[slot].is_allowed_at(time) {
-      some(slot)
-    } else {
-      player.first_allowed(items, slot + 1, time)
-    }
 }
 
 spec fn pause_began(day: Day, zone: Area, time: Second) -> Second {

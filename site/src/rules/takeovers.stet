@@ -104,29 +104,19 @@ pub fn schedule(items: List<Item>, open: Hours) -> Track {
 
   var track = Track(items), free_at = open.start()
   for minute in open.from..open.to {
-    invariant track.lies_within(open.start(), free_at) and free_at <= open.end()
     invariant track.items == items and has_only_turns(track, open)
-    invariant max(minute * 60, free_at) == turn_time(items, open, minute, 0)
     invariant every time in minute * 60..free_at { track.is_on(time) }
-    invariant every past in open.from..minute { is_on_if_due(track, open, past) }
-    invariant every past in open.from..minute {
-      every slot in 0..items.size { has_turn(track, open, past, slot) }
-    }
 
     for slot, item in items {
-      invariant track.lies_within(open.start(), free_at) and free_at <= open.end()
-      invariant track.items == items and has_only_turns(track, open)
+      // `free_at` is all that the loop needs to remember of the turns that are ahead of this one.
       invariant max(minute * 60, free_at) == turn_time(items, open, minute, slot)
+      invariant track.items == items and has_only_turns(track, open)
       invariant every time in minute * 60..free_at { track.is_on(time) }
-      invariant every past in open.from..minute { is_on_if_due(track, open, past) }
       invariant every ahead in 0..slot {
         free_at > minute * 60 or not falls_due(items[ahead], minute, open)
       }
 
       invariant every ahead in 0..slot { has_turn(track, open, minute, ahead) }
-      invariant every past in open.from..minute {
-        every other in 0..items.size { has_turn(track, open, past, other) }
-      }
 
       start = max(minute * 60, free_at)
       if is_due(item, minute, open) and start < open.end() and item.is_allowed_at(start) {
