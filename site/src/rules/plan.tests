@@ -58,6 +58,7 @@ test "a plan is refused if it holds what the forms rule out" {
     (`"advertiser":2`, `"advertiser":6`),
     (`"Bob"`, `" aNN"`),
     (`"Bob"`, `"\u00a0"`),
+    (`"Bob"`, `"\ufeff"`),
     (`"title":"C"`, `"title":" "`),
     (`"next_id":6`, `"next_id":9007199254740992`),
   )

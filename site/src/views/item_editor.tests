@@ -109,11 +109,24 @@ test "saving each item as it stands leaves the plan as it was" {
   expect exported_plan(tab) == small_plan()
 }
 
-test "an advertiser that's only a no-break space is the center" {
+test "an advertiser whose name is invisible is the center" {
   tab = open_small_plan()
   tab.click("Edit Map")
-  tab.type("Advertiser", "\u{a0}")
+  tab.type("Advertiser", "\u{a0}\u{feff}")
   expect not tab.is_visible("New, with no rivals yet")
   tab.click("Save")
   expect exported_plan(tab) == small_plan()
+}
+
+test "the form shows which zones a takeover restarts, and a restart can become a pause" {
+  tab = open_small_plan()
+  tab.click("Edit Sale")
+  pressed = css("dialog .segmented [aria-pressed=true]")
+  expect tab.texts(pressed) == ["Pause", "Restart", "Pause"]
+  tab.click("Pause Sidebar")
+  tab.click("Restart Ticker")
+  expect tab.texts(pressed) == ["Pause", "Pause", "Restart"]
+  tab.click("Save")
+  expect on_screen_at(tab, "9:01:30") == ["Map", "Boots", "Belts"]
+  expect tab.texts(css(".timecode")) == ["clip at 20s", "clip at 35s", "clip at 0s"]
 }

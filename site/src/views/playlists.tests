@@ -45,3 +45,25 @@ test "an item can be dragged to another zone" {
   expect tab.texts(css("#playlist-main strong")) == ["Belts", "Apples", "Map"]
   expect on_screen(tab) == ["Belts", "Cakes"]
 }
+
+test "an item lands in the zone where it's dropped, with its trim" {
+  tab = open_small_plan()
+  tab.resize(1400, 1000)
+  tab.point_at(css("#playlist-main li:first-child .about"), 20.0, 10.0)
+  tab.pointer_down()
+  tab.point_at(css("#playlist-sidebar"), 100.0, 50.0)
+
+  // The list moves up as the dragged row leaves the one above it, so aim at its top again.
+  ticker = css("#playlist-ticker ul")
+  top = tab.bounding_box(ticker).y
+  tab.point_at(ticker, 100.0, 2.0)
+  expect tab.bounding_box(ticker).y < top
+  tab.point_at(ticker, 100.0, 2.0)
+  tab.pointer_up()
+  expect tab.texts(css("#playlist-main strong")) == ["Map"]
+  expect tab.texts(css("#playlist-ticker small")) == ["40s of 1m · All day", "50s · 09:00–09:02"]
+}
+
+test "a takeover's row says how often it repeats" {
+  expect open_tab("/").texts(css("#playlist-takeover small"))[0] == "30s every 30m · 10:00–20:00"
+}

@@ -100,3 +100,14 @@ test "empty reports say why" {
   tab.click("Shown together")
   expect tab.is_visible("No two items share the screen.")
 }
+
+test "each column has its own heading" {
+  tab = open_small_plan()
+  headings = css(".reports thead th")
+  expect tab.texts(headings) == ["Advertiser", "Rival", "From", "Until", "Length"]
+  tab.click("Play report")
+  expect tab.texts(headings)
+    == ["Item", "Advertiser", "Shown in", "Complete", "Interrupted", "Time on screen"]
+  tab.click("Shown together")
+  expect tab.texts(headings) == ["Item", "Shown with", "First at", "Times", "Time together"]
+}
