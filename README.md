@@ -24,20 +24,38 @@ It plans a day, and doesn't play real media: each item is drawn as a poster from
 
 ## The rules that it keeps
 
-These are proved for every plan, about the code in site/src/rules.
+These are proved for every plan, about the code in site/src/rules. "The preview" here is the function that says which item is on, and how far into its play.
+
+**What plays**
 
 - **No item starts outside its allowed hours,** or resumes outside them after a pause. That goes for takeovers too (track.stet).
+- A whole play shows each second that the trim keeps, in order, and none that it cuts (item.stet).
+- A takeover that's due plays when its turn comes, unless its hours or the screen's have ended by then. It plays at no other time, and only closing time cuts it short (takeovers.stet).
+- Each zone shows what a plain second-by-second player would, going round its playlist in order (player.stet).
+- A paused item goes on from the second where it stopped, if it's still allowed. A restarted zone begins again with its first item that's allowed. No item is joined partway: the second before was seen, with nothing but a pause since (pauses.stet).
+- Nothing plays under a takeover or while the screen is off. At other times, a zone is never blank while one of its items is allowed (day.stet).
+
+**What's reported**
+
 - **Only uninterrupted showings are complete plays, and the counts match the preview.** An item's complete plays equal the number of times that the preview shows each of its seconds in a row. Its interrupted plays equal the number of times that the preview shows its first second and doesn't go straight on to its last (counts_match.stet).
 - **Every overlap between declared rivals is listed with its time.** If the preview has rivals in two zones at some second, the list has those two items at that second. The list is in order of time, and has no false alarms (overlaps.stet).
-- Nothing plays under a takeover or while the screen is off. At other times, a zone is never blank while one of its items is allowed (day.stet).
-- A rivalry goes both ways, whichever side declares or withdraws it (plan.stet).
+- The play report has one row for each item, with those counts. The overlap report has one for each overlap, with its times. Each row has the right items' titles, advertisers and zones (report.stet).
 
-In those proofs, "the preview" is the function that says which item is on, and how far into its play. **The rest is only tested:**
+**What an edit does**
 
-- The order of the loops, what pausing and restarting do, and when takeovers play. These are compared with a plain second-by-second player on generated plans, as well as with examples.
+- Adding, saving, moving or deleting an item leaves the other items' hours, trims and order as they were, and the rivalries too. A moved item changes only its place. Deleting an advertiser takes just its own items and rivalries, and renaming or recoloring one changes nothing else (plan.stet).
+- The form takes each cut off the right end of the clip, and gives the item to the advertiser that was named. A form that's refused changes nothing (item_draft.stet).
+- A rivalry goes both ways, whichever side declares or withdraws it. A new advertiser has no rivals and no items (plan.stet).
+- Every edit leaves a *sound* plan. No two items share an id, no two advertisers share an id or a name, no name or title is blank, every rival and every item's advertiser is listed, and the count of ids is in range. A sound plan reads back from JSON as it was written (plan.stet).
+
+**These are checked at run time:** that a plan from a file or from the browser's storage is sound, and that code doesn't try to add a blank title, a blank name or an unlisted advertiser's item. The proofs are about calls that return, so they don't rule out a panic.
+
+**The rest is only tested:**
+
+- Reading numbers, hours and repeats from what's typed, that a good form or a good new name is accepted, and which names count as blank or as the same.
 - That an overlap is listed just once, the totals of time, the "Shown together" report and the warnings.
-- Reading a trim and hours from the form, saving, files and Undo.
-- All that the page draws and downloads. Page tests read the preview, the timeline, the summary and the tables back, and compare them with a day that was worked out by hand (site/src/fixture.tests).
+- Saving, files, Undo, and mending an unsound plan.
+- That each control calls the right rule with the right values, and all that the page draws and downloads, including the CSV text. Page tests read the preview, the timeline, the summary and the tables back, and compare them with a day that was worked out by hand (site/src/fixture.tests).
 
 ## Where the brief was silent
 
@@ -47,6 +65,8 @@ In those proofs, "the preview" is the function that says which item is on, and h
 - A takeover is due when each stretch of its hours begins, and then at each repeat. If another is on, it waits, and is missed if its hours end first. Those that are due together go in the order of their list. One that doesn't repeat also waits for the screen to turn on.
 - Hours are whole minutes on the 24-hour clock, and leave out their end. There's one day, from midnight to midnight, so an item's hours that cross midnight are entered in two parts, and the screen's own can't cross it.
 - An overlap is one pair of showings, so when either item starts a new play, that's a new overlap.
+- A file whose plan isn't sound is refused, and nothing changes. One whose words are longer than the forms take is accepted, since no rule depends on their length.
+- An unsound plan that's already in the browser is mended, so that it isn't lost. Unlisted rivals are dropped, an unlisted advertiser's items become the center's, a repeated name becomes "Bob (2)", and a blank becomes "Untitled" or "Unnamed".
 
 ## The code
 

@@ -21,7 +21,7 @@ pub fn Advertiser.is_called(self, typed: Str) -> Bool {
 // Other programs that read JSON round a number that's larger than this.
 const id_limit = (1 << 53) - 1
 
-// The forms' test, which unlike Str.is_blank lets a zero-width space through. Saved plans may have one.
+// Unlike Str.is_blank, this lets a zero-width space through, as the forms always have.
 pub fn is_blank(text: Str) -> Bool { unicode.trim(text).is_empty() }
 
 pub fn is_listed(id: Int, advertisers: [Advertiser]) -> Bool { advertisers.any(it => it.id == id) }
