@@ -2,6 +2,7 @@ import widgets/dialog
 import widgets/tabs
 import widgets/toasts
 import widgets/tooltips
+import ./document
 import ./views/advertisers { Advertisers }
 import ./views/help { Help }
 import ./views/item_editor { ItemEditor }
@@ -12,6 +13,9 @@ import ./views/summary { Summary }
 import ./views/timeline { Timeline }
 import ./views/toolbar { Toolbar }
 import ./views/transport { Transport }
+
+// No control can go around the one function that looks for another tab's work before it saves.
+claim never uses Storage.set except [document.store]
 
 view Page() {
   <div class="dark" on.keydown={help.hear_key(event)}>

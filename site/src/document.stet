@@ -1,6 +1,7 @@
 // The plan that's being edited, and the day that follows from it.
 import storage
 import extra/undo { History }
+import widgets/toasts
 import ./rules/day { Day }
 import ./rules/loose_plan
 import ./rules/overlaps
@@ -25,19 +26,34 @@ pub live is_unreadable = @saved.is_unreadable
 pub live can_undo = @history.can_undo()
 pub live can_redo = @history.can_redo()
 
+// Whether the saved plan is still the one that the manager saw. If it isn't, he's told.
+pub fn is_still(take seen: Plan) -> Bool {
+  @saved.read_again()
+  if @plan == seen { return true }
+  toasts.show("Another tab has changed the plan. Look it over, and try again.", kind: :warning)
+  false
+}
+
+fn store(next: Plan) {
+  // Nothing is saved without first looking for another tab's work.
+  claim before Storage.set { last is_still returned true }
+
+  @saved.set(next)
+}
+
 // Every edit comes through here, and is saved as one step that can be undone.
 pub fn change(make_change: fn(edit Plan)) {
   var next = copy @plan
   @history.change(edit next, make_change)
-  @saved.set(next)
+  store(next)
 }
 
 pub fn undo_change() {
   var next = copy @plan
-  if @history.undo(edit next) { @saved.set(next) }
+  if @history.undo(edit next) { store(next) }
 }
 
 pub fn redo_change() {
   var next = copy @plan
-  if @history.redo(edit next) { @saved.set(next) }
+  if @history.redo(edit next) { store(next) }
 }

@@ -1,6 +1,6 @@
 import json
-import test_tabs { BrowserTab, css }
-import ./fixture { open_small_plan, small_plan }
+import test_tabs { BrowserTab, css, role }
+import ./fixture { enter, open_small_plan, small_plan }
 import ./rules/helpers { spot }
 
 with test_tabs
@@ -33,4 +33,39 @@ test "a tab catches up when it's shown again" {
   miss_a_save(tab)
   tab.show()
   expect main_titles(tab) == ["Apples", "Map", "Theirs"]
+}
+
+type Control = undo | redo | delete | move | form | hours | name | color | rivals | new_plan
+
+fn use(tab: BrowserTab, control: Control) {
+  if control is :name | :color | :rivals { tab.click("Advertisers and rivals") }
+  match control {
+    :undo => tab.click("Undo")
+    :redo => tab.click("Redo")
+    :delete => tab.click("Delete Map")
+    :move => for pressed in ["space", "right", "space"] { tab.press_in("Move Map", pressed) }
+    :form => for target in ["Edit Map", "gift", "Save"] { tab.click(target) }
+    :hours => {
+      tab.click("Screen on 09:00–09:03")
+      enter(tab, "Turns off at", "10")
+    }
+    :name => enter(tab, "Name of Ann", "Anna")
+    :color => {
+      tab.click("Color of Ann")
+      tab.click(role(:option, "teal"))
+    }
+    :rivals => tab.press_in("Rivals of Ann", "backspace")
+    :new_plan => for target in ["New", "Empty plan"] { tab.click(target) }
+  }
+}
+
+test "no control changes a plan that the manager hasn't seen" {
+  set_time_limit(5m)
+  tab = open_small_plan()
+  for target in ["Delete Cakes", "Delete Boots", "Undo"] { tab.click(target) }
+  miss_a_save(tab)
+  use(tab, Control.all[each(0..Control.all.size)])
+  expect tab.stored(:local, "plan") == json.encode(their_plan())
+  expect tab.is_visible("Another tab has changed the plan. Look it over, and try again.")
+  expect tab.is_disabled("Undo") and tab.is_disabled("Redo")
 }
