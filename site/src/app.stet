@@ -14,8 +14,8 @@ import ./views/timeline { Timeline }
 import ./views/toolbar { Toolbar }
 import ./views/transport { Transport }
 
-// No control can go around the one function that looks for another tab's work before it saves.
-claim never uses Storage.set except [document.store]
+// Nothing is saved without first looking for another tab's work.
+claim before Storage.set { document.is_still returned true }
 
 view Page() {
   <div class="dark" on.keydown={help.hear_key(event)}>

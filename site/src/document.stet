@@ -26,6 +26,14 @@ pub live is_unreadable = @saved.is_unreadable
 pub live can_undo = @history.can_undo()
 pub live can_redo = @history.can_redo()
 
+// A tab that's frozen, or in the back/forward cache, doesn't hear what another saves.
+task catch_up {
+  loop {
+    await Window.wait_for(["visibilitychange", "pageshow"])
+    @saved.read_again()
+  }
+}
+
 // Whether the saved plan is still the one that the manager saw. If it isn't, he's told.
 pub fn is_still(take seen: Plan) -> Bool {
   @saved.read_again()
@@ -34,15 +42,15 @@ pub fn is_still(take seen: Plan) -> Bool {
   false
 }
 
-fn store(next: Plan) {
-  // Nothing is saved without first looking for another tab's work.
-  claim before Storage.set { last is_still returned true }
-
+fn store(next: Plan) -> ignorable Bool {
+  if not is_still(@plan) { return false }
   @saved.set(next)
+  true
 }
 
-// Every edit comes through here, and is saved as one step that can be undone.
-pub fn change(make_change: fn(edit Plan)) {
+// Every edit comes through here, and is saved as one step that can be undone. It's dropped, and
+// this returns false, if it was made to a plan that another tab has changed since.
+pub fn change(make_change: fn(edit Plan)) -> ignorable Bool {
   var next = copy @plan
   @history.change(edit next, make_change)
   store(next)

@@ -30,8 +30,7 @@ view NewAdvertiser() {
 
   fn add() {
     typed = copy @name
-    document.change(plan => _ = plan.find_or_add_advertiser(typed))
-    @name = ""
+    if document.change(plan => _ = plan.find_or_add_advertiser(typed)) { @name = "" }
   }
 
   <form on.submit={add()}>

@@ -36,8 +36,7 @@ view Form(first: ItemDraft) {
   fn save(outcome: Outcome) {
     @has_tried = true
     :saved(changed, _) = outcome else return
-    document.change(plan => plan = copy changed)
-    @editing = none
+    if document.change(plan => plan = copy changed) { @editing = none }
   }
 
   <dialog.AlertDialog class="editor" aria-label={@heading} on.close={@editing = none}>

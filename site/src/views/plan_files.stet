@@ -12,7 +12,7 @@ import ../rules/sample
 
 fn replace_plan(next: Plan) {
   if next == document.plan { return toasts.show("That's the plan you already have.") }
-  document.change(plan => plan = copy next)
+  if not document.change(plan => plan = copy next) { return }
   toasts.show("The plan was replaced. Undo brings back the old one.")
 }
 

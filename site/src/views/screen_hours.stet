@@ -20,8 +20,7 @@ view HoursForm() {
 
   fn save() {
     open = @hours else return
-    document.change(plan => plan.set_open(open))
-    menus.close_popover()
+    if document.change(plan => plan.set_open(open)) { menus.close_popover() }
   }
 
   <form on.submit={save()}>
