@@ -1,5 +1,8 @@
 import test_tabs { css, open_tab }
-import ../fixture { exported_plan, on_screen_at, open_small_plan, small_plan }
+import ../fixture {
+  exported_plan, on_screen_at, open_small_plan, save_in_another_tab, saved_plan, small_plan,
+}
+import ../rules/helpers { hours }
 
 with test_tabs
 
@@ -129,4 +132,36 @@ test "the form shows which zones a takeover restarts, and a restart can become a
   tab.click("Save")
   expect on_screen_at(tab, "9:01:30") == ["Map", "Boots", "Belts"]
   expect tab.texts(css(".timecode")) == ["clip at 20s", "clip at 35s", "clip at 0s"]
+}
+
+test "a form doesn't save over an item of a plan that another tab has opened" {
+  set_time_limit(120s)
+  tab = open_tab("/")
+  tab.click("Edit Welcome in")
+  save_in_another_tab(tab, small_plan())  // Its Sale has the same id.
+  tab.click("Save")
+  expect saved_plan(tab) == small_plan()
+}
+
+test "a form doesn't put back hours that another tab has changed" {
+  set_time_limit(120s)
+  tab = open_small_plan()
+  tab.click("Edit Belts")
+  tab.type("Title", "Straps")
+  var theirs = small_plan()
+  theirs.save_item(Item { ..theirs.items[4], hours: [hours("9", "9:01")] })
+  save_in_another_tab(tab, theirs)
+  tab.click("Save")
+  expect saved_plan(tab) == theirs
+}
+
+test "a form doesn't take an item from an advertiser that another tab has renamed" {
+  set_time_limit(120s)
+  tab = open_small_plan()
+  tab.click("Edit Apples")
+  var theirs = small_plan()
+  expect theirs.rename_advertiser(1, "Anna")
+  save_in_another_tab(tab, theirs)
+  tab.click("Save")
+  expect tab.texts(css(".verdict strong")) == ["4 rival overlaps"]
 }
