@@ -45,7 +45,9 @@ pub fn open_plan(plan: Plan) -> BrowserTab {
 
 pub fn open_small_plan() -> BrowserTab { open_plan(small_plan()) }
 
-pub fn save_in_another_tab(tab: BrowserTab, plan: Plan) { tab.store(:local, "plan", json.encode(plan)) }
+pub fn save_in_another_tab(tab: BrowserTab, plan: Plan) {
+  tab.store(:local, "plan", json.encode(plan))
+}
 
 pub fn saved_plan(tab: BrowserTab) -> Plan {
   json.decode<Plan>(tab.stored(:local, "plan") else panic("nothing was saved"))

@@ -10,8 +10,11 @@ pub fn TypedHours.of(hours: Hours) -> TypedHours {
   TypedHours { from: clock.minute_text(hours.from), to: clock.minute_text(hours.to) }
 }
 
+// An item and its advertiser's name, as they were when its form was opened.
+pub data Original { item: Item, owner: Text }
+
 pub data ItemDraft {
-  id: Int? = none,  // A new item has none.
+  original: Original? = none,  // A new item has none.
   area: Area,
   title: Text = "",
   detail: Text = "",
@@ -41,7 +44,7 @@ pub fn ItemDraft.blank(area: Area, plan: Plan) -> ItemDraft {
 pub fn ItemDraft.of(item: Item, plan: Plan) -> ItemDraft {
   is_all_day = item.hours == [all_day]
   ItemDraft {
-    id: item.id,
+    original: Original { item, owner: plan.owner_name(item) },
     area: item.area,
     title: item.title,
     detail: item.detail,
@@ -121,6 +124,12 @@ pub spec fn ItemDraft.describes(self, item: Item, plan: Plan) -> Bool {
     and item.takeover == takeover
 }
 
+pub spec fn ItemDraft.was_opened_on(self, item: Item, plan: Plan) -> Bool {
+  @original is some(seen) and seen.item == item and every it in plan.advertisers {
+    if it.id == item.advertiser { it.name == seen.owner }
+  }
+}
+
 // Returns the item's id. An advertiser whose name is new is added to the plan too.
 pub fn ItemDraft.save_in(self, edit plan: Plan) -> Int fails Mistake {
   claim if fails { identical(plan, old plan) }
@@ -132,9 +141,12 @@ pub fn ItemDraft.save_in(self, edit plan: Plan) -> Int fails Mistake {
 
   claim every index, it in old plan.items {
     if succeeds {
-      (it.id == result) == (it.id == @id) and plan.items.get(index)?.id == it.id
+      (it.id == result) == (it.id == @original?.item.id) and plan.items.get(index)?.id == it.id
     }
   }
+
+  // A save replaces only what the form showed, whatever has happened to the plan since.
+  claim every it in old plan.items { plan.items.has(it) or @was_opened_on(it, old plan) }
 
   // The rest of the plan is as it was.
   claim if succeeds {
@@ -167,5 +179,6 @@ pub fn ItemDraft.save_in(self, edit plan: Plan) -> Int fails Mistake {
     takeover,
   }
 
-  if @id is some(id) { plan.save_item(Item { ..item, id }) } else { plan.add_item(item) }
+  seen = @original else return plan.add_item(item)
+  plan.save_item(Item { ..item, id: seen.item.id })
 }

@@ -31,7 +31,7 @@ view Form(first: ItemDraft) {
   var draft = first
   var has_tried = false
   live outcome = try_saving(@draft)
-  live heading = if first.id is none { "New item" } else { "Edit item" }
+  live heading = if first.original is none { "New item" } else { "Edit item" }
 
   fn save(outcome: Outcome) {
     @has_tried = true
@@ -64,8 +64,8 @@ view Form(first: ItemDraft) {
           }
         </p>
         <button type="button" class="ghost" on.click={@editing = none}>"Cancel"</button>
-        if first.id is not none {
-          <button type="button" on.click={save(try_saving(ItemDraft { ..@draft, id: none }))}>
+        if first.original is not none {
+          <button type="button" on.click={save(try_saving(ItemDraft { ..@draft, original: none }))}>
             "Save as a copy"
           </button>
         }
