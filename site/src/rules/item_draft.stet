@@ -35,6 +35,7 @@ pub table Mistake | message: Str {
   trim            | "Cut whole seconds, and leave at least one to play."
   hours           | "Write hours like 09:00 to 17:30. If they cross midnight, add them in two parts."
   repeat          | "Repeat every 1 to 1440 minutes, or leave that blank to play once."
+  outdated        | "Another tab has changed this item or its advertiser. Open it again, or save a copy."
 }
 
 pub fn ItemDraft.blank(area: Area, plan: Plan) -> ItemDraft {
@@ -130,6 +131,14 @@ pub spec fn ItemDraft.was_opened_on(self, item: Item, plan: Plan) -> Bool {
   }
 }
 
+fn ItemDraft.is_outdated(self, plan: Plan) -> Bool {
+  claim result == plan.items.any(it => it.id == @original?.item.id and not @was_opened_on(it, plan))
+
+  seen = @original else return false
+  item = plan.items.first_where(it => it.id == seen.item.id) else return false
+  item != seen.item or (plan.advertiser_of(item) is some(owner) and owner.name != seen.owner)
+}
+
 // Returns the item's id. An advertiser whose name is new is added to the plan too.
 pub fn ItemDraft.save_in(self, edit plan: Plan) -> Int fails Mistake {
   claim if fails { identical(plan, old plan) }
@@ -164,6 +173,7 @@ pub fn ItemDraft.save_in(self, edit plan: Plan) -> Int fails Mistake {
   title = unicode.trim(@title)
   if is_blank(title) { fail Mistake.title }
   (clip, hours, takeover) = (@clip(), @allowed_hours(), @takeover())
+  if @is_outdated(plan) { fail Mistake.outdated }
 
   name = unicode.trim(@advertiser)
   advertiser = if is_blank(name) { none } else { some(plan.find_or_add_advertiser(name)) }

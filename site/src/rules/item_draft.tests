@@ -53,3 +53,12 @@ test "a field that's hidden can't stop a save" {
   expect saved(ItemDraft { ..typed, repeat: "x", hours: [TypedHours { from: "", to: "" }] }).hours
     == [all_day]
 }
+
+test "an item that was deleted while its form was open is added again" {
+  var plan = sample.shopping_center()
+  item = copy plan.items[1]
+  draft = ItemDraft.of(item, plan)
+  plan.remove_item(item.id)
+  id = draft.save_in(edit plan)
+  expect plan.items.last() == Item { ..item, id }
+}

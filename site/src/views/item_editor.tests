@@ -153,6 +153,11 @@ test "a form doesn't put back hours that another tab has changed" {
   save_in_another_tab(tab, theirs)
   tab.click("Save")
   expect saved_plan(tab) == theirs
+  expect tab.has_text(css(".outcome [role=alert]"), "Another tab has changed this item")
+
+  // What was typed here can still be kept.
+  tab.click("Save as a copy")
+  expect tab.texts(css("#playlist-ticker strong")) == ["Belts", "Straps"]
 }
 
 test "a form doesn't take an item from an advertiser that another tab has renamed" {
