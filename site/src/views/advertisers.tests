@@ -1,7 +1,10 @@
 import test_tabs { BrowserTab, css, role }
 import ../fixture {
-  enter, exported_plan, on_screen, open_plan, open_small_plan, small_plan, style_of,
+  enter, exported_plan, on_screen, open_plan, open_small_plan, save_in_another_tab, saved_plan,
+  small_plan, style_of,
 }
+import ../rules/helpers { spot }
+import ../rules/item { Item }
 
 with test_tabs
 
@@ -63,4 +66,16 @@ test "deleting an advertiser leaves the other items and rivalries as they were" 
   after = exported_plan(tab)
   expect after.items == [0, 1, 2, 5].map(index => before.items[index])
   expect after.are_rivals(ann, cat) and not after.are_rivals(bob, cat)
+}
+
+test "deleting an advertiser takes no more than was agreed to" {
+  set_time_limit(120s)
+  tab = open_advertisers()
+  tab.click("Delete Bob")
+  var theirs = small_plan()
+  theirs.add_item(Item { ..spot("Bags", 10), advertiser: 2 })
+  save_in_another_tab(tab, theirs)
+  expect tab.is_visible("Delete Bob and its 2 items?")
+  tab.click("Delete")
+  expect saved_plan(tab) == theirs
 }

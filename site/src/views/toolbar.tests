@@ -1,6 +1,10 @@
 import json
 import test_tabs { BrowserTab, css }
-import ../fixture { enter, exported_plan, on_screen, on_screen_at, open_small_plan, small_plan }
+import ../fixture {
+  enter, exported_plan, on_screen, on_screen_at, open_small_plan, save_in_another_tab, saved_plan,
+  small_plan,
+}
+import ../rules/helpers { hours }
 
 with test_tabs
 
@@ -18,6 +22,17 @@ test "new screen hours restart the loops, and bring the playhead inside them" {
   expect tab.is_visible("Screen on 10:00–24:00") and tab.value("Time of day") == "10:00:00"
   expect on_screen(tab) == ["Apples", "Cakes"]
   expect on_screen_at(tab, "23:59:59") == ["Map", "Boots"]
+}
+
+test "the form for the screen's hours doesn't put back a time that has changed" {
+  set_time_limit(120s)
+  tab = open_small_plan()
+  tab.click("Screen on 09:00–09:03")
+  var theirs = small_plan()
+  theirs.set_open(hours("8", "9:03"))
+  save_in_another_tab(tab, theirs)
+  enter(tab, "Turns off at", "10")
+  expect saved_plan(tab).open == hours("8", "10")
 }
 
 test "an exported plan can be opened again" {
