@@ -1,6 +1,6 @@
 import json
-import test_tabs { BrowserTab, css, role }
-import ./fixture { enter, open_small_plan, small_plan }
+import test_tabs { BrowserTab, css, open_tab, role }
+import ./fixture { enter, open_small_plan, save_in_another_tab, saved_plan, small_plan }
 import ./rules/helpers { spot }
 
 with test_tabs
@@ -68,4 +68,20 @@ test "no control changes a plan that the manager hasn't seen" {
   expect tab.stored(:local, "plan") == json.encode(their_plan())
   expect tab.is_visible("Another tab has changed the plan. Look it over, and try again.")
   expect tab.is_disabled("Undo") and tab.is_disabled("Redo")
+}
+
+// These two plans use the same ids for different things, and have different hours.
+test "nothing that was opened on one plan changes another" {
+  set_time_limit(120s)
+  (part, opener, answer) = each(
+    ("Playlists", "Edit Welcome in", "Save"),
+    ("Playlists", "Screen on 09:00–21:00", "Set hours"),
+    ("Advertisers and rivals", "Delete Daily Grind", "Delete"),
+  )
+  tab = open_tab("/")
+  tab.click(part)
+  tab.click(opener)
+  save_in_another_tab(tab, small_plan())
+  tab.click(answer)
+  expect saved_plan(tab) == small_plan()
 }
