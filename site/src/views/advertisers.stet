@@ -58,9 +58,11 @@ fn rename(id: Int, name: Str) {
 action delete(advertiser: Advertiser) {
   skip if running
 
-  count = document.plan.items.count(item => item.advertiser == advertiser.id)
+  seen = copy document.plan
+  count = seen.items.count(item => item.advertiser == advertiser.id)
   question = "Delete {advertiser.name} and its {count.with_noun("item", "items")}?"
-  if count == 0 or await dialog.confirm(question, accept: "Delete", is_destructive: true) {
+  is_agreed = count == 0 or await dialog.confirm(question, accept: "Delete", is_destructive: true)
+  if is_agreed and document.is_still(seen) {
     document.change(plan => plan.remove_advertiser(advertiser.id))
   }
 }

@@ -10,7 +10,7 @@ pub view ScreenHours() {
     view label() {
       <Icon name={icons.clock}/>"Screen on {document.plan.open.label()}"
     }
-    <HoursForm/>
+    <HoursForm key={document.plan.open}/>
   </menus.Popover>
 }
 
