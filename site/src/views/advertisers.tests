@@ -79,3 +79,10 @@ test "deleting an advertiser takes no more than was agreed to" {
   tab.click("Delete")
   expect saved_plan(tab) == theirs
 }
+
+test "no advertiser can have the name of the center's own messages" {
+  tab = open_advertisers()
+  tab.type("New advertiser", "The center")
+  expect tab.is_disabled("Add advertiser")
+  expect tab.is_visible("That name is kept for the center's own messages.")
+}

@@ -170,3 +170,11 @@ test "a form doesn't take an item from an advertiser that another tab has rename
   tab.click("Save")
   expect tab.texts(css(".verdict strong")) == ["4 rival overlaps"]
 }
+
+test "a second space in an advertiser's name doesn't hide its overlaps" {
+  tab = open_tab("/")
+  tab.click("Edit Morning roast")
+  tab.type("Advertiser", "Bean  There")
+  tab.click("Save")
+  expect tab.texts(css(".verdict strong")) == ["70 rival overlaps"]
+}
