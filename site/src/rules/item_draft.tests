@@ -62,3 +62,45 @@ test "an item that was deleted while its form was open is added again" {
   id = draft.save_in(edit plan)
   expect plan.items.last() == Item { ..item, id }
 }
+
+// What typing or pasting can put into a name without changing how it's drawn.
+table Unseen       | text: Str  | is_space: Bool {
+  space            | " "        | true
+  no_break_space   | "\u{a0}"   | true
+  tab              | "\t"       | true
+  zero_width_space | "\u{200b}" | false
+  direction_mark   | "\u{200e}" | false
+  soft_hyphen      | "\u{ad}"   | false
+  byte_order_mark  | "\u{feff}" | false
+}
+
+fn disguised(name: Str, extras: [(u8, Unseen)]) -> Text {
+  var text = ""
+  for at in 0..=name.size {
+    is_between_words = at == 0 or at == name.size or name[at] == ' '
+    for (place, extra) in extras {
+      if Int(place) % (name.size + 1) == at and (is_between_words or not extra.is_space) {
+        text += extra.text
+      }
+    }
+
+    text += name[at..min(at + 1, name.size)]
+  }
+
+  text
+}
+
+test "a name means whoever it looks like, wherever it's typed" (extras: List<(u8, Unseen)>) {
+  var plan = sample.shopping_center()
+  (name, owner) =
+    each(("Bean There", some(1)), ("STRIDE", some(5)), ("the center", none), ("", none))
+  advertiser = disguised(name, extras)
+  _ = ItemDraft { ..typed, advertiser }.save_in(edit plan)
+  expect plan.items[plan.items.size - 1].advertiser == owner
+  expect not plan.rename_advertiser(2, advertiser)
+  expect plan.advertisers == sample.shopping_center().advertisers
+}
+
+test "a title that can't be seen is no title" (extras: List<(u8, Unseen)>) {
+  expect saved(ItemDraft { ..typed, title: disguised("", extras) }) fails Mistake.title
+}
