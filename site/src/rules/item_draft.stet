@@ -2,7 +2,7 @@
 import unicode
 import ./clock { Hours, Second, all_day }
 import ./item { Area, Clip, Item, Length, Picture, Repeat, Takeover }
-import ./plan { Plan, is_blank }
+import ./plan { Plan, looks_blank }
 
 pub data TypedHours { from: Text, to: Text }
 
@@ -108,7 +108,7 @@ fn ItemDraft.takeover(self) -> Takeover fails Mistake {
 
 pub spec fn ItemDraft.describes(self, item: Item, plan: Plan) -> Bool {
   name = unicode.trim(@advertiser)
-  has_owner = if is_blank(name) {
+  has_owner = if plan.means_the_center(name) {
     item.advertiser is none
   } else {
     plan.advertisers.any(it => it.id == item.advertiser and it.is_called(name))
@@ -171,12 +171,17 @@ pub fn ItemDraft.save_in(self, edit plan: Plan) -> Int fails Mistake {
   }
 
   title = unicode.trim(@title)
-  if is_blank(title) { fail Mistake.title }
+  if looks_blank(title) { fail Mistake.title }
   (clip, hours, takeover) = (@clip(), @allowed_hours(), @takeover())
   if @is_outdated(plan) { fail Mistake.outdated }
 
   name = unicode.trim(@advertiser)
-  advertiser = if is_blank(name) { none } else { some(plan.find_or_add_advertiser(name)) }
+  advertiser = if plan.means_the_center(name) {
+    none
+  } else {
+    some(plan.find_or_add_advertiser(name))
+  }
+
   item = Item {
     id: 0,
     area: @area,

@@ -1,3 +1,4 @@
+import json
 import ./helpers { Sketch, hours, sketched }
 import ./sample
 
@@ -103,4 +104,12 @@ test "a name means whoever it looks like, wherever it's typed" (extras: List<(u8
 
 test "a title that can't be seen is no title" (extras: List<(u8, Unseen)>) {
   expect saved(ItemDraft { ..typed, title: disguised("", extras) }) fails Mistake.title
+}
+
+test "an exported plan whose names look alike still opens, and its items keep their advertisers" {
+  name = each("Bean  There", "The center", "\u{200b}")
+  before = json.decode<Plan>(json.encode(sample.shopping_center()).replace("Daily Grind", name))
+  var plan = copy before
+  for item in before.items { _ = ItemDraft.of(item, before).save_in(edit plan) }
+  expect plan == before
 }

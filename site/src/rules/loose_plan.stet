@@ -3,7 +3,7 @@
 import json { Json }
 import ./clock { Hours }
 import ./item { Item }
-import ./plan { Advertiser, Plan, is_blank }
+import ./plan { Advertiser, Plan, looks_blank }
 
 data LoosePlan is Json {
   open: Hours,
@@ -38,7 +38,7 @@ fn mend(loose: LoosePlan) -> Plan {
   for item in loose.items {
     plan.add_item(Item {
       ..item,
-      title: if is_blank(item.title) { "Untitled" } else { item.title },
+      title: if looks_blank(item.title) { "Untitled" } else { item.title },
       advertiser: if item.advertiser is some(id) { new_ids.get(id) } else { none },
     })
   }
@@ -48,9 +48,9 @@ fn mend(loose: LoosePlan) -> Plan {
 
 // Two advertisers with one name may have different rivals, so they're numbered and not merged.
 fn free_name(wanted: Str, plan: Plan) -> Text {
-  stem = if is_blank(wanted) { "Unnamed" } else { wanted }
+  stem = if looks_blank(wanted) { "Unnamed" } else { wanted }
   var name = "{stem}", number = 1
-  while plan.advertiser_named(name) is not none {
+  while plan.advertiser_named(name) is not none or plan.means_the_center(name) {
     number += 1
     name = "{stem} ({number})"
   }

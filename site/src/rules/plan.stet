@@ -13,16 +13,35 @@ pub data Advertiser is Json { key id: Int, name: Text, color: Color }
 // This is never none. It's optional so that a type's claim can use it (stet doc PROVE-MORE.grows).
 pub fn name_key(name: Str) -> Text? { unicode.name_key(name) }
 
-pub fn Advertiser.is_called(self, typed: Str) -> Bool {
+// A page draws any run of spaces as one, and some characters as nothing.
+fn key_as_drawn(text: Str) -> Text? {
+  var drawn = ""
+  for char in text.chars {
+    if not unicode.is_default_ignorable(char) { drawn.push_char(char) }
+  }
+
+  name_key(unicode.words(drawn).join(" "))
+}
+
+fn look_alike(one: Str, other: Str) -> Bool { key_as_drawn(one) == key_as_drawn(other) }
+
+fn Advertiser.is_spelled(self, typed: Str) -> Bool {
   name = unicode.trim(typed)
   @name == name or name_key(@name) == name_key(name)
+}
+
+pub fn Advertiser.is_called(self, typed: Str) -> Bool {
+  @is_spelled(typed) or look_alike(@name, typed)
 }
 
 // Other programs that read JSON round a number that's larger than this.
 const id_limit = (1 << 53) - 1
 
-// Unlike Str.is_blank, this lets a zero-width space through, as the forms always have.
+// A Plan's claims go by `is_blank` and `name_key`, while the forms go by how words look. Making
+// those two as strict would refuse plans that have already been exported.
 pub fn is_blank(text: Str) -> Bool { unicode.trim(text).is_empty() }
+
+pub fn looks_blank(text: Str) -> Bool { is_blank(text) or look_alike(text, "") }
 
 pub fn is_listed(id: Int, advertisers: [Advertiser]) -> Bool { advertisers.any(it => it.id == id) }
 
@@ -187,8 +206,15 @@ pub const house_name = "The center"
 
 pub fn Plan.owner_name(self, item: Item) -> Text { @advertiser_of(item)?.name else house_name }
 
+// A plan from a file may have two names that look alike, and then the spelling decides.
 pub fn Plan.advertiser_named(self, name: Str) -> Int? {
+  if @advertisers.first_where(it => it.is_spelled(name)) is some(exact) { return exact.id }
   @advertisers.first_where(it => it.is_called(name))?.id
+}
+
+pub fn Plan.means_the_center(self, name: Str) -> Bool {
+  is_blank(name)
+    or (@advertiser_named(name) is none and (looks_blank(name) or look_alike(name, house_name)))
 }
 
 pub spec fn Plan.differs_in_advertisers_alone(self, earlier: Plan) -> Bool {
@@ -197,7 +223,7 @@ pub spec fn Plan.differs_in_advertisers_alone(self, earlier: Plan) -> Bool {
 
 // Returns the id of the advertiser with this name, who's added if need be.
 pub fn Plan.find_or_add_advertiser(edit self, name: Str) -> Int {
-  require not is_blank(unicode.trim(name))
+  require not is_blank(unicode.trim(name)) and not @means_the_center(name)
   claim any it in @advertisers { it.id == result and it.is_called(name) }
   claim every index, it in old @advertisers { @advertisers.get(index) == it }
   claim @differs_in_advertisers_alone(old self)
@@ -217,7 +243,7 @@ pub fn Plan.find_or_add_advertiser(edit self, name: Str) -> Int {
   id
 }
 
-// Returns false if the name is blank, or is another advertiser's.
+// Returns false if the name is blank, or is the center's or another advertiser's.
 pub fn Plan.rename_advertiser(edit self, id: Int, name: Str) -> Bool {
   claim @advertisers == (old @advertisers).map(it => if result and it.id == id {
     Advertiser { ..it, name: unicode.trim(name) }
@@ -228,7 +254,8 @@ pub fn Plan.rename_advertiser(edit self, id: Int, name: Str) -> Bool {
   claim @differs_in_advertisers_alone(old self)
 
   index = @advertisers.find_where(it => it.id == id) else return false
-  if is_blank(unicode.trim(name)) or (@advertiser_named(name) else id) != id { return false }
+  if @means_the_center(unicode.trim(name)) { return false }
+  if @advertisers.any(it => it.id != id and it.is_called(name)) { return false }
   @advertisers[index].name = unicode.trim(name)
   true
 }

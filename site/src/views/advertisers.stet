@@ -6,7 +6,7 @@ import widgets/dialog
 import widgets/menus
 import widgets/toasts
 import ../document
-import ../rules/plan { Advertiser, Color, is_blank }
+import ../rules/plan { Advertiser, Color, looks_blank }
 import ./poster
 
 pub view Advertisers() {
@@ -27,6 +27,7 @@ pub view Advertisers() {
 view NewAdvertiser() {
   var name = ""
   live is_taken = document.plan.advertiser_named(@name) is not none
+  live is_the_center = document.plan.means_the_center(@name)
 
   fn add() {
     typed = copy @name
@@ -41,9 +42,13 @@ view NewAdvertiser() {
         maxlength="40"
         value={edit @name}
       />
-      <button disabled={is_blank(@name) or @is_taken}>"Add advertiser"</button>
+      <button disabled={@is_the_center or @is_taken}>"Add advertiser"</button>
     </div>
-    if @is_taken {
+    if @is_the_center {
+      if not looks_blank(@name) {
+        <small class="muted">"That name is kept for the center's own messages."</small>
+      }
+    } else if @is_taken {
       <small class="muted">"That name is already on the list."</small>
     }
   </form>

@@ -5,7 +5,7 @@ import ../rules/day { Day }
 import ../rules/item { Area, Clip, Item, zones }
 import ../rules/item_draft { ItemDraft, Mistake }
 import ../rules/overlaps
-import ../rules/plan { Advertiser, Plan, is_blank }
+import ../rules/plan { Advertiser, Plan }
 import ./item_fields { HoursFields, MessageFields, TakeoverFields, TrimFields }
 import ./poster { Poster }
 
@@ -106,7 +106,7 @@ view Mockup(draft: ItemDraft) {
 }
 
 fn advertiser_for(name: Str) -> Advertiser? {
-  if is_blank(name) { return none }
+  if document.plan.means_the_center(name) { return none }
   var plan = copy document.plan
   id = plan.find_or_add_advertiser(name)
   plan.advertisers.first_where(it => it.id == id)

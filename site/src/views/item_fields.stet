@@ -7,7 +7,7 @@ import ../document
 import ../rules/clock
 import ../rules/item { Area, Clip, Picture }
 import ../rules/item_draft { ItemDraft, TypedHours }
-import ../rules/plan { house_name, is_blank }
+import ../rules/plan { house_name }
 import ./poster { PictureIcon }
 
 pub view MessageFields(edit draft: ItemDraft) {
@@ -34,7 +34,7 @@ pub view MessageFields(edit draft: ItemDraft) {
       >
         view row(name) { {name} }
       </combobox.Combobox>
-      if not is_blank(@draft.advertiser)
+      if not document.plan.means_the_center(@draft.advertiser)
           and document.plan.advertiser_named(@draft.advertiser) is none {
         <small>"New, with no rivals yet"</small>
       }
