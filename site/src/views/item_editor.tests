@@ -178,3 +178,11 @@ test "a second space in an advertiser's name doesn't hide its overlaps" {
   tab.click("Save")
   expect tab.texts(css(".verdict strong")) == ["70 rival overlaps"]
 }
+
+test "a double click removes one set of hours" {
+  set_time_limit(120s)
+  tab = open_tab("/")
+  tab.click("Edit Hot slice")
+  tab.double_click("Remove hours 1")
+  expect tab.count(css(".hours")) == 1 and tab.value("Hours 1 from") == "17:00"
+}
