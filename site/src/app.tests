@@ -1,5 +1,5 @@
 import test_tabs { css, open_tab }
-import ./fixture { on_screen_at, open_plan, open_small_plan }
+import ./fixture { on_screen_at, open_plan, open_small_plan, saved_plan }
 import ./rules/clock
 import ./rules/helpers { spot }
 import ./rules/item { Item, zones }
@@ -38,4 +38,27 @@ test "a screen that's on all day, with ninety items, lists all its overlaps" {
   expect tab.texts(css(".verdict > *"))
     == ["25,920 rival overlaps", "Rivals share the screen for 24h."]
   expect on_screen_at(tab, "23:59:59") == ["Ad 30", "Ad 30", "Ad 30"]
+}
+
+// The last of `path` removes something.
+fn plan_after_removing(path: [Text], is_doubled: Bool) -> Plan {
+  tab = open_tab("/", browser: "{is_doubled}")
+  tab.click("Advertisers and rivals")
+  for name in ["Dee", "Eve"] { fixture.enter(tab, "New advertiser", name) }
+  for index, target in path {
+    if is_doubled and index == path.size - 1 { tab.double_click(target) } else { tab.click(target) }
+  }
+
+  if tab.count(css("dialog.editor")) > 0 { tab.click("Save") }
+  saved_plan(tab)
+}
+
+test "a double click removes just what a click does" {
+  set_time_limit(5m)
+  path: List<Text> = each(
+    ["Delete Dee"],
+    ["Playlists", "Delete Welcome in"],
+    ["Playlists", "Edit Hot slice", "Remove hours 1"],
+  )
+  expect plan_after_removing(path, true) == plan_after_removing(path, false)
 }
