@@ -129,11 +129,12 @@ view HoursList(edit draft: ItemDraft) {
         placeholder="17:30"
         value={edit @draft.hours[index].to}
       />
+      // The next hours take over this button, so Stet can't tell that a double click was a slip.
       <button
         type="button"
         class="ghost icon"
         aria-label="Remove hours {index + 1}"
-        on.click={_ = @draft.hours.remove(index)}
+        on.click={if event.click_count <= 1 { _ = @draft.hours.remove(index) }}
       >
         <Icon name={icons.x}/>
       </button>
