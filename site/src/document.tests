@@ -85,3 +85,20 @@ test "nothing that was opened on one plan changes another" {
   tab.click(answer)
   expect saved_plan(tab) == small_plan()
 }
+
+test "the browser asks before the tab is left only if that would lose work" {
+  set_time_limit(120s)
+  (is_typed, is_saved, is_full, asks) = each(
+    (true, false, false, true),
+    (true, true, true, true),
+    (true, true, false, false),
+    (false, false, false, false),
+  )
+  tab = open_small_plan()
+  tab.set_storage_full(is_full)
+  tab.click("Edit Map")
+  if is_typed { tab.type("Title", "Guide") }
+  if is_saved { tab.click("Save") }
+  tab.reload()
+  expect tab.browser_messages().has("Leave site?") == asks
+}
