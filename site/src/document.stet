@@ -1,4 +1,5 @@
 // The plan that's being edited, and the day that follows from it.
+import router
 import storage
 import extra/undo { History }
 import widgets/toasts
@@ -32,6 +33,12 @@ task catch_up {
     await Window.wait_for(["visibilitychange", "pageshow"])
     @saved.read_again()
   }
+}
+
+task guard_unsaved_edits {
+  run while @saved.has_failed
+
+  await router.ask_before_leaving("The plan couldn't be saved. Leave anyway?")
 }
 
 // Whether the saved plan is still the one that the manager saw. If it isn't, he's told.

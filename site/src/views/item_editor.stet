@@ -1,4 +1,5 @@
 // The dialog in which an item is added or changed. The plan isn't touched until it's saved.
+import router
 import widgets/dialog
 import ../document
 import ../rules/day { Day }
@@ -32,6 +33,12 @@ view Form(first: ItemDraft) {
   var has_tried = false
   live outcome = try_saving(@draft)
   live heading = if first.original is none { "New item" } else { "Edit item" }
+
+  task guard_typing {
+    run while @draft != first
+
+    await router.ask_before_leaving("Leave without saving this item?")
+  }
 
   fn save(outcome: Outcome) {
     @has_tried = true
