@@ -107,6 +107,16 @@ test "the page says so when what it saved has been damaged" {
   expect tab.is_visible("The plan in this browser couldn't be read, so this is the sample.")
 }
 
+test "the page says so when it has mended what it saved" {
+  tab = open_small_plan()
+  text = json.encode(small_plan()).replace(`"advertiser":1`, `"advertiser":7`)
+  tab.store(:local, "plan", text)
+  tab.reload()
+  expect tab.is_visible("No rival overlaps")
+  expect tab.texts(css(".alert"))
+    == ["The plan in this browser had to be mended. Check its titles, advertisers and rivals."]
+}
+
 test "work goes on when the browser has no room to save it" {
   tab = open_small_plan()
   tab.set_storage_full(true)
