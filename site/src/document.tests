@@ -102,3 +102,22 @@ test "the browser asks before the tab is left only if that would lose work" {
   tab.reload()
   expect tab.browser_messages().has("Leave site?") == asks
 }
+
+test "there's a warning just when the plan that's shown isn't the one that's saved" {
+  (before, after) = each(
+    ("Map", "Guide"),
+    ("Map", " "),
+    ("Cat", "Bob"),
+    ("[[1,2]]", "[[1,7]]"),
+    ("items", "things"),
+  )
+  text = json.encode(small_plan()).replace(before, after)
+  tab = open_small_plan()
+  tab.store(:local, "plan", text)
+  if each(false, true) { tab.reload() }
+  expect tab.count(css(".alert"))
+    == if json.encode(fixture.exported_plan(tab)) == text { 0 } else { 1 }
+
+  tab.click(css("#playlist-main li:first-child [data-tip=Delete]"))
+  expect tab.count(css(".alert")) == 0
+}
