@@ -9,15 +9,26 @@ import ./rules/overlaps
 import ./rules/plan { Plan }
 import ./rules/sample
 
-var history = History<Plan>.new()
+const storage_key = "plan"
 
-// Undo mustn't erase what another tab has done.
+var history = History<Plan>.new()
+pub var is_mended = needs_mending()
+
+fn needs_mending() -> Bool {
+  loose_plan.needs_mending(Storage.get(:local, storage_key) else return false)
+}
+
 live saved = storage.slot(
-  "plan",
+  storage_key,
   sample.shopping_center(),
   from_text: loose_plan.read_saved,
-  on.outside_change: @history.clear(),
+  on.outside_change: hear_other_tab(),
 )
+
+fn hear_other_tab() {
+  @history.clear()  // Undo mustn't erase what it has done.
+  @is_mended = needs_mending()
+}
 
 pub live plan = @saved.value
 pub live today = Day(@plan.items, @plan.open)
@@ -52,6 +63,7 @@ pub fn is_still(take seen: Plan) -> Bool {
 fn store(next: Plan) -> ignorable Bool {
   if not is_still(@plan) { return false }
   @saved.set(next)
+  @is_mended = false
   true
 }
 

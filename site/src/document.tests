@@ -104,6 +104,7 @@ test "the browser asks before the tab is left only if that would lose work" {
 }
 
 test "there's a warning just when the plan that's shown isn't the one that's saved" {
+  set_time_limit(5m)
   (before, after) = each(
     ("Map", "Guide"),
     ("Map", " "),

@@ -22,7 +22,7 @@ action open_file(file: File) {
   text = await Files.read_text(file) else ""
   if json.try_decode<Plan>(text) is some(opened) {
     replace_plan(opened)
-  } else if loose_plan.looks_like_a_plan(text) {
+  } else if loose_plan.needs_mending(text) {
     toasts.show(
       "That plan has a wrong id, or a blank or repeated name, so nothing has changed.",
       kind: :error,

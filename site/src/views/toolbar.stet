@@ -38,5 +38,9 @@ pub view Toolbar() {
     <p class="alert warning" role="alert">
       "The plan in this browser couldn't be read, so this is the sample."
     </p>
+  } else if document.is_mended {
+    <p class="alert warning" role="alert">
+      "The plan in this browser had to be mended. Check its titles, advertisers and rivals."
+    </p>
   }
 }
