@@ -117,6 +117,8 @@ pub spec fn ItemDraft.describes(self, item: Item, plan: Plan) -> Bool {
   has_owner
     and item.area == @area
     and item.title == unicode.trim(@title)
+    and item.detail == unicode.trim(@detail)
+    and item.picture == @picture
     and @clip() returns clip
     and item.clip == clip
     and @allowed_hours() returns hours
@@ -142,6 +144,11 @@ fn ItemDraft.is_outdated(self, plan: Plan) -> Bool {
 // Returns the item's id. An advertiser whose name is new is added to the plan too.
 pub fn ItemDraft.save_in(self, edit plan: Plan) -> Int fails Mistake {
   claim if fails { identical(plan, old plan) }
+
+  // A form is refused only for a mistake in one of its fields, or because it's outdated.
+  claim if @clip() returns _ and @allowed_hours() returns _ and @takeover() returns _ {
+    fails == (looks_blank(unicode.trim(@title)) or @is_outdated(old plan))
+  }
 
   // The item gets what was typed, and keeps its id unless it's new or was deleted meanwhile.
   claim if succeeds {

@@ -12,7 +12,9 @@ data LoosePlan is Json {
   rivalries: List<(Int, Int)>,
 }
 
-pub fn needs_mending(text: Str) -> Bool { json.try_decode<Plan>(text) is none and json.try_decode<LoosePlan>(text) is not none }
+pub fn needs_mending(text: Str) -> Bool {
+  json.try_decode<Plan>(text) is none and json.try_decode<LoosePlan>(text) is not none
+}
 
 pub fn read_saved(text: Str) -> Plan? {
   if json.try_decode<Plan>(text) is some(sound) { return sound }

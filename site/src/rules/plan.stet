@@ -213,6 +213,9 @@ pub fn Plan.advertiser_named(self, name: Str) -> Int? {
 }
 
 pub fn Plan.means_the_center(self, name: Str) -> Bool {
+  // An advertiser's item never falls to the center, which has no rivals.
+  claim if result and not is_blank(name) { not @advertisers.any(it => it.is_called(name)) }
+
   is_blank(name)
     or (@advertiser_named(name) is none and (looks_blank(name) or look_alike(name, house_name)))
 }
@@ -245,6 +248,11 @@ pub fn Plan.find_or_add_advertiser(edit self, name: Str) -> Int {
 
 // Returns false if the name is blank, or is the center's or another advertiser's.
 pub fn Plan.rename_advertiser(edit self, id: Int, name: Str) -> Bool {
+  claim result
+    == (is_listed(id, old @advertisers)
+      and not (old self).means_the_center(unicode.trim(name))
+      and every it in old @advertisers { it.id == id or not it.is_called(name) })
+
   claim @advertisers == (old @advertisers).map(it => if result and it.id == id {
     Advertiser { ..it, name: unicode.trim(name) }
   } else {
