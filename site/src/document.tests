@@ -122,3 +122,17 @@ test "there's a warning just when the plan that's shown isn't the one that's sav
   tab.click(css("#playlist-main li:first-child [data-tip=Delete]"))
   expect tab.count(css(".alert")) == 0
 }
+
+test "catching up keeps edits that there was no room to save, and their Undo" {
+  set_time_limit(120s)
+  tab = open_small_plan()
+  tab.set_storage_full(true)
+  tab.click("Delete Apples")
+  tab.click("Delete Cakes")
+  tab.hide()
+  tab.show()
+  tab.set_storage_full(false)
+  tab.click("Undo")
+  tab.reload()
+  expect saved_plan(tab).items == small_plan().items[1..] and tab.browser_messages() == []
+}

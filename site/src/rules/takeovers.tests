@@ -40,3 +40,14 @@ test "hours that overlap don't make a takeover due twice" {
 
   expect log(schedule([twice], hours("9", "17"))) == ["Sale 09:00:00 5s"]
 }
+
+test "every turn that waited is played, if the takeover is allowed when the screen is free" {
+  film = takeover("Film", 1800, hours("9", "10"))
+  sale = each(takeover("Sale", 30, hours("9", "9:40"), repeat: 20), Item {
+    ..takeover("Sale", 30, clock.all_day),
+    hours: [hours("9", "9:10"), hours("9:20", "9:40")],
+  })
+
+  expect log(schedule([film, sale], hours("9", "17")))
+    == ["Film 09:00:00 1800s", "Sale 09:30:00 30s", "Sale 09:30:30 30s"]
+}
