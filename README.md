@@ -9,6 +9,14 @@ It's written in Stet, whose pages are experimental. It has no server, and has on
     stet prove          # proves the claims
     stet release        # writes the site to site/dist
 
+## Questions for the owner
+
+- **Should a takeover's waiting turns all play?** They do: one that repeats every 5 minutes, behind a 30-minute one, then plays seven times in a row. A turn also carries over into a later stretch of its hours. It could play once instead, with the rest reported as missed.
+- **May an item run on past its hours?** It may, for its whole length, so a 10-minute clip that's allowed until 11:00 can be on until 11:10. It could be passed over unless it would finish in time.
+- **Should New, Open and a form's Escape ask first?** They don't. A replaced plan comes back only by Undo, so it's gone after a reload or an edit in another tab. Escape is Cancel.
+- **Is the browser's ordinary storage enough?** A browser that's killed can lose the last minute of edits. A saved plan that can't be read is put aside under the key "plan.unread" at the next edit, and the page has no way to get it back.
+- **Should a file be held to all that the forms ask?** It may have longer words, which push the overlap table's times out of view, or names that only look alike or look blank. Refusing those would refuse some plans that this page has exported.
+
 ## Using it
 
 It opens on a sample plan that has three pairs of rivals to get apart.
@@ -18,19 +26,19 @@ It opens on a sample plan that has three pairs of rivals to get apart.
 - **Declare rivals** under "Advertisers and rivals".
 - **Read the reports** under the timeline: the rival overlaps, each item's plays, and every pair of messages that shows together. The first two download as CSV.
 
-The plan is kept in the browser, and can be exported and opened as a file. Edits can be undone until you reload, or another tab changes the plan. Press `?` for the keys.
+The plan is kept in the browser, and can be exported and opened as a file. Edits can be undone until you reload, or another tab changes the plan. The browser asks before you leave a changed item's form, or edits that it had no room to save. Press `?` for the keys.
 
 It plans a day, and doesn't play real media: each item is drawn as a poster from its words and a picture.
 
 ## The rules that it keeps
 
-These are proved for every plan, about the code in site/src/rules. "The preview" here is the function that says which item is on, and how far into its play.
+These are proved for every plan, about the code in site/src/rules unless another file is named. "The preview" here is the function that says which item is on, and how far into its play.
 
 **What plays**
 
 - **No item starts outside its allowed hours,** or resumes outside them after a pause. That goes for takeovers too (track.stet).
 - A whole play shows each second that the trim keeps, in order, and none that it cuts (item.stet).
-- A takeover that's due plays when its turn comes, unless its hours or the screen's have ended by then. It plays at no other time, and only closing time cuts it short (takeovers.stet).
+- A takeover that's due plays when its turn comes, unless that's outside its hours or the screen's. It plays at no other time, and only closing time cuts it short (takeovers.stet).
 - Each zone shows what a plain second-by-second player would, going round its playlist in order (player.stet).
 - A paused item goes on from the second where it stopped, if it's still allowed. A restarted zone begins again with its first item that's allowed. No item is joined partway: the second before was seen, with nothing but a pause since (pauses.stet).
 - Nothing plays under a takeover or while the screen is off. At other times, a zone is never blank while one of its items is allowed (day.stet).
@@ -45,6 +53,8 @@ These are proved for every plan, about the code in site/src/rules. "The preview"
 
 - Adding, saving, moving or deleting an item leaves the other items' hours, trims and order as they were, and the rivalries too. A moved item changes only its place. Deleting an advertiser takes just its own items and rivalries, and renaming or recoloring one changes nothing else (plan.stet).
 - The form takes each cut off the right end of the clip, and gives the item to the advertiser that was named. A form that's refused changes nothing (item_draft.stet).
+- The form replaces an item only if that item and its advertiser's name are as they were when it was opened (item_draft.stet).
+- No control saves without first passing the check for another tab's changes (site/src/app.stet). The check itself is only tested.
 - A rivalry goes both ways, whichever side declares or withdraws it. A new advertiser has no rivals and no items (plan.stet).
 - Every edit leaves a *sound* plan. No two items share an id, no two advertisers share an id or a name, no name or title is blank, every rival and every item's advertiser is listed, and the count of ids is in range. A sound plan reads back from JSON as it was written (plan.stet).
 
@@ -52,21 +62,23 @@ These are proved for every plan, about the code in site/src/rules. "The preview"
 
 **The rest is only tested:**
 
-- Reading numbers, hours and repeats from what's typed, that a good form or a good new name is accepted, and which names count as blank or as the same.
+- Reading numbers, hours and repeats from what's typed, and which names count as blank, as the same or as the center's.
 - That an overlap is listed just once, the totals of time, the "Shown together" report and the warnings.
-- Saving, files, Undo, and mending an unsound plan.
+- Saving, files, Undo, keeping up with other tabs, and mending an unsound plan.
 - That each control calls the right rule with the right values, and all that the page draws and downloads, including the CSV text. Page tests read the preview, the timeline, the summary and the tables back, and compare them with a day that was worked out by hand (site/src/fixture.tests).
 
 ## Where the brief was silent
 
 - A play that's paused and later finishes is interrupted, and counts once. So does one that's cut off when the screen turns off.
-- An item that starts within its hours may finish after them. So rivals whose hours only touch can still overlap for a few seconds, and that's listed.
+- An item that starts within its hours may finish after them. So rivals whose hours only touch can still overlap, and that's listed.
 - A paused item is dropped if its hours end during the takeover. A restarted zone goes back to the top of its playlist.
-- A takeover is due when each stretch of its hours begins, and then at each repeat. If another is on, it waits, and is missed if its hours end first. Those that are due together go in the order of their list. One that doesn't repeat also waits for the screen to turn on.
+- A takeover is due when each stretch of its hours begins, and then at each repeat. If another is on, it waits, and is missed if it isn't allowed when its turn comes. Those that are due together go in the order of their list. One that doesn't repeat also waits for the screen to turn on.
 - Hours are whole minutes on the 24-hour clock, and leave out their end. There's one day, from midnight to midnight, so an item's hours that cross midnight are entered in two parts, and the screen's own can't cross it.
 - An overlap is one pair of showings, so when either item starts a new play, that's a new overlap.
-- A file whose plan isn't sound is refused, and nothing changes. One whose words are longer than the forms take is accepted, since no rule depends on their length.
-- An unsound plan that's already in the browser is mended, so that it isn't lost. Unlisted rivals are dropped, an unlisted advertiser's items become the center's, a repeated name becomes "Bob (2)", and a blank becomes "Untitled" or "Unnamed".
+- The forms take names to be the same if they differ only in case, spacing or invisible characters. "The center" means the center's own messages, which have no rivals.
+- An edit is dropped, with a notice, if another tab has changed the plan unseen, or while "Delete?" was being asked. An item's form can't be saved once another tab has changed that item, except as a copy.
+- A file whose plan isn't sound is refused, and nothing changes.
+- An unsound plan that's already in the browser is mended, so that it isn't lost, and the page says so. Unlisted rivals are dropped, an unlisted advertiser's items become the center's, a repeated name becomes "Bob (2)", and a blank becomes "Untitled" or "Unnamed".
 
 ## The code
 

@@ -114,7 +114,7 @@ pub spec fn Plan.differs_in_items_alone(self, earlier: Plan) -> Bool {
 // All the items but one, with their hours and trims, and in their order.
 pub spec fn Plan.items_besides(self, id: Int) -> [Item] { @items.filter(it => it.id != id) }
 
-// Ids count up, so that a form that's open on a deleted item can't save over a newer one. Only a
+// Ids count up, so that a deleted item whose form is still open isn't taken for a newer one. Only a
 // file that was edited by hand can bring the count to its limit, and then free ids are used again.
 fn Plan.take_id(edit self) -> Int {
   claim result < @next_id and not @uses_id(result)
