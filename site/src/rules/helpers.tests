@@ -1,5 +1,5 @@
 import ./clock { Hours, Second, all_day }
-import ./item { Area, Clip, Item, Length, Takeover }
+import ./item { Area, Clip, Item, Length, Repeat, Takeover }
 import ./track { Track }
 
 pub fn at(time: Str) -> Second { clock.read_time(time) else panic("that isn't a time") }
@@ -8,6 +8,10 @@ pub fn hours(from: Str, to: Str) -> Hours { Hours { from: at(from) / 60, to: at(
 
 pub fn spot(title: Str, seconds: Length, allowed: Hours = all_day, area: Area = :main) -> Item {
   Item { id: 0, area, title, clip: Clip.whole(seconds), hours: [allowed] }
+}
+
+pub fn takeover(title: Str, seconds: Length, allowed: Hours, repeat: Repeat? = none) -> Item {
+  Item { ..spot(title, seconds, allowed, :takeover), takeover: Takeover { repeat } }
 }
 
 // Writes each showing as "A 09:00:00 15s", with "+4" after it if it resumes four seconds in.
