@@ -29,6 +29,7 @@ pub fn Day.new(items: [Item], open: Hours) -> Day {
   claim every area: Area { result.track(area).lies_within(open.start(), open.end()) }
 
   claim takeovers.keeps_to_turns(result.track(:takeover), open)
+  claim takeovers.never_piles_up(result.track(:takeover), open)
   claim every minute in open.from..open.to {
     takeovers.is_on_if_due(result.track(:takeover), open, minute)
   }

@@ -71,6 +71,21 @@ pub spec fn is_on_if_due(track: Track, open: Hours, minute: Int) -> Bool {
   track.is_on(minute * 60) or every item in track.items { not falls_due(item, minute, open) }
 }
 
+// A takeover plays again only for a turn that fell due once its earlier plays had finished.
+pub spec fn never_piles_up(track: Track, open: Hours) -> Bool {
+  every earlier in track.showings {
+    every later in track.showings {
+      if earlier.slot == later.slot and earlier.start < later.start {
+        falls_due_between(track.items[later.slot], earlier.end, later.start, open)
+      }
+    }
+  }
+}
+
+pub spec fn falls_due_between(item: Item, first: Int, last: Int, open: Hours) -> Bool {
+  any minute in open.from..open.to { first <= minute * 60 <= last and falls_due(item, minute, open) }
+}
+
 fn is_due(item: Item, minute: Int, open: Hours) -> Bool {
   claim result == falls_due(item, minute, open)
 
@@ -100,6 +115,7 @@ pub fn schedule(items: List<Item>, open: Hours) -> Track {
   claim result.items == items
   claim result.lies_within(open.start(), open.end())
   claim keeps_to_turns(result, open)
+  claim never_piles_up(result, open)
   claim every minute in open.from..open.to { is_on_if_due(result, open, minute) }
 
   var track = Track(items), free_at = open.start()
