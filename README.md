@@ -11,7 +11,6 @@ It's written in Stet, whose pages are experimental. It has no server, and has on
 
 ## Questions for the owner
 
-- **Should a takeover's waiting turns all play?** They do: one that repeats every 5 minutes, behind a 30-minute one, then plays seven times in a row. A turn also carries over into a later stretch of its hours. It could play once instead, with the rest reported as missed.
 - **May an item run on past its hours?** It may, for its whole length, so a 10-minute clip that's allowed until 11:00 can be on until 11:10. It could be passed over unless it would finish in time.
 - **Should New, Open and a form's Escape ask first?** They don't. A replaced plan comes back only by Undo, so it's gone after a reload or an edit in another tab. Escape is Cancel.
 - **Is the browser's ordinary storage enough?** A browser that's killed can lose the last minute of edits. A saved plan that can't be read is put aside under the key "plan.unread" at the next edit, and the page has no way to get it back.
@@ -38,7 +37,8 @@ These are proved for every plan, about the code in site/src/rules unless another
 
 - **No item starts outside its allowed hours,** or resumes outside them after a pause. That goes for takeovers too (track.stet).
 - A whole play shows each second that the trim keeps, in order, and none that it cuts (item.stet).
-- A takeover that's due plays when its turn comes, unless that's outside its hours or the screen's. It plays at no other time, and only closing time cuts it short (takeovers.stet).
+- **A takeover never has more than one turn waiting or playing.** It plays again only for a turn that fell due once its last play had finished (takeovers.stet).
+- A takeover that's due, and isn't already waiting or playing, plays when its turn comes, unless that's outside its hours or the screen's. It plays at no other time, and only closing time cuts it short (takeovers.stet).
 - Each zone shows what a plain second-by-second player would, going round its playlist in order (player.stet).
 - A paused item goes on from the second where it stopped, if it's still allowed. A restarted zone begins again with its first item that's allowed. No item is joined partway: the second before was seen, with nothing but a pause since (pauses.stet).
 - Nothing plays under a takeover or while the screen is off. At other times, a zone is never blank while one of its items is allowed (day.stet).
@@ -72,7 +72,8 @@ These are proved for every plan, about the code in site/src/rules unless another
 - A play that's paused and later finishes is interrupted, and counts once. So does one that's cut off when the screen turns off.
 - An item that starts within its hours may finish after them. So rivals whose hours only touch can still overlap, and that's listed.
 - A paused item is dropped if its hours end during the takeover. A restarted zone goes back to the top of its playlist.
-- A takeover is due when each stretch of its hours begins, and then at each repeat. If another is on, it waits, and is missed if it isn't allowed when its turn comes. Those that are due together go in the order of their list. One that doesn't repeat also waits for the screen to turn on.
+- A takeover is due when each stretch of its hours begins, and then at each repeat. If another is on, it waits, and keeps its place in line. It plays if it's allowed when its turn comes, even in a later stretch of its hours, and is missed otherwise. Those that are due together go in the order of their list. One that doesn't repeat also waits for the screen to turn on.
+- A turn is also missed if it falls due while an earlier turn of the same takeover is waiting or playing, even at the second when that one starts. One that's due just as the play has finished is an ordinary turn. A missed turn is neither a complete play nor an interrupted one, and restarts no zone. A warning counts them all.
 - Hours are whole minutes on the 24-hour clock, and leave out their end. There's one day, from midnight to midnight, so an item's hours that cross midnight are entered in two parts, and the screen's own can't cross it.
 - An overlap is one pair of showings, so when either item starts a new play, that's a new overlap.
 - The forms take names to be the same if they differ only in case, spacing or invisible characters. "The center" means the center's own messages, which have no rivals.

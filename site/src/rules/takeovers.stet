@@ -1,5 +1,5 @@
 // When the takeovers fill the screen. They don't depend on the zones, so they're placed first.
-import ./clock { Hours }
+import ./clock { Hours, Second }
 import ./item { Item }
 import ./track { Showing, Track }
 
@@ -17,7 +17,7 @@ pub spec fn falls_due(item: Item, minute: Int, open: Hours) -> Bool {
 // `slot` comes, if it's due at `minute`: on the minute, or else once those ahead of it are over.
 pub spec fn turn_time(items: [Item], open: Hours, minute: Int, slot: Int) -> Int {
   require open.from <= minute <= open.to and 0 <= slot <= items.size
-  decreases (minute, slot)
+  decreases (minute, slot, 0)
   claim minute * 60 <= result <= open.end()
 
   if slot == 0 {
@@ -25,13 +25,42 @@ pub spec fn turn_time(items: [Item], open: Hours, minute: Int, slot: Int) -> Int
     return max(minute * 60, turn_time(items, open, minute - 1, items.size))
   }
 
-  ahead = items[slot - 1]
-  start = turn_time(items, open, minute, slot - 1)
-  if takes_its_turn(ahead, open, minute, start) { end_of(ahead, open, start) } else { start }
+  ahead = slot - 1
+  start = turn_time(items, open, minute, ahead)
+  plays = joins_line(items, open, minute, ahead) and can_start(items[ahead], open, start)
+  if plays { end_of(items[ahead], open, start) } else { start }
 }
 
-pub spec fn takes_its_turn(item: Item, open: Hours, minute: Int, time: Int) -> Bool {
-  falls_due(item, minute, open) and 0 <= time < open.end() and item.is_allowed_at(time)
+// A turn that falls due while an earlier one of the same takeover is waiting or playing is missed.
+pub spec fn joins_line(items: [Item], open: Hours, minute: Int, slot: Int) -> Bool {
+  require open.from <= minute <= open.to and 0 <= slot < items.size
+  decreases (minute, slot, 1)
+
+  falls_due(items[slot], minute, open) and in_line_until(items, open, minute, slot) <= minute * 60
+}
+
+// When the last turn to join the line before `minute` has played, or has come and been missed.
+pub spec fn in_line_until(items: [Item], open: Hours, minute: Int, slot: Int) -> Int {
+  require open.from <= minute <= open.to and 0 <= slot < items.size
+  decreases (minute, slot, 0)
+
+  if minute == open.from { return open.start() }
+  if joins_line(items, open, minute - 1, slot) {
+    turn_time(items, open, minute - 1, slot + 1)
+  } else {
+    in_line_until(items, open, minute - 1, slot)
+  }
+}
+
+pub spec fn can_start(item: Item, open: Hours, time: Int) -> Bool {
+  0 <= time < open.end() and item.is_allowed_at(time)
+}
+
+pub spec fn takes_its_turn(items: [Item], open: Hours, minute: Int, slot: Int) -> Bool {
+  open.from <= minute <= open.to
+    and 0 <= slot < items.size
+    and joins_line(items, open, minute, slot)
+    and can_start(items[slot], open, turn_time(items, open, minute, slot))
 }
 
 // Only closing time cuts a takeover short.
@@ -39,12 +68,12 @@ pub spec fn end_of(item: Item, open: Hours, start: Int) -> Int {
   min(start + item.clip.seconds_kept(), open.end())
 }
 
-// Each takeover that's due plays when its turn comes, unless its hours or the screen's have ended.
+// Each turn that joins the line plays when it comes, unless its hours or the screen's have ended.
 pub spec fn has_turn(track: Track, open: Hours, minute: Int, slot: Int) -> Bool {
   require open.from <= minute <= open.to and 0 <= slot < track.items.size
 
   start = turn_time(track.items, open, minute, slot)
-  not takes_its_turn(track.items[slot], open, minute, start)
+  not takes_its_turn(track.items, open, minute, slot)
     or any it in track.showings { it.slot == slot and it.start == start }
 }
 
@@ -54,7 +83,7 @@ pub spec fn has_only_turns(track: Track, open: Hours) -> Bool {
     it.played == 0
       and it.end == end_of(track.items[it.slot], open, it.start)
       and any minute in open.from..open.to {
-        falls_due(track.items[it.slot], minute, open)
+        takes_its_turn(track.items, open, minute, it.slot)
           and it.start == turn_time(track.items, open, minute, it.slot)
       }
   }
@@ -83,7 +112,9 @@ pub spec fn never_piles_up(track: Track, open: Hours) -> Bool {
 }
 
 pub spec fn falls_due_between(item: Item, first: Int, last: Int, open: Hours) -> Bool {
-  any minute in open.from..open.to { first <= minute * 60 <= last and falls_due(item, minute, open) }
+  any minute in open.from..open.to {
+    first <= minute * 60 <= last and falls_due(item, minute, open)
+  }
 }
 
 fn is_due(item: Item, minute: Int, open: Hours) -> Bool {
@@ -110,7 +141,7 @@ pub fn times_due(item: Item, open: Hours) -> Int {
 }
 
 // A takeover that's due while another is on waits its turn, and is missed if its hours end first.
-// Those that are due together go in the order of the list.
+// Those that are due together go in the order of the list. Each has just one place in the line.
 pub fn schedule(items: List<Item>, open: Hours) -> Track {
   claim result.items == items
   claim result.lies_within(open.start(), open.end())
@@ -119,14 +150,26 @@ pub fn schedule(items: List<Item>, open: Hours) -> Track {
   claim every minute in open.from..open.to { is_on_if_due(result, open, minute) }
 
   var track = Track(items), free_at = open.start()
+  var busy_until: List<Second> = List.filled(items.size, open.start())
   for minute in open.from..open.to {
-    invariant track.items == items and has_only_turns(track, open)
+    invariant track.items == items and has_only_turns(track, open) and never_piles_up(track, open)
+    invariant busy_until.size == items.size
+    invariant every slot, time in busy_until { time == in_line_until(items, open, minute, slot) }
+    invariant every time in busy_until { time <= max(minute * 60, free_at) }
+    invariant every it in track.showings { it.end <= busy_until[it.slot] }
     invariant every time in minute * 60..free_at { track.is_on(time) }
 
     for slot, item in items {
       // `free_at` is all that the loop needs to remember of the turns that are ahead of this one.
       invariant max(minute * 60, free_at) == turn_time(items, open, minute, slot)
-      invariant track.items == items and has_only_turns(track, open)
+      invariant track.items == items and has_only_turns(track, open) and never_piles_up(track, open)
+      invariant busy_until.size == items.size
+      invariant every other, time in busy_until {
+        time == in_line_until(items, open, if other < slot { minute + 1 } else { minute }, other)
+      }
+
+      invariant every time in busy_until { time <= max(minute * 60, free_at) }
+      invariant every it in track.showings { it.end <= busy_until[it.slot] }
       invariant every time in minute * 60..free_at { track.is_on(time) }
       invariant every ahead in 0..slot {
         free_at > minute * 60 or not falls_due(items[ahead], minute, open)
@@ -134,11 +177,16 @@ pub fn schedule(items: List<Item>, open: Hours) -> Track {
 
       invariant every ahead in 0..slot { has_turn(track, open, minute, ahead) }
 
+      if busy_until[slot] > minute * 60 or not is_due(item, minute, open) { continue }
+
       start = max(minute * 60, free_at)
-      if is_due(item, minute, open) and start < open.end() and item.is_allowed_at(start) {
+      if start < open.end() and item.is_allowed_at(start) {
         free_at = min(start + item.duration(), open.end())
         track.add(Showing { slot, start, end: free_at })
       }
+
+      // A turn that's missed when it comes has still been waiting until then.
+      busy_until[slot] = max(start, free_at)
     }
   }
 

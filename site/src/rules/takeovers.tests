@@ -39,7 +39,7 @@ test "hours that overlap don't make a takeover due twice" {
   expect log(schedule([twice], hours("9", "17"))) == ["Sale 09:00:00 5s"]
 }
 
-test "every turn that waited is played, if the takeover is allowed when the screen is free" {
+test "a turn that waited is played once, if the takeover is allowed when the screen is free" {
   film = takeover("Film", 1800, hours("9", "10"))
   sale = each(takeover("Sale", 30, hours("9", "9:40"), repeat: 20), Item {
     ..takeover("Sale", 30, clock.all_day),
@@ -47,7 +47,7 @@ test "every turn that waited is played, if the takeover is allowed when the scre
   })
 
   expect log(schedule([film, sale], hours("9", "17")))
-    == ["Film 09:00:00 1800s", "Sale 09:30:00 30s", "Sale 09:30:30 30s"]
+    == ["Film 09:00:00 1800s", "Sale 09:30:00 30s"]
 }
 
 // A day whose only other item is Map, in the main panel.

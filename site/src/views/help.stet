@@ -41,6 +41,7 @@ const rules = [
   "Each zone loops through its own playlist, from the moment that the screen turns on.",
   "An item is passed over outside its allowed hours. One that starts in time may finish.",
   "A takeover fills the screen. If another is on, it waits, for as long as its hours allow.",
+  "A takeover misses any turn that falls due while it's already waiting or playing.",
   "A paused zone then picks up where it left off, unless that item's hours have ended.",
   "A restarted zone goes back to the top of its playlist.",
   "A play is interrupted if a takeover breaks into it, or if the screen turns off.",
