@@ -46,6 +46,7 @@ These are proved for every plan, about the code in site/src/rules unless another
 **What's reported**
 
 - **Only uninterrupted showings are complete plays, and the counts match the preview.** An item's complete plays equal the number of times that the preview shows each of its seconds in a row. Its interrupted plays equal the number of times that the preview shows its first second and doesn't go straight on to its last (counts_match.stet).
+- **Every turn that falls due either starts a play or is counted as missed.** A takeover's plays equal the turns that it took, and its missed turns are all the others (takeovers.stet). Putting that count in a warning is only tested.
 - **Every overlap between declared rivals is listed with its time.** If the preview has rivals in two zones at some second, the list has those two items at that second. The list is in order of time, and has no false alarms (overlaps.stet).
 - The play report has one row for each item, with those counts. The overlap report has one for each overlap, with its times. Each row has the right items' titles, advertisers and zones (report.stet).
 

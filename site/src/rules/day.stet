@@ -16,6 +16,7 @@ pub type Day {
   claim @main.keeps_clear_of(@takeovers)
   claim @sidebar.keeps_clear_of(@takeovers)
   claim @ticker.keeps_clear_of(@takeovers)
+  claim takeovers.counts_each_turn(@takeovers, @open)
   claim player.would_show(@main, :main, @open, @takeovers)
   claim player.would_show(@sidebar, :sidebar, @open, @takeovers)
   claim player.would_show(@ticker, :ticker, @open, @takeovers)

@@ -117,6 +117,18 @@ pub spec fn falls_due_between(item: Item, first: Int, last: Int, open: Hours) ->
   }
 }
 
+// Each of a takeover's plays, complete or not, is one turn that it took.
+pub spec fn counts_each_turn(track: Track, open: Hours) -> Bool {
+  every slot in 0..track.items.size {
+    track.complete_plays(slot) + track.interrupted_plays(slot)
+      == turns_taken(track.items, open, open.to, slot)
+  }
+}
+
+pub spec fn turns_taken(items: [Item], open: Hours, until: Int, slot: Int) -> Int {
+  range_list(open.from, until).count(minute => takes_its_turn(items, open, minute, slot))
+}
+
 fn is_due(item: Item, minute: Int, open: Hours) -> Bool {
   claim result == falls_due(item, minute, open)
 
@@ -129,7 +141,7 @@ fn is_due(item: Item, minute: Int, open: Hours) -> Bool {
   })
 }
 
-pub fn times_due(item: Item, open: Hours) -> Int {
+fn times_due(item: Item, open: Hours) -> Int {
   claim result == range_list(open.from, open.to).count(minute => falls_due(item, minute, open))
 
   var count = 0
@@ -140,6 +152,18 @@ pub fn times_due(item: Item, open: Hours) -> Int {
   count
 }
 
+// Every turn that falls due either starts a play or is counted here.
+pub fn missed_turns(track: Track, slot: Size, open: Hours) -> Int {
+  require slot < track.items.size
+  proved require counts_each_turn(track, open)
+  claim result == range_list(open.from, open.to).count(minute => {
+    falls_due(track.items[slot], minute, open)
+      and not takes_its_turn(track.items, open, minute, slot)
+  })
+
+  times_due(track.items[slot], open) - track.complete_plays(slot) - track.interrupted_plays(slot)
+}
+
 // A takeover that's due while another is on waits its turn, and is missed if its hours end first.
 // Those that are due together go in the order of the list. Each has just one place in the line.
 pub fn schedule(items: List<Item>, open: Hours) -> Track {
@@ -147,6 +171,7 @@ pub fn schedule(items: List<Item>, open: Hours) -> Track {
   claim result.lies_within(open.start(), open.end())
   claim keeps_to_turns(result, open)
   claim never_piles_up(result, open)
+  claim counts_each_turn(result, open)
   claim every minute in open.from..open.to { is_on_if_due(result, open, minute) }
 
   var track = Track(items), free_at = open.start()
@@ -157,6 +182,10 @@ pub fn schedule(items: List<Item>, open: Hours) -> Track {
     invariant every slot, time in busy_until { time == in_line_until(items, open, minute, slot) }
     invariant every time in busy_until { time <= max(minute * 60, free_at) }
     invariant every it in track.showings { it.end <= busy_until[it.slot] }
+    invariant every slot in 0..items.size {
+      track.showings.count(it => it.slot == slot) == turns_taken(items, open, minute, slot)
+    }
+
     invariant every time in minute * 60..free_at { track.is_on(time) }
 
     for slot, item in items {
@@ -176,6 +205,10 @@ pub fn schedule(items: List<Item>, open: Hours) -> Track {
       }
 
       invariant every ahead in 0..slot { has_turn(track, open, minute, ahead) }
+      invariant every other in 0..items.size {
+        track.showings.count(it => it.slot == other)
+          == turns_taken(items, open, if other < slot { minute + 1 } else { minute }, other)
+      }
 
       if busy_until[slot] > minute * 60 or not is_due(item, minute, open) { continue }
 

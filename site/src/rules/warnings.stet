@@ -32,8 +32,7 @@ fn missed_takeovers(day: Day) -> List<Text> {
   track = day.track(:takeover)
   var found = List<Text>()
   for slot, item in track.items {
-    due = takeovers.times_due(item, day.open)
-    missed = due - track.complete_plays(slot) - track.interrupted_plays(slot)
+    missed = takeovers.missed_turns(track, slot, day.open)
     if missed > 0 {
       found.push(
         "“{item.title}” misses {missed.with_noun("turn", "turns")} waiting for the screen."
