@@ -36,6 +36,17 @@ pub fn small_plan() -> Plan {
   plan
 }
 
+// Two rivals, each with one item, who overlap 8 times in three minutes.
+pub fn two_rivals(name: Str, title: Str, rival: Str, rival_title: Str) -> Plan {
+  var plan = Plan()
+  plan.set_open(hours("9", "9:03"))
+  (one, other) = (plan.find_or_add_advertiser(name), plan.find_or_add_advertiser(rival))
+  plan.set_rivals(one, [other])
+  plan.add_item(Item { ..spot(title, 30), advertiser: one })
+  plan.add_item(Item { ..spot(rival_title, 45, area: :sidebar), advertiser: other })
+  plan
+}
+
 pub fn open_plan(plan: Plan) -> BrowserTab {
   tab = open_blank_tab()
   tab.store(:local, "plan", json.encode(plan))

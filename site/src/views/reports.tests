@@ -1,5 +1,5 @@
 import test_tabs { BrowserTab, css }
-import ../fixture { on_screen, open_plan, open_small_plan }
+import ../fixture { on_screen, open_plan, open_small_plan, two_rivals }
 import ../rules/helpers { hours, spot }
 import ../rules/item { Item, zones }
 import ../rules/plan { Plan }
@@ -110,4 +110,39 @@ test "each column has its own heading" {
     == ["Item", "Advertiser", "Shown in", "Complete", "Interrupted", "Time on screen"]
   tab.click("Shown together")
   expect tab.texts(headings) == ["Item", "Shown with", "First at", "Times", "Time together"]
+}
+
+// The table and the page have nothing to scroll to sideways, and no cell is cut off or spills.
+fn expect_in_view(tab: BrowserTab) {
+  frame = tab.bounding_box(css(".reports [role=tabpanel]"))
+  for cell in tab.bounding_boxes(css(".reports :is(th, td)")) {
+    expect frame.x <= cell.x and cell.x + cell.width <= frame.x + frame.width + 0.5
+  }
+
+  expect not tab.overflows_horizontally(css("html, .reports :has(> table), .reports :is(th, td)"))
+}
+
+test "ordinary names leave the overlaps' times in view" {
+  set_time_limit(120s)
+  tab = open_plan(
+    two_rivals(
+      "Northern Mountain Outfitters",
+      "Winter clearance: half price on coats",
+      "Wilderness Warehouse Outlet",
+      "Walking boots and waterproofs from $39",
+    )
+  )
+
+  parties = "Northern Mountain Outfitters Winter clearance: half price on coats · Main panel"
+    + " | Wilderness Warehouse Outlet Walking boots and waterproofs from $39 · Sidebar"
+  times = [
+    "09:00:00 | 09:00:30 | 30s", "09:00:30 | 09:00:45 | 15s", "09:00:45 | 09:01:00 | 15s",
+    "09:01:00 | 09:01:30 | 30s", "09:01:30 | 09:02:00 | 30s", "09:02:00 | 09:02:15 | 15s",
+    "09:02:15 | 09:02:30 | 15s", "09:02:30 | 09:03:00 | 30s",
+  ]
+  for width in [1366, 1024] {
+    tab.resize(width, 768)
+    expect rows(tab) == times.map(it => "{parties} | {it}")
+    expect_in_view(tab)
+  }
 }
