@@ -146,3 +146,40 @@ test "ordinary names leave the overlaps' times in view" {
     expect_in_view(tab)
   }
 }
+
+// The forms take 40 characters. The tables have least room at 1101, beside the playlists.
+test "every table keeps its figures in view and its words whole, however long they are" {
+  set_time_limit(5m)
+  words = each("W".repeat(39), "Wide sale ".repeat(4)[..39], "W".repeat(199))
+  (name, title, rival, rival_title) = ("W{words}", "A{words}", "B{words}", "C{words}")
+  var plan = two_rivals(name, title, rival, rival_title)
+  plan.set_open(hours("0", "23:59"))  // This makes the counts and lengths wide too.
+  tab = open_plan(plan)
+  for report in Report.all {
+    tab.click(report.label)
+    for width in [1024, 1101, 1366, 1920] {
+      tab.resize(width, 768)
+      expect_in_view(tab)
+    }
+
+    drawn = rows(tab).join(" ")
+    expect drawn.contains(title) and drawn.contains(rival_title)
+    if report == :pairs { continue }
+
+    tab.click("Download CSV")
+    sheet = tab.downloads().last()?.text() else panic("nothing was downloaded")
+    expect [name, title, rival, rival_title].all(it => drawn.contains(it) and sheet.contains(it))
+  }
+}
+
+test "the counts stay in view when the play report is sorted, and filtered by a long name" {
+  set_time_limit(120s)
+  name = "W".repeat(each(40, 200))
+  tab = open_plan(two_rivals(name, "Coats", "Bob", "Boots"))
+  tab.resize(1101, 768)
+  for target in ["Play report", "Complete", "Filter by Advertiser"] { tab.click(target) }
+  tab.click(css(".reports label", showing: name))
+  tab.press("escape")
+  expect rows(tab) == ["Coats | {name} | Main panel | 6 | 0 | 3m"]
+  expect_in_view(tab)
+}
