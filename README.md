@@ -14,7 +14,7 @@ It's written in Stet, whose pages are experimental. It has no server, and has on
 - **May an item run on past its hours?** It may, for its whole length, so a 10-minute clip that's allowed until 11:00 can be on until 11:10. It could be passed over unless it would finish in time.
 - **Should New, Open and a form's Escape ask first?** They don't. A replaced plan comes back only by Undo, so it's gone after a reload or an edit in another tab. Escape is Cancel.
 - **Is the browser's ordinary storage enough?** A browser that's killed can lose the last minute of edits. A saved plan that can't be read is put aside under the key "plan.unread" at the next edit, and the page has no way to get it back.
-- **Should a file be held to all that the forms ask?** It may have longer words, which push the overlap table's times out of view, or names that only look alike or look blank. Refusing those would refuse some plans that this page has exported.
+- **Should a file be held to all that the forms ask?** It may have longer words, or names that only look alike or look blank. Refusing those would refuse some plans that this page has exported.
 
 ## Using it
 
@@ -23,7 +23,7 @@ It opens on a sample plan that has three pairs of rivals to get apart.
 - **Preview.** Drag either strip of the timeline, type a time, press Play, or jump to the next overlap.
 - **Edit.** Drag items within a playlist or between them. The pencil sets an item's trim and hours, and for a takeover, its repeats and which zones it pauses or restarts. The form says what a change would do before you save it.
 - **Declare rivals** under "Advertisers and rivals".
-- **Read the reports** under the timeline: the rival overlaps, each item's plays, and every pair of messages that shows together. The first two download as CSV.
+- **Read the reports** under the timeline: the rival overlaps, each item's plays, and every pair of messages that shows together. The first two download as CSV. Long names and titles wrap, so in a window 1024 wide or more, the times and counts are always in view.
 
 The plan is kept in the browser, and can be exported and opened as a file. Edits can be undone until you reload, or another tab changes the plan. The browser asks before you leave a changed item's form, or edits that it had no room to save. Press `?` for the keys.
 

@@ -47,8 +47,8 @@ pub view Reports() {
 view Plays() {
   live rows = report.plays(document.today, document.plan)
   live columns = [
-    column("item.title", "Item"),
-    column("item.advertiser", "Advertiser", filter: true),
+    column("item.title", "Item", cell_class: "wrap"),
+    column("item.advertiser", "Advertiser", filter: true, cell_class: "wrap"),
     column("item.area", "Shown in", filter: true),
     column("complete", "Complete"),
     column("interrupted", "Interrupted"),
@@ -80,8 +80,12 @@ view Plays() {
 view Overlaps() {
   live rows = report.overlap_rows(document.rival_overlaps, document.today, document.plan)
   live columns = [
-    column("first.advertiser", "Advertiser", also_shows: ["first.title", "first.area"]),
-    column("second.advertiser", "Rival", also_shows: ["second.title", "second.area"]),
+    column("first.advertiser", "Advertiser", cell_class: "wrap", also_shows: [
+      "first.title", "first.area",
+    ]),
+    column("second.advertiser", "Rival", cell_class: "wrap", also_shows: [
+      "second.title", "second.area",
+    ]),
     column("start", "From", searchable: false),
     column("end", "Until", searchable: false),
     column("seconds", "Length", searchable: false),
@@ -115,8 +119,8 @@ view Overlaps() {
 view Pairs() {
   live rows = report.pair_rows(document.today, document.plan)
   live columns = [
-    column("first.title", "Item", also_shows: ["first.advertiser"]),
-    column("second.title", "Shown with", also_shows: ["second.advertiser"]),
+    column("first.title", "Item", cell_class: "wrap", also_shows: ["first.advertiser"]),
+    column("second.title", "Shown with", cell_class: "wrap", also_shows: ["second.advertiser"]),
     column("start", "First at", searchable: false),
     column("count", "Times", searchable: false),
     column("seconds", "Time together", searchable: false),

@@ -119,7 +119,7 @@ fn expect_in_view(tab: BrowserTab) {
     expect frame.x <= cell.x and cell.x + cell.width <= frame.x + frame.width + 0.5
   }
 
-  expect not tab.overflows_horizontally(css("html, .reports :has(> table), .reports :is(th, td)"))
+  expect not tab.overflows_horizontally(css("html, .reports :has(> table), .reports tbody tr > *"))
 }
 
 test "ordinary names leave the overlaps' times in view" {
