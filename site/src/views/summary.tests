@@ -1,5 +1,8 @@
-import test_tabs { css }
-import ../fixture { open_small_plan }
+import test_tabs { BrowserTab, css }
+import ../fixture { open_plan, open_small_plan }
+import ../rules/helpers { hours, spot }
+import ../rules/item { Item }
+import ../rules/plan { Plan }
 
 with test_tabs
 
@@ -23,4 +26,37 @@ test "the verdict clears once the rivals are apart" {
   tab = open_small_plan()
   tab.click("Delete Apples")
   expect tab.is_visible("No rival overlaps") and tab.count(css(".pair")) == 0
+}
+
+// Each of Ann's items makes a pair with Bob's, and the ticker is blank.
+fn plan_with_pairs(count: Int) -> Plan {
+  var plan = Plan()
+  plan.set_open(hours("9", "9:{count.zero_pad(2)}"))
+  (ann, bob) = (plan.find_or_add_advertiser("Ann"), plan.find_or_add_advertiser("Bob"))
+  plan.set_rivals(ann, [bob])
+  for number in 1..=count {
+    plan.add_item(Item { ..spot("Ad {number}", 60), advertiser: ann })
+  }
+
+  plan.add_item(Item { ..spot("Boots", 60, area: :sidebar), advertiser: bob })
+  plan
+}
+
+const scrolling_list = ".summary > :has(.caution)"
+
+// Whether all of the target's height is inside the frame, and inside a window that's 768 high.
+fn is_in_sight(tab: BrowserTab, target: Str, frame: Str) -> Bool {
+  (inner, outer) = (tab.bounding_box(target), tab.bounding_box(css(frame)))
+  inner.y > max(outer.y, 0.0) - 1.0
+    and inner.y + inner.height < min(outer.y + outer.height, 768.0) + 1.0
+}
+
+test "a warning below four pairs is counted in sight, and one click shows it" {
+  set_time_limit(120s)
+  tab = open_plan(plan_with_pairs(4))
+  tab.resize(1366, 768)
+  expect tab.count(css(".pair")) == 4
+  expect is_in_sight(tab, "1 warning", ".summary")
+  tab.click("1 warning")
+  expect is_in_sight(tab, css(".caution", text: "Ticker is blank for 4m."), scrolling_list)
 }
