@@ -1,5 +1,5 @@
 import test_tabs { BrowserTab, css }
-import ../fixture { open_plan, open_small_plan }
+import ../fixture { open_plan, open_small_plan, save_in_another_tab, small_plan }
 import ../rules/helpers { hours, spot }
 import ../rules/item { Item }
 import ../rules/plan { Plan }
@@ -59,4 +59,38 @@ test "a warning below four pairs is counted in sight, and one click shows it" {
   expect is_in_sight(tab, "1 warning", ".summary")
   tab.click("1 warning")
   expect is_in_sight(tab, css(".caution", text: "Ticker is blank for 4m."), scrolling_list)
+}
+
+test "however many pairs and warnings there are, the count is in sight, and the keys reach them" {
+  set_time_limit(5m)
+  (pairs, unplayed) = (each(1, 12), each(1, 20))
+  var plan = plan_with_pairs(pairs)
+  for number in 1..=unplayed { plan.add_item(spot("Night {number}", 10, hours("22", "23"))) }
+
+  tab = open_plan(plan)
+  count = "{unplayed + 1} warnings"
+  for width in [1024, 1101, 1366] {
+    tab.resize(width, 768)
+    expect is_in_sight(tab, count, ".summary")
+  }
+
+  expect tab.count(css(".caution")) == unplayed + 1
+  tab.press_in(count, "enter")
+  expect is_in_sight(tab, css(".caution", showing: "Ticker is blank"), scrolling_list)
+  last = css(".caution", text: "“Night {unplayed}” never plays.")
+  for _ in 0..unplayed {
+    if not is_in_sight(tab, last, scrolling_list) { tab.press("down") }
+  }
+
+  expect is_in_sight(tab, last, scrolling_list)
+}
+
+test "the count of warnings follows the plan, and isn't shown when there are none" {
+  set_time_limit(120s)
+  tab = open_small_plan()
+  expect tab.is_visible("1 warning")
+  var plan = small_plan()
+  plan.add_item(spot("News", 10, area: :ticker))
+  save_in_another_tab(tab, plan)
+  expect not tab.has_text(css(".summary"), "warning")
 }
