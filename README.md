@@ -23,6 +23,7 @@ It opens on a sample plan that has three pairs of rivals to get apart.
 - **Preview.** Drag either strip of the timeline, type a time, press Play, or jump to the next overlap.
 - **Edit.** Drag items within a playlist or between them. The pencil sets an item's trim and hours, and for a takeover, its repeats and which zones it pauses or restarts. The form says what a change would do before you save it.
 - **Declare rivals** under "Advertisers and rivals".
+- **Check the summary** beside the preview. If there are warnings, such as a blank zone or missed turns, it says how many at the top, and pressing that shows them.
 - **Read the reports** under the timeline: the rival overlaps, each item's plays, and every pair of messages that shows together. The first two download as CSV. Long names and titles wrap, so in a window 1024 wide or more, the times and counts are always in view.
 
 The plan is kept in the browser, and can be exported and opened as a file. Edits can be undone until you reload, or another tab changes the plan. The browser asks before you leave a changed item's form, or edits that it had no room to save. Press `?` for the keys.

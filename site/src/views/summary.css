@@ -35,7 +35,17 @@
 .verdict span { color: var(--foreground); }
 .clear { --tone: #5fdc8f; }
 
-ul { margin: 0; padding: 0; overflow-y: auto; list-style: none; }
+.headlines { display: grid; gap: 3px; }
+
+.warning-count {
+  grid-template-columns: auto 1fr auto;
+  align-items: center;
+  gap: 0.5rem;
+  padding-block: 0.35rem;
+}
+
+.findings { overflow-y: auto; }
+ul { margin: 0; padding: 0; list-style: none; outline-offset: -2px; }
 li { margin: 0; overflow-wrap: anywhere; }
 
 .pair {

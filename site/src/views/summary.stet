@@ -9,16 +9,25 @@ import ../rules/warnings
 import ./reports
 
 pub view Summary() {
+  live cautions = warnings.about(document.today)
+
   <section class="summary" aria-label="The day's checks">
-    <Verdict/>
-    <ul>
-      for pair in overlaps.by_pair(document.rival_overlaps) key pair {
-        <li><RivalPair pair={pair}/></li>
-      }
-      for index, warning in warnings.about(document.today) key index {
-        <li class="caution"><Icon name={icons.info}/>{warning}</li>
-      }
-    </ul>
+    <div class="headlines">
+      <Verdict/>
+      if not @cautions.is_empty() { <WarningCount count={@cautions.size}/> }
+    </div>
+    <div class="findings">
+      <ul>
+        for pair in overlaps.by_pair(document.rival_overlaps) key pair {
+          <li><RivalPair pair={pair}/></li>
+        }
+      </ul>
+      <ul id="warnings" aria-label="Warnings" tabindex="-1" hidden={@cautions.is_empty()}>
+        for index, warning in @cautions key index {
+          <li class="caution"><Icon name={icons.info}/>{warning}</li>
+        }
+      </ul>
+    </div>
     <PlayTotals/>
   </section>
 }
@@ -37,6 +46,20 @@ view Verdict() {
       </strong>
       <span>"Rivals share the screen for {together}."</span>
     }
+  </button>
+}
+
+// The warnings themselves come after the pairs, where they may be scrolled out of sight.
+view WarningCount(count: Int) {
+  <button
+    class="plain tile warning-count"
+    on.click={
+      Window.scroll_into_view("warnings")
+      Window.focus("warnings")
+    }
+  >
+    <Icon name={icons.info}/><b>{count.with_noun("warning", "warnings")}</b>
+    <Icon name={icons.chevron_down}/>
   </button>
 }
 
