@@ -1,10 +1,12 @@
 import json
-import test_tabs { BrowserTab, css }
+import test_tabs { BrowserTab, css, open_tab }
 import ../fixture {
-  enter, exported_plan, on_screen, on_screen_at, open_small_plan, save_in_another_tab, saved_plan,
-  small_plan,
+  enter, exported_plan, on_screen, on_screen_at, open_plan, open_small_plan, save_in_another_tab,
+  saved_plan, small_plan,
 }
-import ../rules/helpers { hours }
+import ../rules/clock
+import ../rules/helpers { hours, spot, takeover }
+import ../rules/plan { Plan }
 
 with test_tabs
 
@@ -123,4 +125,69 @@ test "work goes on when the browser has no room to save it" {
   tab.click("Delete Apples")
   tab.click("Delete Cakes")
   expect on_screen(tab) == ["Map", "Boots", "Belts"]
+}
+
+fn film_plan() -> Plan {
+  var plan = Plan()
+  plan.set_open(hours("9", "11"))
+  plan.add_item(spot("Map", 30))
+  plan.add_item(takeover("Film", 1800, hours("9:30", "10")))
+  plan.add_item(takeover("Sale", 20, hours("9", "11"), repeat: 5))
+  plan
+}
+
+fn promo_plan() -> Plan {
+  var plan = Plan()
+  plan.set_open(hours("9", "9:06"))
+  plan.add_item(spot("Map", 30))
+  plan.add_item(takeover("Promo", 90, clock.all_day, repeat: 1))
+  plan
+}
+
+fn choose_new(tab: BrowserTab, choice: Str) {
+  tab.click("New")
+  tab.click(choice)
+}
+
+fn question(tab: BrowserTab) -> Text? { tab.texts(css("dialog h2")).first() }
+
+test "New asks first, and the plan can be exported and kept" {
+  set_time_limit(120s)
+  tab = open_plan(film_plan())
+  choose_new(tab, "Empty plan")
+  expect saved_plan(tab) == film_plan()
+  expect question(tab) == "Replace your plan and its 3 items?" and tab.is_focused("Cancel")
+  tab.click("Export first")
+  expect tab.downloads().map(it => it.text()) == [json.encode(film_plan())]
+  expect question(tab) is not none
+  if each(true, false) { tab.click("Cancel") } else { tab.press("escape") }
+  expect question(tab) is none and tab.is_disabled("Undo") and tab.is_focused("New")
+  tab.reload()
+  expect exported_plan(tab) == film_plan()
+}
+
+test "Open asks each time, and Replace can be undone" {
+  set_time_limit(120s)
+  tab = open_plan(film_plan())
+  for answer in ["Cancel", "Replace"] {
+    open_file(tab, "plan.json", json.encode(promo_plan()))
+    expect saved_plan(tab) == film_plan()
+    tab.click(answer)
+  }
+
+  expect saved_plan(tab) == promo_plan() and question(tab) is none
+  expect tab.is_visible("“Promo” misses 3 turns waiting for the screen.")
+  tab.click("Undo")
+  expect saved_plan(tab) == film_plan()
+  expect tab.is_visible("“Sale” misses 6 turns waiting for the screen.")
+}
+
+test "Replace is dropped if another tab changes the plan while the question is open" {
+  set_time_limit(120s)
+  tab = open_plan(film_plan())
+  choose_new(tab, "Empty plan")
+  open_tab("/").click("Delete Film")
+  tab.click("Replace")
+  expect tab.is_visible("Another tab has changed the plan. Look it over, and try again.")
+  expect saved_plan(tab).items.map(it => it.title) == ["Map", "Sale"] and question(tab) is none
 }
