@@ -7,6 +7,7 @@ import ../fixture {
 import ../rules/clock
 import ../rules/helpers { hours, spot, takeover }
 import ../rules/plan { Plan }
+import ../rules/sample
 
 with test_tabs
 
@@ -54,6 +55,7 @@ test "a file that isn't a plan changes nothing" {
   open_file(tab, "other.json", each("", "\{}", "hello"))
   expect tab.is_visible("That file isn't a plan, so nothing has changed.")
     and tab.is_disabled("Undo")
+  expect question(tab) is none
 }
 
 // The small plan's file, with an edit that the forms wouldn't make.
@@ -76,7 +78,7 @@ test "a file that holds what the forms rule out changes nothing" {
   expect tab.is_visible(
     "That plan has a wrong id, or a blank or repeated name, so nothing has changed."
   )
-  expect tab.is_disabled("Undo")
+  expect tab.is_disabled("Undo") and question(tab) is none
 }
 
 test "such a plan isn't lost if it's already in the browser, and a new advertiser has no rivals" {
@@ -190,4 +192,60 @@ test "Replace is dropped if another tab changes the plan while the question is o
   tab.click("Replace")
   expect tab.is_visible("Another tab has changed the plan. Look it over, and try again.")
   expect saved_plan(tab).items.map(it => it.title) == ["Map", "Sale"] and question(tab) is none
+}
+
+type Source = empty | sample | file
+
+// Returns the plan that was asked for.
+fn ask_for(tab: BrowserTab, source: Source) -> Plan {
+  match source {
+    :empty => {
+      choose_new(tab, "Empty plan")
+      Plan()
+    }
+    :sample => {
+      choose_new(tab, "Sample plan")
+      sample.shopping_center()
+    }
+    :file => {
+      open_file(tab, "plan.json", json.encode(promo_plan()))
+      promo_plan()
+    }
+  }
+}
+
+test "a plan goes without a question just when none of the manager's work would go with it" {
+  set_time_limit(10m)
+  var recolored = sample.shopping_center(), no_items = Plan()
+  recolored.recolor_advertiser(1, :sky)
+  no_items.set_open(hours("8", "20"))
+  (present, is_own) = each(
+    (sample.shopping_center(), false),
+    (Plan(), false),
+    (recolored, true),
+    (no_items, true),
+    (promo_plan(), true),
+  )
+  tab = open_plan(present)
+  next = ask_for(tab, Source.all[each(0..Source.all.size)])
+  if is_own and next != present {
+    expect question(tab) == "Replace your plan and its {present.items.size} items?"
+    expect saved_plan(tab) == present
+    tab.click("Replace")
+  }
+
+  expect question(tab) is none and saved_plan(tab) == next
+}
+
+test "another tab's unheard work isn't replaced, with a question or without" {
+  set_time_limit(5m)
+  var theirs = film_plan()
+  theirs.add_item(spot("Theirs", 5))
+  (present, source) = each((Plan(), Source.file), (film_plan(), Source.sample))
+  tab = open_plan(present)
+  tab.store(:local, "plan", json.encode(theirs), is_heard: false)
+  _ = ask_for(tab, source)
+  if present != Plan() { tab.click("Replace") }
+  expect tab.is_visible("Another tab has changed the plan. Look it over, and try again.")
+  expect saved_plan(tab) == theirs
 }
