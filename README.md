@@ -12,7 +12,7 @@ It's written in Stet, whose pages are experimental. It has no server, and has on
 ## Questions for the owner
 
 - **May an item run on past its hours?** It may, for its whole length, so a 10-minute clip that's allowed until 11:00 can be on until 11:10. It could be passed over unless it would finish in time.
-- **Should New, Open and a form's Escape ask first?** They don't. A replaced plan comes back only by Undo, so it's gone after a reload or an edit in another tab. Escape is Cancel.
+- **Should a form's Escape ask first?** It doesn't. Escape is Cancel.
 - **Is the browser's ordinary storage enough?** A browser that's killed can lose the last minute of edits. A saved plan that can't be read is put aside under the key "plan.unread" at the next edit, and the page has no way to get it back.
 - **Should a file be held to all that the forms ask?** It may have longer words, or names that only look alike or look blank. Refusing those would refuse some plans that this page has exported.
 
@@ -27,6 +27,8 @@ It opens on a sample plan that has three pairs of rivals to get apart.
 - **Read the reports** under the timeline: the rival overlaps, each item's plays, and every pair of messages that shows together. The first two download as CSV. Long names and titles wrap, so in a window 1024 wide or more, the times and counts are always in view.
 
 The plan is kept in the browser, and can be exported and opened as a file. Edits can be undone until you reload, or another tab changes the plan. The browser asks before you leave a changed item's form, or edits that it had no room to save. Press `?` for the keys.
+
+New and Open ask before they replace a plan of your own, and say how many items it has. You can cancel, export it first, or replace it, which can be undone. They don't ask if the plan is exactly the sample, the empty plan or the one that would replace it, or if the file is refused.
 
 It plans a day, and doesn't play real media: each item is drawn as a poster from its words and a picture.
 
@@ -66,7 +68,7 @@ These are proved for every plan, about the code in site/src/rules unless another
 
 - Reading numbers, hours and repeats from what's typed, and which names count as blank, as the same or as the center's.
 - That an overlap is listed just once, the totals of time, the "Shown together" report and the warnings.
-- Saving, files, Undo, keeping up with other tabs, and mending an unsound plan.
+- Saving, files, asking before a plan is replaced, Undo, keeping up with other tabs, and mending an unsound plan.
 - That each control calls the right rule with the right values, and all that the page draws and downloads, including the CSV text. Page tests read the preview, the timeline, the summary and the tables back, and compare them with a day that was worked out by hand (site/src/fixture.tests).
 
 ## Where the brief was silent
@@ -79,7 +81,7 @@ These are proved for every plan, about the code in site/src/rules unless another
 - Hours are whole minutes on the 24-hour clock, and leave out their end. There's one day, from midnight to midnight, so an item's hours that cross midnight are entered in two parts, and the screen's own can't cross it.
 - An overlap is one pair of showings, so when either item starts a new play, that's a new overlap.
 - The forms take names to be the same if they differ only in case, spacing or invisible characters. "The center" means the center's own messages, which have no rivals.
-- An edit is dropped, with a notice, if another tab has changed the plan unseen, or while "Delete?" was being asked. An item's form can't be saved once another tab has changed that item, except as a copy.
+- An edit is dropped, with a notice, if another tab has changed the plan unseen, or while "Delete?" or "Replace?" was being asked. An item's form can't be saved once another tab has changed that item, except as a copy.
 - A file whose plan isn't sound is refused, and nothing changes.
 - An unsound plan that's already in the browser is mended, so that it isn't lost, and the page says so. Unlisted rivals are dropped, an unlisted advertiser's items become the center's, a repeated name becomes "Bob (2)", and a blank becomes "Untitled" or "Unnamed".
 

@@ -6,6 +6,7 @@ import ./document
 import ./views/advertisers { Advertisers }
 import ./views/help { Help }
 import ./views/item_editor { ItemEditor }
+import ./views/plan_files { ReplaceQuestion }
 import ./views/playlists { Playlists }
 import ./views/preview { Preview }
 import ./views/reports { Reports }
@@ -33,6 +34,7 @@ view Page() {
       <Reports/>
     </main>
     <ItemEditor/>
+    <ReplaceQuestion/>
     <Help/>
     <dialog.ConfirmDialog/>
     <toasts.ToastList/>

@@ -55,7 +55,7 @@ fn use(tab: BrowserTab, control: Control) {
       tab.click(role(:option, "teal"))
     }
     :rivals => tab.press_in("Rivals of Ann", "backspace")
-    :new_plan => for target in ["New", "Empty plan"] { tab.click(target) }
+    :new_plan => for target in ["New", "Empty plan", "Replace"] { tab.click(target) }
   }
 }
 

@@ -43,6 +43,7 @@ test "an exported plan can be opened again" {
   tab.click("Export")
   tab.click("New")
   tab.click("Empty plan")
+  tab.click("Replace")
   expect on_screen(tab) == []
   open_file(tab, "plan.json", tab.downloads()[0].text())
   expect tab.is_visible("4 rival overlaps")
@@ -98,6 +99,7 @@ test "a plan whose ids have run out can still be added to, exported and read bac
   tab = open_small_plan()
   text = json.encode(small_plan()).replace(`"next_id":10`, `"next_id":9007199254740991`)
   open_file(tab, "plan.json", text)
+  tab.click("Replace")
   expect tab.is_visible("The plan was replaced. Undo brings back the old one.")
   add_for_dee(tab, "Drums")
   add_for_dee(tab, "Dolls")
