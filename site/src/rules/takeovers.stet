@@ -43,6 +43,15 @@ pub spec fn joins_line(items: [Item], open: Hours, minute: Int, slot: Int) -> Bo
 pub spec fn in_line_until(items: [Item], open: Hours, minute: Int, slot: Int) -> Int {
   require open.from <= minute <= open.to and 0 <= slot < items.size
   decreases (minute, slot, 0)
+  claim every earlier in open.from..minute {
+    if joins_line(items, open, earlier, slot) {
+      turn_time(items, open, earlier, slot + 1) <= result
+    }
+  }
+
+  claim result == open.start() or any earlier in open.from..minute {
+    joins_line(items, open, earlier, slot) and turn_time(items, open, earlier, slot + 1) == result
+  }
 
   if minute == open.from { return open.start() }
   if joins_line(items, open, minute - 1, slot) {
@@ -50,6 +59,17 @@ pub spec fn in_line_until(items: [Item], open: Hours, minute: Int, slot: Int) ->
   } else {
     in_line_until(items, open, minute - 1, slot)
   }
+}
+
+// A turn that's due joins the line just when all of that takeover's earlier turns have left it.
+pub proof fn one_turn_at_a_time(items: [Item], open: Hours, minute: Int, slot: Int) {
+  require open.from <= minute <= open.to and 0 <= slot < items.size
+  claim joins_line(items, open, minute, slot)
+    == (falls_due(items[slot], minute, open) and every earlier in open.from..minute {
+      if joins_line(items, open, earlier, slot) {
+        turn_time(items, open, earlier, slot + 1) <= minute * 60
+      }
+    })
 }
 
 pub spec fn can_start(item: Item, open: Hours, time: Int) -> Bool {
