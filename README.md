@@ -9,13 +9,6 @@ It's written in Stet, whose pages are experimental. It has no server, and has on
     stet prove          # proves the claims
     stet release        # writes the site to site/dist
 
-## Questions for the owner
-
-- **May an item run on past its hours?** It may, for its whole length, so a 10-minute clip that's allowed until 11:00 can be on until 11:10. It could be passed over unless it would finish in time.
-- **Should a form's Escape ask first?** It doesn't. Escape is Cancel.
-- **Is the browser's ordinary storage enough?** A browser that's killed can lose the last minute of edits. A saved plan that can't be read is put aside under the key "plan.unread" at the next edit, and the page has no way to get it back.
-- **Should a file be held to all that the forms ask?** It may have longer words, or names that only look alike or look blank. Refusing those would refuse some plans that this page has exported.
-
 ## Using it
 
 It opens on a sample plan that has three pairs of rivals to get apart.
@@ -74,7 +67,7 @@ These are proved for every plan, about the code in site/src/rules unless another
 ## Where the brief was silent
 
 - A play that's paused and later finishes is interrupted, and counts once. So does one that's cut off when the screen turns off.
-- An item that starts within its hours may finish after them. So rivals whose hours only touch can still overlap, and that's listed.
+- An item that starts within its hours may run on past them, for its whole length. So rivals whose hours only touch can still overlap, and that's listed.
 - A paused item is dropped if its hours end during the takeover. A restarted zone goes back to the top of its playlist.
 - A takeover is due when each stretch of its hours begins, and then at each repeat. If another is on, it waits, and keeps its place in line. It plays if it's allowed when its turn comes, even in a later stretch of its hours, and is missed otherwise. Those that are due together go in the order of their list. One that doesn't repeat also waits for the screen to turn on.
 - A turn is also missed if it falls due while an earlier turn of the same takeover is waiting or playing, even at the second when that one starts. One that's due just as the play has finished is an ordinary turn. A missed turn is neither a complete play nor an interrupted one, and restarts no zone. A warning counts them all.
@@ -82,8 +75,15 @@ These are proved for every plan, about the code in site/src/rules unless another
 - An overlap is one pair of showings, so when either item starts a new play, that's a new overlap.
 - The forms take names to be the same if they differ only in case, spacing or invisible characters. "The center" means the center's own messages, which have no rivals.
 - An edit is dropped, with a notice, if another tab has changed the plan unseen, or while "Delete?" or "Replace?" was being asked. An item's form can't be saved once another tab has changed that item, except as a copy.
+- Escape in a form is Cancel, and doesn't ask first.
 - A file whose plan isn't sound is refused, and nothing changes.
 - An unsound plan that's already in the browser is mended, so that it isn't lost, and the page says so. Unlisted rivals are dropped, an unlisted advertiser's items become the center's, a repeated name becomes "Bob (2)", and a blank becomes "Untitled" or "Unnamed".
+
+## Limits
+
+- The plan is in the browser's ordinary storage, and Export is the backup. A browser that's killed can lose the last minute of edits.
+- A saved plan that can't be read is put aside under the key "plan.unread" at the next edit, and the page has no way to get it back.
+- A file may hold longer words than the forms accept, or names that only look alike or look blank. The tables and the CSVs have them in full.
 
 ## The code
 
