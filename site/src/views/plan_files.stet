@@ -51,7 +51,9 @@ action open_file(file: File) {
   }
 }
 
-fn export_plan() { Files.download(File([json.encode(document.plan)], "plan.json")) }
+fn export_plan() {
+  Files.download(File([json.encode(document.plan)], "plan.json"))
+}
 
 pub view PlanFiles() {
   <menus.Menu class="ghost">
@@ -74,6 +76,7 @@ pub view PlanFiles() {
 
 pub view ReplaceQuestion() {
   if @asking is none { return }
+
   heading = "Replace your plan and its {document.plan.items.size.with_noun("item", "items")}?"
 
   <dialog.AlertDialog aria-label={heading} on.close={@asking = none}>
