@@ -25,6 +25,25 @@ New and Open ask before they replace a plan of your own, and say how many items 
 
 It plans a day, and doesn't play real media: each item is drawn as a poster from its words and a picture.
 
+## Keeping rivals apart
+
+Each pair of rivals is either "Report only", whose overlaps are listed, or "Keep apart", who wait for each other and never share the screen. Set that under "Advertisers and rivals", from either side. While there are overlaps, the summary offers "Keep all rivals apart", which sets every pair in one edit.
+
+New rivalries, the sample and older plans are "Report only". Settings are saved, exported and undone like any edit. Withdrawing a rivalry or deleting an advertiser forgets just those pairs' settings.
+
+An item is *blocked* while another zone shows an advertiser that its own is kept apart from. Nothing on screen is cut short for a rival, and an item that has just finished blocks nothing. After a takeover, paused items resume or are dropped first. Zones that need an item in the same second choose in the order main panel, sidebar, ticker, and each choice can block the later ones.
+
+Each zone has a waiting line, and chooses like this:
+
+1. Waiting items that aren't allowed at this second leave the line, unplayed.
+2. The first waiting item that isn't blocked leaves the line and plays. The loop keeps its place, unless this is also the loop's next allowed item: then the loop moves past it.
+3. Failing that, the loop goes on to its next item that's allowed and not blocked. Each allowed item that it passes over joins the end of the line, unless it's already there.
+4. If a whole round finds nothing, those items still join, the loop keeps its place, and the zone is blank. It chooses again the next second.
+
+A pause keeps the zone's line, and a restart empties it. Takeovers are never blocked, and block nothing.
+
+"Held back", in the play report and last in its CSV, is how many times an item joined its line. Waiting is neither a complete play nor an interrupted one. When a zone is blank only because its allowed items are blocked, the preview says that it's waiting for a rival to finish, and that time has a warning of its own.
+
 ## The rules that it keeps
 
 These are proved for every plan, about the code in site/src/rules unless another file is named. "The preview" here is the function that says which item is on, and how far into its play.
@@ -81,6 +100,7 @@ These are proved for every plan, about the code in site/src/rules unless another
 
 ## Limits
 
+- A rival who's always on can hold an item back all day. The item is then held back just once, and has the warning that it never plays.
 - The plan is in the browser's ordinary storage, and Export is the backup. A browser that's killed can lose the last minute of edits.
 - A saved plan that can't be read is put aside under the key "plan.unread" at the next edit, and the page has no way to get it back.
 - A file may hold longer words than the forms accept, or names that only look alike or look blank. The tables and the CSVs have them in full.
