@@ -170,6 +170,7 @@ pub fn ItemDraft.save_in(self, edit plan: Plan) -> Int fails Mistake {
   }
 
   claim plan.open == old plan.open
+  claim plan.kept_apart == old plan.kept_apart
   claim every index, it in old plan.advertisers { plan.advertisers.get(index) == it }
   claim every one: Int {
     every other: Int {

@@ -10,6 +10,7 @@ data LoosePlan is Json {
   items: List<Item>,
   advertisers: List<Advertiser>,
   rivalries: List<(Int, Int)>,
+  kept_apart: List<(Int, Int)> = [],
 }
 
 pub fn needs_mending(text: Str) -> Bool {
@@ -35,6 +36,10 @@ fn mend(loose: LoosePlan) -> Plan {
     rivals = loose.rivalries.filter(it => it.0 == old_id).map(it => it.1)
       + loose.rivalries.filter(it => it.1 == old_id).map(it => it.0)
     plan.set_rivals(id, rivals.filter_map(it => new_ids.get(it)))
+  }
+
+  for (one, other) in loose.kept_apart {
+    plan.set_kept_apart(new_ids.get(one) else continue, new_ids.get(other) else continue, true)
   }
 
   for item in loose.items {

@@ -51,3 +51,12 @@ test "any plan can be mended, and keeps its hours, trims and order" (loose: Loos
   expect mended.items.map(it => (it.area, it.clip, it.hours, it.takeover))
     == loose.items.map(it => (it.area, it.clip, it.hours, it.takeover))
 }
+
+test "mending keeps rivals apart under their new ids, and drops the settings of other pairs" {
+  text = saved
+    .replace(`{"id":1,"name":"Bean There","color":"brown"},`, "")
+    .replace(`"kept_apart":[]`, `"kept_apart":[[1,2],[4,3],[5,7]]`)
+  mended = read_saved(text) else panic("it wasn't mended")
+  expect mended.kept_apart == [(3, 2)]
+  expect mended.advertiser_named("Slice Pizza") == 3 and mended.advertiser_named("Noodle Bar") == 2
+}

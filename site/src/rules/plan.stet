@@ -50,6 +50,7 @@ pub type Plan {
   pub readonly items: List<Item>,
   pub readonly advertisers: List<Advertiser>,
   rivalries: List<(Int, Int)>,
+  pub readonly kept_apart: List<(Int, Int)> = [],  // The other rivals are only reported.
   next_id: Int,
 }
   // Every edit keeps these, and a file that breaks one is refused when it's read.
@@ -76,6 +77,14 @@ pub type Plan {
   claim every it in @rivalries {
     is_listed(it.0, @advertisers) and is_listed(it.1, @advertisers)
   }
+  // A setting can't outlive its rivalry, so one that's declared again is only reported.
+  // allow(slow-guard): This only compares ids too.
+  claim every it in @kept_apart { has_pair(@rivalries, it.0, it.1) }
+
+// A pair is two different advertisers, in either order.
+pub fn has_pair(pairs: [(Int, Int)], one: Int, other: Int) -> Bool {
+  one != other and (pairs.has((one, other)) or pairs.has((other, one)))
+}
 
 pub spec fn all_differ(keys: [Text?]) -> Bool {
   every i, a in keys {
@@ -108,7 +117,10 @@ pub fn Plan.set_open(edit self, hours: Hours) {
 
 // Nothing but the items differs from the earlier plan.
 pub spec fn Plan.differs_in_items_alone(self, earlier: Plan) -> Bool {
-  @open == earlier.open and @advertisers == earlier.advertisers and @rivalries == earlier.rivalries
+  @open == earlier.open
+    and @advertisers == earlier.advertisers
+    and @rivalries == earlier.rivalries
+    and @kept_apart == earlier.kept_apart
 }
 
 // All the items but one, with their hours and trims, and in their order.
@@ -221,7 +233,10 @@ pub fn Plan.means_the_center(self, name: Str) -> Bool {
 }
 
 pub spec fn Plan.differs_in_advertisers_alone(self, earlier: Plan) -> Bool {
-  @open == earlier.open and @items == earlier.items and @rivalries == earlier.rivalries
+  @open == earlier.open
+    and @items == earlier.items
+    and @rivalries == earlier.rivalries
+    and @kept_apart == earlier.kept_apart
 }
 
 // Returns the id of the advertiser with this name, who's added if need be.
@@ -290,15 +305,22 @@ pub fn Plan.remove_advertiser(edit self, id: Int) {
     identical(self, old self)
   }
 
+  claim every one: Int {
+    every other: Int {
+      @are_kept_apart(one, other)
+        == (one != id and other != id and (old self).are_kept_apart(one, other))
+    }
+  }
+
   index = @advertisers.find_where(it => it.id == id) else return
   @items.retain(item => item.advertiser != id)
   @set_rivals(id, [])
   _ = @advertisers.remove(index)
 }
 
-pub fn Plan.are_rivals(self, one: Int, other: Int) -> Bool {
-  one != other and (@rivalries.has((one, other)) or @rivalries.has((other, one)))
-}
+pub fn Plan.are_rivals(self, one: Int, other: Int) -> Bool { has_pair(@rivalries, one, other) }
+
+pub fn Plan.are_kept_apart(self, one: Int, other: Int) -> Bool { has_pair(@kept_apart, one, other) }
 
 // An id that's no advertiser's is passed over, since another tab may just have deleted it.
 pub fn Plan.set_rivals(edit self, id: Int, rivals: [Int]) {
@@ -317,11 +339,54 @@ pub fn Plan.set_rivals(edit self, id: Int, rivals: [Int]) {
     }
   }
 
+  // Rivalries that stay keep their settings, and new ones are only reported.
+  claim every one: Int {
+    every other: Int {
+      @are_kept_apart(one, other)
+        == ((old self).are_kept_apart(one, other) and @are_rivals(one, other))
+    }
+  }
+
   claim @open == old @open and @items == old @items and @advertisers == old @advertisers
 
+  @kept_apart.retain(
+    ((one, other)) => (one != id or rivals.has(other)) and (other != id or rivals.has(one))
+  )
   @rivalries.retain(((one, other)) => one != id and other != id)
   if not is_listed(id, @advertisers) { return }
   @rivalries.extend(rivals.filter(it => is_listed(it, @advertisers)).map(rival => (id, rival)))
+}
+
+// Two who aren't rivals are passed over, since another tab may just have withdrawn their rivalry.
+pub fn Plan.set_kept_apart(edit self, id: Int, rival: Int, is_kept_apart: Bool) {
+  claim every one: Int {
+    every other: Int {
+      @are_kept_apart(one, other)
+        == if (one, other) == (id, rival) or (one, other) == (rival, id) {
+          is_kept_apart and @are_rivals(id, rival)
+        } else {
+          (old self).are_kept_apart(one, other)
+        }
+    }
+  }
+
+  claim identical(self, Plan { ..old self, kept_apart: @kept_apart })
+
+  if not is_kept_apart {
+    @kept_apart.retain(it => it != (id, rival) and it != (rival, id))
+  } else if @are_rivals(id, rival) and not @are_kept_apart(id, rival) {
+    @kept_apart.push((id, rival))
+  }
+}
+
+pub fn Plan.keep_all_rivals_apart(edit self) {
+  claim every one: Int {
+    every other: Int { @are_kept_apart(one, other) == @are_rivals(one, other) }
+  }
+
+  claim identical(self, Plan { ..old self, kept_apart: @kept_apart })
+
+  @kept_apart = @rivalries.filter(((one, other)) => one != other)
 }
 
 pub fn Plan.are_rival_items(self, one: Item, other: Item) -> Bool {

@@ -55,6 +55,9 @@ test "a plan is refused if it holds what the forms rule out" {
   (before, after) = each(
     (`[[1,2]]`, `[[1,6]]`),
     (`[[1,2]]`, `[[3,2]]`),
+    (`"kept_apart":[]`, `"kept_apart":[[1,6]]`),
+    (`"kept_apart":[]`, `"kept_apart":[[1,1]]`),
+    (`[[1,2]],"kept_apart":[]`, `[],"kept_apart":[[1,2]]`),
     (`"advertiser":2`, `"advertiser":6`),
     (`"Bob"`, `" aNN"`),
     (`"Bob"`, `"\u00a0"`),
@@ -76,4 +79,48 @@ test "a deleted item's id isn't given to the next" {
   var plan = small_plan()
   plan.remove_item(5)
   expect plan.add_item(spot("D", 10)) == 6
+}
+
+// Cat is 6, and all three are rivals who are kept apart.
+fn three_kept_apart() -> Plan {
+  var plan = small_plan()
+  cat = plan.find_or_add_advertiser("Cat")
+  plan.set_rivals(cat, [1, 2, cat])
+  plan.keep_all_rivals_apart()
+  plan
+}
+
+// The settings of Ann and Bob, Ann and Cat, and Bob and Cat.
+fn settings(plan: Plan) -> List<Bool> {
+  [(1, 2), (1, 6), (2, 6)].map(((one, other)) => plan.are_kept_apart(one, other))
+}
+
+test "either side sets whether a pair is kept apart, and that's saved" {
+  var plan = three_kept_apart()
+  expect settings(plan) == [true, true, true]
+  (one, other) = each((1, 2), (2, 1))
+  plan.set_kept_apart(one, other, false)
+  expect settings(json.decode<Plan>(json.encode(plan))) == [false, true, true]
+  plan.set_kept_apart(one, other, true)
+  expect settings(plan) == [true, true, true]
+}
+
+test "a rivalry that's withdrawn loses its setting, and the others keep theirs" {
+  var plan = three_kept_apart()
+  (one, other) = each((1, 2), (2, 1))
+  plan.set_rivals(one, [6])
+  plan.set_kept_apart(one, other, true)  // They aren't rivals now, so this does nothing.
+  plan.set_rivals(one, [6, other])
+  expect settings(plan) == [false, true, true]
+}
+
+test "deleting an advertiser forgets just its own pairs' settings" {
+  var plan = three_kept_apart()
+  plan.remove_advertiser(2)
+  expect settings(plan) == [false, true, false]
+}
+
+test "a plan from before there were settings has every pair only reported" {
+  older = json.encode(small_plan()).replace(`"kept_apart":[],`, "")
+  expect not older.contains("apart") and json.try_decode<Plan>(older) == small_plan()
 }
