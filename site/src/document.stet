@@ -31,7 +31,7 @@ fn hear_other_tab() {
 }
 
 pub live plan = @saved.value
-pub live today = Day(@plan.items, @plan.open)
+pub live today = Day.of(@plan)
 pub live rival_overlaps = overlaps.of_rivals(@today, @plan)
 
 pub live is_unreadable = @saved.is_unreadable

@@ -1,28 +1,52 @@
 // A whole day of the screen: one track for each zone, and one for the takeovers.
 import ./clock { Hours, Second }
 import ./item { Area, Item }
-import ./loops
+import ./loops { Lane, Lanes }
+import ./plan { Plan }
 import ./player { Place, Player }
 import ./takeovers
 import ./track { Frame, Track }
 
 pub type Day {
   pub readonly open: Hours,
-  main: Track,
-  sidebar: Track,
-  ticker: Track,
+  pub readonly kept_apart: List<(Int, Int)>,
+  main: Lane,
+  sidebar: Lane,
+  ticker: Lane,
   takeovers: Track,
 }
-  claim @main.keeps_clear_of(@takeovers)
-  claim @sidebar.keeps_clear_of(@takeovers)
-  claim @ticker.keeps_clear_of(@takeovers)
+  claim @main.track.keeps_clear_of(@takeovers)
+  claim @sidebar.track.keeps_clear_of(@takeovers)
+  claim @ticker.track.keeps_clear_of(@takeovers)
   claim takeovers.counts_each_turn(@takeovers, @open)
-  claim player.would_show(@main, :main, @open, @takeovers)
-  claim player.would_show(@sidebar, :sidebar, @open, @takeovers)
-  claim player.would_show(@ticker, :ticker, @open, @takeovers)
+  claim is_the_players(@main, @sidebar, @ticker, @open, @takeovers, @kept_apart)
 
-pub fn Day.new(items: [Item], open: Hours) -> Day {
-  claim result.open == open
+spec fn is_the_players(
+  main: Lane,
+  sidebar: Lane,
+  ticker: Lane,
+  open: Hours,
+  above: Track,
+  kept_apart: [(Int, Int)],
+) -> Bool {
+  plain = Player {
+    main: main.track.items,
+    sidebar: sidebar.track.items,
+    ticker: ticker.track.items,
+    open,
+    takeovers: above,
+    kept_apart,
+  }
+
+  plain.agrees_with(:main, main.track, open.end())
+    and plain.agrees_with(:sidebar, sidebar.track, open.end())
+    and plain.agrees_with(:ticker, ticker.track, open.end())
+}
+
+pub fn Day.of(plan: Plan) -> Day { Day(plan.items, plan.open, plan.kept_apart) }
+
+pub fn Day.new(items: [Item], open: Hours, kept_apart: [(Int, Int)] = []) -> Day {
+  claim result.open == open and result.kept_apart == kept_apart
   claim every area: Area {
     result.track(area).items == items.filter(item => item.area == area)
   }
@@ -35,30 +59,26 @@ pub fn Day.new(items: [Item], open: Hours) -> Day {
     takeovers.is_on_if_due(result.track(:takeover), open, minute)
   }
 
-  // A zone is never left blank while it has an item that's allowed.
-  claim every zone: Area {
-    every time in open.start()..open.end() {
-      zone == :takeover or result.takeovers.is_on(time) or result.track(zone).is_on_if_allowed(time)
-    }
-  }
-
   above = takeovers.schedule(playlist(items, :takeover), open)
-  Day {
+  Lanes { main, sidebar, ticker } = loops.schedule(
+    playlist(items, :main),
+    playlist(items, :sidebar),
+    playlist(items, :ticker),
     open,
-    main: loops.schedule(playlist(items, :main), :main, open, above),
-    sidebar: loops.schedule(playlist(items, :sidebar), :sidebar, open, above),
-    ticker: loops.schedule(playlist(items, :ticker), :ticker, open, above),
-    takeovers: above,
-  }
+    above,
+    kept_apart,
+  )
+
+  Day { open, kept_apart, main, sidebar, ticker, takeovers: above }
 }
 
 pub fn playlist(items: [Item], area: Area) -> List<Item> { items.filter(item => item.area == area) }
 
 pub fn Day.track(self, area: Area) -> read Track {
   match area {
-    :main => @main
-    :sidebar => @sidebar
-    :ticker => @ticker
+    :main => @main.track
+    :sidebar => @sidebar.track
+    :ticker => @ticker.track
     :takeover => @takeovers
   }
 }
@@ -66,21 +86,46 @@ pub fn Day.track(self, area: Area) -> read Track {
 // What the preview draws in one area.
 pub fn Day.frame_at(self, area: Area, time: Int) -> Frame? { @track(area).frame_at(time) }
 
+fn Day.lane(self, area: Area) -> read Lane? {
+  match area {
+    :main => @main
+    :sidebar => @sidebar
+    :ticker => @ticker
+    :takeover => none
+  }
+}
+
+// How many times the item joined its zone's waiting line. A takeover never waits for a rival.
+pub fn Day.held_back(self, area: Area, slot: Size) -> Int {
+  lane = @lane(area) else return 0
+  lane.cursor.held_back[slot]
+}
+
+// How long the zone is blank only because its allowed items are blocked.
+pub fn Day.seconds_waiting(self, area: Area) -> Int { @lane(area)?.seconds_waiting else 0 }
+
 // So no play is counted, and no overlap is found, where a takeover hides it.
 pub proof fn nothing_plays_under_a_takeover(day: Day, zone: Area, time: Second) {
   require zone != :takeover
   claim day.frame_at(:takeover, time) is none or day.frame_at(zone, time) is none
 }
 
-pub spec fn Day.player(self, zone: Area) -> Player {
-  Player { items: @track(zone).items, zone, open: @open, takeovers: @track(:takeover) }
+pub spec fn Day.player(self) -> Player {
+  Player {
+    main: @main.track.items,
+    sidebar: @sidebar.track.items,
+    ticker: @ticker.track.items,
+    open: @open,
+    takeovers: @takeovers,
+    kept_apart: @kept_apart,
+  }
 }
 
 pub proof fn the_preview_is_the_players(day: Day, zone: Area, time: Second) {
   require zone != :takeover and day.open.has(time)
   claim match day.frame_at(zone, time) {
-    some(frame) => day.player(zone).shown_at(time)
+    some(frame) => day.player().shown_at(zone, time)
       == Place { slot: frame.slot, elapsed: frame.elapsed }
-    none => day.player(zone).shown_at(time) is none
+    none => day.player().shown_at(zone, time) is none
   }
 }

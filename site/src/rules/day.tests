@@ -130,3 +130,123 @@ test "one-second items fill a screen that never turns off" {
   expect day.track(:main).complete_plays(1) == 43_200
   expect day.frame_at(:main, 86_399) == Frame { slot: 1, elapsed: 0 }
 }
+
+// One zone of a plain player that keeps rivals apart.
+data Deck {
+  items: List<Item>,
+  turn: Int = 0,
+  playing: Frame? = none,
+  line: List<Size> = [],
+  joins: List<Size> = [],
+  seconds_waiting: Int = 0,
+}
+
+fn Deck.start(edit self, time: Int, is_blocked: fn(Item) -> Bool) {
+  round = List
+    .filled_by(@items.size, step => Size((@turn + step) % @items.size))
+    .filter(slot => may_start(@items[slot], time))
+  @line.retain(slot => round.has(slot))
+  if copy @line.first_where(slot => not is_blocked(@items[slot])) is some(slot) {
+    @line.retain(other => other != slot)
+    @playing = Frame { slot, elapsed: 0 }
+    if round[0] == slot { @turn = slot + 1 }
+    return
+  }
+
+  for slot in round {
+    if not is_blocked(@items[slot]) {
+      @playing = Frame { slot, elapsed: 0 }
+      @turn = slot + 1
+      return
+    }
+
+    if not @line.has(slot) {
+      @line.push(slot)
+      @joins.push(slot)
+    }
+  }
+
+  if not round.is_empty() { @seconds_waiting += 1 }
+}
+
+fn clash(one: Item, other: Item, pairs: [(Int, Int)]) -> Bool {
+  pairs.any(
+    ((a, b)) => (one.advertiser == a and other.advertiser == b)
+      or (one.advertiser == b and other.advertiser == a)
+  )
+}
+
+fn on_decks(decks: [Deck]) -> List<Item> { decks.filter_map(it => it.items[(try it.playing).slot]) }
+
+fn expect_as_ticked(items: [Item], open: Hours, pairs: [(Int, Int)]) {
+  day = Day(items, open, pairs)
+  above = playlist(items, :takeover)
+  covers = tick_takeovers(above, open).frames
+  var decks = item.zones.map(zone => Deck { items: playlist(items, zone) })
+  for tick, cover in covers {
+    time = open.start() + tick
+    if cover is some(frame) {
+      for index, zone in item.zones {
+        expect day.frame_at(zone, time) is none
+        if above[frame.slot].takeover.restarts.has(zone) {
+          decks[index] = Deck { ..decks[index], turn: 0, playing: none, line: [] }
+        }
+      }
+
+      continue
+    }
+
+    for edit deck in decks {
+      if deck.playing is some(frame)
+          and covers[tick - 1] is not none
+          and not may_start(deck.items[frame.slot], time) {
+        deck.playing = none
+      }
+    }
+
+    for index, zone in item.zones {
+      if decks[index].playing is none {
+        shown = on_decks(decks)
+        decks[index].start(time, it => shown.any(other => clash(it, other, pairs)))
+      }
+
+      expect day.frame_at(zone, time) == decks[index].playing
+    }
+
+    for edit deck in decks {
+      if deck.playing is some(frame) { deck.playing = next_frame(deck.items, frame) }
+    }
+  }
+
+  for index, zone in item.zones {
+    expect day.seconds_waiting(zone) == decks[index].seconds_waiting
+    for slot in 0..decks[index].items.size {
+      expect day.held_back(zone, slot) == decks[index].joins.count(it => it == slot)
+    }
+  }
+}
+
+test "rivals wait just as they do in a plain player" (
+  sketches: List<Sketch>,
+  is_reported: [Bool; 6],
+) {
+  set_time_limit(120s)
+  var pairs = List<(Int, Int)>()
+  for index, pair in [(1, 2), (3, 1), (1, 4), (3, 2), (2, 4), (4, 3)] {
+    if not is_reported[index] { pairs.push(pair) }
+  }
+
+  expect_as_ticked(sketched(sketches), short_day, pairs)
+}
+
+// Nearly every item has a rival here, and the takeovers are brief, so the lines grow long.
+test "crowded rivals wait just as they do in a plain player" (sketches: [Sketch; 14]) {
+  set_time_limit(120s)
+  crowded = sketches.map(it => Sketch {
+    ..it,
+    advertiser: it.advertiser else it.seconds % 3,
+    seconds: it.seconds % 12 + 1,
+  })
+
+  expect_as_ticked(sketched(crowded), short_day, [(1, 2), (3, 1), (2, 3)])
+}

@@ -1,5 +1,6 @@
 import ./clock { Hours, Second, all_day }
 import ./item { Area, Clip, Item, Length, Repeat, Takeover }
+import ./plan { Plan }
 import ./track { Track }
 
 pub fn at(time: Str) -> Second { clock.read_time(time) else panic("that isn't a time") }
@@ -12,6 +13,34 @@ pub fn spot(title: Str, seconds: Length, allowed: Hours = all_day, area: Area = 
 
 pub fn takeover(title: Str, seconds: Length, allowed: Hours, repeat: Repeat? = none) -> Item {
   Item { ..spot(title, seconds, allowed, :takeover), takeover: Takeover { repeat } }
+}
+
+pub fn side(title: Str, seconds: Length, allowed: Hours = all_day) -> Item {
+  spot(title, seconds, allowed, :sidebar)
+}
+
+// The screen is on for two minutes from 9:00. Ann and Bob, who are 1 and 2, are kept apart. Apples
+// is Ann's, Boots and Belts are Bob's, Cakes is Cat's, and the rest are the center's.
+pub fn apart_plan(items: [Item]) -> Plan {
+  var plan = Plan()
+  plan.set_open(hours("9", "9:02"))
+  ann = plan.find_or_add_advertiser("Ann")
+  bob = plan.find_or_add_advertiser("Bob")
+  cat = plan.find_or_add_advertiser("Cat")
+  plan.set_rivals(ann, [bob])
+  plan.set_kept_apart(ann, bob, true)
+  for item in items {
+    advertiser: Int? = match item.title {
+      "Apples" => ann
+      "Boots" | "Belts" => bob
+      "Cakes" => cat
+      else => none
+    }
+
+    plan.add_item(Item { ..item, advertiser })
+  }
+
+  plan
 }
 
 // Writes each showing as "A 09:00:00 15s", with "+4" after it if it resumes four seconds in.

@@ -1,114 +1,149 @@
-// How a zone loops through its playlist in the time that the takeovers leave it.
+// How the zones loop through their playlists in the time that the takeovers leave them. They play
+// side by side, since what one shows can block another's items.
 import ./clock { Hours, Second }
+import ./cursor { Cursor, Options }
 import ./item { Area, Item }
 import ./player { Place, Player }
-import ./track { Showing, Track }
+import ./track { Frame, Showing, Track }
 
-// Where the loop has got to: the item that's next, and how much of it was seen before a pause.
-type Cursor { slot: Size = 0, played: Second = 0 }
+// One zone, which has been played as far as `now`.
+pub data Lane {
+  track: Track,
+  cursor: Cursor,
+  now: Second,
+  paused: Frame? = none,     // This is where it goes on from, if a takeover broke into a play.
+  seconds_waiting: Int = 0,  // It has been blank for this long with items that were allowed.
+}
 
-spec fn Cursor.place(self) -> Place { Place { slot: @slot, elapsed: @played } }
+pub data Lanes { main: Lane, sidebar: Lane, ticker: Lane }
 
-pub fn schedule(items: List<Item>, zone: Area, open: Hours, takeovers: Track) -> Track {
+fn Lane.new(items: [Item], open: Hours) -> Lane {
+  Lane {
+    track: Track(items),
+    cursor: Cursor { held_back: List.filled(items.size, 0) },
+    now: open.start(),
+  }
+}
+
+pub fn schedule(
+  main: [Item],
+  sidebar: [Item],
+  ticker: [Item],
+  open: Hours,
+  takeovers: Track,
+  kept_apart: [(Int, Int)],
+) -> Lanes {
   proved require takeovers.lies_within(open.start(), open.end())
-  claim result.items == items
-  claim result.lies_within(open.start(), open.end())
-  claim result.keeps_clear_of(takeovers)
-  claim every time in open.start()..open.end() {
-    takeovers.is_on(time) or result.is_on_if_allowed(time)
+  spec plain = Player { main, sidebar, ticker, open, takeovers, kept_apart }
+  claim plain.agrees_with(:main, result.main.track, open.end())
+  claim plain.agrees_with(:sidebar, result.sidebar.track, open.end())
+  claim plain.agrees_with(:ticker, result.ticker.track, open.end())
+
+  var lanes = Lanes {
+    main: Lane(main, open),
+    sidebar: Lane(sidebar, open),
+    ticker: Lane(ticker, open),
   }
 
-  spec plain = Player { items, zone, open, takeovers }
-  claim plain.agrees_with(result, open.end())
-
-  var track = Track(items), cursor = Cursor {}, from = open.start()
-  for index, takeover in takeovers.showings {
-    invariant from == if index == 0 { open.start() } else { takeovers.showings[index - 1].end }
-
-    // The loop keeps step with the plain player, in what it has shown and where it has got to.
-    invariant plain.agrees_with(track, from) and cursor.place() == plain.place_at(from)
-
-    fill(edit track, edit cursor, from, takeover.start, proof_only(plain))
-    if takeovers.items[takeover.slot].takeover.restarts.has(zone) { cursor = Cursor {} }
-    prove every time in takeover.start + 1..=takeover.end { plain.place_at(time) == cursor.place() }
-    from = takeover.end
+  for takeover in takeovers.showings {
+    lanes.fill(takeover.start, kept_apart, proof_only(plain))
+    restarts = takeovers.items[takeover.slot].takeover.restarts
+    lanes.main.sit_out(takeover, restarts.has(:main))
+    lanes.sidebar.sit_out(takeover, restarts.has(:sidebar))
+    lanes.ticker.sit_out(takeover, restarts.has(:ticker))
   }
 
-  fill(edit track, edit cursor, from, open.end(), proof_only(plain))
-  track
+  lanes.fill(open.end(), kept_apart, proof_only(plain))
+  lanes
 }
 
-spec fn fits(cursor: Cursor, items: [Item]) -> Bool {
-  cursor.played == 0 or (cursor.slot < items.size and cursor.played < items[cursor.slot].duration())
+fn Lane.sit_out(edit self, takeover: Showing, is_restarted: Bool) {
+  @now = takeover.end
+  if is_restarted {
+    @paused = none
+    @cursor.next = 0
+    @cursor.line.clear()
+  }
 }
 
-// Plays the loop from one time to another, with no takeover in between.
-fn fill(
-  edit track: Track,
-  edit cursor: Cursor,
-  from: Second,
+// Plays the zones up to `to`, with no takeover in between.
+fn Lanes.fill(edit self, to: Second, kept_apart: [(Int, Int)], plain: ProofOnly<Player>) {
+  if @main.now == to { return }
+  @main.resume(to)
+  @sidebar.resume(to)
+  @ticker.resume(to)
+
+  loop {
+    now = min(@main.now, min(@sidebar.now, @ticker.now))
+    if now == to { return }
+
+    var screen = Screen { until: to }
+    screen.add(@main.track, now, kept_apart)
+    screen.add(@sidebar.track, now, kept_apart)
+    screen.add(@ticker.track, now, kept_apart)
+
+    // Zones that need an item in the same second choose in this order.
+    if @main.now == now {
+      @main.play_next(screen, to, proof_only(Area.main), plain)
+    } else if @sidebar.now == now {
+      @sidebar.play_next(screen, to, proof_only(Area.sidebar), plain)
+    } else {
+      @ticker.play_next(screen, to, proof_only(Area.ticker), plain)
+    }
+  }
+}
+
+// The advertisers who are barred by what's on. None of them is let back on before `until`.
+type Screen { barred: List<Int> = [], until: Second }
+
+fn Screen.add(edit self, track: Track, now: Second, kept_apart: [(Int, Int)]) {
+  showing = track.showings.last() else return
+  if showing.end <= now { return }
+  shown = track.items[showing.slot].advertiser else return
+  @until = min(@until, showing.end)
+  for (one, other) in kept_apart {
+    if one == shown and other != shown { @barred.push(other) }
+    if other == shown and one != shown { @barred.push(one) }
+  }
+}
+
+// A paused item is dropped if its hours ended during the takeover.
+fn Lane.resume(edit self, to: Second) {
+  frame = @paused.take() else return
+  if @track.items[frame.slot].is_allowed_at(@now) { @show(frame, to) }
+}
+
+fn Lane.play_next(
+  edit self,
+  screen: Screen,
   to: Second,
+  zone: ProofOnly<Area>,
   plain: ProofOnly<Player>,
 ) {
-  proved require plain.items == track.items and plain.open.start() <= from <= to
-  proved require every time in from..to { not plain.takeovers.is_on(time) }
-  proved require cursor.played == 0 or plain.takeovers.is_on(from - 1)
-  proved require plain.agrees_with(track, from) and cursor.place() == plain.place_at(from)
-  proved require fits(cursor, track.items) and track.lies_within(0, from - 1)
-  claim track.items == old track.items and fits(cursor, track.items)
-  claim every it in track.showings {
-    (old track.showings).has(it) or (from <= it.start and it.end <= to)
+  options = Options { items: @track.items, now: @now, barred: screen.barred }
+  if @cursor.choose(options, proof_only(plain.chooser_at(zone, @now))) is some(slot) {
+    return @show(Frame { slot, elapsed: 0 }, to)
   }
 
-  claim track.has_all_of(old track)
-  claim every time in from..to { track.is_on_if_allowed(time) }
-  claim plain.agrees_with(track, to) and cursor.place() == plain.place_at(to)
-
-  var now = from
-  while now < to {
-    invariant track.items == old track.items and fits(cursor, track.items) and from <= now
-    invariant plain.agrees_with(track, min(now, to))
-      and cursor.place() == plain.place_at(min(now, to))
-    invariant cursor.played == 0 or now == from or now == to
-
-    // A paused item only resumes after a break, which is how the preview shows the interruption.
-    invariant track.lies_within(0, if cursor.played > 0 and now < to { now - 1 } else { now })
-
-    // A paused item is dropped if its hours ended during the takeover.
-    if cursor.played > 0 and not track.items[cursor.slot].is_allowed_at(now) {
-      cursor = Cursor { slot: cursor.slot + 1 }
-    }
-
-    slot = next_allowed(track.items, cursor.slot, now) else {
-      proof plain.stays_blank(now, min((now / 60 + 1) * 60, to), cursor.place())
-      now = (now / 60 + 1) * 60  // Hours only begin on the minute.
-      continue
-    }
-
-    finish = now + track.items[slot].duration() - cursor.played
-    end = min(finish, to)
-    proof plain.plays_on(now, end, Place { slot, elapsed: cursor.played })
-    track.add(Showing { slot, start: now, end, played: cursor.played })
-    cursor = if end == finish {
-      Cursor { slot: slot + 1 }
-    } else {
-      Cursor { slot, played: cursor.played + end - now }
-    }
-
-    now = end
+  // Choosing again would change nothing until a rival finishes, or hours begin or end, which they
+  // only do on the minute.
+  var until = min((@now / 60 + 1) * 60, to)
+  if not @cursor.line.is_empty() {
+    until = min(until, screen.until)
+    @seconds_waiting += until - @now
   }
+
+  @now = until
 }
 
-// Finds the first item from `slot` on that may start now, going round to the top if need be.
-fn next_allowed(items: [Item], slot: Size, now: Second) -> Size? {
-  claim (result is none) == not items.any(item => item.is_allowed_at(now))
-  claim if result is some(found) { found < items.size and items[found].is_allowed_at(now) }
-  claim if slot < items.size and items[slot].is_allowed_at(now) { result == slot }
-  claim result == player.first_allowed(items, slot, now)
-
-  for later in slot..items.size {
-    if items[later].is_allowed_at(now) { return later }
+// Plays an item from this frame to its end, or to `to` if that comes first.
+fn Lane.show(edit self, frame: Frame, to: Second) {
+  finish = @now + @track.items[frame.slot].duration() - frame.elapsed
+  end = min(finish, to)
+  @track.add(Showing { slot: frame.slot, start: @now, end, played: frame.elapsed })
+  if end < finish {
+    @paused = Frame { ..frame, elapsed: frame.elapsed + end - @now }
   }
 
-  items.find_where(item => item.is_allowed_at(now))
+  @now = end
 }

@@ -10,7 +10,7 @@ fn play(items: List<Item>, restarts: List<Area> = []) -> List<Text> {
     takeover: Takeover { restarts },
   }
 
-  log(schedule(items, :main, open, takeovers.schedule([sale], open)))
+  log(schedule(items, [], [], open, takeovers.schedule([sale], open), []).main.track)
 }
 
 test "a paused zone picks up where it left off" {
@@ -38,8 +38,8 @@ test "a paused item doesn't come back after its hours" {
 }
 
 test "an item that starts in time may finish, and then the zone is blank" {
-  track = schedule([spot("A", 45, hours("9:01", "9:02"))], :main, hours("9", "17"), Track([]))
-  expect log(track) == ["A 09:01:00 45s", "A 09:01:45 45s"]
+  lanes = schedule([spot("A", 45, hours("9:01", "9:02"))], [], [], hours("9", "17"), Track([]), [])
+  expect log(lanes.main.track) == ["A 09:01:00 45s", "A 09:01:45 45s"]
 }
 
 expect play([]) == []

@@ -3,7 +3,7 @@
 import ./clock { Second }
 import ./day { Day, the_preview_is_the_players }
 import ./item { Area }
-import ./player { Place }
+import ./player
 import ./track { Frame }
 
 pub spec fn is_covered(day: Day, time: Second) -> Bool { day.frame_at(:takeover, time) is not none }
@@ -86,17 +86,17 @@ spec fn pause_began(day: Day, zone: Area, time: Second) -> Second {
 
 proof fn the_player_sees_the_takeover(day: Day, zone: Area, time: Second) {
   claim day.track(:takeover).is_on(time) == is_covered(day, time)
-  claim day.player(zone).is_restarted_at(time)
+  claim day.player().is_restarted_at(zone, time)
     == (is_covered(day, time) and not is_paused(day, zone, time))
 }
 
 proof fn place_after_a_break(day: Day, zone: Area, stop: Second, back: Second) {
   require day.open.start() <= stop <= back and every time in stop..back { is_covered(day, time) }
-  claim day.player(zone).place_at(back)
+  claim day.player().state_at(zone, back)
     == if every time in stop..back { is_paused(day, zone, time) } {
-      day.player(zone).place_at(stop)
+      day.player().state_at(zone, stop)
     } else {
-      Place { slot: 0, elapsed: 0 }
+      player.at_the_top()
     }
 
   if back > stop {

@@ -1,20 +1,8 @@
-// What a zone should show, said one second at a time. loops.stet is proved to show just this, and
-// shares none of it. Nothing here runs.
+// What the zones should show, said one second at a time. loops.stet and cursor.stet are proved to
+// show just this, and share none of it. Nothing here runs.
 import ./clock { Hours, Second }
 import ./item { Area, Item }
 import ./track { Track }
-
-pub spec data Player { items: [Item], zone: Area, open: Hours, takeovers: Track }
-
-// An item of the playlist, and how many of its seconds have been seen.
-pub spec data Place { slot: Int, elapsed: Int }
-
-// A takeover is on that restarts this zone.
-pub spec fn Player.is_restarted_at(self, time: Int) -> Bool {
-  any it in @takeovers.showings {
-    it.start <= time < it.end and @takeovers.items[it.slot].takeover.restarts.has(@zone)
-  }
-}
 
 // The first item from `slot` on that's allowed, or else the first from the top.
 pub spec fn first_allowed(items: [Item], slot: Int, time: Second) -> Int? {
@@ -26,69 +14,195 @@ pub spec fn first_allowed(items: [Item], slot: Int, time: Second) -> Int? {
   some(try items.find_where(it => it.is_allowed_at(time)))
 }
 
-// What's on at `time`, if the loop has got to `place` by then.
-pub spec fn Player.choose(self, place: Place, time: Second) -> Place? {
-  if @takeovers.is_on(time) { return none }
+// Where a zone's loop has got to, and its waiting line.
+pub spec data Queue { next: Int, line: [Int] }
 
-  // An item that's under way goes on, even past its hours. One that was paused has to be allowed.
-  if place.elapsed > 0 and not @takeovers.is_on(time - 1) { return place }
-  slot = try first_allowed(@items, place.slot, time)
-  if slot == place.slot { place } else { Place { slot, elapsed: 0 } }
+// The item that starts, if any does, and how that leaves the loop and the line.
+pub spec data Choice { slot: Int?, queue: Queue }
+
+// A zone that needs an item, and the item that it sees in each zone.
+pub spec data Chooser {
+  items: [Item],
+  time: Second,
+  kept_apart: [(Int, Int)],
+  main: Item?,
+  sidebar: Item?,
+  ticker: Item?,
 }
 
-// Where the loop has got to as this second begins.
-pub spec fn Player.place_at(self, time: Second) -> Place {
-  decreases time
+pub spec fn is_kept_from(id: Int, shown: Item?, kept_apart: [(Int, Int)]) -> Bool {
+  shown?.advertiser is some(other) and id != other and any pair in kept_apart {
+    (pair.0 == id and pair.1 == other) or (pair.0 == other and pair.1 == id)
+  }
+}
 
-  if time <= @open.start() or @is_restarted_at(time - 1) { return Place { slot: 0, elapsed: 0 } }
-  place = @place_at(time - 1)
-  if @takeovers.is_on(time - 1) { return place }
+pub spec fn Chooser.bars(self, id: Int) -> Bool {
+  is_kept_from(id, @main, @kept_apart)
+    or is_kept_from(id, @sidebar, @kept_apart)
+    or is_kept_from(id, @ticker, @kept_apart)
+}
 
-  // If the zone is blank, a paused item has been dropped.
-  shown = @choose(place, time - 1) else {
-    return if place.elapsed > 0 { Place { slot: place.slot + 1, elapsed: 0 } } else { place }
+pub spec fn Chooser.is_allowed(self, slot: Int) -> Bool {
+  0 <= slot < @items.size and @items[slot].is_allowed_at(@time)
+}
+
+// The item is allowed, and isn't blocked.
+pub spec fn Chooser.can_play(self, slot: Int) -> Bool {
+  @is_allowed(slot) and not (@items[slot].advertiser is some(id) and @bars(id))
+}
+
+pub spec fn Chooser.first_to_play(self, from: Int, to: Int) -> Int? {
+  decreases to - from
+  claim if result is some(slot) { from <= slot < to and @can_play(slot) }
+  claim every slot in from..(result else to) { not @can_play(slot) }
+
+  if from >= to { return none }
+  if @can_play(from) { from } else { @first_to_play(from + 1, to) }
+}
+
+// The line, once the loop has passed over these slots.
+pub spec fn Chooser.joined(self, line: [Int], from: Int, to: Int) -> [Int] {
+  line + range_list(from, to).filter(slot => @is_allowed(slot) and not line.has(slot))
+}
+
+pub spec fn Chooser.choose(self, queue: Queue) -> Choice {
+  line = queue.line.filter(slot => @is_allowed(slot))
+  if line.find_where(slot => @can_play(slot)) is some(index) {
+    slot = line[index]
+    next = if first_allowed(@items, queue.next, @time) == slot { slot + 1 } else { queue.next }
+    return Choice { slot, queue: Queue { next, line: line[..index] + line[index + 1..] } }
   }
 
-  if @items.get(shown.slot) is some(item) and shown.elapsed + 1 < item.clip.seconds_kept() {
-    Place { slot: shown.slot, elapsed: shown.elapsed + 1 }
+  if @first_to_play(queue.next, @items.size) is some(slot) {
+    return Choice { slot, queue: Queue { next: slot + 1, line: @joined(line, queue.next, slot) } }
+  }
+
+  // The loop goes round to the top.
+  longer = @joined(line, queue.next, @items.size)
+  if @first_to_play(0, queue.next) is some(slot) {
+    return Choice { slot, queue: Queue { next: slot + 1, line: @joined(longer, 0, slot) } }
+  }
+
+  Choice { slot: none, queue: Queue { next: queue.next, line: @joined(longer, 0, queue.next) } }
+}
+
+pub spec data Player {
+  main: [Item],
+  sidebar: [Item],
+  ticker: [Item],
+  open: Hours,
+  takeovers: Track,
+  kept_apart: [(Int, Int)],
+}
+
+pub spec fn Player.items(self, zone: Area) -> [Item] {
+  match zone {
+    :main => @main
+    :sidebar => @sidebar
+    :ticker => @ticker
+    :takeover => []
+  }
+}
+
+// An item of the playlist, and how many of its seconds have been seen.
+pub spec data Place { slot: Int, elapsed: Int }
+
+pub spec data State { playing: Place?, queue: Queue }
+
+pub spec fn at_the_top() -> State { State { playing: none, queue: Queue { next: 0, line: [] } } }
+
+// A takeover is on that restarts this zone.
+pub spec fn Player.is_restarted_at(self, zone: Area, time: Int) -> Bool {
+  any it in @takeovers.showings {
+    it.start <= time < it.end and @takeovers.items[it.slot].takeover.restarts.has(zone)
+  }
+}
+
+// How the zone stands as this second begins.
+pub spec fn Player.state_at(self, zone: Area, time: Second) -> State {
+  decreases (time, 0, 0)
+  claim 0 <= result.queue.next <= @items(zone).size
+  claim if result.playing is some(it) {
+    0 <= it.slot < @items(zone).size and 0 < it.elapsed < @items(zone)[it.slot].clip.seconds_kept()
+  }
+
+  if time <= @open.start() or @is_restarted_at(zone, time - 1) { return at_the_top() }
+  if @takeovers.is_on(time - 1) { return @state_at(zone, time - 1) }
+
+  state = @chosen_at(zone, time - 1)
+  if state.playing is some(it)
+      and @items(zone).get(it.slot) is some(item)
+      and it.elapsed + 1 < item.clip.seconds_kept() {
+    State { ..state, playing: Place { slot: it.slot, elapsed: it.elapsed + 1 } }
   } else {
-    Place { slot: shown.slot + 1, elapsed: 0 }
+    State { ..state, playing: none }
   }
 }
 
-pub spec fn Player.shown_at(self, time: Second) -> Place? { @choose(@place_at(time), time) }
+// An item that's under way goes on, even past its hours. One that was paused has to be allowed.
+pub spec fn Player.going_on_at(self, zone: Area, time: Second) -> Place? {
+  decreases (time, 0, 1)
 
-// The track has all that the player shows before `until`, and nothing that it doesn't show.
-pub spec fn Player.agrees_with(self, track: Track, until: Second) -> Bool {
-  (every it in track.showings {
-    every time in it.start..it.end {
-      @shown_at(time) == Place { slot: it.slot, elapsed: it.played + time - it.start }
-    }
-  }) and every time in @open.start()..until { track.is_on(time) or @shown_at(time) is none }
+  place = try @state_at(zone, time).playing
+  item = try @items(zone).get(place.slot)
+  if @takeovers.is_on(time - 1) and not item.is_allowed_at(time) { none } else { place }
 }
 
-pub spec fn would_show(track: Track, zone: Area, open: Hours, takeovers: Track) -> Bool {
-  Player { items: track.items, zone, open, takeovers }.agrees_with(track, open.end())
-}
+// What `zone` sees in `other` as it chooses. Only the zones before it have chosen yet.
+pub spec fn Player.seen_at(self, zone: Area, other: Area, time: Second) -> Item? {
+  decreases (time, Int(zone), 2)
 
-// The loop jumps over a showing in one step, where the player takes one for each second.
-pub proof fn Player.plays_on(self, from: Second, to: Second, place: Place) {
-  require @open.start() <= from < to and every time in from..to { not @takeovers.is_on(time) }
-  require @shown_at(from) == place and 0 <= place.slot < @items.size and place.elapsed >= 0
-  require place.elapsed + to - from <= @items[place.slot].clip.seconds_kept()
-  claim every time in from..to {
-    @shown_at(time) == Place { ..place, elapsed: place.elapsed + time - from }
+  place = if Int(other) < Int(zone) {
+    @chosen_at(other, time).playing
+  } else {
+    @going_on_at(other, time)
   }
 
-  if to - 1 > from { @plays_on(from, to - 1, place) }
+  @items(other).get((try place).slot)
 }
 
-// It jumps over a blank stretch in the same way.
-pub proof fn Player.stays_blank(self, from: Second, to: Second, place: Place) {
-  require @open.start() <= from < to and every time in from..to { not @takeovers.is_on(time) }
-  require every time in from..to { not @items.any(it => it.is_allowed_at(time)) }
-  require @shown_at(from) is none and @place_at(from + 1) == place and place.elapsed == 0
-  claim @place_at(to) == place and every time in from..to { @shown_at(time) is none }
+pub spec fn Player.chooser_at(self, zone: Area, time: Second) -> Chooser {
+  decreases (time, Int(zone), 3)
 
-  if to - 1 > from { @stays_blank(from, to - 1, place) }
+  Chooser {
+    items: @items(zone),
+    time,
+    kept_apart: @kept_apart,
+    main: @seen_at(zone, :main, time),
+    sidebar: @seen_at(zone, :sidebar, time),
+    ticker: @seen_at(zone, :ticker, time),
+  }
+}
+
+// How the zone stands once it has chosen, if it needed to, at a second that has no takeover.
+pub spec fn Player.chosen_at(self, zone: Area, time: Second) -> State {
+  decreases (time, Int(zone), 4)
+
+  state = @state_at(zone, time)
+  if @going_on_at(zone, time) is not none { return state }
+
+  choice = @chooser_at(zone, time).choose(state.queue)
+  slot = choice.slot else return State { playing: none, queue: choice.queue }
+  State { playing: Place { slot, elapsed: 0 }, queue: choice.queue }
+}
+
+pub spec fn Player.shown_at(self, zone: Area, time: Second) -> Place? {
+  if @takeovers.is_on(time) { none } else { @chosen_at(zone, time).playing }
+}
+
+// The screen is on, and has no takeover, for all of this stretch.
+pub spec fn Player.is_clear(self, from: Second, to: Second) -> Bool {
+  @open.start() <= from <= to and every time in from..to { not @takeovers.is_on(time) }
+}
+
+// The track has all that the player shows before `until`, and nothing else.
+pub spec fn Player.agrees_with(self, zone: Area, track: Track, until: Second) -> Bool {
+  track.items == @items(zone)
+    and track.lies_within(@open.start(), until)
+    and (every it in track.showings {
+      every time in it.start..it.end {
+        @shown_at(zone, time) == Place { slot: it.slot, elapsed: it.played + time - it.start }
+      }
+    })
+    and every time in @open.start()..until { track.is_on(time) or @shown_at(zone, time) is none }
 }

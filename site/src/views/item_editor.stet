@@ -84,7 +84,7 @@ view Form(first: ItemDraft) {
 
 // Plays the whole day with the change, so that its effect can be seen before it's saved.
 fn forecast(plan: Plan, id: Int) -> Text {
-  day = Day(plan.items, plan.open)
+  day = Day.of(plan)
   item = plan.items.first_where(it => it.id == id) else panic("the item was just saved")
   track = day.track(item.area)
   slot = track.items.find(item) else panic("an item is in its own area's playlist")

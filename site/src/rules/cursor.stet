@@ -1,0 +1,76 @@
+// How a zone chooses its next item, from its waiting line or else from its loop.
+import ./clock { Second }
+import ./item { Item }
+import ./player { Chooser, Queue }
+
+// `next` is where the loop has got to, and `line` has the slots of the items that are waiting.
+// `held_back` counts how many times each item has joined the line.
+pub data Cursor { next: Size = 0, line: List<Int> = [], held_back: List<Int> }
+
+pub spec fn Cursor.queue(self) -> Queue { Queue { next: @next, line: @line } }
+
+// What a zone has to choose from at one second. The items of `barred` advertisers are blocked.
+pub data Options { items: [Item], now: Second, barred: [Int] }
+
+pub spec fn Options.match_up_with(self, plain: Chooser) -> Bool {
+  @items == plain.items
+    and @now == plain.time
+    and every id: Int { @barred.has(id) == plain.bars(id) }
+}
+
+fn Options.is_allowed(self, slot: Int) -> Bool { @items[slot].is_allowed_at(@now) }
+
+fn Options.can_play(self, slot: Int) -> Bool {
+  @is_allowed(slot) and not (@items[slot].advertiser is some(id) and @barred.has(id))
+}
+
+// Returns the slot of the item that starts, or none if the zone is blank.
+pub fn Cursor.choose(edit self, options: Options, plain: ProofOnly<Chooser>) -> Int? {
+  proved require options.match_up_with(plain)
+  claim result == plain.choose((old self).queue()).slot
+  claim @queue() == plain.choose((old self).queue()).queue
+
+  @line.retain(slot => options.is_allowed(slot))
+  size = options.items.size
+  if @line.find_where(slot => options.can_play(slot)) is some(index) {
+    slot = @line.remove(index)
+    if go_round(@next, size, it => options.is_allowed(it)) == slot { @next = slot + 1 }
+    return slot
+  }
+
+  found = go_round(@next, size, slot => options.can_play(slot))
+  if found is some(slot) and slot >= @next {
+    @pass_over(@next, slot, options, plain)
+  } else {
+    @pass_over(@next, size, options, plain)
+    @pass_over(0, found else @next, options, plain)
+  }
+
+  @next = try found + 1
+  found
+}
+
+// Finds the first slot from `next` on that's wanted, going round to the top if need be.
+fn go_round(next: Size, size: Size, is_wanted: fn(Int) -> Bool) -> Int? {
+  for slot in next..size {
+    if is_wanted(slot) { return slot }
+  }
+
+  for slot in 0..next {
+    if is_wanted(slot) { return slot }
+  }
+
+  none
+}
+
+fn Cursor.pass_over(edit self, from: Int, to: Int, options: Options, plain: ProofOnly<Chooser>) {
+  proved require options.match_up_with(plain)
+  claim @next == old @next and @line == plain.joined(old @line, from, to)
+
+  for slot in from..to {
+    if options.is_allowed(slot) and not @line.has(slot) {
+      @line.push(slot)
+      @held_back[slot] += 1
+    }
+  }
+}

@@ -1,0 +1,60 @@
+// How a zone plays if it never waits for a rival: by itself, straight round its playlist. This is
+// how every zone played before rivals could be kept apart. Nothing here runs.
+import ./clock { Hours, Second }
+import ./item { Area, Item }
+import ./player { Place, first_allowed }
+import ./track { Track }
+
+pub spec data LonePlayer { items: [Item], zone: Area, open: Hours, takeovers: Track }
+
+// A takeover is on that restarts this zone.
+pub spec fn LonePlayer.is_restarted_at(self, time: Int) -> Bool {
+  any it in @takeovers.showings {
+    it.start <= time < it.end and @takeovers.items[it.slot].takeover.restarts.has(@zone)
+  }
+}
+
+// What's on at `time`, if the loop has got to `place` by then.
+pub spec fn LonePlayer.choose(self, place: Place, time: Second) -> Place? {
+  if @takeovers.is_on(time) { return none }
+
+  // An item that's under way goes on, even past its hours. One that was paused has to be allowed.
+  if place.elapsed > 0 and not @takeovers.is_on(time - 1) { return place }
+  slot = try first_allowed(@items, place.slot, time)
+  if slot == place.slot { place } else { Place { slot, elapsed: 0 } }
+}
+
+// Where the loop has got to as this second begins.
+pub spec fn LonePlayer.place_at(self, time: Second) -> Place {
+  decreases time
+
+  if time <= @open.start() or @is_restarted_at(time - 1) { return Place { slot: 0, elapsed: 0 } }
+  place = @place_at(time - 1)
+  if @takeovers.is_on(time - 1) { return place }
+
+  // If the zone is blank, a paused item has been dropped.
+  shown = @choose(place, time - 1) else {
+    return if place.elapsed > 0 { Place { slot: place.slot + 1, elapsed: 0 } } else { place }
+  }
+
+  if @items.get(shown.slot) is some(item) and shown.elapsed + 1 < item.clip.seconds_kept() {
+    Place { slot: shown.slot, elapsed: shown.elapsed + 1 }
+  } else {
+    Place { slot: shown.slot + 1, elapsed: 0 }
+  }
+}
+
+pub spec fn LonePlayer.shown_at(self, time: Second) -> Place? { @choose(@place_at(time), time) }
+
+// The track has all that the player shows before `until`, and nothing that it doesn't show.
+pub spec fn LonePlayer.agrees_with(self, track: Track, until: Second) -> Bool {
+  (every it in track.showings {
+    every time in it.start..it.end {
+      @shown_at(time) == Place { slot: it.slot, elapsed: it.played + time - it.start }
+    }
+  }) and every time in @open.start()..until { track.is_on(time) or @shown_at(time) is none }
+}
+
+pub spec fn would_show(track: Track, zone: Area, open: Hours, takeovers: Track) -> Bool {
+  LonePlayer { items: track.items, zone, open, takeovers }.agrees_with(track, open.end())
+}
