@@ -7,7 +7,7 @@
 //   Ticker    Belts 0:00, Belts* 0:50–1:00 and 1:30–2:10, and then nothing, as its hours end at 2:00
 import json
 import test_tabs { BrowserTab, css, open_blank_tab }
-import ./rules/helpers { hours, spot }
+import ./rules/helpers { apart_plan, hours, side, spot }
 import ./rules/item { Clip, Item, Takeover }
 import ./rules/plan { Plan }
 
@@ -45,6 +45,11 @@ pub fn two_rivals(name: Str, title: Str, rival: Str, rival_title: Str) -> Plan {
   plan.add_item(Item { ..spot(title, 30), advertiser: one })
   plan.add_item(Item { ..spot(rival_title, 45, area: :sidebar), advertiser: other })
   plan
+}
+
+// Boots waits for Apples until 0:30, and then holds it back until the screen turns off at 2:00.
+pub fn waiting_plan() -> Plan {
+  apart_plan([spot("Apples", 30), spot("Map", 30), side("Boots", 45)])
 }
 
 pub fn open_plan(plan: Plan) -> BrowserTab {

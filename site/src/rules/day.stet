@@ -104,6 +104,14 @@ pub fn Day.held_back(self, area: Area, slot: Size) -> Int {
 // How long the zone is blank only because its allowed items are blocked.
 pub fn Day.seconds_waiting(self, area: Area) -> Int { @lane(area)?.seconds_waiting else 0 }
 
+// Whether that's so at this second. A blank zone has no other reason to leave an allowed item off.
+pub fn Day.is_waiting(self, zone: Area, time: Int) -> Bool {
+  @open.has(time)
+    and @frame_at(:takeover, time) is none
+    and @frame_at(zone, time) is none
+    and @track(zone).items.any(it => it.is_allowed_at(time))
+}
+
 // So no play is counted, and no overlap is found, where a takeover hides it.
 pub proof fn nothing_plays_under_a_takeover(day: Day, zone: Area, time: Second) {
   require zone != :takeover

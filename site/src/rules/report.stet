@@ -36,7 +36,14 @@ fn credit(day: Day, plan: Plan, area: Area, slot: Size) -> Credit {
 
 fn Credit.cells(self) -> List<Text> { [@title, @advertiser, @area] }
 
-pub data PlayRow { id: Int, item: Credit, complete: Int, interrupted: Int, seconds: Int }
+pub data PlayRow {
+  id: Int,
+  item: Credit,
+  complete: Int,
+  interrupted: Int,
+  seconds: Int,
+  held_back: Int,
+}
 
 pub PlayRow is Fields
 
@@ -81,6 +88,7 @@ fn plays_in(area: Area, day: Day, plan: Plan) -> List<PlayRow> {
     complete: track.complete_plays(slot),
     interrupted: track.interrupted_plays(slot),
     seconds: track.seconds_shown(slot),
+    held_back: day.held_back(area, slot),
   })
 }
 
@@ -156,8 +164,11 @@ pub fn pair_rows(day: Day, plan: Plan) -> List<PairRow> {
 
 pub fn plays_sheet(rows: [PlayRow]) -> Text {
   sheet(
-    ["Item", "Advertiser", "Shown in", "Complete", "Interrupted", "Seconds on screen"],
-    rows.map(row => row.item.cells() + ["{row.complete}", "{row.interrupted}", "{row.seconds}"]),
+    ["Item", "Advertiser", "Shown in", "Complete", "Interrupted", "Seconds on screen", "Held back"],
+    rows.map(row => {
+      figures = [row.complete, row.interrupted, row.seconds, row.held_back]
+      row.item.cells() + figures.map(it => "{it}")
+    }),
   )
 }
 

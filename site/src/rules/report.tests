@@ -1,5 +1,7 @@
 import ./helpers { Sketch, hours, short_day, sketched, spot }
 import ./item { Item }
+import ./sample
+import ./warnings
 
 fn titles_at(day: Day, time: Int) -> List<Text> {
   Area.all.filter_map(area => day.track(area).items[(try day.frame_at(area, time)).slot].title)
@@ -29,9 +31,9 @@ test "a sheet has each figure under its heading, whatever is in the names" {
   day = Day(plan.items, hours("9", "9:01"))
   expect plays_sheet([]).starts_with("\u{feff}")
   expect plays_sheet(plays(day, plan)).lines() == [
-    "Item,Advertiser,Shown in,Complete,Interrupted,Seconds on screen",
-    `"12"" pies","Ann, Ltd",Main panel,2,1,60`,
-    `"'=1+1","Böb","Ticker","0","1","60"`,
+    "Item,Advertiser,Shown in,Complete,Interrupted,Seconds on screen,Held back",
+    `"12"" pies","Ann, Ltd",Main panel,2,1,60,0`,
+    `"'=1+1","Böb","Ticker","0","1","60","0"`,
   ]
 
   pair = `"12"" pies","Ann, Ltd","Main panel","'=1+1","Böb","Ticker"`
@@ -41,4 +43,17 @@ test "a sheet has each figure under its heading, whatever is in the names" {
     `"09:00:25","09:00:50","25",` + pair,
     `"09:00:50","09:01:00","10",` + pair,
   ]
+}
+
+test "keeping the sample's rivals apart ends its overlaps, for six complete plays" {
+  var plan = sample.shopping_center()
+  expect plays(Day.of(plan), plan).sum(it => it.complete) == 7574
+
+  plan.keep_all_rivals_apart()
+  day = Day.of(plan)
+  rows = plays(day, plan)
+  expect overlaps.of_rivals(day, plan) == [] and warnings.about(day) == []
+  expect rows.sum(it => it.complete) == 7568 and rows.sum(it => it.interrupted) == 76
+  swap = rows.first_where(it => it.item.title == "Sneaker swap") else panic("it has a row")
+  expect (swap.complete, swap.interrupted, swap.held_back) == (529, 6, 28)
 }

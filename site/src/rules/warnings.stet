@@ -6,15 +6,25 @@ import ./takeovers
 import ./track { Track }
 
 pub fn about(day: Day) -> List<Text> {
-  item.zones.filter_map(zone => blank_time(day, zone))
+  item.zones.flat_map(zone => blank_time(day, zone))
     + Area.all.flat_map(area => unplayed(day.track(area)))
     + missed_takeovers(day)
 }
 
-fn blank_time(day: Day, zone: Area) -> Text? {
+fn blank_time(day: Day, zone: Area) -> List<Text> {
   filled = [zone, Area.takeover].sum(area => day.track(area).showings.sum(it => it.seconds()))
-  blank = day.open.end() - day.open.start() - filled
-  if blank == 0 { none } else { "{zone.label} is blank for {clock.length_text(blank)}." }
+  waiting = day.seconds_waiting(zone)
+  blank = day.open.end() - day.open.start() - filled - waiting
+  var found = List<Text>()
+  if blank > 0 {
+    found.push("{zone.label} is blank for {clock.length_text(blank)}.")
+  }
+
+  if waiting > 0 {
+    found.push("{zone.label} is blank for {clock.length_text(waiting)} to keep rivals apart.")
+  }
+
+  found
 }
 
 fn unplayed(track: Track) -> List<Text> {

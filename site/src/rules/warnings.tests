@@ -1,4 +1,4 @@
-import ./helpers { hours, spot }
+import ./helpers { apart_plan, hours, side, spot }
 import ./sample
 
 test "the sample has nothing to warn of" {
@@ -22,5 +22,27 @@ test "blank zones, unplayed items and missed takeovers are named" {
     "“Night” never plays.",
     "“Brief” never plays.",
     "“Brief” misses 1 turn waiting for the screen.",
+  ]
+}
+
+test "time spent waiting for a rival has its own warning" {
+  plan = apart_plan([spot("Apples", 30), spot("Map", 30), side("Boots", 45)])
+  expect about(Day.of(plan))
+    == ["Sidebar is blank for 30s to keep rivals apart.", "Ticker is blank for 2m."]
+}
+
+// Boots is allowed from 1:00. Sale is on until 1:10, and then Apples has 15 seconds to go.
+test "a zone's other blank time is counted apart, and a takeover's is in neither" {
+  plan = apart_plan([
+    spot("Apples", 75),
+    spot("Map", 35),
+    side("Boots", 35, hours("9:01", "10")),
+    spot("News", 10, area: :ticker),
+    spot("Sale", 10, hours("9:01", "10"), :takeover),
+  ])
+  expect about(Day.of(plan)) == [
+    "Sidebar is blank for 1m.",
+    "Sidebar is blank for 15s to keep rivals apart.",
+    "“Apples” is always interrupted.",
   ]
 }

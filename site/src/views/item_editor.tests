@@ -1,6 +1,7 @@
 import test_tabs { css, open_tab }
 import ../fixture {
-  exported_plan, on_screen_at, open_small_plan, save_in_another_tab, saved_plan, small_plan,
+  exported_plan, on_screen_at, open_plan, open_small_plan, save_in_another_tab, saved_plan,
+  small_plan, waiting_plan,
 }
 import ../rules/helpers { hours }
 
@@ -185,4 +186,15 @@ test "a double click removes one set of hours" {
   tab.click("Edit Hot slice")
   tab.double_click("Remove hours 1")
   expect tab.count(css(".hours")) == 1 and tab.value("Hours 1 from") == "17:00"
+}
+
+test "the forecast keeps rivals apart" {
+  tab = open_plan(waiting_plan())
+  tab.click("Edit Boots")
+  tab.type("Clip length", "40")
+
+  // It starts at 0:30, 1:10 and 1:50.
+  expect tab.texts(css(".forecast")) == [
+    "It would get 2 complete plays and 1 interrupted. The day would have 0 rival overlaps (now 0).",
+  ]
 }

@@ -25,6 +25,8 @@ view Panel(area: Area) {
       <span class="timecode">"clip at {shown.clip_second(frame.elapsed)}s"</span>
       <span class="progress" style.width="{100.0 * progress}%"></span>
       if @has_rival { <span class="rival"><span>"Rival"</span></span> }
+    } else if document.today.is_waiting(area, playhead.time) {
+      <span class="blank">"{area.label}: waiting for a rival to finish"</span>
     } else {
       <span class="blank">"{area.label}: nothing to play"</span>
     }

@@ -1,5 +1,7 @@
 import test_tabs { css, open_tab, wait }
-import ../fixture { enter, on_screen, on_screen_at, open_small_plan, style_of }
+import ../fixture {
+  enter, on_screen, on_screen_at, open_plan, open_small_plan, style_of, waiting_plan,
+}
 
 with test_tabs
 
@@ -54,4 +56,12 @@ test "playing runs at the chosen speed, stops at closing, and can start over" {
   expect tab.value("Time of day") == "09:02:59"
   tab.click("Play")
   expect tab.value("Time of day") == "09:00:00"
+}
+
+test "a zone that's blank for a rival says so" {
+  tab = open_plan(waiting_plan())
+  expect on_screen_at(tab, "9:00:10") == ["Apples"]
+  expect tab.texts(css("#preview .blank"))
+    == ["Sidebar: waiting for a rival to finish", "Ticker: nothing to play"]
+  expect on_screen_at(tab, "9:00:30") == ["Map", "Boots"]
 }

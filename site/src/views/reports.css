@@ -9,3 +9,9 @@ p { margin: 0 0 0.8rem; }
 @media (min-width: 721px) {
   .reports :global(tbody tr:has(.wrap) > *) { padding-block: 0.6rem; vertical-align: baseline; }
 }
+
+/* The play report's seven columns have to close up to fit beside the playlists. */
+@media (min-width: 721px) and (max-width: 1250px) {
+  .reports :global(tr:has(> :nth-child(7)) > :not(:first-child)) { padding-inline-start: 0.25rem; }
+  .reports :global(tr:has(> :nth-child(7)) > :not(:last-child)) { padding-inline-end: 0.25rem; }
+}

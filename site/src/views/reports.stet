@@ -53,11 +53,13 @@ view Plays() {
     column("complete", "Complete"),
     column("interrupted", "Interrupted"),
     column("seconds", "Time on screen", searchable: false),
+    column("held_back", "Held back", searchable: false),
   ]
   live table = data_table.table(@rows, row => "{row.id}", @columns)
 
   <p class="muted">
     "A play is complete only if it runs from start to end without a break. One that's paused or cut short counts once, as interrupted."
+    " An item is held back each time that it starts to wait for a rival."
   </p>
   <DataTable table={@table} label="Plays" empty="Add an item to a playlist to see its plays.">
     view buttons() {
@@ -70,6 +72,7 @@ view Plays() {
         "item.title" => <Title item={row.item}/>
         "complete" => "{row.complete.with_commas()}"
         "interrupted" => "{row.interrupted.with_commas()}"
+        "held_back" => "{row.held_back.with_commas()}"
         "seconds" => "{clock.length_text(row.seconds)}"
         else => "{@table.cell_text(row, field)}"
       }

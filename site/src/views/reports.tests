@@ -1,5 +1,5 @@
 import test_tabs { BrowserTab, css }
-import ../fixture { on_screen, open_plan, open_small_plan, two_rivals }
+import ../fixture { on_screen, open_plan, open_small_plan, two_rivals, waiting_plan }
 import ../rules/helpers { hours, spot }
 import ../rules/item { Item, zones }
 import ../rules/plan { Plan }
@@ -20,17 +20,35 @@ test "the play report has the counts that were worked out by hand" {
   tab = open_small_plan()
   tab.click("Play report")
   expect rows(tab) == [
-    "Apples | Ann | Main panel | 2 | 1 | 1m 30s",
-    "Map | The center | Main panel | 1 | 1 | 1m",
-    "Cakes | Cat | Sidebar | 2 | 1 | 1m 10s",
-    "Boots | Bob | Sidebar | 1 | 1 | 1m 20s",
-    "Belts | Bob | Ticker | 1 | 1 | 1m 40s",
-    "Sale | The center | Takeover | 1 | 0 | 30s",
+    "Apples | Ann | Main panel | 2 | 1 | 1m 30s | 0",
+    "Map | The center | Main panel | 1 | 1 | 1m | 0",
+    "Cakes | Cat | Sidebar | 2 | 1 | 1m 10s | 0",
+    "Boots | Bob | Sidebar | 1 | 1 | 1m 20s | 0",
+    "Belts | Bob | Ticker | 1 | 1 | 1m 40s | 0",
+    "Sale | The center | Takeover | 1 | 0 | 30s | 0",
   ]
 
   tab.click("Delete Sale")
-  expect rows(tab)[..2]
-    == ["Apples | Ann | Main panel | 3 | 0 | 2m", "Map | The center | Main panel | 2 | 0 | 1m"]
+  expect rows(tab)[..2] == [
+    "Apples | Ann | Main panel | 3 | 0 | 2m | 0",
+    "Map | The center | Main panel | 2 | 0 | 1m | 0",
+  ]
+}
+
+test "the play report and its download say how often each item was held back" {
+  tab = open_plan(waiting_plan())
+  tab.click("Play report")
+  expect rows(tab) == [
+    "Apples | Ann | Main panel | 1 | 0 | 30s | 1",
+    "Map | The center | Main panel | 3 | 0 | 1m 30s | 0",
+    "Boots | Bob | Sidebar | 2 | 0 | 1m 30s | 1",
+  ]
+
+  expect downloaded_lines(tab) == [
+    "Apples,Ann,Main panel,1,0,30,1",
+    "Map,The center,Main panel,3,0,90,0",
+    "Boots,Bob,Sidebar,2,0,90,1",
+  ]
 }
 
 test "every overlap is listed with its time, which leads to the preview" {
@@ -89,7 +107,7 @@ test "a download has just the rows that were searched for" {
   tab.click("Play report")
   tab.type(css(".reports input[type=search]"), "ann")
   test_tabs.wait(1s)
-  expect downloaded_lines(tab) == ["Apples,Ann,Main panel,2,1,90"]
+  expect downloaded_lines(tab) == ["Apples,Ann,Main panel,2,1,90,0"]
 }
 
 test "empty reports say why" {
@@ -107,7 +125,7 @@ test "each column has its own heading" {
   expect tab.texts(headings) == ["Advertiser", "Rival", "From", "Until", "Length"]
   tab.click("Play report")
   expect tab.texts(headings)
-    == ["Item", "Advertiser", "Shown in", "Complete", "Interrupted", "Time on screen"]
+    == ["Item", "Advertiser", "Shown in", "Complete", "Interrupted", "Time on screen", "Held back"]
   tab.click("Shown together")
   expect tab.texts(headings) == ["Item", "Shown with", "First at", "Times", "Time together"]
 }
@@ -180,6 +198,6 @@ test "the counts stay in view when the play report is sorted, and filtered by a 
   for target in ["Play report", "Complete", "Filter by Advertiser"] { tab.click(target) }
   tab.click(css(".reports label", showing: name))
   tab.press("escape")
-  expect rows(tab) == ["Coats | {name} | Main panel | 6 | 0 | 3m"]
+  expect rows(tab) == ["Coats | {name} | Main panel | 6 | 0 | 3m | 0"]
   expect_in_view(tab)
 }

@@ -1,5 +1,5 @@
 import test_tabs { css }
-import ../fixture { enter, on_screen, open_small_plan, style_of }
+import ../fixture { enter, on_screen, open_plan, open_small_plan, style_of, waiting_plan }
 import ../rules/helpers { at }
 import ../rules/plan { Color }
 
@@ -80,4 +80,12 @@ test "both strips give an item its advertiser's color" {
   for boots in ["rect:nth-of-type(2)", ".block:nth-child(2)"] {
     expect style_of(tab, "[data-lane=sidebar] {boots}", "--tint") == poster.tint(Color.orange)
   }
+}
+
+test "the timeline follows items that wait" {
+  tab = open_plan(waiting_plan())
+  expect tab.texts(css("[data-lane=main] .block")) == ["Apples", "Map", "Map", "Map"]
+  expect style_of(tab, "[data-lane=sidebar] .block:first-child", "left")?.starts_with("66.66")
+    == true
+  expect tab.count(css("[data-lane=rivals] .block")) == 0
 }
