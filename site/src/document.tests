@@ -35,10 +35,22 @@ test "a tab catches up when it's shown again" {
   expect main_titles(tab) == ["Apples", "Map", "Theirs"]
 }
 
-type Control = undo | redo | delete | move | form | hours | name | color | rivals | new_plan
+type Control =
+  | undo
+  | redo
+  | delete
+  | move
+  | form
+  | hours
+  | name
+  | color
+  | rivals
+  | keep_apart
+  | keep_all_apart
+  | new_plan
 
 fn use(tab: BrowserTab, control: Control) {
-  if control is :name | :color | :rivals { tab.click("Advertisers and rivals") }
+  if control is :name | :color | :rivals | :keep_apart { tab.click("Advertisers and rivals") }
   match control {
     :undo => tab.click("Undo")
     :redo => tab.click("Redo")
@@ -55,6 +67,8 @@ fn use(tab: BrowserTab, control: Control) {
       tab.click(role(:option, "teal"))
     }
     :rivals => tab.press_in("Rivals of Ann", "backspace")
+    :keep_apart => tab.click("Keep apart: Ann and Bob")
+    :keep_all_apart => tab.click("Keep all rivals apart")
     :new_plan => for target in ["New", "Empty plan", "Replace"] { tab.click(target) }
   }
 }

@@ -7,3 +7,5 @@ section { display: grid; gap: 0.3rem; padding-top: 0.7rem; border-top: 1px solid
 .line input { flex: 1; min-width: 0; }
 .name { font-weight: 600; }
 .name:not(:hover, :focus) { border-color: transparent; background: none; box-shadow: none; }
+.setting > span { flex: 1; min-width: 0; padding-inline-start: 0.6rem; overflow-wrap: anywhere; }
+.setting > div { flex: none; }

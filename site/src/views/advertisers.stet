@@ -1,4 +1,4 @@
-// The advertisers, and who is whose rival.
+// The advertisers, who is whose rival, and which rivals are kept apart.
 import icons { Icon }
 import text_search
 import widgets/combobox { MultiSelect, Option }
@@ -13,6 +13,7 @@ pub view Advertisers() {
   <div class="advertisers" tabindex="-1">
     <p class="muted">
       "Name each advertiser's rivals, and every moment that they share the screen is listed."
+      " Keep a pair apart, and each waits for the other to finish."
     </p>
     <NewAdvertiser/>
     for advertiser in document.plan.advertisers {
@@ -130,4 +131,25 @@ view Rivals(advertiser: Advertiser) {
     on.search={@search = value}
     on.change={declare(value)}
   />
+  for rival in @rivals { <Setting advertiser={advertiser} rival={rival}/> }
+}
+
+view Setting(advertiser: Advertiser, rival: Advertiser) {
+  <div class="line setting">
+    <span>{rival.name}</span>
+    <div class="segmented">
+      for (words, is_kept_apart) in [("Report only", false), ("Keep apart", true)]
+          key is_kept_apart {
+        <button
+          aria-label="{words}: {advertiser.name} and {rival.name}"
+          aria-pressed={document.plan.are_kept_apart(advertiser.id, rival.id) == is_kept_apart}
+          on.click={document.change(
+            plan => plan.set_kept_apart(advertiser.id, rival.id, is_kept_apart)
+          )}
+        >
+          {words}
+        </button>
+      }
+    </div>
+  </div>
 }

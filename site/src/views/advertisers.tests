@@ -1,4 +1,4 @@
-import test_tabs { BrowserTab, css, role }
+import test_tabs { BrowserTab, css, open_tab, role }
 import ../fixture {
   enter, exported_plan, on_screen, open_plan, open_small_plan, save_in_another_tab, saved_plan,
   small_plan, style_of,
@@ -85,4 +85,87 @@ test "no advertiser can have the name of the center's own messages" {
   tab.type("New advertiser", "The center")
   expect tab.is_disabled("Add advertiser")
   expect tab.is_visible("That name is kept for the center's own messages.")
+}
+
+// Each pair's setting comes twice, once under each of its advertisers.
+fn settings(tab: BrowserTab) -> List<Text> { tab.texts(css(".setting [aria-pressed=true]")) }
+
+fn is_pressed(tab: BrowserTab, label: Str) -> Bool {
+  tab.attribute(label, "aria-pressed") == "true"
+}
+
+test "a pair that one side keeps apart, the other can go back to reporting" {
+  set_time_limit(120s)
+  tab = open_advertisers()
+  expect settings(tab) == ["Report only", "Report only"]
+  tab.click("Keep apart: Ann and Bob")
+  expect settings(tab) == ["Keep apart", "Keep apart"] and on_screen(tab) == ["Apples", "Cakes"]
+  tab.click("Report only: Bob and Ann")
+  expect settings(tab) == ["Report only", "Report only"] and marked(tab) == ["Apples", "Belts"]
+
+  // Choosing what's already chosen leaves nothing more to undo.
+  tab.click("Report only: Ann and Bob")
+  tab.click("Undo")
+  expect settings(tab) == ["Keep apart", "Keep apart"]
+}
+
+fn expect_coffee_kept_apart(tab: BrowserTab) {
+  expect tab.texts(css(".verdict strong")) == ["49 rival overlaps"]
+  tab.click("Play report")
+  latte = tab.texts(css(".reports tbody tr:nth-child(7) > *"))
+  expect latte[0] == "Iced latte" and latte[6] == "19"
+}
+
+test "a setting outlasts a reload, an export and another rivalry, but not its own" {
+  set_time_limit(120s)
+  first = open_tab("/")
+  first.click("Advertisers and rivals")
+  first.click("Keep apart: Bean There and Daily Grind")
+  expect_coffee_kept_apart(first)
+  first.reload()
+  expect_coffee_kept_apart(first)
+  first.click("Export")
+
+  tab = open_tab("/", browser: "another")
+  tab.add_file("plan.json", "application/json", first.downloads()[0].text().bytes)
+  tab.type(css("input[type=file]"), "plan.json")
+  expect_coffee_kept_apart(tab)
+
+  tab.click("Advertisers and rivals")
+  tab.type("Rivals of Bean There", "page")
+  tab.click(role(:option, "Page One"))
+  expect is_pressed(tab, "Report only: Bean There and Page One")
+  expect is_pressed(tab, "Keep apart: Bean There and Daily Grind")
+
+  tab.press_in("Rivals of Daily Grind", "backspace")
+  tab.type("Rivals of Bean There", "daily")
+  tab.click(role(:option, "Daily Grind"))
+  expect is_pressed(tab, "Report only: Bean There and Daily Grind")
+}
+
+// The page wrote this before it had the setting.
+const older_plan = `{"open":{"from":540,"to":543},"items":[`
+  + `{"id":3,"area":"main","title":"Apples","detail":"","picture":"star","advertiser":1,`
+  + `"clip":{"length":30,"from":0,"to":30},"hours":[{"from":0,"to":1440}],`
+  + `"takeover":{"repeat":60,"restarts":[]}},`
+  + `{"id":4,"area":"sidebar","title":"Boots","detail":"","picture":"star","advertiser":2,`
+  + `"clip":{"length":45,"from":0,"to":45},"hours":[{"from":0,"to":1440}],`
+  + `"takeover":{"repeat":60,"restarts":[]}}],`
+  + `"advertisers":[{"id":1,"name":"Ann","color":"red"},{"id":2,"name":"Bob","color":"orange"}],`
+  + `"rivalries":[[1,2]],"next_id":5}`
+
+test "an older plan opens with no notice, and has every pair only reported" {
+  set_time_limit(120s)
+  tab = open_tab("/")
+  if each(false, true) {
+    tab.store(:local, "plan", older_plan)
+    tab.reload()
+  } else {
+    tab.add_file("plan.json", "application/json", older_plan.bytes)
+    tab.type(css("input[type=file]"), "plan.json")
+  }
+
+  tab.click("Advertisers and rivals")
+  expect settings(tab) == ["Report only", "Report only"] and tab.count(css(".alert")) == 0
+  expect tab.texts(css(".verdict strong")) == ["8 rival overlaps"]
 }

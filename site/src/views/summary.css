@@ -2,7 +2,7 @@
 
 /* Beside the preview it takes the preview's height, and a long list scrolls. */
 @media (min-width: 721px) {
-  .summary { contain: size; min-height: 19rem; }
+  .summary { contain: size; min-height: 21rem; }
 }
 
 /* On a phone it goes last, so that the preview is in sight while you scrub. */

@@ -14,6 +14,7 @@ pub view Summary() {
   <section class="summary" aria-label="The day's checks">
     <div class="headlines">
       <Verdict/>
+      if not document.rival_overlaps.is_empty() { <KeepAllApart/> }
       if not @cautions.is_empty() { <WarningCount count={@cautions.size}/> }
     </div>
     <div class="findings">
@@ -35,7 +36,12 @@ pub view Summary() {
 view Verdict() {
   live count = document.rival_overlaps.size
 
-  <button class="plain tile verdict" class.clear={@count == 0} on.click={reports.show(:overlaps)}>
+  <button
+    id="verdict"
+    class="plain tile verdict"
+    class.clear={@count == 0}
+    on.click={reports.show(:overlaps)}
+  >
     if @count == 0 {
       <strong><Icon name={icons.circle_check}/>"No rival overlaps"</strong>
       <span>"Rivals never share the screen."</span>
@@ -46,6 +52,16 @@ view Verdict() {
       </strong>
       <span>"Rivals share the screen for {together}."</span>
     }
+  </button>
+}
+
+// This disappears once it has ended the overlaps, so it hands the focus to the verdict.
+view KeepAllApart() {
+  <button
+    class="small"
+    on.click={if document.change(plan => plan.keep_all_rivals_apart()) { Window.focus("verdict") }}
+  >
+    "Keep all rivals apart"
   </button>
 }
 

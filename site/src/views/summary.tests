@@ -1,4 +1,4 @@
-import test_tabs { BrowserTab, css }
+import test_tabs { BrowserTab, css, open_tab }
 import ../fixture { open_plan, open_small_plan, save_in_another_tab, small_plan }
 import ../rules/helpers { hours, spot }
 import ../rules/item { Item }
@@ -26,6 +26,18 @@ test "the verdict clears once the rivals are apart" {
   tab = open_small_plan()
   tab.click("Delete Apples")
   expect tab.is_visible("No rival overlaps") and tab.count(css(".pair")) == 0
+}
+
+test "one edit keeps all the sample's rivals apart, and one Undo brings the overlaps back" {
+  set_time_limit(120s)
+  tab = open_tab("/")
+  tab.click("Keep all rivals apart")
+  expect tab.texts(css(".verdict strong")) == ["No rival overlaps"]
+    and tab.is_focused(css(".verdict"))
+  expect tab.count(css(".caution")) == 0 and not tab.is_visible("Keep all rivals apart")
+  expect tab.texts(css(".totals strong")) == ["7,568", "76"]
+  tab.click("Undo")
+  expect tab.texts(css(".verdict strong")) == ["70 rival overlaps"] and tab.is_disabled("Undo")
 }
 
 // Each of Ann's items makes a pair with Bob's, and the ticker is blank.
