@@ -18,3 +18,16 @@ footer {
 }
 
 .outcome { flex: 1 1 18rem; margin: 0; }
+
+/* With many hours, the fields scroll, and the Save row stays in sight with room below it. */
+@media (min-width: 721px) and (min-height: 500px) {
+  .editor { padding-bottom: 0; scroll-padding-bottom: 6rem; }
+
+  footer {
+    position: sticky;
+    bottom: 0;
+    z-index: 1;
+    padding-bottom: 1.5rem;
+    background: var(--popover);
+  }
+}

@@ -198,3 +198,20 @@ test "the forecast keeps rivals apart" {
     "It would get 2 complete plays and 1 interrupted. The day would have 0 rival overlaps (now 0).",
   ]
 }
+
+test "a takeover's Save row has room below it at 1366 by 768, however many hours it has" {
+  set_time_limit(120s)
+  tab = open_tab("/")
+  tab.resize(1366, 768)
+  tab.click("Edit Flash sale")
+  for _ in 0..4 {
+    (frame, save) = (tab.bounding_box(css("dialog.editor")), tab.bounding_box("Save"))
+    expect save.y + save.height + 20.0 <= frame.y + frame.height <= 768.0
+
+    // The row doesn't hide the last of the fields from the keys.
+    tab.focus("Restart Ticker")
+    last = tab.bounding_box("Restart Ticker")
+    expect last.y + last.height <= tab.bounding_box(css("dialog.editor footer")).y
+    tab.click("Add hours")
+  }
+}

@@ -15,3 +15,5 @@ legend { font-size: 1.05rem; font-weight: 600; }
 .pictures [aria-pressed="true"] { color: var(--primary-foreground); background: var(--primary); }
 .hours { display: flex; align-items: center; gap: 0.6rem; }
 .hours input { width: 6rem; }
+.repeat { display: flex; align-items: center; justify-content: space-between; }
+.repeat input { width: 8.4rem; }

@@ -157,7 +157,7 @@ view HoursList(edit draft: ItemDraft) {
 pub view TakeoverFields(edit draft: ItemDraft) {
   <fieldset>
     <legend>"Takeover"</legend>
-    <label>
+    <label class="repeat">
       "Minutes between repeats"
       <input inputmode="numeric" placeholder="Play once" value={edit @draft.repeat}/>
     </label>
