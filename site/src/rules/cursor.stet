@@ -9,6 +9,14 @@ pub data Cursor { next: Size = 0, line: List<Int> = [], held_back: List<Int> }
 
 pub spec fn Cursor.queue(self) -> Queue { Queue { next: @next, line: @line } }
 
+// Each item that's new in the line has been counted once more, and no other has.
+pub spec fn Cursor.has_counted_since(self, earlier: Cursor) -> Bool {
+  @held_back.size == earlier.held_back.size and every slot, count in earlier.held_back {
+    @held_back[slot]
+      == if @line.has(slot) and not earlier.line.has(slot) { count + 1 } else { count }
+  }
+}
+
 // What a zone has to choose from at one second. The items of `barred` advertisers are blocked.
 pub data Options { items: [Item], now: Second, barred: [Int] }
 
@@ -27,18 +35,32 @@ fn Options.can_play(self, slot: Int) -> Bool {
 // Returns the slot of the item that starts, or none if the zone is blank.
 pub fn Cursor.choose(edit self, options: Options, plain: ProofOnly<Chooser>) -> Int? {
   proved require options.match_up_with(plain)
+  proved require @next <= options.items.size
+  claim @has_counted_since(old self)
   claim result == plain.choose((old self).queue()).slot
   claim @queue() == plain.choose((old self).queue()).queue
 
   @line.retain(slot => options.is_allowed(slot))
+  spec waiting = (old self).queue().line.filter(slot => plain.is_allowed(slot))
+  prove @line == waiting
   size = options.items.size
   if @line.find_where(slot => options.can_play(slot)) is some(index) {
+    prove waiting.find_where(slot => plain.can_play(slot)) == index
     slot = @line.remove(index)
-    if go_round(@next, size, it => options.is_allowed(it)) == slot { @next = slot + 1 }
+    next_allowed = go_round(@next, size, it => options.is_allowed(it))
+    prove next_allowed == player.first_allowed(plain.items, @next, plain.time)
+    if next_allowed == slot { @next = slot + 1 }
     return slot
   }
 
   found = go_round(@next, size, slot => options.can_play(slot))
+  prove found
+    == if plain.first_to_play(@next, size) is some(slot) {
+      some(slot)
+    } else {
+      plain.first_to_play(0, @next)
+    }
+
   if found is some(slot) and slot >= @next {
     @pass_over(@next, slot, options, plain)
   } else {
@@ -66,8 +88,12 @@ fn go_round(next: Size, size: Size, is_wanted: fn(Int) -> Bool) -> Int? {
 fn Cursor.pass_over(edit self, from: Int, to: Int, options: Options, plain: ProofOnly<Chooser>) {
   proved require options.match_up_with(plain)
   claim @next == old @next and @line == plain.joined(old @line, from, to)
+  claim @has_counted_since(old self)
 
   for slot in from..to {
+    invariant @next == old @next and @line == plain.joined(old @line, from, slot)
+    invariant @has_counted_since(old self)
+
     if options.is_allowed(slot) and not @line.has(slot) {
       @line.push(slot)
       @held_back[slot] += 1

@@ -10,40 +10,34 @@ import ./track { Frame, Track }
 pub type Day {
   pub readonly open: Hours,
   pub readonly kept_apart: List<(Int, Int)>,
-  main: Lane,
-  sidebar: Lane,
-  ticker: Lane,
+  lanes: Lanes,
   takeovers: Track,
 }
-  claim @main.track.keeps_clear_of(@takeovers)
-  claim @sidebar.track.keeps_clear_of(@takeovers)
-  claim @ticker.track.keeps_clear_of(@takeovers)
+  claim @lanes.main.track.keeps_clear_of(@takeovers)
+  claim @lanes.sidebar.track.keeps_clear_of(@takeovers)
+  claim @lanes.ticker.track.keeps_clear_of(@takeovers)
   claim takeovers.counts_each_turn(@takeovers, @open)
-  claim is_the_players(@main, @sidebar, @ticker, @open, @takeovers, @kept_apart)
+  claim @lanes.keep_step_at(@open.end(), player_of(@lanes, @open, @takeovers, @kept_apart))
 
-spec fn is_the_players(
-  main: Lane,
-  sidebar: Lane,
-  ticker: Lane,
-  open: Hours,
-  above: Track,
-  kept_apart: [(Int, Int)],
-) -> Bool {
-  plain = Player {
-    main: main.track.items,
-    sidebar: sidebar.track.items,
-    ticker: ticker.track.items,
+spec fn player_of(lanes: Lanes, open: Hours, above: Track, kept_apart: [(Int, Int)]) -> Player {
+  Player {
+    main: lanes.main.track.items,
+    sidebar: lanes.sidebar.track.items,
+    ticker: lanes.ticker.track.items,
     open,
     takeovers: above,
     kept_apart,
   }
-
-  plain.agrees_with(:main, main.track, open.end())
-    and plain.agrees_with(:sidebar, sidebar.track, open.end())
-    and plain.agrees_with(:ticker, ticker.track, open.end())
 }
 
-pub fn Day.of(plan: Plan) -> Day { Day(plan.items, plan.open, plan.kept_apart) }
+pub fn Day.of(plan: Plan) -> Day {
+  claim result.open == plan.open and result.kept_apart == plan.kept_apart
+  claim every area: Area {
+    result.track(area).items == plan.items.filter(it => it.area == area)
+  }
+
+  Day(plan.items, plan.open, plan.kept_apart)
+}
 
 pub fn Day.new(items: [Item], open: Hours, kept_apart: [(Int, Int)] = []) -> Day {
   claim result.open == open and result.kept_apart == kept_apart
@@ -60,7 +54,7 @@ pub fn Day.new(items: [Item], open: Hours, kept_apart: [(Int, Int)] = []) -> Day
   }
 
   above = takeovers.schedule(playlist(items, :takeover), open)
-  Lanes { main, sidebar, ticker } = loops.schedule(
+  lanes = loops.schedule(
     playlist(items, :main),
     playlist(items, :sidebar),
     playlist(items, :ticker),
@@ -69,16 +63,20 @@ pub fn Day.new(items: [Item], open: Hours, kept_apart: [(Int, Int)] = []) -> Day
     kept_apart,
   )
 
-  Day { open, kept_apart, main, sidebar, ticker, takeovers: above }
+  spec plain = player_of(lanes, open, above, kept_apart)
+  proof plain.keeps_clear_of_takeovers(:main, lanes.main.track)
+  proof plain.keeps_clear_of_takeovers(:sidebar, lanes.sidebar.track)
+  proof plain.keeps_clear_of_takeovers(:ticker, lanes.ticker.track)
+  Day { open, kept_apart, lanes, takeovers: above }
 }
 
 pub fn playlist(items: [Item], area: Area) -> List<Item> { items.filter(item => item.area == area) }
 
 pub fn Day.track(self, area: Area) -> read Track {
   match area {
-    :main => @main.track
-    :sidebar => @sidebar.track
-    :ticker => @ticker.track
+    :main => @lanes.main.track
+    :sidebar => @lanes.sidebar.track
+    :ticker => @lanes.ticker.track
     :takeover => @takeovers
   }
 }
@@ -88,15 +86,21 @@ pub fn Day.frame_at(self, area: Area, time: Int) -> Frame? { @track(area).frame_
 
 fn Day.lane(self, area: Area) -> read Lane? {
   match area {
-    :main => @main
-    :sidebar => @sidebar
-    :ticker => @ticker
+    :main => @lanes.main
+    :sidebar => @lanes.sidebar
+    :ticker => @lanes.ticker
     :takeover => none
   }
 }
 
 // How many times the item joined its zone's waiting line. A takeover never waits for a rival.
+pub spec fn Day.times_joined(self, area: Area, slot: Size) -> Int {
+  if area == :takeover { 0 } else { @player().times_held_back(area, slot, @open.end()) }
+}
+
 pub fn Day.held_back(self, area: Area, slot: Size) -> Int {
+  claim result == @times_joined(area, slot)
+
   lane = @lane(area) else return 0
   lane.cursor.held_back[slot]
 }
@@ -118,16 +122,7 @@ pub proof fn nothing_plays_under_a_takeover(day: Day, zone: Area, time: Second) 
   claim day.frame_at(:takeover, time) is none or day.frame_at(zone, time) is none
 }
 
-pub spec fn Day.player(self) -> Player {
-  Player {
-    main: @main.track.items,
-    sidebar: @sidebar.track.items,
-    ticker: @ticker.track.items,
-    open: @open,
-    takeovers: @takeovers,
-    kept_apart: @kept_apart,
-  }
-}
+pub spec fn Day.player(self) -> Player { player_of(@lanes, @open, @takeovers, @kept_apart) }
 
 pub proof fn the_preview_is_the_players(day: Day, zone: Area, time: Second) {
   require zone != :takeover and day.open.has(time)

@@ -2,7 +2,7 @@
 // how every zone played before rivals could be kept apart. Nothing here runs.
 import ./clock { Hours, Second }
 import ./item { Area, Item }
-import ./player { Place, first_allowed }
+import ./player { Chooser, Place, Player, Queue, first_allowed }
 import ./track { Track }
 
 pub spec data LonePlayer { items: [Item], zone: Area, open: Hours, takeovers: Track }
@@ -57,4 +57,64 @@ pub spec fn LonePlayer.agrees_with(self, track: Track, until: Second) -> Bool {
 
 pub spec fn would_show(track: Track, zone: Area, open: Hours, takeovers: Track) -> Bool {
   LonePlayer { items: track.items, zone, open, takeovers }.agrees_with(track, open.end())
+}
+
+pub spec fn alone(plain: Player, zone: Area) -> LonePlayer {
+  LonePlayer { items: plain.items(zone), zone, open: plain.open, takeovers: plain.takeovers }
+}
+
+// As this second begins, the plain player has nothing waiting, and is where the lone one is.
+pub spec fn stands_alike(plain: Player, zone: Area, time: Second) -> Bool {
+  (state, place) = (plain.state_at(zone, time), alone(plain, zone).place_at(time))
+  state.queue.line.is_empty() and match state.playing {
+    some(playing) => place == playing and state.queue.next == playing.slot + 1
+    none => place == Place { slot: state.queue.next, elapsed: 0 }
+  }
+}
+
+// They show the same in this second too, and still nothing is waiting.
+pub spec fn plays_alike(plain: Player, zone: Area, time: Second) -> Bool {
+  chosen = plain.chosen_at(zone, time)
+  next = if chosen.playing is some(it) {
+    it.slot + 1
+  } else {
+    plain.state_at(zone, time).queue.next
+  }
+
+  stands_alike(plain, zone, time)
+    and plain.shown_at(zone, time) == alone(plain, zone).shown_at(time)
+    and (plain.takeovers.is_on(time)
+      or (chosen.queue.line.is_empty() and chosen.queue.next == next))
+}
+
+pub proof fn begins_alike(plain: Player, zone: Area, time: Second) {
+  require time <= plain.open.start() or plays_alike(plain, zone, time - 1)
+  claim stands_alike(plain, zone, time)
+}
+
+pub proof fn chooses_alike(plain: Player, zone: Area, time: Second) {
+  require stands_alike(plain, zone, time)
+  require plain.takeovers.is_on(time)
+    or plain.going_on_at(zone, time) is not none
+    or blocks_nothing(plain.chooser_at(zone, time))
+  claim plays_alike(plain, zone, time)
+
+  if not plain.takeovers.is_on(time) and plain.going_on_at(zone, time) is none {
+    takes_the_first_allowed(plain.chooser_at(zone, time), plain.state_at(zone, time).queue)
+  }
+}
+
+pub spec fn blocks_nothing(chooser: Chooser) -> Bool {
+  every slot, it in chooser.items { chooser.can_play(slot) == it.is_allowed_at(chooser.time) }
+}
+
+proof fn takes_the_first_allowed(chooser: Chooser, queue: Queue) {
+  require blocks_nothing(chooser)
+    and queue.line.is_empty()
+    and 0 <= queue.next <= chooser.items.size
+
+  spec choice = chooser.choose(queue)
+  claim choice.slot == first_allowed(chooser.items, queue.next, chooser.time)
+  claim choice.queue.line.is_empty()
+  claim choice.queue.next == if choice.slot is some(slot) { slot + 1 } else { queue.next }
 }

@@ -3,11 +3,15 @@
 import ./clock { Hours, Second }
 import ./cursor { Cursor, Options }
 import ./item { Area, Item }
+import ./jumps
 import ./player { Place, Player }
 import ./track { Frame, Showing, Track }
 
+part loops_in_step
+
 // One zone, which has been played as far as `now`.
 pub data Lane {
+  zone: Area,
   track: Track,
   cursor: Cursor,
   now: Second,
@@ -17,8 +21,9 @@ pub data Lane {
 
 pub data Lanes { main: Lane, sidebar: Lane, ticker: Lane }
 
-fn Lane.new(items: [Item], open: Hours) -> Lane {
+fn Lane.new(zone: Area, items: [Item], open: Hours) -> Lane {
   Lane {
+    zone,
     track: Track(items),
     cursor: Cursor { held_back: List.filled(items.size, 0) },
     now: open.start(),
@@ -35,31 +40,41 @@ pub fn schedule(
 ) -> Lanes {
   proved require takeovers.lies_within(open.start(), open.end())
   spec plain = Player { main, sidebar, ticker, open, takeovers, kept_apart }
-  claim plain.agrees_with(:main, result.main.track, open.end())
-  claim plain.agrees_with(:sidebar, result.sidebar.track, open.end())
-  claim plain.agrees_with(:ticker, result.ticker.track, open.end())
+  claim result.keep_step_at(open.end(), plain)
 
   var lanes = Lanes {
-    main: Lane(main, open),
-    sidebar: Lane(sidebar, open),
-    ticker: Lane(ticker, open),
+    main: Lane(:main, main, open),
+    sidebar: Lane(:sidebar, sidebar, open),
+    ticker: Lane(:ticker, ticker, open),
   }
 
-  for takeover in takeovers.showings {
+  for index, takeover in takeovers.showings {
+    invariant lanes.keep_step_at(
+      if index == 0 { open.start() } else { takeovers.showings[index - 1].end },
+      plain,
+    )
+    invariant lanes.have_had_a_break()
+
     lanes.fill(takeover.start, kept_apart, proof_only(plain))
     restarts = takeovers.items[takeover.slot].takeover.restarts
-    lanes.main.sit_out(takeover, restarts.has(:main))
-    lanes.sidebar.sit_out(takeover, restarts.has(:sidebar))
-    lanes.ticker.sit_out(takeover, restarts.has(:ticker))
+    lanes.main.sit_out(takeover, restarts, proof_only(plain))
+    lanes.sidebar.sit_out(takeover, restarts, proof_only(plain))
+    lanes.ticker.sit_out(takeover, restarts, proof_only(plain))
   }
 
   lanes.fill(open.end(), kept_apart, proof_only(plain))
   lanes
 }
 
-fn Lane.sit_out(edit self, takeover: Showing, is_restarted: Bool) {
+fn Lane.sit_out(edit self, takeover: Showing, restarts: [Area], plain: ProofOnly<Player>) {
+  proved require plain.takeovers.showings.has(takeover)
+  proved require restarts == plain.takeovers.items[takeover.slot].takeover.restarts
+  proved require @keeps_step_at(takeover.start, plain)
+  claim @zone == old @zone and @keeps_step_at(takeover.end, plain) and @has_had_a_break()
+
+  proof jumps.sits_out(plain, @zone, takeover, takeover.end)
   @now = takeover.end
-  if is_restarted {
+  if restarts.has(@zone) {
     @paused = none
     @cursor.next = 0
     @cursor.line.clear()
@@ -68,35 +83,68 @@ fn Lane.sit_out(edit self, takeover: Showing, is_restarted: Bool) {
 
 // Plays the zones up to `to`, with no takeover in between.
 fn Lanes.fill(edit self, to: Second, kept_apart: [(Int, Int)], plain: ProofOnly<Player>) {
-  if @main.now == to { return }
-  @main.resume(to)
-  @sidebar.resume(to)
-  @ticker.resume(to)
+  proved require kept_apart == plain.kept_apart and plain.is_clear(@main.now, to)
+  proved require @keep_step_at(@main.now, plain) and @have_had_a_break()
+  claim @keep_step_at(to, plain)
+
+  if @main.now == to { return }  // One takeover follows another, so a paused item stays paused.
+  @main.resume(to, plain)
+  @sidebar.resume(to, plain)
+  @ticker.resume(to, plain)
 
   loop {
-    now = min(@main.now, min(@sidebar.now, @ticker.now))
+    invariant @are_ready(to, plain) and plain.is_clear(@now(), to)
+
+    now = @now()
     if now == to { return }
 
-    var screen = Screen { until: to }
-    screen.add(@main.track, now, kept_apart)
-    screen.add(@sidebar.track, now, kept_apart)
-    screen.add(@ticker.track, now, kept_apart)
-
     // Zones that need an item in the same second choose in this order.
+    screen = @screen(to, kept_apart, plain)
     if @main.now == now {
-      @main.play_next(screen, to, proof_only(Area.main), plain)
+      @main.play_next(screen, to, plain)
     } else if @sidebar.now == now {
-      @sidebar.play_next(screen, to, proof_only(Area.sidebar), plain)
+      @sidebar.play_next(screen, to, plain)
     } else {
-      @ticker.play_next(screen, to, proof_only(Area.ticker), plain)
+      @ticker.play_next(screen, to, plain)
     }
   }
 }
 
+// The first second at which a zone needs an item.
+fn Lanes.now(self) -> Second { min(@main.now, min(@sidebar.now, @ticker.now)) }
+
 // The advertisers who are barred by what's on. None of them is let back on before `until`.
 type Screen { barred: List<Int> = [], until: Second }
 
+fn Lanes.screen(self, to: Second, kept_apart: [(Int, Int)], plain: ProofOnly<Player>) -> Screen {
+  proved require kept_apart == plain.kept_apart and plain.is_clear(@now(), to)
+  proved require @are_ready(to, plain) and @now() < to
+  claim result.is_seen_by(@next_to_choose(), @now(), plain)
+
+  proof @main.is_seen_as_on(@next_to_choose(), @now(), to, plain)
+  proof @sidebar.is_seen_as_on(@next_to_choose(), @now(), to, plain)
+  proof @ticker.is_seen_as_on(@next_to_choose(), @now(), to, plain)
+
+  now = @now()
+  var screen = Screen { until: to }
+  screen.add(@main.track, now, kept_apart)
+  screen.add(@sidebar.track, now, kept_apart)
+  screen.add(@ticker.track, now, kept_apart)
+  screen
+}
+
 fn Screen.add(edit self, track: Track, now: Second, kept_apart: [(Int, Int)]) {
+  proved require now < @until
+  claim now < @until <= old @until
+  claim every id: Int {
+    @barred.has(id)
+      == ((old @barred).has(id) or player.is_kept_from(id, still_on(track, now), kept_apart))
+  }
+
+  claim every time in now..@until {
+    still_on(track, time)?.advertiser == still_on(track, now)?.advertiser
+  }
+
   showing = track.showings.last() else return
   if showing.end <= now { return }
   shown = track.items[showing.slot].advertiser else return
@@ -108,22 +156,28 @@ fn Screen.add(edit self, track: Track, now: Second, kept_apart: [(Int, Int)]) {
 }
 
 // A paused item is dropped if its hours ended during the takeover.
-fn Lane.resume(edit self, to: Second) {
+fn Lane.resume(edit self, to: Second, plain: ProofOnly<Player>) {
+  proved require @now < to and plain.is_clear(@now, to)
+  proved require @keeps_step_at(@now, plain) and @has_had_a_break()
+  claim @zone == old @zone and @now >= old @now and @is_ready(to, plain)
+  claim @last_chose_before(:main, old @now)
+
   frame = @paused.take() else return
-  if @track.items[frame.slot].is_allowed_at(@now) { @show(frame, to) }
+  proof jumps.keeps_its_queue(plain, @zone, @now)
+  if @track.items[frame.slot].is_allowed_at(@now) { @show(frame, to, plain) }
 }
 
-fn Lane.play_next(
-  edit self,
-  screen: Screen,
-  to: Second,
-  zone: ProofOnly<Area>,
-  plain: ProofOnly<Player>,
-) {
+fn Lane.play_next(edit self, screen: Screen, to: Second, plain: ProofOnly<Player>) {
+  proved require @now < to and plain.is_clear(@now, to)
+  proved require @is_ready(to, plain) and screen.is_seen_by(@zone, @now, plain)
+  claim @zone == old @zone and @now > old @now and @is_ready(to, plain)
+  claim every it in @track.showings { it.start <= old @now }
+
   options = Options { items: @track.items, now: @now, barred: screen.barred }
-  if @cursor.choose(options, proof_only(plain.chooser_at(zone, @now))) is some(slot) {
-    return @show(Frame { slot, elapsed: 0 }, to)
-  }
+  chosen = @cursor.choose(options, proof_only(plain.chooser_at(@zone, @now)))
+  proof jumps.keeps_its_queue(plain, @zone, @now)
+  prove @has_cursor_of(@now + 1, plain)
+  if chosen is some(slot) { return @show(Frame { slot, elapsed: 0 }, to, plain) }
 
   // Choosing again would change nothing until a rival finishes, or hours begin or end, which they
   // only do on the minute.
@@ -133,13 +187,27 @@ fn Lane.play_next(
     @seconds_waiting += until - @now
   }
 
+  proof jumps.stays_blank(plain, @zone, @now, until)
   @now = until
 }
 
 // Plays an item from this frame to its end, or to `to` if that comes first.
-fn Lane.show(edit self, frame: Frame, to: Second) {
+fn Lane.show(edit self, frame: Frame, to: Second, plain: ProofOnly<Player>) {
+  proved require @now < to and plain.is_clear(@now, to) and @paused is none
+  proved require plain.agrees_with(@zone, @track, @now) and @has_cursor_of(@now + 1, plain)
+  proved require plain.shown_at(@zone, @now) == place_of(frame)
+  proved require @track.items.get(frame.slot) is some(item)
+    and item.is_allowed_at(@now)
+    and 0 <= frame.elapsed < item.clip.seconds_kept()
+  proved require frame.elapsed == 0 or @has_had_a_break()
+  claim @zone == old @zone and @now > old @now and @is_ready(to, plain)
+  claim every it in @track.showings {
+    it.start < old @now or (it.start == old @now and it.played == frame.elapsed)
+  }
+
   finish = @now + @track.items[frame.slot].duration() - frame.elapsed
   end = min(finish, to)
+  proof jumps.plays_on(plain, @zone, @now, end, place_of(frame))
   @track.add(Showing { slot: frame.slot, start: @now, end, played: frame.elapsed })
   if end < finish {
     @paused = Frame { ..frame, elapsed: frame.elapsed + end - @now }

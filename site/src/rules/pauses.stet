@@ -3,7 +3,8 @@
 import ./clock { Second }
 import ./day { Day, the_preview_is_the_players }
 import ./item { Area }
-import ./player
+import ./kept_apart { is_blocked, is_unhindered }
+import ./player { Chooser }
 import ./track { Frame }
 
 pub spec fn is_covered(day: Day, time: Second) -> Bool { day.frame_at(:takeover, time) is not none }
@@ -22,7 +23,8 @@ pub spec fn is_break(day: Day, stop: Second, back: Second) -> Bool {
 }
 
 // A paused item goes on from the second where it stopped. If it had just finished, or its hours
-// have ended, the zone moves on to the start of the next one that's allowed.
+// have ended, the zone moves on to the start of another. That's the next one that's allowed, unless
+// the zone has had an item blocked.
 pub proof fn a_paused_zone_goes_on(day: Day, zone: Area, stop: Second, back: Second, last: Frame) {
   require zone != :takeover and is_break(day, stop, back) and stop > day.open.start()
   require every time in stop..back { is_paused(day, zone, time) }
@@ -31,6 +33,8 @@ pub proof fn a_paused_zone_goes_on(day: Day, zone: Area, stop: Second, back: Sec
   spec item = day.track(zone).items[last.slot]
   claim if last.elapsed + 1 < item.clip.seconds_kept() and item.is_allowed_at(back) {
     day.frame_at(zone, back) == Frame { slot: last.slot, elapsed: last.elapsed + 1 }
+  } else if not is_unhindered(day, zone, back) {
+    if day.frame_at(zone, back) is some(frame) { frame.elapsed == 0 }
   } else if player.first_allowed(day.track(zone).items, last.slot + 1, back) is some(next) {
     day.frame_at(zone, back) is some(frame) and frame.slot == next and frame.elapsed == 0
   } else {
@@ -43,19 +47,39 @@ pub proof fn a_paused_zone_goes_on(day: Day, zone: Area, stop: Second, back: Sec
   the_player_sees_the_takeover(day, zone, stop - 1)
   the_player_sees_the_takeover(day, zone, back - 1)
   the_player_sees_the_takeover(day, zone, back)
+  if is_unhindered(day, zone, back) {
+    kept_apart.plays_alone_until_blocked(day, zone, stop - 1)
+    kept_apart.plays_alone_until_blocked(day, zone, back)
+  }
 }
 
-// If any of the takeovers restarts it, a zone begins again with its first item that's allowed.
+// If any of the takeovers restarts it, a zone begins again with its first item that's allowed,
+// passing over just those that are blocked.
 pub proof fn a_restarted_zone_goes_to_the_top(day: Day, zone: Area, stop: Second, back: Second) {
   require zone != :takeover and is_break(day, stop, back)
   require any time in stop..back { not is_paused(day, zone, time) }
-  claim match day.track(zone).items.find_where(it => it.is_allowed_at(back)) {
-    some(slot) => day.frame_at(zone, back) == Frame { slot, elapsed: 0 }
-    none => day.frame_at(zone, back) is none
+
+  spec items = day.track(zone).items
+  claim if day.frame_at(zone, back) is some(frame) {
+    frame.elapsed == 0 and items[frame.slot].is_allowed_at(back)
+  }
+
+  claim every slot, it in items {
+    if it.is_allowed_at(back) and not is_blocked(day, zone, it, back) {
+      day.frame_at(zone, back) is some(frame) and frame.slot <= slot
+    }
   }
 
   the_preview_is_the_players(day, zone, back)
   place_after_a_break(day, zone, stop, back)
+  the_player_sees_the_takeover(day, zone, back)
+  kept_apart.what_bars_is_on_screen(day, zone, back)
+  chooses_from_the_top(day.player().chooser_at(zone, back))
+}
+
+proof fn chooses_from_the_top(chooser: Chooser) {
+  claim chooser.choose(player.at_the_top().queue).slot
+    == chooser.first_to_play(0, chooser.items.size)
 }
 
 // No item is joined partway. The second before it was seen, with nothing but a pause since.
@@ -90,7 +114,8 @@ proof fn the_player_sees_the_takeover(day: Day, zone: Area, time: Second) {
     == (is_covered(day, time) and not is_paused(day, zone, time))
 }
 
-proof fn place_after_a_break(day: Day, zone: Area, stop: Second, back: Second) {
+// A pause keeps the zone's place and its waiting line, and a restart forgets both.
+pub proof fn place_after_a_break(day: Day, zone: Area, stop: Second, back: Second) {
   require day.open.start() <= stop <= back and every time in stop..back { is_covered(day, time) }
   claim day.player().state_at(zone, back)
     == if every time in stop..back { is_paused(day, zone, time) } {

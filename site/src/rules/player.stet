@@ -62,10 +62,29 @@ pub spec fn Chooser.first_to_play(self, from: Int, to: Int) -> Int? {
 
 // The line, once the loop has passed over these slots.
 pub spec fn Chooser.joined(self, line: [Int], from: Int, to: Int) -> [Int] {
+  claim every slot in line { result.has(slot) }
+  claim every slot in from..to { result.has(slot) or not @is_allowed(slot) }
+
+  prove every slot in from..to { range_list(from, to)[slot - from] == slot }
+
   line + range_list(from, to).filter(slot => @is_allowed(slot) and not line.has(slot))
 }
 
+pub spec fn Chooser.is_stuck(self, line: [Int]) -> Bool {
+  (every slot in line { @is_allowed(slot) }) and every slot in 0..@items.size {
+    not @can_play(slot) and (line.has(slot) or not @is_allowed(slot))
+  }
+}
+
 pub spec fn Chooser.choose(self, queue: Queue) -> Choice {
+  opaque
+
+  claim if result.slot is some(slot) { @can_play(slot) }
+  claim if 0 <= queue.next <= @items.size { 0 <= result.queue.next <= @items.size }
+
+  // A zone is only blank if nothing can play, and then all that's allowed is waiting.
+  claim if result.slot is none { @is_stuck(result.queue.line) }
+
   line = queue.line.filter(slot => @is_allowed(slot))
   if line.find_where(slot => @can_play(slot)) is some(index) {
     slot = line[index]
@@ -190,6 +209,17 @@ pub spec fn Player.shown_at(self, zone: Area, time: Second) -> Place? {
   if @takeovers.is_on(time) { none } else { @chosen_at(zone, time).playing }
 }
 
+pub spec fn Player.joins_line_at(self, zone: Area, slot: Int, time: Int) -> Bool {
+  0 <= time < clock.seconds_a_day
+    and not @takeovers.is_on(time)
+    and not @state_at(zone, time).queue.line.has(slot)
+    and @chosen_at(zone, time).queue.line.has(slot)
+}
+
+pub spec fn Player.times_held_back(self, zone: Area, slot: Int, until: Second) -> Int {
+  range_list(@open.start(), until).count(time => @joins_line_at(zone, slot, time))
+}
+
 // The screen is on, and has no takeover, for all of this stretch.
 pub spec fn Player.is_clear(self, from: Second, to: Second) -> Bool {
   @open.start() <= from <= to and every time in from..to { not @takeovers.is_on(time) }
@@ -205,4 +235,16 @@ pub spec fn Player.agrees_with(self, zone: Area, track: Track, until: Second) ->
       }
     })
     and every time in @open.start()..until { track.is_on(time) or @shown_at(zone, time) is none }
+}
+
+pub proof fn Player.keeps_clear_of_takeovers(self, zone: Area, track: Track) {
+  require @agrees_with(zone, track, @open.end())
+  claim track.keeps_clear_of(@takeovers)
+
+  prove every ours in track.showings {
+    every theirs in @takeovers.showings {
+      not ours.covers(max(ours.start, theirs.start))
+        or @shown_at(zone, max(ours.start, theirs.start)) is not none
+    }
+  }
 }

@@ -55,6 +55,7 @@ pub spec fn are_rows_of(rows: [PlayRow], area: Area, day: Day, plan: Plan) -> Bo
       and row.item.names(day, plan, area, slot)
       and row.complete == counts_match.complete_plays_seen(track, slot)
       and row.interrupted == counts_match.interrupted_plays_seen(track, slot)
+      and row.held_back == day.times_joined(area, slot)
   }
 }
 
