@@ -45,7 +45,6 @@ pub fn Cursor.choose(edit self, options: Options, plain: ProofOnly<Chooser>) -> 
   prove @line == waiting
   size = options.items.size
   if @line.find_where(slot => options.can_play(slot)) is some(index) {
-    prove waiting.find_where(slot => plain.can_play(slot)) == index
     slot = @line.remove(index)
     next_allowed = go_round(@next, size, it => options.is_allowed(it))
     prove next_allowed == player.first_allowed(plain.items, @next, plain.time)
@@ -54,13 +53,6 @@ pub fn Cursor.choose(edit self, options: Options, plain: ProofOnly<Chooser>) -> 
   }
 
   found = go_round(@next, size, slot => options.can_play(slot))
-  prove found
-    == if plain.first_to_play(@next, size) is some(slot) {
-      some(slot)
-    } else {
-      plain.first_to_play(0, @next)
-    }
-
   if found is some(slot) and slot >= @next {
     @pass_over(@next, slot, options, plain)
   } else {

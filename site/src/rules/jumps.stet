@@ -73,11 +73,8 @@ pub spec fn bars_as_many(later: Chooser, earlier: Chooser) -> Bool {
 proof fn stays_stuck(earlier: Chooser, later: Chooser, queue: Queue) {
   require later.items == earlier.items and later.time / 60 == earlier.time / 60
   require earlier.is_stuck(queue.line) and (queue.line.is_empty() or bars_as_many(later, earlier))
-  claim later.choose(queue).slot is none and later.choose(queue).queue == queue by {
-    unfold later.choose(queue) 1
-  }
+  claim later.choose(queue).slot is none and later.choose(queue).queue == queue
 
-  prove every slot in 0..later.items.size { later.is_allowed(slot) == earlier.is_allowed(slot) }
   prove later.is_stuck(queue.line)
   prove queue.line.filter(slot => later.is_allowed(slot)) == queue.line
   prove later.joined(queue.line, queue.next, later.items.size) == queue.line

@@ -57,9 +57,6 @@ pub proof fn a_blank_zone_has_nothing_to_play(day: Day, zone: Area, time: Second
 
   the_preview_is_the_players(day, zone, time)
   what_bars_is_on_screen(day, zone, time)
-  prove every slot in 0..day.track(zone).items.size {
-    not day.player().chooser_at(zone, time).can_play(slot)
-  }
 }
 
 // With no pair kept apart, each zone plays by itself, and nothing is held back.
@@ -107,6 +104,7 @@ pub proof fn what_bars_is_on_screen(day: Day, zone: Area, time: Second) {
       or not it.is_allowed_at(time)
   }
 
+  // It sees only items that are under way or already chosen, and nothing takes those off.
   is_shown_if_seen(day, zone, :main, time)
   is_shown_if_seen(day, zone, :sidebar, time)
   is_shown_if_seen(day, zone, :ticker, time)

@@ -49,6 +49,7 @@ pub fn schedule(
   }
 
   for index, takeover in takeovers.showings {
+    // The loops keep step with the plain player, in what they've shown and where they've got to.
     invariant lanes.keep_step_at(
       if index == 0 { open.start() } else { takeovers.showings[index - 1].end },
       plain,
