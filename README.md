@@ -15,7 +15,7 @@ It opens on a sample plan that has three pairs of rivals to get apart.
 
 - **Preview.** Drag either strip of the timeline, type a time, press Play, or jump to the next overlap.
 - **Edit.** Drag items within a playlist or between them. The pencil sets an item's trim and hours, and for a takeover, its repeats and which zones it pauses or restarts. The form says what a change would do before you save it.
-- **Declare rivals** under "Advertisers and rivals".
+- **Declare rivals** under "Advertisers and rivals", and choose which pairs to keep apart.
 - **Check the summary** beside the preview. If there are warnings, such as a blank zone or missed turns, it says how many at the top, and pressing that shows them.
 - **Read the reports** under the timeline: the rival overlaps, each item's plays, and every pair of messages that shows together. The first two download as CSV. Long names and titles wrap, so in a window 1024 wide or more, the times and counts are always in view.
 
@@ -50,20 +50,22 @@ These are proved for every plan, about the code in site/src/rules unless another
 
 **What plays**
 
-- **No item starts outside its allowed hours,** or resumes outside them after a pause. That goes for takeovers too (track.stet).
+- **No item starts outside its allowed hours,** or resumes outside them after a pause. That goes for items that have waited, and for takeovers too (track.stet).
 - A whole play shows each second that the trim keeps, in order, and none that it cuts (item.stet).
 - **A takeover never has more than one turn waiting or playing.** It plays again only for a turn that fell due once its last play had finished (takeovers.stet).
 - A takeover that's due, and isn't already waiting or playing, plays when its turn comes, unless that's outside its hours or the screen's. It plays at no other time, and only closing time cuts it short (takeovers.stet).
-- Each zone shows what a plain second-by-second player would, going round its playlist in order (player.stet).
-- A paused item goes on from the second where it stopped, if it's still allowed. A restarted zone begins again with its first item that's allowed. No item is joined partway: the second before was seen, with nothing but a pause since (pauses.stet).
-- Nothing plays under a takeover or while the screen is off. At other times, a zone is never blank while one of its items is allowed (day.stet).
+- **Rivals who are kept apart never share the screen,** at any second (kept_apart.stet).
+- The zones show what a plain second-by-second player would, which follows the rules for waiting above (player.stet).
+- With no pair kept apart, nothing is held back, and each zone goes straight round its playlist, just as it did before there was such a setting (kept_apart.stet).
+- A paused item goes on from the second where it stopped, if it's still allowed. A restarted zone begins again from the top, passing over just the items that aren't allowed or are blocked. A pause keeps the waiting line, and a restart empties it. No item is joined partway: the second before was seen, with nothing but a pause since (pauses.stet).
+- Nothing plays under a takeover or while the screen is off (day.stet). At other times, **a zone is never blank while one of its items is allowed and not blocked** (kept_apart.stet).
 
 **What's reported**
 
 - **Only uninterrupted showings are complete plays, and the counts match the preview.** An item's complete plays equal the number of times that the preview shows each of its seconds in a row. Its interrupted plays equal the number of times that the preview shows its first second and doesn't go straight on to its last (counts_match.stet).
 - **Every turn that falls due either starts a play or is counted as missed.** A takeover's plays equal the turns that it took, and its missed turns are all the others (takeovers.stet). Putting that count in a warning is only tested.
 - **Every overlap between declared rivals is listed with its time.** If the preview has rivals in two zones at some second, the list has those two items at that second. The list is in order of time, and has no false alarms (overlaps.stet).
-- The play report has one row for each item, with those counts. The overlap report has one for each overlap, with its times. Each row has the right items' titles, advertisers and zones (report.stet).
+- The play report has one row for each item, with those counts, and the number of times that the plain player has it join its line. The overlap report has one for each overlap, with its times. Each row has the right items' titles, advertisers and zones (report.stet).
 
 **What an edit does**
 
@@ -72,14 +74,15 @@ These are proved for every plan, about the code in site/src/rules unless another
 - The form replaces an item only if that item and its advertiser's name are as they were when it was opened (item_draft.stet).
 - No control saves without first passing the check for another tab's changes (site/src/app.stet). The check itself is only tested.
 - A rivalry goes both ways, whichever side declares or withdraws it. A new advertiser has no rivals and no items (plan.stet).
-- Every edit leaves a *sound* plan. No two items share an id, no two advertisers share an id or a name, no name or title is blank, every rival and every item's advertiser is listed, and the count of ids is in range. A sound plan reads back from JSON as it was written (plan.stet).
+- Setting a pair, from either side, changes just that pair. Keeping all rivals apart sets just the pairs that are rivals. A new rivalry is "Report only", and no other edit changes a setting, except to forget it with its rivalry (plan.stet).
+- Every edit leaves a *sound* plan. No two items share an id, no two advertisers share an id or a name, no name or title is blank, every rival and every item's advertiser is listed, only rivals are kept apart, and the count of ids is in range. A sound plan reads back from JSON as it was written (plan.stet).
 
 **These are checked at run time:** that a plan from a file or from the browser's storage is sound, and that code doesn't try to add a blank title, a blank name or an unlisted advertiser's item. The proofs are about calls that return, so they don't rule out a panic.
 
 **The rest is only tested:**
 
 - Reading numbers, hours and repeats from what's typed, and which names count as blank, as the same or as the center's.
-- That an overlap is listed just once, the totals of time, the "Shown together" report and the warnings.
+- That an overlap is listed just once, the totals of time, the "Shown together" report, the warnings, and which reason the preview gives for a blank zone.
 - Saving, files, asking before a plan is replaced, Undo, keeping up with other tabs, and mending an unsound plan.
 - That each control calls the right rule with the right values, and all that the page draws and downloads, including the CSV text. Page tests read the preview, the timeline, the summary and the tables back, and compare them with a day that was worked out by hand (site/src/fixture.tests).
 
@@ -92,21 +95,23 @@ These are proved for every plan, about the code in site/src/rules unless another
 - A turn is also missed if it falls due while an earlier turn of the same takeover is waiting or playing, even at the second when that one starts. One that's due just as the play has finished is an ordinary turn. A missed turn is neither a complete play nor an interrupted one, and restarts no zone. A warning counts them all.
 - Hours are whole minutes on the 24-hour clock, and leave out their end. There's one day, from midnight to midnight, so an item's hours that cross midnight are entered in two parts, and the screen's own can't cross it.
 - An overlap is one pair of showings, so when either item starts a new play, that's a new overlap.
+- A waiting line changes only when its zone needs an item, or is restarted. So an item whose hours end and begin again during another's play keeps its place.
+- "Keep all rivals apart" sets the pairs that there are at the time, even those with no overlaps.
 - The forms take names to be the same if they differ only in case, spacing or invisible characters. "The center" means the center's own messages, which have no rivals.
 - An edit is dropped, with a notice, if another tab has changed the plan unseen, or while "Delete?" or "Replace?" was being asked. An item's form can't be saved once another tab has changed that item, except as a copy.
 - Escape in a form is Cancel, and doesn't ask first.
 - A file whose plan isn't sound is refused, and nothing changes.
-- An unsound plan that's already in the browser is mended, so that it isn't lost, and the page says so. Unlisted rivals are dropped, an unlisted advertiser's items become the center's, a repeated name becomes "Bob (2)", and a blank becomes "Untitled" or "Unnamed".
+- An unsound plan that's already in the browser is mended, so that it isn't lost, and the page says so. Unlisted rivals are dropped, as is the setting of a pair who aren't rivals, an unlisted advertiser's items become the center's, a repeated name becomes "Bob (2)", and a blank becomes "Untitled" or "Unnamed".
 
 ## Limits
 
-- A rival who's always on can hold an item back all day. The item is then held back just once, and has the warning that it never plays.
+- A rival who's always on can hold an item back all day. It has the warning that it never plays, but "Held back" may be just 1, since it never leaves the line.
 - The plan is in the browser's ordinary storage, and Export is the backup. A browser that's killed can lose the last minute of edits.
 - A saved plan that can't be read is put aside under the key "plan.unread" at the next edit, and the page has no way to get it back.
 - A file may hold longer words than the forms accept, or names that only look alike or look blank. The tables and the CSVs have them in full.
 
 ## The code
 
-site/src/rules has no vars or views. document.stet and playhead.stet hold the state, and site/src/views draws it.
+site/src/rules has no vars or views. There, loops.stet plays the zones side by side, and cursor.stet makes each one's choices. document.stet and playhead.stet hold the state, and site/src/views draws it.
 
 The page uses Stet's look, data_table, sortable, undo, gestures, uploads and icons, and its dialog, toasts, tabs, menus, tooltips, shortcuts, combobox and range_slider. It leaves out extra/zoomable, since the close-up moves through time and draws only the three minutes in view, and extra/panes, since the page scrolls as a whole and stacks on a phone.
