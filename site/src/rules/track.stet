@@ -38,16 +38,8 @@ pub spec fn Track.keeps_clear_of(self, other: Track) -> Bool {
   }
 }
 
-pub spec fn Track.has_all_of(self, other: Track) -> Bool {
-  every showing in other.showings { @showings.has(showing) }
-}
-
 pub spec fn Track.is_on(self, time: Int) -> Bool {
   any showing in @showings { showing.start <= time < showing.end }
-}
-
-pub spec fn Track.is_on_if_allowed(self, time: Second) -> Bool {
-  @is_on(time) or not @items.any(item => item.is_allowed_at(time))
 }
 
 pub fn Track.new(take items: List<Item>) -> Track { Track { items, showings: [] } }
