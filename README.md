@@ -1,6 +1,6 @@
 # Split Screen
 
-An editor for a shopping center's screen. A main panel, a sidebar and a ticker each loop their own playlist, and takeovers fill the screen now and then. The page plays the whole day in advance, shows you any second of it, and lists every moment when rival advertisers are on together.
+An editor for a shopping center's screen. A main panel, a sidebar and a ticker each loop their own playlist, and now and then a takeover fills the screen, or all of it but the ticker. The page plays the whole day in advance, shows you any second of it, and lists every moment when rival advertisers are on together.
 
 It's written in Stet, whose pages are experimental. It has no server, and has only been tried in Chromium.
 
@@ -14,7 +14,7 @@ It's written in Stet, whose pages are experimental. It has no server, and has on
 It opens on a sample plan that has three pairs of rivals to get apart.
 
 - **Preview.** Drag either strip of the timeline, type a time, press Play, or jump to the next overlap.
-- **Edit.** Drag items within a playlist or between them. The pencil sets an item's trim and hours, and for a takeover, its repeats and which zones it pauses or restarts. The form says what a change would do before you save it.
+- **Edit.** Drag items within a playlist or between them. The pencil sets an item's trim and hours, and for a takeover, its repeats, which zones it pauses or restarts, and whether the ticker keeps playing. The form says what a change would do before you save it.
 - **Declare rivals** under "Advertisers and rivals", and choose which pairs to keep apart.
 - **Check the summary** beside the preview. If there are warnings, such as a blank zone or missed turns, it says how many at the top, and pressing that shows them.
 - **Read the reports** under the timeline: the rival overlaps, each item's plays, and every pair of messages that shows together. The first two download as CSV. Long names and titles wrap, so in a window 1024 wide or more, the times and counts are always in view.
@@ -25,6 +25,16 @@ New and Open ask before they replace a plan of your own, and say how many items 
 
 It plans a day, and doesn't play real media: each item is drawn as a poster from its words and a picture.
 
+## Keeping the ticker playing
+
+In a takeover's form, the ticker has a third choice beside Pause and Restart: "Keep playing". The takeover then takes the place of just the main panel and the sidebar. The ticker stays in view below it and goes on under its usual rules, so a play that runs on unbroken is complete, and time with nothing to play is blank.
+
+New takeovers start at Pause, and the sample and older plans keep the choices that they have. The choice is saved, copied, exported and undone like the other two.
+
+Where one takeover follows another, each one's choice applies while it's on. A ticker that the first paused or restarted comes back when a "Keep playing" one starts, as it would with no takeover on.
+
+Such a takeover shares the screen with the ticker. So the two are in "Shown together", and if they're rivals, that's an overlap like any other. If they're kept apart, the ticker's item waits, as below.
+
 ## Keeping rivals apart
 
 Each pair of rivals is either "Report only", whose overlaps are listed, or "Keep apart", who wait for each other and never share the screen. Set that under "Advertisers and rivals", from either side. While there are overlaps, the summary offers "Keep all rivals apart", which sets every pair in one edit.
@@ -33,6 +43,8 @@ New rivalries, the sample and older plans are "Report only". Settings are saved,
 
 An item is *blocked* while another zone shows an advertiser that its own is kept apart from. Nothing on screen is cut short for a rival, and an item that has just finished blocks nothing. After a takeover, paused items resume or are dropped first. Zones that need an item in the same second choose in the order main panel, sidebar, ticker, and each choice can block the later ones.
 
+A ticker item is also blocked if, were it to start now, it would be on screen with such a rival who can't wait for it. That's either a "Keep playing" takeover, now or later in the play, or an item that's paused now and would resume before the play is over. An item that would be finished, hidden or dropped by then isn't blocked.
+
 Each zone has a waiting line, and chooses like this:
 
 1. Waiting items that aren't allowed at this second leave the line, unplayed.
@@ -40,7 +52,7 @@ Each zone has a waiting line, and chooses like this:
 3. Failing that, the loop goes on to its next item that's allowed and not blocked. Each allowed item that it passes over joins the end of the line, unless it's already there.
 4. If a whole round finds nothing, those items still join, the loop keeps its place, and the zone is blank. It chooses again the next second.
 
-A pause keeps the zone's line, and a restart empties it. Takeovers are never blocked, and block nothing.
+A pause keeps the zone's line, and a restart empties it. Takeovers are never blocked, and one that fills the screen blocks nothing.
 
 "Held back", in the play report and last in its CSV, is how many times an item joined its line. Waiting is neither a complete play nor an interrupted one. When a zone is blank only because its allowed items are blocked, the preview says that it's waiting for a rival to finish, and that time has a warning of its own.
 
