@@ -65,6 +65,7 @@ pub data Sketch {
   later_hours: (Minutes, Minutes)?,
   repeat: Minutes?,
   restarts: List<Area>,
+  keeps_ticker: Bool,
 }
 
 pub const short_day = Hours { from: 1, to: 9 }
@@ -84,7 +85,11 @@ pub fn sketched(sketches: [Sketch]) -> List<Item> {
       advertiser: sketch.advertiser.map(it => it + 1),
       clip: Clip { length: 100, from: sketch.trimmed, to: sketch.trimmed + sketch.seconds },
       hours: allowed,
-      takeover: Takeover { repeat: sketch.repeat, restarts: sketch.restarts },
+      takeover: Takeover {
+        repeat: sketch.repeat,
+        restarts: sketch.restarts,
+        keeps_ticker: sketch.keeps_ticker,
+      },
     }
   })
 }

@@ -11,7 +11,7 @@ pub table Area | label: Str {
 
 pub Area is Json
 
-// The areas that loop side by side. A takeover covers all three.
+// The areas that loop side by side. A takeover covers all three, or all but the ticker.
 pub const zones: List<Area> = [:main, :sidebar, :ticker]
 
 pub type Picture =
@@ -48,8 +48,28 @@ pub spec fn Clip.seconds_kept(self) -> Int { @to - @from }
 pub type Repeat = Int where 1 <= it <= clock.minutes_a_day
 
 // A takeover comes back every `repeat` minutes. It restarts the zones in `restarts`, and pauses
-// the others.
-pub data Takeover is Json { repeat: Repeat? = 60, restarts: List<Area> = [] }
+// the others, except that it may leave the ticker playing.
+pub data Takeover is Json {
+  repeat: Repeat? = 60,
+  restarts: List<Area> = [],
+  keeps_ticker: Bool = false,
+}
+
+// What a takeover does to a zone.
+pub table Effect | label: Str {
+  pause          | "Pause"
+  restart        | "Restart"
+  keep_playing   | "Keep playing"
+}
+
+pub fn effects_for(zone: Area) -> List<Effect> {
+  if zone == :ticker { [:pause, :restart, :keep_playing] } else { [:pause, :restart] }
+}
+
+pub fn Takeover.effect_on(self, zone: Area) -> Effect {
+  if zone == :ticker and @keeps_ticker { return :keep_playing }
+  if @restarts.has(zone) { :restart } else { :pause }
+}
 
 pub data Item is Json {
   key id: Int,

@@ -1,7 +1,7 @@
 // An item as it's being typed into the form, when it may not make sense yet.
 import unicode
 import ./clock { Hours, Second, all_day }
-import ./item { Area, Clip, Item, Length, Picture, Repeat, Takeover }
+import ./item { Area, Clip, Effect, Item, Length, Picture, Repeat, Takeover }
 import ./plan { Plan, looks_blank }
 
 pub data TypedHours { from: Text, to: Text }
@@ -27,6 +27,7 @@ pub data ItemDraft {
   hours: List<TypedHours>,
   repeat: Text = "60",
   restarts: List<Area> = [],
+  keeps_ticker: Bool = false,
 }
 
 pub table Mistake | message: Str {
@@ -58,15 +59,23 @@ pub fn ItemDraft.of(item: Item, plan: Plan) -> ItemDraft {
     hours: if is_all_day { [TypedHours.of(plan.open)] } else { item.hours.map(TypedHours.of) },
     repeat: item.takeover.repeat.map(minutes => "{minutes}") else "",
     restarts: item.takeover.restarts,
+    keeps_ticker: item.takeover.keeps_ticker,
   }
 }
 
-pub fn ItemDraft.set_restarts(edit self, zone: Area, restarts: Bool) {
+pub fn ItemDraft.effect_on(self, zone: Area) -> Effect {
+  Takeover { restarts: @restarts, keeps_ticker: @keeps_ticker }.effect_on(zone)
+}
+
+pub fn ItemDraft.set_effect(edit self, zone: Area, effect: Effect) {
+  require item.effects_for(zone).has(effect)
   claim every it in item.zones {
-    @restarts.has(it) == if it == zone { restarts } else { (old @restarts).has(it) }
+    @effect_on(it) == if it == zone { effect } else { (old self).effect_on(it) }
   }
 
-  @restarts = item.zones.filter(it => if it == zone { restarts } else { @restarts.has(it) })
+  @restarts =
+    item.zones.filter(it => if it == zone { effect == :restart } else { @restarts.has(it) })
+  if zone == :ticker { @keeps_ticker = effect == :keep_playing }
 }
 
 fn read_number(text: Str) -> Second? {
@@ -103,7 +112,7 @@ fn ItemDraft.takeover(self) -> Takeover fails Mistake {
 
   // The form hides this field for an item in a zone, so there it can't be a mistake.
   if repeat is none and not @repeat.is_blank() and @area == :takeover { fail Mistake.repeat }
-  Takeover { repeat, restarts: @restarts }
+  Takeover { repeat, restarts: @restarts, keeps_ticker: @keeps_ticker }
 }
 
 pub spec fn ItemDraft.describes(self, item: Item, plan: Plan) -> Bool {

@@ -1,4 +1,4 @@
-import test_tabs { css, open_tab }
+import test_tabs { BrowserTab, css, open_tab }
 import ../fixture {
   exported_plan, on_screen_at, open_plan, open_small_plan, save_in_another_tab, saved_plan,
   small_plan, waiting_plan,
@@ -122,17 +122,41 @@ test "an advertiser whose name is invisible is the center" {
   expect exported_plan(tab) == small_plan()
 }
 
+fn chosen_effects(tab: BrowserTab) -> List<Text> {
+  tab.texts(css("dialog .segmented [aria-pressed=true]"))
+}
+
 test "the form shows which zones a takeover restarts, and a restart can become a pause" {
   tab = open_small_plan()
   tab.click("Edit Sale")
-  pressed = css("dialog .segmented [aria-pressed=true]")
-  expect tab.texts(pressed) == ["Pause", "Restart", "Pause"]
+  expect chosen_effects(tab) == ["Pause", "Restart", "Pause"]
   tab.click("Pause Sidebar")
   tab.click("Restart Ticker")
-  expect tab.texts(pressed) == ["Pause", "Pause", "Restart"]
+  expect chosen_effects(tab) == ["Pause", "Pause", "Restart"]
   tab.click("Save")
   expect on_screen_at(tab, "9:01:30") == ["Map", "Boots", "Belts"]
   expect tab.texts(css(".timecode")) == ["clip at 20s", "clip at 35s", "clip at 0s"]
+}
+
+test "only the ticker can keep playing, and a new takeover pauses it" {
+  tab = open_small_plan()
+  tab.click("Add to Takeover")
+  expect tab.texts(css("dialog .segmented button"))
+    == ["Pause", "Restart", "Pause", "Restart", "Pause", "Restart", "Keep playing"]
+  expect chosen_effects(tab) == ["Pause", "Pause", "Pause"]
+  for choice in ["Keep playing", "Restart", "Keep playing", "Pause"] {
+    tab.click("{choice} Ticker")
+    tab.click("Restart Sidebar")
+    expect chosen_effects(tab) == ["Pause", "Restart", choice]
+  }
+}
+
+test "keeping the ticker playing is saved, and copied with its takeover" {
+  tab = open_small_plan()
+  for target in ["Edit Sale", "Keep playing Ticker", "Save", "Edit Sale"] { tab.click(target) }
+  expect chosen_effects(tab) == ["Pause", "Restart", "Keep playing"]
+  tab.click("Save as a copy")
+  expect saved_plan(tab).items[5..].map(it => it.takeover.keeps_ticker) == [true, true]
 }
 
 test "a form doesn't save over an item of a plan that another tab has opened" {

@@ -166,14 +166,14 @@ pub view TakeoverFields(edit draft: ItemDraft) {
       <div class="row">
         {zone.label}
         <div class="segmented end">
-          for (word, restarts) in [("Pause", false), ("Restart", true)] key restarts {
+          for effect in item.effects_for(zone) {
             <button
               type="button"
-              aria-label="{word} {zone.label}"
-              aria-pressed={@draft.restarts.has(zone) == restarts}
-              on.click={@draft.set_restarts(zone, restarts)}
+              aria-label="{effect.label} {zone.label}"
+              aria-pressed={@draft.effect_on(zone) == effect}
+              on.click={@draft.set_effect(zone, effect)}
             >
-              {word}
+              {effect.label}
             </button>
           }
         </div>
