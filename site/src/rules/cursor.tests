@@ -1,21 +1,9 @@
 import ./day { Day }
-import ./helpers { apart_plan, hours, side, spot }
+import ./helpers { apart_plan, hours, side, spot, starts }
 import ./item { Area, Takeover }
 import ./overlaps
 import ./plan { Plan }
 import ./warnings
-
-// Writes each showing's start in minutes and seconds, with "+4" if it resumes four seconds in.
-fn starts(plan: Plan, zone: Area) -> Text {
-  day = Day.of(plan)
-  track = day.track(zone)
-  lines = track.showings.map(it => {
-    resumed = if it.played > 0 { " +{it.played}" } else { "" }
-    "{track.items[it.slot].title} {clock.time_text(it.start)[4..]}{resumed}"
-  })
-
-  lines.join(", ")
-}
 
 // The counts for all the items, zone by zone.
 fn held_back(plan: Plan) -> List<Int> {

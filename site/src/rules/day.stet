@@ -1,5 +1,6 @@
 // A whole day of the screen: one track for each zone, and one for the takeovers.
 import ./clock { Hours, Second }
+import ./covers
 import ./item { Area, Item }
 import ./loops { Lane, Lanes }
 import ./plan { Plan }
@@ -84,6 +85,10 @@ pub fn Day.track(self, area: Area) -> read Track {
 // What the preview draws in one area.
 pub fn Day.frame_at(self, area: Area, time: Int) -> Frame? { @track(area).frame_at(time) }
 
+pub fn Day.is_hidden(self, zone: Area, time: Int) -> Bool {
+  covers.first(@takeovers, zone, time, time + 1) is not none
+}
+
 fn Day.lane(self, area: Area) -> read Lane? {
   match area {
     :main => @lanes.main
@@ -111,7 +116,7 @@ pub fn Day.seconds_waiting(self, area: Area) -> Int { @lane(area)?.seconds_waiti
 // Whether that's so at this second. A blank zone has no other reason to leave an allowed item off.
 pub fn Day.is_waiting(self, zone: Area, time: Int) -> Bool {
   @open.has(time)
-    and @frame_at(:takeover, time) is none
+    and not @is_hidden(zone, time)
     and @frame_at(zone, time) is none
     and @track(zone).items.any(it => it.is_allowed_at(time))
 }

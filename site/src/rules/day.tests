@@ -63,12 +63,16 @@ fn tick_takeovers(items: [Item], open: Hours) -> Ticked {
   Ticked { frames, missed }
 }
 
+fn is_under(cover: Frame?, above: [Item], zone: Area) -> Bool {
+  cover is some(frame) and not (zone == :ticker and above[frame.slot].takeover.keeps_ticker)
+}
+
 fn tick_zone(all: [Item], zone: Area, open: Hours) -> List<Frame?> {
   (items, above) = (playlist(all, zone), playlist(all, :takeover))
   var frames = List<Frame?>(), turn = 0, playing: Frame? = none
   for tick, cover in tick_takeovers(above, open).frames {
     time = open.start() + tick
-    if cover is some(frame) {
+    if cover is some(frame) and is_under(cover, above, zone) {
       if above[frame.slot].takeover.restarts.has(zone) { (turn, playing) = (0, none) }
       frames.push(none)
       continue
@@ -139,6 +143,7 @@ data Deck {
   line: List<Size> = [],
   joins: List<Size> = [],
   seconds_waiting: Int = 0,
+  is_hidden: Bool = false,
 }
 
 fn Deck.start(edit self, time: Int, is_blocked: fn(Item) -> Bool) {
@@ -176,35 +181,35 @@ fn clash(one: Item, other: Item, pairs: [(Int, Int)]) -> Bool {
   )
 }
 
-fn on_decks(decks: [Deck]) -> List<Item> { decks.filter_map(it => it.items[(try it.playing).slot]) }
+fn on_decks(decks: [Deck]) -> List<Item> {
+  decks.filter(it => not it.is_hidden).filter_map(it => it.items[(try it.playing).slot])
+}
 
 fn expect_as_ticked(items: [Item], open: Hours, pairs: [(Int, Int)]) {
   day = Day(items, open, pairs)
   above = playlist(items, :takeover)
-  covers = tick_takeovers(above, open).frames
+  frames = tick_takeovers(above, open).frames
   var decks = item.zones.map(zone => Deck { items: playlist(items, zone) })
-  for tick, cover in covers {
+  for tick, cover in frames {
     time = open.start() + tick
-    if cover is some(frame) {
-      for index, zone in item.zones {
+    for index, zone in item.zones {
+      edit deck = decks[index]
+      was_hidden = replace(edit deck.is_hidden, is_under(cover, above, zone))
+      expect day.is_hidden(zone, time) == deck.is_hidden
+      if cover is some(frame) and deck.is_hidden {
         expect day.frame_at(zone, time) is none
         if above[frame.slot].takeover.restarts.has(zone) {
-          decks[index] = Deck { ..decks[index], turn: 0, playing: none, line: [] }
+          deck = Deck { ..deck, turn: 0, playing: none, line: [] }
         }
-      }
-
-      continue
-    }
-
-    for edit deck in decks {
-      if deck.playing is some(frame)
-          and covers[tick - 1] is not none
+      } else if was_hidden
+          and deck.playing is some(frame)
           and not may_start(deck.items[frame.slot], time) {
         deck.playing = none
       }
     }
 
     for index, zone in item.zones {
+      if decks[index].is_hidden { continue }
       if decks[index].playing is none {
         shown = on_decks(decks)
         decks[index].start(time, it => shown.any(other => clash(it, other, pairs)))
@@ -214,7 +219,9 @@ fn expect_as_ticked(items: [Item], open: Hours, pairs: [(Int, Int)]) {
     }
 
     for edit deck in decks {
-      if deck.playing is some(frame) { deck.playing = next_frame(deck.items, frame) }
+      if deck.playing is some(frame) and not deck.is_hidden {
+        deck.playing = next_frame(deck.items, frame)
+      }
     }
   }
 

@@ -1,6 +1,8 @@
 import ./clock { Hours, Second, all_day }
-import ./item { Area, Clip, Item, Length, Repeat, Takeover }
+import ./day { Day }
+import ./item { Area, Clip, Effect, Item, Length, Repeat, Takeover }
 import ./plan { Plan }
+import ./report
 import ./track { Track }
 
 pub fn at(time: Str) -> Second { clock.read_time(time) else panic("that isn't a time") }
@@ -41,6 +43,45 @@ pub fn apart_plan(items: [Item]) -> Plan {
   }
 
   plan
+}
+
+pub const parking = spot("Parking", 25, area: :ticker)
+pub const news = spot("News", 15, area: :ticker)
+
+// Both of these are due once, at 9:01. Sale restarts the sidebar, and Film pauses it.
+pub fn sale(ticker: Effect) -> Item { once("Sale", 30, [:sidebar], ticker) }
+pub fn film(ticker: Effect) -> Item { once("Film", 10, [], ticker) }
+
+fn once(title: Str, seconds: Length, restarts: List<Area>, ticker: Effect) -> Item {
+  Item {
+    ..spot(title, seconds, hours("9:01", "9:02"), :takeover),
+    takeover: Takeover {
+      repeat: none,
+      restarts: if ticker == :restart { restarts + [Area.ticker] } else { restarts },
+      keeps_ticker: ticker == :keep_playing,
+    },
+  }
+}
+
+pub fn ticker_plan(items: List<Item>) -> Plan {
+  apart_plan(items + [spot("Map", 40), side("Gifts", 25)])
+}
+
+// Writes each showing's start in minutes and seconds, with "+4" if it resumes four seconds in.
+pub fn starts(plan: Plan, zone: Area) -> Text {
+  day = Day.of(plan)
+  track = day.track(zone)
+  lines = track.showings.map(it => {
+    resumed = if it.played > 0 { " +{it.played}" } else { "" }
+    "{track.items[it.slot].title} {clock.time_text(it.start)[4..]}{resumed}"
+  })
+
+  lines.join(", ")
+}
+
+// Writes each row of the play report as its title, its complete plays and its interrupted ones.
+pub fn counts(plan: Plan) -> List<Text> {
+  report.plays(Day.of(plan), plan).map(it => "{it.item.title} {it.complete} {it.interrupted}")
 }
 
 // Writes each showing as "A 09:00:00 15s", with "+4" after it if it resumes four seconds in.

@@ -1,6 +1,7 @@
 // How the zones loop through their playlists in the time that the takeovers leave them. They play
 // side by side, since what one shows can block another's items.
 import ./clock { Hours, Second }
+import ./covers
 import ./cursor { Cursor, Options }
 import ./item { Area, Item }
 import ./jumps
@@ -9,24 +10,26 @@ import ./track { Frame, Showing, Track }
 
 part loops_in_step
 
-// One zone, which has been played as far as `now`.
+// One zone, which has been played as far as `now`, and stays in view from then to `until`.
 pub data Lane {
   zone: Area,
   track: Track,
   cursor: Cursor,
   now: Second,
+  until: Second,
   paused: Frame? = none,     // This is where it goes on from, if a takeover broke into a play.
   seconds_waiting: Int = 0,  // It has been blank for this long with items that were allowed.
 }
 
 pub data Lanes { main: Lane, sidebar: Lane, ticker: Lane }
 
-fn Lane.new(zone: Area, items: [Item], open: Hours) -> Lane {
+fn Lane.new(zone: Area, items: [Item], open: Hours, takeovers: Track) -> Lane {
   Lane {
     zone,
     track: Track(items),
     cursor: Cursor { held_back: List.filled(items.size, 0) },
     now: open.start(),
+    until: covers.in_view_until(takeovers, zone, open.start(), open.end()),
   }
 }
 
@@ -43,9 +46,9 @@ pub fn schedule(
   claim result.keep_step_at(open.end(), plain)
 
   var lanes = Lanes {
-    main: Lane(:main, main, open),
-    sidebar: Lane(:sidebar, sidebar, open),
-    ticker: Lane(:ticker, ticker, open),
+    main: Lane(:main, main, open, takeovers),
+    sidebar: Lane(:sidebar, sidebar, open, takeovers),
+    ticker: Lane(:ticker, ticker, open, takeovers),
   }
 
   for index, takeover in takeovers.showings {
@@ -57,38 +60,49 @@ pub fn schedule(
     invariant lanes.have_had_a_break()
 
     lanes.fill(takeover.start, kept_apart, proof_only(plain))
-    restarts = takeovers.items[takeover.slot].takeover.restarts
-    lanes.main.sit_out(takeover, restarts, proof_only(plain))
-    lanes.sidebar.sit_out(takeover, restarts, proof_only(plain))
-    lanes.ticker.sit_out(takeover, restarts, proof_only(plain))
+    lanes.main.sit_out(takeover, takeovers, open, proof_only(plain))
+    lanes.sidebar.sit_out(takeover, takeovers, open, proof_only(plain))
+    lanes.ticker.sit_out(takeover, takeovers, open, proof_only(plain))
+    lanes.fill(takeover.end, kept_apart, proof_only(plain))
   }
 
   lanes.fill(open.end(), kept_apart, proof_only(plain))
   lanes
 }
 
-fn Lane.sit_out(edit self, takeover: Showing, restarts: [Area], plain: ProofOnly<Player>) {
-  proved require plain.takeovers.showings.has(takeover)
-  proved require restarts == plain.takeovers.items[takeover.slot].takeover.restarts
+// Moves the zone on to the end of the takeover, unless it keeps playing.
+fn Lane.sit_out(
+  edit self,
+  takeover: Showing,
+  takeovers: Track,
+  open: Hours,
+  plain: ProofOnly<Player>,
+) {
+  proved require takeovers == plain.takeovers
+    and open == plain.open
+    and takeovers.showings.has(takeover)
   proved require @keeps_step_at(takeover.start, plain)
   claim @zone == old @zone and @keeps_step_at(takeover.end, plain) and @has_had_a_break()
 
+  effect = covers.effect_of(takeovers, takeover, @zone)
+  if effect == :keep_playing { return }
+
   proof jumps.sits_out(plain, @zone, takeover, takeover.end)
   @now = takeover.end
-  if restarts.has(@zone) {
+  @until = covers.in_view_until(takeovers, @zone, @now, open.end())
+  if effect == :restart {
     @paused = none
     @cursor.next = 0
     @cursor.line.clear()
   }
 }
 
-// Plays the zones up to `to`, with no takeover in between.
+// Starts all that the zones start before `to`. No takeover begins or ends in between.
 fn Lanes.fill(edit self, to: Second, kept_apart: [(Int, Int)], plain: ProofOnly<Player>) {
   proved require kept_apart == plain.kept_apart and plain.is_clear(@main.now, to)
   proved require @keep_step_at(@main.now, plain) and @have_had_a_break()
   claim @keep_step_at(to, plain)
 
-  if @main.now == to { return }  // One takeover follows another, so a paused item stays paused.
   @main.resume(to, plain)
   @sidebar.resume(to, plain)
   @ticker.resume(to, plain)
@@ -97,16 +111,16 @@ fn Lanes.fill(edit self, to: Second, kept_apart: [(Int, Int)], plain: ProofOnly<
     invariant @are_ready(to, plain) and plain.is_clear(@now(), to)
 
     now = @now()
-    if now == to { return }
+    if now >= to { return }
 
     // Zones that need an item in the same second choose in this order.
     screen = @screen(to, kept_apart, plain)
     if @main.now == now {
-      @main.play_next(screen, to, plain)
+      @main.play_next(screen, plain)
     } else if @sidebar.now == now {
-      @sidebar.play_next(screen, to, plain)
+      @sidebar.play_next(screen, plain)
     } else {
-      @ticker.play_next(screen, to, plain)
+      @ticker.play_next(screen, plain)
     }
   }
 }
@@ -163,26 +177,27 @@ fn Lane.resume(edit self, to: Second, plain: ProofOnly<Player>) {
   claim @zone == old @zone and @now >= old @now and @is_ready(to, plain)
   claim @last_chose_before(:main, old @now)
 
+  if @now >= to { return }  // It may yet be hidden again, so a paused item stays paused.
   frame = @paused.take() else return
   proof jumps.keeps_its_queue(plain, @zone, @now)
-  if @track.items[frame.slot].is_allowed_at(@now) { @show(frame, to, plain) }
+  if @track.items[frame.slot].is_allowed_at(@now) { @show(frame, plain) }
 }
 
-fn Lane.play_next(edit self, screen: Screen, to: Second, plain: ProofOnly<Player>) {
-  proved require @now < to and plain.is_clear(@now, to)
-  proved require @is_ready(to, plain) and screen.is_seen_by(@zone, @now, plain)
-  claim @zone == old @zone and @now > old @now and @is_ready(to, plain)
+fn Lane.play_next(edit self, screen: Screen, plain: ProofOnly<Player>) {
+  proved require @now < @until and plain.is_clear(@now, @until)
+  proved require @is_ready(@until, plain) and screen.is_seen_by(@zone, @now, plain)
+  claim @zone == old @zone and @now > old @now and @is_ready(@until, plain)
   claim every it in @track.showings { it.start <= old @now }
 
   options = Options { items: @track.items, now: @now, barred: screen.barred }
   chosen = @cursor.choose(options, proof_only(plain.chooser_at(@zone, @now)))
   proof jumps.keeps_its_queue(plain, @zone, @now)
   prove @has_cursor_of(@now + 1, plain)
-  if chosen is some(slot) { return @show(Frame { slot, elapsed: 0 }, to, plain) }
+  if chosen is some(slot) { return @show(Frame { slot, elapsed: 0 }, plain) }
 
   // Choosing again would change nothing until a rival finishes, or hours begin or end, which they
   // only do on the minute.
-  var until = min((@now / 60 + 1) * 60, to)
+  var until = min((@now / 60 + 1) * 60, @until)
   if not @cursor.line.is_empty() {
     until = min(until, screen.until)
     @seconds_waiting += until - @now
@@ -192,22 +207,22 @@ fn Lane.play_next(edit self, screen: Screen, to: Second, plain: ProofOnly<Player
   @now = until
 }
 
-// Plays an item from this frame to its end, or to `to` if that comes first.
-fn Lane.show(edit self, frame: Frame, to: Second, plain: ProofOnly<Player>) {
-  proved require @now < to and plain.is_clear(@now, to) and @paused is none
+// Plays an item from this frame to its end, or for as long as the zone stays in view.
+fn Lane.show(edit self, frame: Frame, plain: ProofOnly<Player>) {
+  proved require @now < @until and plain.is_clear(@now, @until) and @paused is none
   proved require plain.agrees_with(@zone, @track, @now) and @has_cursor_of(@now + 1, plain)
   proved require plain.shown_at(@zone, @now) == place_of(frame)
   proved require @track.items.get(frame.slot) is some(item)
     and item.is_allowed_at(@now)
     and 0 <= frame.elapsed < item.clip.seconds_kept()
   proved require frame.elapsed == 0 or @has_had_a_break()
-  claim @zone == old @zone and @now > old @now and @is_ready(to, plain)
+  claim @zone == old @zone and @now > old @now and @is_ready(@until, plain)
   claim every it in @track.showings {
     it.start < old @now or (it.start == old @now and it.played == frame.elapsed)
   }
 
   finish = @now + @track.items[frame.slot].duration() - frame.elapsed
-  end = min(finish, to)
+  end = min(finish, @until)
   proof jumps.plays_on(plain, @zone, @now, end, place_of(frame))
   @track.add(Showing { slot: frame.slot, start: @now, end, played: frame.elapsed })
   if end < finish {

@@ -1,6 +1,7 @@
 // What the zones should show, said one second at a time. loops.stet and cursor.stet are proved to
 // show just this, and share none of it. Nothing here runs.
 import ./clock { Hours, Second }
+import ./covers
 import ./item { Area, Item }
 import ./track { Track }
 
@@ -130,11 +131,12 @@ pub spec data State { playing: Place?, queue: Queue }
 
 pub spec fn at_the_top() -> State { State { playing: none, queue: Queue { next: 0, line: [] } } }
 
-// A takeover is on that restarts this zone.
+pub spec fn Player.is_hidden_at(self, zone: Area, time: Int) -> Bool {
+  covers.is_hidden(@takeovers, zone, time)
+}
+
 pub spec fn Player.is_restarted_at(self, zone: Area, time: Int) -> Bool {
-  any it in @takeovers.showings {
-    it.start <= time < it.end and @takeovers.items[it.slot].takeover.restarts.has(zone)
-  }
+  covers.is_restarted(@takeovers, zone, time)
 }
 
 // How the zone stands as this second begins.
@@ -146,7 +148,7 @@ pub spec fn Player.state_at(self, zone: Area, time: Second) -> State {
   }
 
   if time <= @open.start() or @is_restarted_at(zone, time - 1) { return at_the_top() }
-  if @takeovers.is_on(time - 1) { return @state_at(zone, time - 1) }
+  if @is_hidden_at(zone, time - 1) { return @state_at(zone, time - 1) }
 
   state = @chosen_at(zone, time - 1)
   if state.playing is some(it)
@@ -164,13 +166,14 @@ pub spec fn Player.going_on_at(self, zone: Area, time: Second) -> Place? {
 
   place = try @state_at(zone, time).playing
   item = try @items(zone).get(place.slot)
-  if @takeovers.is_on(time - 1) and not item.is_allowed_at(time) { none } else { place }
+  if @is_hidden_at(zone, time - 1) and not item.is_allowed_at(time) { none } else { place }
 }
 
 // What `zone` sees in `other` as it chooses. Only the zones before it have chosen yet.
 pub spec fn Player.seen_at(self, zone: Area, other: Area, time: Second) -> Item? {
   decreases (time, Int(zone), 2)
 
+  if @is_hidden_at(other, time) { return none }
   place = if Int(other) < Int(zone) {
     @chosen_at(other, time).playing
   } else {
@@ -193,7 +196,7 @@ pub spec fn Player.chooser_at(self, zone: Area, time: Second) -> Chooser {
   }
 }
 
-// How the zone stands once it has chosen, if it needed to, at a second that has no takeover.
+// How the zone stands once it has chosen, if it needed to, at a second when it's in view.
 pub spec fn Player.chosen_at(self, zone: Area, time: Second) -> State {
   decreases (time, Int(zone), 4)
 
@@ -206,12 +209,12 @@ pub spec fn Player.chosen_at(self, zone: Area, time: Second) -> State {
 }
 
 pub spec fn Player.shown_at(self, zone: Area, time: Second) -> Place? {
-  if @takeovers.is_on(time) { none } else { @chosen_at(zone, time).playing }
+  if @is_hidden_at(zone, time) { none } else { @chosen_at(zone, time).playing }
 }
 
 pub spec fn Player.joins_line_at(self, zone: Area, slot: Int, time: Int) -> Bool {
   0 <= time < clock.seconds_a_day
-    and not @takeovers.is_on(time)
+    and not @is_hidden_at(zone, time)
     and not @state_at(zone, time).queue.line.has(slot)
     and @chosen_at(zone, time).queue.line.has(slot)
 }

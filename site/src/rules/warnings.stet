@@ -1,5 +1,6 @@
 // Things about a day that break no rule, but that the manager probably didn't mean.
 import ./clock
+import ./covers
 import ./day { Day }
 import ./item { Area }
 import ./takeovers
@@ -12,9 +13,10 @@ pub fn about(day: Day) -> List<Text> {
 }
 
 fn blank_time(day: Day, zone: Area) -> List<Text> {
-  filled = [zone, Area.takeover].sum(area => day.track(area).showings.sum(it => it.seconds()))
+  filled = day.track(zone).showings.sum(it => it.seconds())
+  hidden = covers.seconds_hidden(day.track(:takeover), zone)
   waiting = day.seconds_waiting(zone)
-  blank = day.open.end() - day.open.start() - filled - waiting
+  blank = day.open.end() - day.open.start() - filled - hidden - waiting
   var found = List<Text>()
   if blank > 0 {
     found.push("{zone.label} is blank for {clock.length_text(blank)}.")
