@@ -68,8 +68,12 @@ fn between(day: Day, first: Area, second: Area) -> List<Overlap> {
   found
 }
 
+// The ticker is the only zone that can be on with a takeover.
 pub fn all(day: Day) -> List<Overlap> {
-  between(day, :main, :sidebar) + between(day, :main, :ticker) + between(day, :sidebar, :ticker)
+  between(day, :main, :sidebar)
+    + between(day, :main, :ticker)
+    + between(day, :sidebar, :ticker)
+    + between(day, :ticker, :takeover)
 }
 
 pub fn are_rivals(first: Side, second: Side, day: Day, plan: Plan) -> Bool {
@@ -101,7 +105,7 @@ pub fn of_rivals(day: Day, plan: Plan) -> List<Overlap> {
   found
 }
 
-// Whenever the preview has rivals in two zones, the list has that pair at that time.
+// Whenever the preview has rivals in two areas, the list has that pair at that time.
 pub proof fn every_rival_overlap_is_listed(
   day: Day,
   plan: Plan,

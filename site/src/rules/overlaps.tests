@@ -1,4 +1,4 @@
-import ./helpers { Sketch, hours, short_day, sketched, spot }
+import ./helpers { Sketch, hours, sale, short_day, sketched, spot }
 
 // Advertiser 1 is a rival of 2 and of 4, who aren't rivals of each other.
 fn feud() -> Plan {
@@ -28,12 +28,24 @@ test "rivals that only hand over to each other don't overlap" {
   expect of_rivals(Day(items, hours("9", "10")), feud()).is_empty()
 }
 
+test "a takeover overlaps a rival in the ticker only if it keeps that playing" {
+  is_kept = each(false, true)
+  above = Item { ..sale(if is_kept { :keep_playing } else { :pause }), advertiser: 1 }
+  found = of_rivals(Day([ad(2, :main, 50), ad(2, :ticker, 40), above], hours("9", "9:02")), feud())
+  expect found
+      .map(
+        it => "{it.first.zone.name} {it.second.zone.name} {clock.time_text(it.start)} {it.seconds()}s"
+      )
+      .join(", ")
+    == if is_kept { "ticker takeover 09:01:00 20s, ticker takeover 09:01:20 10s" } else { "" }
+}
+
 test "each second that rivals share is listed exactly once" (sketches: List<Sketch>) {
   day = Day(sketched(sketches), short_day)
   found = of_rivals(day, feud())
   var seconds = 0
   for time in short_day.start()..short_day.end() {
-    on_screen = item.zones.filter_map(
+    on_screen = Area.all.filter_map(
       zone => day.track(zone).items[(try day.frame_at(zone, time)).slot].advertiser
     )
     pairs = on_screen.count(id => id == 1) * on_screen.count(id => id is 2 | 4)

@@ -116,7 +116,7 @@ pub fn overlap_rows(found: [Overlap], day: Day, plan: Plan) -> List<OverlapRow> 
   })
 }
 
-// Whenever the preview has rivals in two zones, a row names them both, and covers that time.
+// Whenever the preview has rivals in two areas, a row names them both, and covers that time.
 pub proof fn every_rival_overlap_has_a_row(
   day: Day,
   plan: Plan,
