@@ -1,6 +1,7 @@
 // How a zone chooses its next item, from its waiting line or else from its loop.
 import ./clock { Second }
-import ./item { Item }
+import ./item { Area, Item }
+import ./outlook { Outlook }
 import ./player { Chooser, Queue }
 
 // `next` is where the loop has got to, and `line` has the slots of the items that are waiting.
@@ -17,8 +18,9 @@ pub spec fn Cursor.has_counted_since(self, earlier: Cursor) -> Bool {
   }
 }
 
-// What a zone has to choose from at one second. The items of `barred` advertisers are blocked.
-pub data Options { items: [Item], now: Second, barred: [Int] }
+// What a zone has to choose from at one second. The items of `barred` advertisers are blocked, and
+// the outlook may block more of the ticker's.
+pub data Options { zone: Area, items: [Item], now: Second, barred: [Int], outlook: read Outlook }
 
 pub spec fn Options.match_up_with(self, plain: Chooser) -> Bool {
   @items == plain.items
@@ -29,7 +31,9 @@ pub spec fn Options.match_up_with(self, plain: Chooser) -> Bool {
 fn Options.is_allowed(self, slot: Int) -> Bool { @items[slot].is_allowed_at(@now) }
 
 fn Options.can_play(self, slot: Int) -> Bool {
-  @is_allowed(slot) and not (@items[slot].advertiser is some(id) and @barred.has(id))
+  @is_allowed(slot)
+    and not (@items[slot].advertiser is some(id) and @barred.has(id))
+    and not (@zone == :ticker and @outlook.blocks(@items[slot], @now))
 }
 
 // Returns the slot of the item that starts, or none if the zone is blank.

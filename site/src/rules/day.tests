@@ -146,6 +146,21 @@ data Deck {
   is_hidden: Bool = false,
 }
 
+fn Deck.begin(edit self, time: Int, cover: Frame?, above: [Item], zone: Area) {
+  was_hidden = replace(edit @is_hidden, is_under(cover, above, zone))
+  if cover is some(frame) and @is_hidden {
+    if above[frame.slot].takeover.restarts.has(zone) {
+      self = Deck { ..self, turn: 0, playing: none, line: [] }
+    }
+  } else if was_hidden and @playing is some(frame) and not may_start(@items[frame.slot], time) {
+    @playing = none
+  }
+}
+
+fn Deck.advance(edit self) {
+  if @playing is some(frame) and not @is_hidden { @playing = next_frame(@items, frame) }
+}
+
 fn Deck.start(edit self, time: Int, is_blocked: fn(Item) -> Bool) {
   round = List
     .filled_by(@items.size, step => Size((@turn + step) % @items.size))
@@ -185,6 +200,34 @@ fn on_decks(decks: [Deck]) -> List<Item> {
   decks.filter(it => not it.is_hidden).filter_map(it => it.items[(try it.playing).slot])
 }
 
+// Tries a play in the ticker, beside what the other zones have under way, to see who it would meet.
+fn would_meet(
+  tried: Item,
+  decks: [Deck],
+  frames: [Frame?],
+  above: [Item],
+  start: Int,
+) -> List<Item> {
+  var trial: List<Deck> = [
+    decks[0],
+    decks[1],
+    Deck { items: [tried], playing: Frame { slot: 0, elapsed: 0 } },
+  ]
+  var met = List<Item>()
+  for tick, cover in frames {
+    for index, zone in item.zones { trial[index].begin(start + tick, cover, above, zone) }
+    if trial[2].playing is none { break }
+    if not trial[2].is_hidden {
+      met.append(on_decks(trial[..2]))
+      if cover is some(frame) { met.push(above[frame.slot]) }
+    }
+
+    for edit deck in trial { deck.advance() }
+  }
+
+  met
+}
+
 fn expect_as_ticked(items: [Item], open: Hours, pairs: [(Int, Int)]) {
   day = Day(items, open, pairs)
   above = playlist(items, :takeover)
@@ -192,37 +235,31 @@ fn expect_as_ticked(items: [Item], open: Hours, pairs: [(Int, Int)]) {
   var decks = item.zones.map(zone => Deck { items: playlist(items, zone) })
   for tick, cover in frames {
     time = open.start() + tick
+    for index, zone in item.zones { decks[index].begin(time, cover, above, zone) }
     for index, zone in item.zones {
-      edit deck = decks[index]
-      was_hidden = replace(edit deck.is_hidden, is_under(cover, above, zone))
-      expect day.is_hidden(zone, time) == deck.is_hidden
-      if cover is some(frame) and deck.is_hidden {
+      expect day.is_hidden(zone, time) == decks[index].is_hidden
+      if decks[index].is_hidden {
         expect day.frame_at(zone, time) is none
-        if above[frame.slot].takeover.restarts.has(zone) {
-          deck = Deck { ..deck, turn: 0, playing: none, line: [] }
-        }
-      } else if was_hidden
-          and deck.playing is some(frame)
-          and not may_start(deck.items[frame.slot], time) {
-        deck.playing = none
+        continue
       }
-    }
 
-    for index, zone in item.zones {
-      if decks[index].is_hidden { continue }
       if decks[index].playing is none {
-        shown = on_decks(decks)
-        decks[index].start(time, it => shown.any(other => clash(it, other, pairs)))
+        before = copy decks
+        decks[index].start(time, it => {
+          met = if zone == :ticker {
+            would_meet(it, before, frames[tick..], above, time)
+          } else {
+            on_decks(before)
+          }
+
+          met.any(other => clash(it, other, pairs))
+        })
       }
 
       expect day.frame_at(zone, time) == decks[index].playing
     }
 
-    for edit deck in decks {
-      if deck.playing is some(frame) and not deck.is_hidden {
-        deck.playing = next_frame(deck.items, frame)
-      }
-    }
+    for edit deck in decks { deck.advance() }
   }
 
   for index, zone in item.zones {
@@ -256,4 +293,19 @@ test "crowded rivals wait just as they do in a plain player" (sketches: [Sketch;
   })
 
   expect_as_ticked(sketched(crowded), short_day, [(1, 2), (3, 1), (2, 3)])
+}
+
+// Each area has three items, so the takeovers follow one another over zones that are all busy.
+test "a ticker looks ahead just as it does in a plain player" (sketches: [Sketch; 12]) {
+  set_time_limit(120s)
+  busy = List.filled_by(sketches.size, index => {
+    (sketch, area) = (sketches[index], Area.all[index % 4])
+    Sketch {
+      ..sketch,
+      area,
+      seconds: if area == :takeover { sketch.seconds % 30 + 1 } else { sketch.seconds },
+    }
+  })
+
+  expect_as_ticked(sketched(busy), short_day, [(1, 2), (3, 4)])
 }

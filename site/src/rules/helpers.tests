@@ -22,7 +22,7 @@ pub fn side(title: Str, seconds: Length, allowed: Hours = all_day) -> Item {
 }
 
 // The screen is on for two minutes from 9:00. Ann and Bob, who are 1 and 2, are kept apart. Apples
-// is Ann's, Boots and Belts are Bob's, Cakes is Cat's, and the rest are the center's.
+// is Ann's, Boots and Belts are Bob's, Cakes is Cat's, and the rest keep their owners.
 pub fn apart_plan(items: [Item]) -> Plan {
   var plan = Plan()
   plan.set_open(hours("9", "9:02"))
@@ -36,7 +36,7 @@ pub fn apart_plan(items: [Item]) -> Plan {
       "Apples" => ann
       "Boots" | "Belts" => bob
       "Cakes" => cat
-      else => none
+      else => item.advertiser
     }
 
     plan.add_item(Item { ..item, advertiser })

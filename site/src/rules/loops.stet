@@ -5,6 +5,7 @@ import ./covers
 import ./cursor { Cursor, Options }
 import ./item { Area, Item }
 import ./jumps
+import ./outlook { Outlook }
 import ./player { Place, Player }
 import ./track { Frame, Showing, Track }
 
@@ -51,6 +52,7 @@ pub fn schedule(
     ticker: Lane(:ticker, ticker, open, takeovers),
   }
 
+  outlook = Outlook { takeovers, closing: open.end(), kept_apart }
   for index, takeover in takeovers.showings {
     // The loops keep step with the plain player, in what they've shown and where they've got to.
     invariant lanes.keep_step_at(
@@ -59,16 +61,26 @@ pub fn schedule(
     )
     invariant lanes.have_had_a_break()
 
-    lanes.fill(takeover.start, kept_apart, proof_only(plain))
+    lanes.fill(takeover.start, outlook, proof_only(plain))
     lanes.main.sit_out(takeover, takeovers, open, proof_only(plain))
     lanes.sidebar.sit_out(takeover, takeovers, open, proof_only(plain))
     lanes.ticker.sit_out(takeover, takeovers, open, proof_only(plain))
-    lanes.fill(takeover.end, kept_apart, proof_only(plain))
+    if lanes.ticker.now < takeover.end {
+      beneath = Outlook {
+        ..outlook,
+        main: lanes.main.paused_item(),
+        sidebar: lanes.sidebar.paused_item(),
+      }
+
+      lanes.fill(takeover.end, beneath, proof_only(plain))
+    }
   }
 
-  lanes.fill(open.end(), kept_apart, proof_only(plain))
+  lanes.fill(open.end(), outlook, proof_only(plain))
   lanes
 }
+
+fn Lane.paused_item(self) -> Item? { @track.items[(try @paused).slot] }
 
 // Moves the zone on to the end of the takeover, unless it keeps playing.
 fn Lane.sit_out(
@@ -98,8 +110,8 @@ fn Lane.sit_out(
 }
 
 // Starts all that the zones start before `to`. No takeover begins or ends in between.
-fn Lanes.fill(edit self, to: Second, kept_apart: [(Int, Int)], plain: ProofOnly<Player>) {
-  proved require kept_apart == plain.kept_apart and plain.is_clear(@main.now, to)
+fn Lanes.fill(edit self, to: Second, outlook: Outlook, plain: ProofOnly<Player>) {
+  proved require outlook.kept_apart == plain.kept_apart and plain.is_clear(@main.now, to)
   proved require @keep_step_at(@main.now, plain) and @have_had_a_break()
   claim @keep_step_at(to, plain)
 
@@ -114,13 +126,13 @@ fn Lanes.fill(edit self, to: Second, kept_apart: [(Int, Int)], plain: ProofOnly<
     if now >= to { return }
 
     // Zones that need an item in the same second choose in this order.
-    screen = @screen(to, kept_apart, plain)
+    screen = @screen(to, outlook.kept_apart, plain)
     if @main.now == now {
-      @main.play_next(screen, plain)
+      @main.play_next(screen, outlook, plain)
     } else if @sidebar.now == now {
-      @sidebar.play_next(screen, plain)
+      @sidebar.play_next(screen, outlook, plain)
     } else {
-      @ticker.play_next(screen, plain)
+      @ticker.play_next(screen, outlook, plain)
     }
   }
 }
@@ -183,13 +195,13 @@ fn Lane.resume(edit self, to: Second, plain: ProofOnly<Player>) {
   if @track.items[frame.slot].is_allowed_at(@now) { @show(frame, plain) }
 }
 
-fn Lane.play_next(edit self, screen: Screen, plain: ProofOnly<Player>) {
+fn Lane.play_next(edit self, screen: Screen, outlook: Outlook, plain: ProofOnly<Player>) {
   proved require @now < @until and plain.is_clear(@now, @until)
   proved require @is_ready(@until, plain) and screen.is_seen_by(@zone, @now, plain)
   claim @zone == old @zone and @now > old @now and @is_ready(@until, plain)
   claim every it in @track.showings { it.start <= old @now }
 
-  options = Options { items: @track.items, now: @now, barred: screen.barred }
+  options = Options { zone: @zone, items: @track.items, now: @now, barred: screen.barred, outlook }
   chosen = @cursor.choose(options, proof_only(plain.chooser_at(@zone, @now)))
   proof jumps.keeps_its_queue(plain, @zone, @now)
   prove @has_cursor_of(@now + 1, plain)
