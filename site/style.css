@@ -76,6 +76,7 @@
 .at-sidebar { inset: 0 0 13% 72%; }
 .at-ticker { inset: 87% 0 0; }
 .at-takeover { inset: 0; }
+.with-ticker .at-takeover { bottom: 13%; --fit: 0.87; }
 
 @media (max-width: 1100px) {
   .desk { display: block; }

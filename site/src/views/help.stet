@@ -44,7 +44,9 @@ const rules = [
   "A takeover misses any turn that falls due while it's already waiting or playing.",
   "A paused zone then picks up where it left off, unless that item's hours have ended.",
   "A restarted zone goes back to the top of its playlist.",
+  "Set a takeover's ticker to “Keep playing”, and it stays in view below, and goes on as usual.",
   "Rivals who are kept apart never share the screen. An item waits while its rival is on.",
+  "A ticker item also waits if it would meet that rival's takeover, or its paused item as that resumes.",
   "Waiting items go first once they're free to, if their hours allow. A restart forgets them.",
   "A play is interrupted if a takeover breaks into it, or if the screen turns off.",
   "Your plan is kept in this browser. Export it to keep a copy or to move it.",

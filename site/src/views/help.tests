@@ -18,6 +18,7 @@ test "the keys move the playhead, and never out of the day" {
   expect tab.is_visible("Pause")
   tab.press("?")
   expect tab.is_visible("A restarted zone goes back to the top of its playlist.")
+  expect tab.has_text(test_tabs.css("dialog ul"), "“Keep playing”")
 }
 
 test "the keys undo and redo, but not from inside a form" {

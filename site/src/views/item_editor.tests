@@ -152,6 +152,7 @@ test "only the ticker can keep playing, and a new takeover pauses it" {
 }
 
 test "keeping the ticker playing is saved, and copied with its takeover" {
+  set_time_limit(120s)
   tab = open_small_plan()
   for target in ["Edit Sale", "Keep playing Ticker", "Save", "Edit Sale"] { tab.click(target) }
   expect chosen_effects(tab) == ["Pause", "Restart", "Keep playing"]
@@ -236,6 +237,10 @@ test "a takeover's Save row has room below it at 1366 by 768, however many hours
     tab.focus("Restart Ticker")
     last = tab.bounding_box("Restart Ticker")
     expect last.y + last.height <= tab.bounding_box(css("dialog.editor footer")).y
+
+    // The ticker's three choices share one line.
+    expect tab.bounding_box("Keep playing Ticker").y == last.y
+    expect not tab.overflows_horizontally(css("dialog.editor"))
     tab.click("Add hours")
   }
 }

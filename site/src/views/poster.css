@@ -41,10 +41,12 @@ strong {
 .art :global(svg) { width: 56%; height: 56%; }
 
 .for-main, .for-takeover { flex-direction: row-reverse; justify-content: space-between; }
+
+/* Above the ticker, a takeover's words and picture shrink along with its height. */
 .for-takeover { padding: 8cqw; }
-.for-takeover strong { --headline: 10cqw; }
-.for-takeover .detail { font-size: 3.4cqw; }
-.for-takeover .art { --size: 27cqw; }
+.for-takeover strong { --headline: calc(10cqw * var(--fit, 1)); }
+.for-takeover .detail { font-size: calc(3.4cqw * var(--fit, 1)); }
+.for-takeover .art { --size: calc(27cqw * var(--fit, 1)); }
 
 .for-sidebar {
   flex-direction: column;

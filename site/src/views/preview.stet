@@ -5,11 +5,16 @@ import ../rules/item { Area }
 import ./poster { Poster }
 
 pub view Preview() {
-  <section class="screen" id="preview" tabindex="-1" aria-label="Preview">
-    if document.today.frame_at(:takeover, playhead.time) is none {
-      for zone in item.zones { <Panel area={zone}/> }
-    } else {
-      <Panel area={:takeover}/>
+  <section
+    class="screen"
+    class.with-ticker={not document.today.is_hidden(:ticker, playhead.time)}
+    id="preview"
+    tabindex="-1"
+    aria-label="Preview"
+  >
+    if document.today.frame_at(:takeover, playhead.time) is not none { <Panel area={:takeover}/> }
+    for zone in item.zones {
+      if not document.today.is_hidden(zone, playhead.time) { <Panel area={zone}/> }
     }
   </section>
 }

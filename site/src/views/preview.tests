@@ -2,6 +2,8 @@ import test_tabs { css, open_tab, wait }
 import ../fixture {
   enter, on_screen, on_screen_at, open_plan, open_small_plan, style_of, waiting_plan,
 }
+import ../rules/helpers { film, hours, news, parking, sale, spot, ticker_plan }
+import ../rules/item { Item }
 
 with test_tabs
 
@@ -64,4 +66,50 @@ test "a zone that's blank for a rival says so" {
   expect tab.texts(css("#preview .blank"))
     == ["Sidebar: waiting for a rival to finish", "Ticker: nothing to play"]
   expect on_screen_at(tab, "9:00:30") == ["Map", "Boots"]
+}
+
+test "the ticker is shown with just the takeovers that keep it playing" {
+  tab = open_plan(ticker_plan([parking, news, film(:pause), sale(:keep_playing)]))
+  expect on_screen_at(tab, "9:01:05") == ["Film"] and tab.count(css("#preview .area")) == 1
+  expect on_screen_at(tab, "9:01:10") == ["Sale", "Parking"]
+    and tab.count(css("#preview .area")) == 2
+  expect tab.texts(css(".timecode")) == ["clip at 0s", "clip at 20s"]
+}
+
+test "a takeover leaves the ticker at its usual size, or else fills the screen" {
+  set_time_limit(120s)
+  tab = open_plan(ticker_plan([parking, news, sale(:keep_playing)]))
+  (main, ticker) = (tab.bounding_box(css(".at-main")), tab.bounding_box(css(".at-ticker")))
+  expect on_screen_at(tab, "9:01:10") == ["Sale", "News"]
+  expect tab.bounding_box(css(".at-ticker")) == ticker
+  above = tab.bounding_box(css(".at-takeover"))
+  expect (above.y, above.width, above.height) == (main.y, ticker.width, main.height)
+
+  for target in ["Edit Sale", "Pause Ticker", "Save"] { tab.click(target) }
+  expect on_screen(tab) == ["Sale"]
+  expect (tab.bounding_box(css("#preview .at-takeover")).height - main.height - ticker.height).abs()
+    < 1.0
+}
+
+test "a ticker that's blank below a takeover says so, and is warned of" {
+  early = [parking, news].map(it => Item { ..it, hours: [hours("9", "9:01")] })
+  tab = open_plan(ticker_plan(early + [sale(:keep_playing)]))
+  expect on_screen_at(tab, "9:01:04") == ["Sale", "Parking"]
+  expect on_screen_at(tab, "9:01:10") == ["Sale"]
+  expect tab.texts(css("#preview .blank")) == ["Ticker: nothing to play"]
+  expect tab.texts(css("#warnings li")) == ["Ticker is blank for 55s."]
+}
+
+test "a takeover and a rival below it are marked and listed, and can be kept apart" {
+  set_time_limit(120s)
+  var plan =
+    ticker_plan([spot("Belts", 30, area: :ticker), Item { ..sale(:keep_playing), advertiser: 1 }])
+  plan.set_kept_apart(1, 2, false)
+  tab = open_plan(plan)
+  expect tab.texts(css("#preview .area:has(.rival) strong")) == ["Sale", "Belts"]
+  expect tab.texts(css("tbody td"))
+    == ["Bob Belts · Ticker", "Ann Sale · Takeover", "09:01:00", "09:01:30", "30s"]
+  tab.click("Keep all rivals apart")
+  expect on_screen(tab) == ["Sale"] and tab.is_visible("No rival overlaps")
+  expect tab.texts(css("#preview .blank")) == ["Ticker: waiting for a rival to finish"]
 }

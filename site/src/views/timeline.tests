@@ -1,6 +1,6 @@
 import test_tabs { css }
 import ../fixture { enter, on_screen, open_plan, open_small_plan, style_of, waiting_plan }
-import ../rules/helpers { at }
+import ../rules/helpers { at, news, parking, sale, ticker_plan }
 import ../rules/plan { Color }
 
 with test_tabs
@@ -88,4 +88,12 @@ test "the timeline follows items that wait" {
   expect style_of(tab, "[data-lane=sidebar] .block:first-child", "left")?.starts_with("66.66")
     == true
   expect tab.count(css("[data-lane=rivals] .block")) == 0
+}
+
+test "a ticker play that runs through a takeover is one block, with no stripes" {
+  tab = open_plan(ticker_plan([parking, news, sale(:keep_playing)]))
+  enter(tab, "Time of day", "9:01")
+  expect tab.texts(css("[data-lane=ticker] .block"))
+    == ["Parking", "News", "Parking", "News", "Parking", "News"]
+  expect tab.texts(css(".interrupted")) == ["Map", "…Map", "Map", "Gifts", "Gifts"]
 }
