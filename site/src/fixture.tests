@@ -61,6 +61,11 @@ pub fn open_plan(plan: Plan) -> BrowserTab {
 
 pub fn open_small_plan() -> BrowserTab { open_plan(small_plan()) }
 
+pub fn open_file(tab: BrowserTab, name: Str, text: Str) {
+  tab.add_file(name, "application/json", text.bytes)
+  tab.type(css("input[type=file]"), name)
+}
+
 pub fn save_in_another_tab(tab: BrowserTab, plan: Plan) {
   tab.store(:local, "plan", json.encode(plan))
 }

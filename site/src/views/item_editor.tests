@@ -1,7 +1,7 @@
 import test_tabs { BrowserTab, css, open_tab }
 import ../fixture {
-  exported_plan, on_screen_at, open_plan, open_small_plan, save_in_another_tab, saved_plan,
-  small_plan, waiting_plan,
+  exported_plan, on_screen_at, open_file, open_plan, open_small_plan, save_in_another_tab,
+  saved_plan, small_plan, waiting_plan,
 }
 import ../rules/helpers { hours }
 
@@ -158,6 +158,88 @@ test "keeping the ticker playing is saved, and copied with its takeover" {
   expect chosen_effects(tab) == ["Pause", "Restart", "Keep playing"]
   tab.click("Save as a copy")
   expect saved_plan(tab).items[5..].map(it => it.takeover.keeps_ticker) == [true, true]
+}
+
+fn keep_ticker_playing(tab: BrowserTab, takeover: Str) {
+  tab.click("Edit {takeover}")
+  tab.click("Keep playing Ticker")
+  tab.click("Save")
+}
+
+fn totals(tab: BrowserTab) -> List<Text> { tab.texts(css(".totals strong")) }
+
+test "the parking notice can stay on at closing, and one Undo takes that back" {
+  set_time_limit(120s)
+  tab = open_tab("/")
+  keep_ticker_playing(tab, "Closing soon")
+  expect on_screen_at(tab, "20:45:20") == ["Closing soon", "Free parking"]
+  expect totals(tab) == ["7,584", "72"]
+  tab.click("Undo")
+  expect totals(tab) == ["7,574", "75"]
+  tab.click("Edit Closing soon")
+  expect chosen_effects(tab) == ["Restart", "Restart", "Restart"]
+}
+
+fn expect_ticker_unbroken(tab: BrowserTab) {
+  expect totals(tab) == ["7,657", "49"]
+  tab.click("Play report")
+  expect tab.texts(css(".reports tbody tr:nth-child(10) > *"))[..5]
+    == ["Free parking", "The center", "Ticker", "1,234", "0"]
+  expect tab.texts(css(".reports tbody tr:nth-child(12) > *"))[..5]
+    == ["Sneaker swap", "Fleet Feet", "Ticker", "563", "1"]
+}
+
+test "a ticker that keeps playing outlasts a reload and an export" {
+  set_time_limit(120s)
+  first = open_tab("/")
+  for title in ["Premiere week", "Flash sale", "Closing soon"] { keep_ticker_playing(first, title) }
+  expect_ticker_unbroken(first)
+  first.reload()
+  expect_ticker_unbroken(first)
+  first.click("Export")
+
+  tab = open_tab("/", browser: "another")
+  open_file(tab, "plan.json", first.downloads()[0].text())
+  expect_ticker_unbroken(tab)
+}
+
+// The page wrote this before it had the choice. Sale restarts the ticker.
+const older_plan = `{"open":{"from":540,"to":542},"items":[`
+  + `{"id":1,"area":"ticker","title":"Parking","detail":"","picture":"star",`
+  + `"clip":{"length":25,"from":0,"to":25},"hours":[{"from":0,"to":1440}],`
+  + `"takeover":{"repeat":60,"restarts":[]}},`
+  + `{"id":2,"area":"takeover","title":"Sale","detail":"","picture":"star",`
+  + `"clip":{"length":30,"from":0,"to":30},"hours":[{"from":541,"to":600}],`
+  + `"takeover":{"repeat":null,"restarts":["ticker"]}}],`
+  + `"advertisers":[],"rivalries":[],"kept_apart":[],"next_id":3}`
+
+test "an older plan opens with no notice, and plays as it did" {
+  set_time_limit(120s)
+  tab = open_tab("/")
+  if each(false, true) {
+    tab.store(:local, "plan", older_plan)
+    tab.reload()
+  } else {
+    open_file(tab, "plan.json", older_plan)
+  }
+
+  expect tab.count(css(".alert")) == 0 and totals(tab) == ["4", "2"]
+  expect on_screen_at(tab, "9:01:10") == ["Sale"]
+  tab.click("Edit Sale")
+  expect chosen_effects(tab) == ["Pause", "Pause", "Restart"]
+}
+
+test "the forecast has the overlaps that keeping the ticker playing would bring" {
+  set_time_limit(120s)
+  tab = open_small_plan()
+  tab.click("Edit Sale")
+  tab.click("Keep playing Ticker")
+  tab.type("Advertiser", "Ann")
+
+  // Belts plays 0:50–1:40, and so meets Sale too.
+  expect tab.texts(css(".forecast")) == [
+    "It would get 1 complete play and 0 interrupted. The day would have 5 rival overlaps (now 4).",
+  ]
 }
 
 test "a form doesn't save over an item of a plan that another tab has opened" {

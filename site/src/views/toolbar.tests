@@ -1,8 +1,8 @@
 import json
 import test_tabs { BrowserTab, css, open_tab }
 import ../fixture {
-  enter, exported_plan, on_screen, on_screen_at, open_plan, open_small_plan, save_in_another_tab,
-  saved_plan, small_plan,
+  enter, exported_plan, on_screen, on_screen_at, open_file, open_plan, open_small_plan,
+  save_in_another_tab, saved_plan, small_plan,
 }
 import ../rules/clock
 import ../rules/helpers { hours, spot, takeover }
@@ -10,11 +10,6 @@ import ../rules/plan { Plan }
 import ../rules/sample
 
 with test_tabs
-
-fn open_file(tab: BrowserTab, name: Str, text: Str) {
-  tab.add_file(name, "application/json", text.bytes)
-  tab.type(css("input[type=file]"), name)
-}
 
 test "new screen hours restart the loops, and bring the playhead inside them" {
   tab = open_small_plan()
