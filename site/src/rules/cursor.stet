@@ -25,12 +25,17 @@ pub data Options { zone: Area, items: [Item], now: Second, barred: [Int], outloo
 pub spec fn Options.match_up_with(self, plain: Chooser) -> Bool {
   @items == plain.items
     and @now == plain.time
+    and @zone == plain.zone
+    and identical(@outlook.prospect(), plain.prospect)
+    and @outlook.has_ticker_at(@now)
     and every id: Int { @barred.has(id) == plain.bars(id) }
 }
 
 fn Options.is_allowed(self, slot: Int) -> Bool { @items[slot].is_allowed_at(@now) }
 
 fn Options.can_play(self, slot: Int) -> Bool {
+  proved require @outlook.has_ticker_at(@now)
+
   @is_allowed(slot)
     and not (@items[slot].advertiser is some(id) and @barred.has(id))
     and not (@zone == :ticker and @outlook.blocks(@items[slot], @now))

@@ -14,9 +14,9 @@ pub type Day {
   lanes: Lanes,
   takeovers: Track,
 }
-  claim @lanes.main.track.keeps_clear_of(@takeovers)
-  claim @lanes.sidebar.track.keeps_clear_of(@takeovers)
-  claim @lanes.ticker.track.keeps_clear_of(@takeovers)
+  claim covers.are_avoided_by(@takeovers, :main, @lanes.main.track)
+  claim covers.are_avoided_by(@takeovers, :sidebar, @lanes.sidebar.track)
+  claim covers.are_avoided_by(@takeovers, :ticker, @lanes.ticker.track)
   claim takeovers.counts_each_turn(@takeovers, @open)
   claim @lanes.keep_step_at(@open.end(), player_of(@lanes, @open, @takeovers, @kept_apart))
 
@@ -85,7 +85,14 @@ pub fn Day.track(self, area: Area) -> read Track {
 // What the preview draws in one area.
 pub fn Day.frame_at(self, area: Area, time: Int) -> Frame? { @track(area).frame_at(time) }
 
-pub fn Day.is_hidden(self, zone: Area, time: Int) -> Bool {
+// The preview shows a takeover, and it's one that hides this zone.
+pub spec fn Day.is_covered(self, zone: Area, time: Second) -> Bool {
+  @frame_at(:takeover, time) is some(frame) and covers.hides(@takeovers.items[frame.slot], zone)
+}
+
+pub fn Day.is_hidden(self, zone: Area, time: Second) -> Bool {
+  claim result == @is_covered(zone, time)
+
   covers.first(@takeovers, zone, time, time + 1) is not none
 }
 
@@ -124,7 +131,9 @@ pub fn Day.is_waiting(self, zone: Area, time: Int) -> Bool {
 // So no play is counted, and no overlap is found, where a takeover hides it.
 pub proof fn nothing_plays_under_a_takeover(day: Day, zone: Area, time: Second) {
   require zone != :takeover
-  claim day.frame_at(:takeover, time) is none or day.frame_at(zone, time) is none
+  claim if day.frame_at(:takeover, time) is some(above) and day.frame_at(zone, time) is not none {
+    zone == :ticker and day.track(:takeover).items[above.slot].takeover.keeps_ticker
+  }
 }
 
 pub spec fn Day.player(self) -> Player { player_of(@lanes, @open, @takeovers, @kept_apart) }

@@ -6,6 +6,7 @@ import ./item { Area, Item }
 import ./lone_player
 import ./plan { Plan }
 import ./player { Place, Player }
+import ./prospect { has_rival_above, resumes_at }
 
 pub spec fn item_at(day: Day, zone: Area, time: Second) -> Item? {
   day.track(zone).items.get((try day.frame_at(zone, time)).slot)
@@ -20,11 +21,18 @@ pub spec fn clash(one: Item?, other: Item?, kept_apart: [(Int, Int)]) -> Bool {
     }
 }
 
-// Another zone shows an advertiser that this item's is kept apart from.
+// Another zone shows an advertiser that this item's is kept apart from, or it's the ticker's and
+// would meet one who can't wait.
 pub spec fn is_blocked(day: Day, zone: Area, item: Item, time: Second) -> Bool {
   (zone != :main and clash(item, item_at(day, :main, time), day.kept_apart))
     or (zone != :sidebar and clash(item, item_at(day, :sidebar, time), day.kept_apart))
     or (zone != :ticker and clash(item, item_at(day, :ticker, time), day.kept_apart))
+    or (zone == :ticker and would_meet_a_rival(day, item, time))
+}
+
+pub spec fn would_meet_a_rival(day: Day, item: Item, time: Second) -> Bool {
+  not day.player().is_hidden_at(:ticker, time)
+    and day.player().prospect_at(time).would_meet_a_rival(item, time)
 }
 
 pub proof fn they_never_share_the_screen(
@@ -40,7 +48,13 @@ pub proof fn they_never_share_the_screen(
     not plan.are_kept_apart(one, other)
   }
 
-  if first == :takeover or second == :takeover or not day.open.has(time) { return }
+  if not day.open.has(time) { return }
+  if first == :takeover or second == :takeover {
+    the_preview_is_the_players(day, :ticker, time)
+    never_below_a_rival(day.player(), time)
+    return
+  }
+
   the_preview_is_the_players(day, first, time)
   the_preview_is_the_players(day, second, time)
   if Int(first) < Int(second) { never_clash(day.player(), first, second, time) }
@@ -50,13 +64,51 @@ pub proof fn they_never_share_the_screen(
 // A zone is never blank while one of its items is allowed and not blocked.
 pub proof fn a_blank_zone_has_nothing_to_play(day: Day, zone: Area, time: Second) {
   require zone != :takeover and day.open.has(time)
-  require day.frame_at(:takeover, time) is none and day.frame_at(zone, time) is none
+  require not day.is_covered(zone, time) and day.frame_at(zone, time) is none
   claim every it in day.track(zone).items {
     is_blocked(day, zone, it, time) or not it.is_allowed_at(time)
   }
 
   the_preview_is_the_players(day, zone, time)
   what_bars_is_on_screen(day, zone, time)
+}
+
+// The ticker never waits for nothing. The preview has that rival on, with the ticker in view,
+// before the play would have been over.
+pub proof fn a_foreseen_rival_comes(day: Day, item: Item, start: Second) {
+  require day.open.has(start) and would_meet_a_rival(day, item, start)
+
+  spec ahead = day.player().prospect_at(start)
+  claim any time in start..ahead.end_of_play(item, start) { is_beside_a_rival(day, item, time) }
+
+  id = item.advertiser else return
+  prove every time in start..day.open.end() {
+    if ahead.has_rival_at(id, start, time) { is_beside_a_rival(day, item, time) }
+  } by {
+    comes_back(day, :main, start, time)
+    comes_back(day, :sidebar, start, time)
+  }
+}
+
+pub spec fn is_beside_a_rival(day: Day, item: Item, time: Second) -> Bool {
+  not day.is_covered(:ticker, time)
+    and (clash(item, item_at(day, :takeover, time), day.kept_apart)
+      or clash(item, item_at(day, :main, time), day.kept_apart)
+      or clash(item, item_at(day, :sidebar, time), day.kept_apart))
+}
+
+proof fn comes_back(day: Day, zone: Area, from: Second, back: Second) {
+  require zone != :takeover and day.open.start() <= from <= back < day.open.end()
+
+  spec paused = day.player().paused_at(zone, from)
+  claim if resumes_at(day.track(:takeover), zone, paused, from, back) {
+    item_at(day, zone, back) == paused
+  }
+
+  decreases back - from
+
+  the_preview_is_the_players(day, zone, back)
+  if from < back { comes_back(day, zone, from + 1, back) }
 }
 
 // With no pair kept apart, each zone plays by itself, and nothing is held back.
@@ -87,7 +139,7 @@ pub proof fn plays_alone_until_blocked(day: Day, zone: Area, until: Second) {
 
   if until > day.open.start() { plays_alone_until_blocked(day, zone, until - 1) }
   lone_player.begins_alike(day.player(), zone, until)
-  if not day.track(:takeover).is_on(until) and day.player().going_on_at(zone, until) is none {
+  if not day.player().is_hidden_at(zone, until) and day.player().going_on_at(zone, until) is none {
     what_bars_is_on_screen(day, zone, until)
   }
 
@@ -96,7 +148,7 @@ pub proof fn plays_alone_until_blocked(day: Day, zone: Area, until: Second) {
 
 // Whatever a zone sees as it chooses is in the preview of that second.
 pub proof fn what_bars_is_on_screen(day: Day, zone: Area, time: Second) {
-  require day.open.has(time) and not day.track(:takeover).is_on(time)
+  require day.open.has(time) and not day.player().is_hidden_at(zone, time)
   require zone != :takeover and day.player().going_on_at(zone, time) is none
   claim every slot, it in day.track(zone).items {
     day.player().chooser_at(zone, time).can_play(slot)
@@ -111,7 +163,7 @@ pub proof fn what_bars_is_on_screen(day: Day, zone: Area, time: Second) {
 }
 
 proof fn is_shown_if_seen(day: Day, zone: Area, other: Area, time: Second) {
-  require other != :takeover and day.open.has(time) and not day.track(:takeover).is_on(time)
+  require other != :takeover and day.open.has(time)
   claim if day.player().seen_at(zone, other, time) is some(item) {
     item_at(day, other, time) == item
   }
@@ -123,17 +175,56 @@ spec fn item_of(plain: Player, zone: Area, place: Place?) -> Item? {
   plain.items(zone).get((try place).slot)
 }
 
-// Two that are under way were on together before, and otherwise one saw the other as it was chosen.
-proof fn never_clash(plain: Player, first: Area, second: Area, time: Second) {
-  require Int(first) < Int(second) and second != :takeover
-  claim not clash(
-    item_of(plain, first, plain.state_at(first, time).playing),
-    item_of(plain, second, plain.state_at(second, time).playing),
-    plain.kept_apart,
+// When the ticker's play is over, if it has got to `place` by `time`.
+spec fn over_at(plain: Player, place: Place?, time: Second) -> Second {
+  at = place else return time
+  item = plain.ticker.get(at.slot) else return time
+  prospect.over_at(
+    plain.takeovers,
+    plain.open.end(),
+    item,
+    item.clip.seconds_kept() - at.elapsed,
+    time,
   )
+}
+
+// The ticker's item looked ahead to the end of its play as it was chosen.
+proof fn never_below_a_rival(plain: Player, time: Second) {
+  require time < plain.open.end()
+  claim is_clear_above(plain, plain.state_at(:ticker, time).playing, time)
+  claim is_clear_above(plain, plain.shown_at(:ticker, time), time)
+  claim if plain.shown_at(:ticker, time) is not none {
+    time < over_at(plain, plain.shown_at(:ticker, time), time)
+  }
+
+  if time > plain.open.start() { never_below_a_rival(plain, time - 1) }
+}
+
+spec fn is_clear_above(plain: Player, place: Place?, from: Second) -> Bool {
+  id = item_of(plain, :ticker, place)?.advertiser else return true
+  every time in from..over_at(plain, place, from) {
+    not has_rival_above(plain.takeovers, id, plain.kept_apart, time)
+  }
+}
+
+// Two that are under way were on together before, and otherwise one saw the other as it was chosen.
+// The ticker may start a paused item's rival, but is done with it before that item resumes.
+proof fn never_clash(plain: Player, first: Area, second: Area, time: Second) {
+  require Int(first) < Int(second) and second != :takeover and time < plain.open.end()
+
+  spec held = item_of(plain, first, plain.state_at(first, time).playing)
+  spec place = plain.state_at(second, time).playing
+  claim if clash(held, item_of(plain, second, place), plain.kept_apart) {
+    second == :ticker
+      and plain.is_hidden_at(first, time - 1)
+      and every back in time..over_at(plain, place, time) {
+        not resumes_at(plain.takeovers, first, held, time, back)
+      }
+  }
+
   claim not clash(
-    item_of(plain, first, plain.chosen_at(first, time).playing),
-    item_of(plain, second, plain.chosen_at(second, time).playing),
+    item_of(plain, first, plain.shown_at(first, time)),
+    item_of(plain, second, plain.shown_at(second, time)),
     plain.kept_apart,
   )
 

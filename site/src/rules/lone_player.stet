@@ -1,25 +1,28 @@
 // How a zone plays if it never waits for a rival: by itself, straight round its playlist. This is
 // how every zone played before rivals could be kept apart. Nothing here runs.
 import ./clock { Hours, Second }
+import ./covers
 import ./item { Area, Item }
 import ./player { Chooser, Place, Player, Queue, first_allowed }
 import ./track { Track }
 
 pub spec data LonePlayer { items: [Item], zone: Area, open: Hours, takeovers: Track }
 
+pub spec fn LonePlayer.is_hidden_at(self, time: Int) -> Bool {
+  covers.is_hidden(@takeovers, @zone, time)
+}
+
 // A takeover is on that restarts this zone.
 pub spec fn LonePlayer.is_restarted_at(self, time: Int) -> Bool {
-  any it in @takeovers.showings {
-    it.start <= time < it.end and @takeovers.items[it.slot].takeover.restarts.has(@zone)
-  }
+  covers.is_restarted(@takeovers, @zone, time)
 }
 
 // What's on at `time`, if the loop has got to `place` by then.
 pub spec fn LonePlayer.choose(self, place: Place, time: Second) -> Place? {
-  if @takeovers.is_on(time) { return none }
+  if @is_hidden_at(time) { return none }
 
   // An item that's under way goes on, even past its hours. One that was paused has to be allowed.
-  if place.elapsed > 0 and not @takeovers.is_on(time - 1) { return place }
+  if place.elapsed > 0 and not @is_hidden_at(time - 1) { return place }
   slot = try first_allowed(@items, place.slot, time)
   if slot == place.slot { place } else { Place { slot, elapsed: 0 } }
 }
@@ -30,7 +33,7 @@ pub spec fn LonePlayer.place_at(self, time: Second) -> Place {
 
   if time <= @open.start() or @is_restarted_at(time - 1) { return Place { slot: 0, elapsed: 0 } }
   place = @place_at(time - 1)
-  if @takeovers.is_on(time - 1) { return place }
+  if @is_hidden_at(time - 1) { return place }
 
   // If the zone is blank, a paused item has been dropped.
   shown = @choose(place, time - 1) else {
@@ -83,7 +86,7 @@ pub spec fn plays_alike(plain: Player, zone: Area, time: Second) -> Bool {
 
   stands_alike(plain, zone, time)
     and plain.shown_at(zone, time) == alone(plain, zone).shown_at(time)
-    and (plain.takeovers.is_on(time)
+    and (plain.is_hidden_at(zone, time)
       or (chosen.queue.line.is_empty() and chosen.queue.next == next))
 }
 
@@ -94,12 +97,12 @@ pub proof fn begins_alike(plain: Player, zone: Area, time: Second) {
 
 pub proof fn chooses_alike(plain: Player, zone: Area, time: Second) {
   require stands_alike(plain, zone, time)
-  require plain.takeovers.is_on(time)
+  require plain.is_hidden_at(zone, time)
     or plain.going_on_at(zone, time) is not none
     or blocks_nothing(plain.chooser_at(zone, time))
   claim plays_alike(plain, zone, time)
 
-  if not plain.takeovers.is_on(time) and plain.going_on_at(zone, time) is none {
+  if not plain.is_hidden_at(zone, time) and plain.going_on_at(zone, time) is none {
     takes_the_first_allowed(plain.chooser_at(zone, time), plain.state_at(zone, time).queue)
   }
 }

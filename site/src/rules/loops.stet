@@ -55,13 +55,9 @@ pub fn schedule(
   outlook = Outlook { takeovers, closing: open.end(), kept_apart }
   for index, takeover in takeovers.showings {
     // The loops keep step with the plain player, in what they've shown and where they've got to.
-    invariant lanes.keep_step_at(
-      if index == 0 { open.start() } else { takeovers.showings[index - 1].end },
-      plain,
-    )
-    invariant lanes.have_had_a_break()
+    invariant lanes.have_reached(end_before(index, plain), plain)
 
-    lanes.fill(takeover.start, outlook, proof_only(plain))
+    lanes.fill(proof_only(end_before(index, plain)), takeover.start, outlook, proof_only(plain))
     lanes.main.sit_out(takeover, takeovers, open, proof_only(plain))
     lanes.sidebar.sit_out(takeover, takeovers, open, proof_only(plain))
     lanes.ticker.sit_out(takeover, takeovers, open, proof_only(plain))
@@ -72,11 +68,16 @@ pub fn schedule(
         sidebar: lanes.sidebar.paused_item(),
       }
 
-      lanes.fill(takeover.end, beneath, proof_only(plain))
+      lanes.fill(proof_only(takeover.start), takeover.end, beneath, proof_only(plain))
     }
   }
 
-  lanes.fill(open.end(), outlook, proof_only(plain))
+  lanes.fill(
+    proof_only(end_before(takeovers.showings.size, plain)),
+    open.end(),
+    outlook,
+    proof_only(plain),
+  )
   lanes
 }
 
@@ -93,8 +94,14 @@ fn Lane.sit_out(
   proved require takeovers == plain.takeovers
     and open == plain.open
     and takeovers.showings.has(takeover)
-  proved require @keeps_step_at(takeover.start, plain)
-  claim @zone == old @zone and @keeps_step_at(takeover.end, plain) and @has_had_a_break()
+  proved require takeover.end <= open.end() and @has_reached(takeover.start, plain)
+  claim @zone == old @zone and @can_fill(takeover.start, takeover.end, plain)
+  claim if @now >= takeover.end { @has_reached(takeover.end, plain) }
+  claim if @zone != :ticker {
+    @now == takeover.end and every time in takeover.start..takeover.end {
+      identical(plain.paused_at(@zone, time), @paused_item())
+    }
+  }
 
   effect = covers.effect_of(takeovers, takeover, @zone)
   if effect == :keep_playing { return }
@@ -110,17 +117,25 @@ fn Lane.sit_out(
 }
 
 // Starts all that the zones start before `to`. No takeover begins or ends in between.
-fn Lanes.fill(edit self, to: Second, outlook: Outlook, plain: ProofOnly<Player>) {
-  proved require outlook.kept_apart == plain.kept_apart and plain.is_clear(@main.now, to)
-  proved require @keep_step_at(@main.now, plain) and @have_had_a_break()
-  claim @keep_step_at(to, plain)
+fn Lanes.fill(
+  edit self,
+  from: ProofOnly<Second>,
+  to: Second,
+  outlook: Outlook,
+  plain: ProofOnly<Player>,
+) {
+  proved require from <= to and holds_for(outlook, from, to, plain) and @have_their_zones()
+  proved require @main.can_fill(from, to, plain)
+    and @sidebar.can_fill(from, to, plain)
+    and @ticker.can_fill(from, to, plain)
+  claim @have_reached(to, plain)
 
-  @main.resume(to, plain)
-  @sidebar.resume(to, plain)
-  @ticker.resume(to, plain)
+  @main.resume(from, to, plain)
+  @sidebar.resume(from, to, plain)
+  @ticker.resume(from, to, plain)
 
   loop {
-    invariant @are_ready(to, plain) and plain.is_clear(@now(), to)
+    invariant @are_ready(to, plain) and from <= @now()
 
     now = @now()
     if now >= to { return }
@@ -144,9 +159,9 @@ fn Lanes.now(self) -> Second { min(@main.now, min(@sidebar.now, @ticker.now)) }
 type Screen { barred: List<Int> = [], until: Second }
 
 fn Lanes.screen(self, to: Second, kept_apart: [(Int, Int)], plain: ProofOnly<Player>) -> Screen {
-  proved require kept_apart == plain.kept_apart and plain.is_clear(@now(), to)
+  proved require kept_apart == plain.kept_apart
   proved require @are_ready(to, plain) and @now() < to
-  claim result.is_seen_by(@next_to_choose(), @now(), plain)
+  claim result.is_seen_by(@next_to_choose(), @now(), plain) and result.until <= to
 
   proof @main.is_seen_as_on(@next_to_choose(), @now(), to, plain)
   proof @sidebar.is_seen_as_on(@next_to_choose(), @now(), to, plain)
@@ -183,11 +198,10 @@ fn Screen.add(edit self, track: Track, now: Second, kept_apart: [(Int, Int)]) {
 }
 
 // A paused item is dropped if its hours ended during the takeover.
-fn Lane.resume(edit self, to: Second, plain: ProofOnly<Player>) {
-  proved require @now < to and plain.is_clear(@now, to)
-  proved require @keeps_step_at(@now, plain) and @has_had_a_break()
-  claim @zone == old @zone and @now >= old @now and @is_ready(to, plain)
-  claim @last_chose_before(:main, old @now)
+fn Lane.resume(edit self, from: ProofOnly<Second>, to: Second, plain: ProofOnly<Player>) {
+  proved require from <= to and @can_fill(from, to, plain)
+  claim @zone == old @zone and @now >= from and @is_filling(to, plain)
+  claim @last_chose_before(:main, from)
 
   if @now >= to { return }  // It may yet be hidden again, so a paused item stays paused.
   frame = @paused.take() else return
@@ -196,9 +210,10 @@ fn Lane.resume(edit self, to: Second, plain: ProofOnly<Player>) {
 }
 
 fn Lane.play_next(edit self, screen: Screen, outlook: Outlook, plain: ProofOnly<Player>) {
-  proved require @now < @until and plain.is_clear(@now, @until)
-  proved require @is_ready(@until, plain) and screen.is_seen_by(@zone, @now, plain)
-  claim @zone == old @zone and @now > old @now and @is_ready(@until, plain)
+  proved require @now < @until and plain.is_clear(@zone, @now, @until)
+  proved require @is_ready(plain) and screen.is_seen_by(@zone, @now, plain)
+  proved require holds_for(outlook, @now, screen.until, plain)
+  claim @zone == old @zone and @until == old @until and @now > old @now and @is_ready(plain)
   claim every it in @track.showings { it.start <= old @now }
 
   options = Options { zone: @zone, items: @track.items, now: @now, barred: screen.barred, outlook }
@@ -221,14 +236,14 @@ fn Lane.play_next(edit self, screen: Screen, outlook: Outlook, plain: ProofOnly<
 
 // Plays an item from this frame to its end, or for as long as the zone stays in view.
 fn Lane.show(edit self, frame: Frame, plain: ProofOnly<Player>) {
-  proved require @now < @until and plain.is_clear(@now, @until) and @paused is none
+  proved require @now < @until and plain.is_clear(@zone, @now, @until) and @paused is none
   proved require plain.agrees_with(@zone, @track, @now) and @has_cursor_of(@now + 1, plain)
   proved require plain.shown_at(@zone, @now) == place_of(frame)
   proved require @track.items.get(frame.slot) is some(item)
     and item.is_allowed_at(@now)
     and 0 <= frame.elapsed < item.clip.seconds_kept()
   proved require frame.elapsed == 0 or @has_had_a_break()
-  claim @zone == old @zone and @now > old @now and @is_ready(@until, plain)
+  claim @zone == old @zone and @until == old @until and @now > old @now and @is_ready(plain)
   claim every it in @track.showings {
     it.start < old @now or (it.start == old @now and it.played == frame.elapsed)
   }

@@ -4,6 +4,8 @@ import ./clock { Second }
 import ./covers
 import ./item { Area, Item }
 import ./plan { has_pair }
+import ./player
+import ./prospect { Prospect, over_at }
 import ./track { Track }
 
 // `main` and `sidebar` are the items that are paused in those zones.
@@ -15,7 +17,26 @@ pub data Outlook {
   sidebar: Item? = none,
 }
 
+pub spec fn Outlook.prospect(self) -> Prospect {
+  Prospect {
+    takeovers: @takeovers,
+    closing: @closing,
+    kept_apart: @kept_apart,
+    main: @main,
+    sidebar: @sidebar,
+  }
+}
+
+pub spec fn Outlook.has_ticker_at(self, time: Second) -> Bool {
+  @takeovers.lies_within(0, @closing)
+    and time < @closing
+    and not covers.is_hidden(@takeovers, :ticker, time)
+}
+
 pub fn Outlook.blocks(self, item: Item, now: Second) -> Bool {
+  proved require @has_ticker_at(now) and item.is_allowed_at(now)
+  claim result == @prospect().would_meet_a_rival(item, now)
+
   if @kept_apart.is_empty() { return false }
   id = item.advertiser else return false
   end = @end_of_play(item, now)
@@ -25,26 +46,61 @@ pub fn Outlook.blocks(self, item: Item, now: Second) -> Bool {
 }
 
 fn Outlook.is_kept_from(self, id: Int, item: Item) -> Bool {
+  claim result == player.is_kept_from(id, item, @kept_apart)
+
   item.advertiser is some(other) and has_pair(@kept_apart, id, other)
 }
 
 // When a play in the ticker would finish, or be dropped. Each pause puts that off.
-fn Outlook.end_of_play(self, item: Item, start: Second) -> Int {
-  var time = start, finish = min(start + item.duration(), @closing)
-  while covers.first(@takeovers, :ticker, time, finish) is some(cover) {
+fn Outlook.end_of_play(self, item: Item, start: Second) -> Second {
+  proved require @has_ticker_at(start) and item.is_allowed_at(start)
+  claim result == @prospect().end_of_play(item, start)
+
+  var time = start, left: Int = item.duration()
+  loop {
+    invariant time <= @closing and 0 < left <= clock.seconds_a_day
+    invariant every it in @takeovers.showings {
+      not (it.start < time < it.end and covers.hides(@takeovers.items[it.slot], :ticker))
+    }
+
+    invariant item.is_allowed_at(time) or covers.is_hidden(@takeovers, :ticker, time)
+    invariant over_at(@takeovers, @closing, item, left, time)
+      == @prospect().end_of_play(item, start)
+
+    finish = min(time + left, @closing)
+    next = covers.first(@takeovers, :ticker, time, finish)
+    proof prospect.runs_down_in_view(
+      @takeovers,
+      @closing,
+      item,
+      left,
+      time,
+      next?.start else finish,
+    )
+    cover = next else return finish
     if covers.effect_of(@takeovers, cover, :ticker) == :restart { return cover.start }
+
+    left -= cover.start - time
     time = cover.end
-    finish = min(finish + cover.seconds(), @closing)
+    proof prospect.stands_still_paused(@takeovers, @closing, item, left, cover.start, time)
     if not item.is_allowed_at(time) and covers.first(@takeovers, :ticker, time, time + 1) is none {
       return time
     }
   }
-
-  finish
 }
 
 // Whether a rival's takeover keeps the ticker playing for any of this stretch.
-fn Outlook.shares_with_a_rival(self, id: Int, from: Second, to: Int) -> Bool {
+fn Outlook.shares_with_a_rival(self, id: Int, from: Second, to: Second) -> Bool {
+  proved require from < to
+  claim result
+    == (any time in from..to { prospect.has_rival_above(@takeovers, id, @kept_apart, time) })
+
+  prove every it in @takeovers.during(from, to) {
+    covers.hides(@takeovers.items[it.slot], :ticker)
+      or not @is_kept_from(id, @takeovers.items[it.slot])
+      or prospect.has_rival_above(@takeovers, id, @kept_apart, max(from, it.start))
+  }
+
   @takeovers.during(from, to).any(it => {
     covers.effect_of(@takeovers, it, :ticker) == :keep_playing
       and @is_kept_from(id, @takeovers.items[it.slot])
@@ -58,13 +114,24 @@ fn Outlook.resumes_a_rival(
   zone: Area,
   paused: Item?,
   from: Second,
-  to: Int,
+  to: Second,
 ) -> Bool {
+  proved require zone != :ticker
+  claim result
+    == (player.is_kept_from(id, paused, @kept_apart)
+      and any time in from..to { prospect.resumes_at(@takeovers, zone, paused, from, time) })
+
   item = paused else return false
   if not @is_kept_from(id, item) { return false }
 
   var back = from
-  for it in @takeovers.during(from, to) {
+  ahead = @takeovers.during(from, to)
+  for index, it in ahead {
+    invariant back == if index == 0 { from } else { ahead[index - 1].end }
+    invariant every time in from..back {
+      covers.is_hidden(@takeovers, zone, time) and not covers.is_restarted(@takeovers, zone, time)
+    }
+
     if it.start > back { break }
     if covers.effect_of(@takeovers, it, zone) == :restart { return false }
     back = it.end

@@ -2,31 +2,30 @@
 // These would be refused if the loop and the plain player shared a mistake. Nothing here runs.
 import ./clock { Second }
 import ./day { Day, the_preview_is_the_players }
-import ./item { Area }
+import ./item { Area, Item }
 import ./kept_apart { is_blocked, is_unhindered }
 import ./player { Chooser }
 import ./track { Frame }
 
-pub spec fn is_covered(day: Day, time: Second) -> Bool { day.frame_at(:takeover, time) is not none }
-
 // The takeover that's on is set to pause this zone.
 pub spec fn is_paused(day: Day, zone: Area, time: Second) -> Bool {
-  day.frame_at(:takeover, time) is some(frame)
+  day.is_covered(zone, time)
+    and day.frame_at(:takeover, time) is some(frame)
     and not day.track(:takeover).items[frame.slot].takeover.restarts.has(zone)
 }
 
-// One or more takeovers fill the screen from `stop`, and the zones are back at `back`.
-pub spec fn is_break(day: Day, stop: Second, back: Second) -> Bool {
+// One or more takeovers hide the zone from `stop`, and it's back at `back`, perhaps below another.
+pub spec fn is_break(day: Day, zone: Area, stop: Second, back: Second) -> Bool {
   day.open.start() <= stop < back < day.open.end()
-    and not is_covered(day, back)
-    and every time in stop..back { is_covered(day, time) }
+    and not day.is_covered(zone, back)
+    and every time in stop..back { day.is_covered(zone, time) }
 }
 
 // A paused item goes on from the second where it stopped. If it had just finished, or its hours
 // have ended, the zone moves on to the start of another. That's the next one that's allowed, unless
 // the zone has had an item blocked.
 pub proof fn a_paused_zone_goes_on(day: Day, zone: Area, stop: Second, back: Second, last: Frame) {
-  require zone != :takeover and is_break(day, stop, back) and stop > day.open.start()
+  require zone != :takeover and is_break(day, zone, stop, back) and stop > day.open.start()
   require every time in stop..back { is_paused(day, zone, time) }
   require day.frame_at(zone, stop - 1) == last
 
@@ -56,7 +55,7 @@ pub proof fn a_paused_zone_goes_on(day: Day, zone: Area, stop: Second, back: Sec
 // If any of the takeovers restarts it, a zone begins again with its first item that's allowed,
 // passing over just those that are blocked.
 pub proof fn a_restarted_zone_goes_to_the_top(day: Day, zone: Area, stop: Second, back: Second) {
-  require zone != :takeover and is_break(day, stop, back)
+  require zone != :takeover and is_break(day, zone, stop, back)
   require any time in stop..back { not is_paused(day, zone, time) }
 
   spec items = day.track(zone).items
@@ -80,6 +79,28 @@ pub proof fn a_restarted_zone_goes_to_the_top(day: Day, zone: Area, stop: Second
 proof fn chooses_from_the_top(chooser: Chooser) {
   claim chooser.choose(player.at_the_top().queue).slot
     == chooser.first_to_play(0, chooser.items.size)
+}
+
+// While its zone is in view, nothing breaks into a play: not a takeover above it, and not a rival.
+pub proof fn a_play_in_view_runs_on(day: Day, zone: Area, time: Second, last: Frame) {
+  require zone != :takeover and day.open.start() < time < day.open.end()
+  require day.frame_at(zone, time - 1) == last and not day.is_covered(zone, time)
+  require last.elapsed + 1 < day.track(zone).items[last.slot].clip.seconds_kept()
+  claim day.frame_at(zone, time) == Frame { slot: last.slot, elapsed: last.elapsed + 1 }
+
+  the_preview_is_the_players(day, zone, time - 1)
+  the_preview_is_the_players(day, zone, time)
+  the_player_sees_the_takeover(day, zone, time)
+}
+
+// With no takeover set to keep the ticker playing, each one hides every zone, and restarts those on
+// its list. And no item waits for a rival who isn't on yet.
+pub proof fn with_no_ticker_kept_nothing_changes(day: Day, zone: Area, item: Item, time: Second) {
+  require every it in day.track(:takeover).items { not it.takeover.keeps_ticker }
+  claim day.is_covered(zone, time) == (day.frame_at(:takeover, time) is not none)
+  claim day.player().is_restarted_at(zone, time)
+    == (kept_apart.item_at(day, :takeover, time) is some(it) and it.takeover.restarts.has(zone))
+  claim not kept_apart.would_meet_a_rival(day, item, time)
 }
 
 // No item is joined partway. The second before it was seen, with nothing but a pause since.
@@ -109,14 +130,15 @@ spec fn pause_began(day: Day, zone: Area, time: Second) -> Second {
 }
 
 proof fn the_player_sees_the_takeover(day: Day, zone: Area, time: Second) {
-  claim day.track(:takeover).is_on(time) == is_covered(day, time)
+  claim day.player().is_hidden_at(zone, time) == day.is_covered(zone, time)
   claim day.player().is_restarted_at(zone, time)
-    == (is_covered(day, time) and not is_paused(day, zone, time))
+    == (day.is_covered(zone, time) and not is_paused(day, zone, time))
 }
 
 // A pause keeps the zone's place and its waiting line, and a restart forgets both.
 pub proof fn place_after_a_break(day: Day, zone: Area, stop: Second, back: Second) {
-  require day.open.start() <= stop <= back and every time in stop..back { is_covered(day, time) }
+  require day.open.start() <= stop <= back
+    and every time in stop..back { day.is_covered(zone, time) }
   claim day.player().state_at(zone, back)
     == if every time in stop..back { is_paused(day, zone, time) } {
       day.player().state_at(zone, stop)

@@ -3,6 +3,7 @@
 import ./clock { Hours, Second }
 import ./covers
 import ./item { Area, Item }
+import ./prospect { Prospect }
 import ./track { Track }
 
 // The first item from `slot` on that's allowed, or else the first from the top.
@@ -21,14 +22,16 @@ pub spec data Queue { next: Int, line: [Int] }
 // The item that starts, if any does, and how that leaves the loop and the line.
 pub spec data Choice { slot: Int?, queue: Queue }
 
-// A zone that needs an item, and the item that it sees in each zone.
+// A zone that needs an item, the item that it sees in each zone, and what's to come.
 pub spec data Chooser {
+  zone: Area,
   items: [Item],
   time: Second,
   kept_apart: [(Int, Int)],
   main: Item?,
   sidebar: Item?,
   ticker: Item?,
+  prospect: Prospect,
 }
 
 pub spec fn is_kept_from(id: Int, shown: Item?, kept_apart: [(Int, Int)]) -> Bool {
@@ -47,9 +50,15 @@ pub spec fn Chooser.is_allowed(self, slot: Int) -> Bool {
   0 <= slot < @items.size and @items[slot].is_allowed_at(@time)
 }
 
+pub spec fn Chooser.foresees_a_rival(self, item: Item) -> Bool {
+  @zone == :ticker and @prospect.would_meet_a_rival(item, @time)
+}
+
 // The item is allowed, and isn't blocked.
 pub spec fn Chooser.can_play(self, slot: Int) -> Bool {
-  @is_allowed(slot) and not (@items[slot].advertiser is some(id) and @bars(id))
+  @is_allowed(slot)
+    and not (@items[slot].advertiser is some(id) and @bars(id))
+    and not @foresees_a_rival(@items[slot])
 }
 
 pub spec fn Chooser.first_to_play(self, from: Int, to: Int) -> Int? {
@@ -183,16 +192,37 @@ pub spec fn Player.seen_at(self, zone: Area, other: Area, time: Second) -> Item?
   @items(other).get((try place).slot)
 }
 
+pub spec fn Player.paused_at(self, zone: Area, time: Second) -> Item? {
+  decreases (time, 0, 1)
+
+  if not @is_hidden_at(zone, time) or @is_restarted_at(zone, time) { return none }
+  @items(zone).get((try @state_at(zone, time).playing).slot)
+}
+
+pub spec fn Player.prospect_at(self, time: Second) -> Prospect {
+  decreases (time, 0, 2)
+
+  Prospect {
+    takeovers: @takeovers,
+    closing: @open.end(),
+    kept_apart: @kept_apart,
+    main: @paused_at(:main, time),
+    sidebar: @paused_at(:sidebar, time),
+  }
+}
+
 pub spec fn Player.chooser_at(self, zone: Area, time: Second) -> Chooser {
   decreases (time, Int(zone), 3)
 
   Chooser {
+    zone,
     items: @items(zone),
     time,
     kept_apart: @kept_apart,
     main: @seen_at(zone, :main, time),
     sidebar: @seen_at(zone, :sidebar, time),
     ticker: @seen_at(zone, :ticker, time),
+    prospect: @prospect_at(time),
   }
 }
 
@@ -223,9 +253,9 @@ pub spec fn Player.times_held_back(self, zone: Area, slot: Int, until: Second) -
   range_list(@open.start(), until).count(time => @joins_line_at(zone, slot, time))
 }
 
-// The screen is on, and has no takeover, for all of this stretch.
-pub spec fn Player.is_clear(self, from: Second, to: Second) -> Bool {
-  @open.start() <= from <= to and every time in from..to { not @takeovers.is_on(time) }
+// The screen is on, and the zone is in view, for all of this stretch.
+pub spec fn Player.is_clear(self, zone: Area, from: Second, to: Second) -> Bool {
+  @open.start() <= from <= to and every time in from..to { not @is_hidden_at(zone, time) }
 }
 
 // The track has all that the player shows before `until`, and nothing else.
@@ -242,7 +272,7 @@ pub spec fn Player.agrees_with(self, zone: Area, track: Track, until: Second) ->
 
 pub proof fn Player.keeps_clear_of_takeovers(self, zone: Area, track: Track) {
   require @agrees_with(zone, track, @open.end())
-  claim track.keeps_clear_of(@takeovers)
+  claim covers.are_avoided_by(@takeovers, zone, track)
 
   prove every ours in track.showings {
     every theirs in @takeovers.showings {

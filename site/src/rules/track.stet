@@ -32,12 +32,6 @@ pub spec fn Track.lies_within(self, from: Int, to: Int) -> Bool {
   every showing in @showings { from <= showing.start and showing.end <= to }
 }
 
-pub spec fn Track.keeps_clear_of(self, other: Track) -> Bool {
-  every ours in @showings {
-    every theirs in other.showings { ours.end <= theirs.start or theirs.end <= ours.start }
-  }
-}
-
 pub spec fn Track.is_on(self, time: Int) -> Bool {
   any showing in @showings { showing.start <= time < showing.end }
 }
@@ -105,6 +99,9 @@ pub fn Track.seconds_shown(self, slot: Size) -> Int {
 
 // The showings that are on for any of this stretch.
 pub fn Track.during(self, from: Int, to: Int) -> [Showing] {
+  claim every it in result { @showings.has(it) and from < it.end and it.start < to }
+  claim every it in @showings { result.has(it) or it.end <= from or to <= it.start }
+
   unfinished = @showings[@count_ended(from)..]
   unfinished[..unfinished.partition_point(showing => showing.start < to)]
 }
