@@ -138,6 +138,8 @@ pub proof fn plays_alone_until_blocked(day: Day, zone: Area, until: Second) {
   claim lone_player.plays_alike(day.player(), zone, until)
 
   if until > day.open.start() { plays_alone_until_blocked(day, zone, until - 1) }
+
+  // They begin this second alike, and then choose alike.
   lone_player.begins_alike(day.player(), zone, until)
   if not day.player().is_hidden_at(zone, until) and day.player().going_on_at(zone, until) is none {
     what_bars_is_on_screen(day, zone, until)
@@ -159,7 +161,7 @@ pub proof fn what_bars_is_on_screen(day: Day, zone: Area, time: Second) {
   // It sees only items that are under way or already chosen, and nothing takes those off.
   is_shown_if_seen(day, zone, :main, time)
   is_shown_if_seen(day, zone, :sidebar, time)
-  is_shown_if_seen(day, zone, :ticker, time)
+  is_shown_if_seen(day, zone, :ticker, time)  // It chooses last, so it's seen only if under way.
 }
 
 proof fn is_shown_if_seen(day: Day, zone: Area, other: Area, time: Second) {

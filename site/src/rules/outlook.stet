@@ -1,5 +1,5 @@
-// What the ticker can see coming. A takeover can't wait for a rival, and nor can a paused item, and
-// nothing is cut short. So a ticker item mustn't start if it would be on screen with one of those.
+// What the ticker can see coming. Takeovers and paused items don't wait for rivals, and nothing is
+// cut short for one. So a ticker item mustn't start if it would be on screen with such a rival.
 import ./clock { Second }
 import ./covers
 import ./item { Area, Item }
@@ -64,6 +64,8 @@ fn Outlook.end_of_play(self, item: Item, start: Second) -> Second {
     }
 
     invariant item.is_allowed_at(time) or covers.is_hidden(@takeovers, :ticker, time)
+
+    // The rest of the play is over when the whole of it would be.
     invariant over_at(@takeovers, @closing, item, left, time)
       == @prospect().end_of_play(item, start)
 

@@ -155,7 +155,6 @@ pub proof fn Prospect.would_still_meet(self, item: Item, from: Second, later: Se
   @would_still_meet(item, from, later - 1)
   length = item.clip.seconds_kept()
   more_ends_no_sooner(@takeovers, @closing, item, length - 1, length, later)
-  prove max(@end_of_play(item, later - 1), later + 1) <= @end_of_play(item, later)
   id = item.advertiser else return
   prove every time in later - 1..@closing {
     if @has_rival_at(id, later - 1, time) { @has_rival_at(id, later, max(time, later)) }

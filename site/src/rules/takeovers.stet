@@ -1,4 +1,4 @@
-// When the takeovers fill the screen. They don't depend on the zones, so they're placed first.
+// When the takeovers play. They don't depend on the zones, so they're placed first.
 import ./clock { Hours, Second }
 import ./item { Item }
 import ./track { Showing, Track }
