@@ -66,23 +66,27 @@ These are proved for every plan, about the code in site/src/rules unless another
 - A whole play shows each second that the trim keeps, in order, and none that it cuts (item.stet).
 - **A takeover never has more than one turn waiting or playing.** It plays again only for a turn that fell due once its last play had finished (takeovers.stet).
 - A takeover that's due, and isn't already waiting or playing, plays when its turn comes, unless that's outside its hours or the screen's. It plays at no other time, and only closing time cuts it short (takeovers.stet).
-- **Rivals who are kept apart never share the screen,** at any second (kept_apart.stet).
+- **Rivals who are kept apart never share the screen,** at any second. That goes for a takeover and the ticker below it too (kept_apart.stet).
+- A ticker item is blocked for a rival who isn't on yet only if the preview does show that rival, with the ticker in view, before the play would have been over (kept_apart.stet).
 - The zones show what a plain second-by-second player would, which follows the rules for waiting above (player.stet).
 - With no pair kept apart, nothing is held back, and each zone goes straight round its playlist, just as it did before there was such a setting (kept_apart.stet).
+- **With no takeover set to "Keep playing", the zones follow just the rules that they did before there was such a choice:** every takeover hides all three and restarts those that it's set to, and no item waits for a rival who isn't on yet (pauses.stet).
+- While a zone is in view, its play runs on unbroken, until closing time. So a "Keep playing" takeover never interrupts the ticker, and nothing is cut short for a rival (pauses.stet).
 - A paused item goes on from the second where it stopped, if it's still allowed. A restarted zone begins again from the top, passing over just the items that aren't allowed or are blocked. A pause keeps the waiting line, and a restart empties it. No item is joined partway: the second before was seen, with nothing but a pause since (pauses.stet).
-- Nothing plays under a takeover or while the screen is off (day.stet). At other times, **a zone is never blank while one of its items is allowed and not blocked** (kept_apart.stet).
+- Nothing plays while the screen is off, or during a takeover, except a ticker that it keeps playing (day.stet). While it's in view, **a zone is never blank while one of its items is allowed and not blocked** (kept_apart.stet).
 
 **What's reported**
 
-- **Only uninterrupted showings are complete plays, and the counts match the preview.** An item's complete plays equal the number of times that the preview shows each of its seconds in a row. Its interrupted plays equal the number of times that the preview shows its first second and doesn't go straight on to its last (counts_match.stet).
+- **Only uninterrupted showings are complete plays, and the counts match the preview.** An item's complete plays equal the number of times that the preview shows each of its seconds in a row. Its interrupted plays equal the number of times that the preview shows its first second and doesn't go straight on to its last. That goes for the ticker during takeovers too (counts_match.stet).
 - **Every turn that falls due either starts a play or is counted as missed.** A takeover's plays equal the turns that it took, and its missed turns are all the others (takeovers.stet). Putting that count in a warning is only tested.
-- **Every overlap between declared rivals is listed with its time.** If the preview has rivals in two zones at some second, the list has those two items at that second. The list is in order of time, and has no false alarms (overlaps.stet).
+- **Every overlap between declared rivals is listed with its time.** If the preview has rivals in two zones at some second, or in a takeover and the ticker, the list has those two items at that second. The list is in order of time, and has no false alarms (overlaps.stet).
 - The play report has one row for each item, with those counts, and the number of times that the plain player has it join its line. The overlap report has one for each overlap, with its times. Each row has the right items' titles, advertisers and zones (report.stet).
 
 **What an edit does**
 
 - Adding, saving, moving or deleting an item leaves the other items' hours, trims and order as they were, and the rivalries too. A moved item changes only its place. Deleting an advertiser takes just its own items and rivalries, and renaming or recoloring one changes nothing else (plan.stet).
 - The form takes each cut off the right end of the clip, and gives the item to the advertiser that was named. A form that's refused changes nothing (item_draft.stet).
+- Choosing what a takeover does to one zone leaves the other zones' choices as they were (item_draft.stet).
 - The form replaces an item only if that item and its advertiser's name are as they were when it was opened (item_draft.stet).
 - No control saves without first passing the check for another tab's changes (site/src/app.stet). The check itself is only tested.
 - A rivalry goes both ways, whichever side declares or withdraws it. A new advertiser has no rivals and no items (plan.stet).
@@ -108,6 +112,7 @@ These are proved for every plan, about the code in site/src/rules unless another
 - Hours are whole minutes on the 24-hour clock, and leave out their end. There's one day, from midnight to midnight, so an item's hours that cross midnight are entered in two parts, and the screen's own can't cross it.
 - An overlap is one pair of showings, so when either item starts a new play, that's a new overlap.
 - A waiting line changes only when its zone needs an item, or is restarted. So an item whose hours end and begin again during another's play keeps its place.
+- Keeping rivals apart comes before "Keep playing". It's the ticker's item that waits, so the takeover is on time and the ticker stays in view. If it has nothing else to play, it's blank, perhaps from a little before the takeover.
 - "Keep all rivals apart" sets the pairs that there are at the time, even those with no overlaps.
 - The forms take names to be the same if they differ only in case, spacing or invisible characters. "The center" means the center's own messages, which have no rivals.
 - An edit is dropped, with a notice, if another tab has changed the plan unseen, or while "Delete?" or "Replace?" was being asked. An item's form can't be saved once another tab has changed that item, except as a copy.
@@ -118,12 +123,13 @@ These are proved for every plan, about the code in site/src/rules unless another
 ## Limits
 
 - A rival who's always on can hold an item back all day. It has the warning that it never plays, but "Held back" may be just 1, since it never leaves the line.
+- A ticker item that's longer than every gap between a kept-apart rival's "Keep playing" takeovers waits until the last is over. Dozens of hour-long items that wait like this, among takeovers every minute, make each edit take seconds.
 - The plan is in the browser's ordinary storage, and Export is the backup. A browser that's killed can lose the last minute of edits.
 - A saved plan that can't be read is put aside under the key "plan.unread" at the next edit, and the page has no way to get it back.
 - A file may hold longer words than the forms accept, or names that only look alike or look blank. The tables and the CSVs have them in full.
 
 ## The code
 
-site/src/rules has no vars or views. There, loops.stet plays the zones side by side, and cursor.stet makes each one's choices. document.stet and playhead.stet hold the state, and site/src/views draws it.
+site/src/rules has no vars or views. There, loops.stet plays the zones side by side, and cursor.stet makes each one's choices. covers.stet says when a takeover hides a zone, and outlook.stet looks ahead for the ticker's rivals. document.stet and playhead.stet hold the state, and site/src/views draws it.
 
 The page uses Stet's look, data_table, sortable, undo, gestures, uploads and icons, and its dialog, toasts, tabs, menus, tooltips, shortcuts, combobox and range_slider. It leaves out extra/zoomable, since the close-up moves through time and draws only the three minutes in view, and extra/panes, since the page scrolls as a whole and stacks on a phone.
