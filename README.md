@@ -58,7 +58,7 @@ A pause keeps the zone's line, and a restart empties it. Takeovers are never blo
 
 ## The rules that it keeps
 
-These are proved for every plan, about the code in site/src/rules unless another file is named. "The preview" here is the function that says which item is on, and how far into its play.
+These are proved for every plan, about the code in site/src/rules unless another file is named. "The preview" here is the function that says which item is on, and how far into its play. Rivals are the advertisers that you've declared, so a shop that's entered again under another spelling has none.
 
 **What plays**
 
@@ -67,38 +67,41 @@ These are proved for every plan, about the code in site/src/rules unless another
 - **A takeover never has more than one turn waiting or playing.** It plays again only for a turn that fell due once its last play had finished (takeovers.stet).
 - A takeover that's due, and isn't already waiting or playing, plays when its turn comes, unless that's outside its hours or the screen's. It plays at no other time, and only closing time cuts it short (takeovers.stet).
 - **Rivals who are kept apart never share the screen,** at any second. That goes for a takeover and the ticker below it too (kept_apart.stet).
-- A ticker item is blocked for a rival who isn't on yet only if the preview does show that rival, with the ticker in view, before the play would have been over (kept_apart.stet).
-- The zones show what a plain second-by-second player would, which follows the rules for waiting above (player.stet).
-- With no pair kept apart, nothing is held back, and each zone goes straight round its playlist, just as it did before there was such a setting (kept_apart.stet).
-- **With no takeover set to "Keep playing", the zones follow just the rules that they did before there was such a choice:** every takeover hides all three and restarts those that it's set to, and no item waits for a rival who isn't on yet (pauses.stet).
-- While a zone is in view, its play runs on unbroken, until closing time. So a "Keep playing" takeover never interrupts the ticker, and nothing is cut short for a rival (pauses.stet).
-- A paused item goes on from the second where it stopped, if it's still allowed. A restarted zone begins again from the top, passing over just the items that aren't allowed or are blocked. A pause keeps the waiting line, and a restart empties it. No item is joined partway: the second before was seen, with nothing but a pause since (pauses.stet).
-- Nothing plays while the screen is off, or during a takeover, except a ticker that it keeps playing (day.stet). While it's in view, **a zone is never blank while one of its items is allowed and not blocked** (kept_apart.stet).
+- A ticker item waits for a rival who isn't on yet only if that rival does come on, with the ticker in view, before the item would have finished (kept_apart.stet).
+- At every second, the zones follow the rules for waiting that are given above (player.stet).
+- With no pair kept apart, nothing is held back, and each zone goes straight round its playlist (kept_apart.stet).
+- With no takeover set to "Keep playing", every takeover hides all three zones and restarts those that it's set to, and no item waits for a rival who isn't on yet (pauses.stet).
+- Only closing time, or a takeover that hides its zone, interrupts a play. So a "Keep playing" takeover never interrupts the ticker, and nothing is cut short for a rival (pauses.stet).
+- A paused item goes on from the second where it stopped, if it's still allowed. A restarted zone begins again from the top, passing over just the items that aren't allowed or are blocked. A pause keeps the waiting line, and a restart empties it. An item starts partway through only when it's resuming from a pause (pauses.stet).
+- Nothing plays while the screen is off, or during a takeover, except a ticker that it keeps playing (day.stet).
+- **A zone that's in view is never blank while one of its items is allowed and not blocked** (kept_apart.stet). A ticker item can be blocked by a rival who's still to come, so the ticker may be blank with no rival on.
 
 **What's reported**
 
 - **Only uninterrupted showings are complete plays, and the counts match the preview.** An item's complete plays equal the number of times that the preview shows each of its seconds in a row. Its interrupted plays equal the number of times that the preview shows its first second and doesn't go straight on to its last. That goes for the ticker during takeovers too (counts_match.stet).
 - **Every turn that falls due either starts a play or is counted as missed.** A takeover's plays equal the turns that it took, and its missed turns are all the others (takeovers.stet). Putting that count in a warning is only tested.
 - **Every overlap between declared rivals is listed with its time.** If the preview has rivals in two zones at some second, or in a takeover and the ticker, the list has those two items at that second. The list is in order of time, and has no false alarms (overlaps.stet).
-- The play report has one row for each item, with those counts, and the number of times that the plain player has it join its line. The overlap report has one for each overlap, with its times. Each row has the right items' titles, advertisers and zones (report.stet).
+- The play report has one row for each item, with those counts, and the number of times that it was held back. The overlap report has one for each overlap, with its times. Each row has the right items' titles, advertisers and zones (report.stet).
 
 **What an edit does**
 
 - Adding, saving, moving or deleting an item leaves the other items' hours, trims and order as they were, and the rivalries too. A moved item changes only its place. Deleting an advertiser takes just its own items and rivalries, and renaming or recoloring one changes nothing else (plan.stet).
-- The form takes each cut off the right end of the clip, and gives the item to the advertiser that was named. A form that's refused changes nothing (item_draft.stet).
-- Choosing what a takeover does to one zone leaves the other zones' choices as they were (item_draft.stet).
+- The form takes "Cut from start" off the clip's start and "Cut from end" off its end, and gives the item to the advertiser that was named. A form that's refused changes nothing (item_draft.stet).
+- In the form, choosing what a takeover does to one zone leaves the other zones' choices as they were (item_draft.stet).
 - The form replaces an item only if that item and its advertiser's name are as they were when it was opened (item_draft.stet).
-- No control saves without first passing the check for another tab's changes (site/src/app.stet). The check itself is only tested.
+- No control saves without first passing the check for another tab's changes (site/src/app.stet). The check itself is only tested, and has a known bug: a tab whose last save failed for lack of room can erase what another has saved since (REVIEWS.md).
 - A rivalry goes both ways, whichever side declares or withdraws it. A new advertiser has no rivals and no items (plan.stet).
-- Setting a pair, from either side, changes just that pair. Keeping all rivals apart sets just the pairs that are rivals. A new rivalry is "Report only", and no other edit changes a setting, except to forget it with its rivalry (plan.stet).
-- Every edit leaves a *sound* plan. No two items share an id, no two advertisers share an id or a name, no name or title is blank, every rival and every item's advertiser is listed, only rivals are kept apart, and the count of ids is in range. A sound plan reads back from JSON as it was written (plan.stet).
+- Setting a pair to "Keep apart" or "Report only", from either side, changes just that pair. Keeping all rivals apart sets just the pairs that are rivals. A new rivalry is "Report only", and no other edit changes a setting, except to forget it with its rivalry (plan.stet).
+- Every edit leaves a *sound* plan. No two items share an id, no two advertisers share an id or a name, no name or title is blank, every rival and every item's advertiser is listed, only rivals are kept apart, and the counter for new ids is in range. A sound plan reads back from JSON as it was written (plan.stet).
 
 **These are checked at run time:** that a plan from a file or from the browser's storage is sound, and that code doesn't try to add a blank title, a blank name or an unlisted advertiser's item. The proofs are about calls that return, so they don't rule out a panic.
 
 **The rest is only tested:**
 
-- Reading numbers, hours and repeats from what's typed, and which names count as blank, as the same or as the center's.
-- That an overlap is listed just once, the totals of time, the "Shown together" report, the warnings, and which reason the preview gives for a blank zone.
+- That the form opens with an item's own values, and saves the hours, the repeat and the Pause, Restart or "Keep playing" choices that it shows.
+- Reading numbers and times from what's typed, and which names count as blank, as the same or as the center's.
+- That older plans play exactly as they did before "Keep apart" and "Keep playing". The rules that they follow are proved, but no proof compares this page with an older one.
+- That an overlap is listed just once, "Time on screen" and the other totals, the form's forecast, the "Shown together" report, the warnings, and which reason the preview gives for a blank zone.
 - Saving, files, asking before a plan is replaced, Undo, keeping up with other tabs, and mending an unsound plan.
 - That each control calls the right rule with the right values, and all that the page draws and downloads, including the CSV text. Page tests read the preview, the timeline, the summary and the tables back, and compare them with a day that was worked out by hand (site/src/fixture.tests).
 
