@@ -44,3 +44,29 @@ All of it was on the built page, in Chromium.
 - **The rest of the page:** dragging between all four lists and undoing it, searching, filtering and paging the tables, titles that look like formulas in a CSV, the longest words on posters, and the form on a phone.
 - **Files and storage:** files that were cut short, empty, doubled, nested or opened twice, and storage that was full, cleared or damaged.
 - **Two tabs:** renaming and deleting under an open form, and replacing the plan.
+
+## 2027-01-08, a second look, of dda8144
+
+I found no new bug. The code hasn't changed since the review above, so its bug is still open.
+
+### For the owner to decide
+
+None of these counts as a bug.
+
+- **"Keep apart" can stop an item for the rest of the day, with no warning, though its rival is on only half the time.** The screen is on 09:00–21:00. Main panel: Ann's Apples (15s, 10:00–21:00) and Map (15s). Sidebar: Bob's Boots (15s) and Gifts (30s). Ticker: News (15s). Keeping Ann and Bob apart takes Boots from 960 complete plays to 80, which is just its first hour. The summary says "No rival overlaps" and has no warning, and "Held back" is 1. Both zones repeat every 30s, so the sidebar only ever chooses as Apples starts. With Gifts at 29s, Boots has 976.
+
+  That's by your rules for waiting, but README's limit names only "a rival who's always on", and the "never plays" warning goes once an item has played at all. It takes only ordinary clips: in 2 of 51 random plans of 15s and 30s clips, "Keep all rivals apart" left an item with one play or none, from 360 and 576. Should there be a warning when an item waits for a long time?
+- **Typing a rival's exact name can declare another shop.** The advertisers are Stride, Gap Kids and Gap, in that order. Under Stride, typing "Gap" and Enter takes the first match, Gap Kids. The row does show that name, but Stride and Gap share the screen all day under "No rival overlaps". Should an exact name come first?
+- **A misspelled field in a file is passed over without a word.** The sample's export, with "hours" changed to "hour", opens as usual, with 816 overlaps in place of 70, since the items are then allowed all day. It takes a file that was edited by hand.
+
+### What I tried
+
+All of it was in Chromium, on the released build. I left the rules of play to the review above, and looked at these:
+
+- **Older versions.** I built ac6886b, e8f4a77, 9b827d7 and b419e99, and exported 114 random plans from them. Each opened in today's page, as a file or from storage, with no notice of damage, and with the same overlaps, plays and warnings. The first two versions' plans were kept clear of turns that pile up, whose rule has changed.
+- **Long sessions.** About 450 random edits, keyboard drags, renames, Undos and Redos. After about half of them, I compared the preview, the timeline, the summary, the lists and the open report with a fresh page on the same plan. They always agreed, each form's forecast of overlaps came true, and Undo led all the way back to the sample.
+- **Moving through the day:** clicking both strips, dragging the close-up, typing times, playing from the last second, and stepping through all 70 of the sample's overlaps.
+- **The tables:** sorting by the figures, filtering by 22 awkward names, renaming an advertiser under its filter, shrinking a table on its last page, and 40-letter words at widths from 320 to 1366.
+- **The most overlaps that a day can have,** 259,200. Loading, sorting and the whole CSV each took under 2 s.
+- **Changes during a job:** Undo or another tab's delete in the middle of a drag, Undo under "Delete?", and another tab's edits while this one was frozen or in the back/forward cache.
+- **The rest:** storage that the browser blocks, the rivals' picker by keyboard and double click, retyping a trimmed clip's length, and files that were saved again with a byte-order mark, CRLF or another encoding.
