@@ -150,3 +150,54 @@ test "catching up keeps edits that there was no room to save, and their Undo" {
   tab.reload()
   expect saved_plan(tab).items == small_plan().items[1..] and tab.browser_messages() == []
 }
+
+const dropped = "Another tab has changed the plan, so this tab's unsaved edits were dropped."
+
+fn add_to_ticker(tab: BrowserTab, title: Str) {
+  tab.click("Add to Ticker")
+  tab.type("Title", title)
+  tab.click("Save")
+}
+
+fn add_without_room(tab: BrowserTab, title: Str) {
+  tab.set_storage_full(true)
+  add_to_ticker(tab, title)
+  tab.set_storage_full(false)
+}
+
+fn last_on_ticker(tab: BrowserTab) -> Text? { tab.texts(css("#playlist-ticker strong")).last() }
+
+test "a tab whose save failed takes another's later save, and says what it dropped" {
+  set_time_limit(5m)
+  is_frozen = each(false, true)
+  (a, b) = (open_tab("/"), open_tab("/", browser: if is_frozen { "unheard" } else { "tab" }))
+  add_without_room(a, "From A")
+  add_to_ticker(b, "From B")
+  if is_frozen {
+    a.store(:local, "plan", b.stored(:local, "plan"), is_heard: false)
+  }
+
+  match each("delete", "undo", "new") {
+    "delete" => a.click("Delete Gift cards")
+    "undo" => a.press("ctrl+z")
+    else => {
+      for target in ["New", "Empty plan"] { a.click(target) }
+      a.click(if is_frozen { "Replace" } else { "Cancel" })
+    }
+  }
+
+  expect saved_plan(a).items.last()?.title == "From B"
+  expect last_on_ticker(a) == "From B" and last_on_ticker(b) == "From B"
+  expect a.is_visible(dropped) and not b.is_visible(dropped)
+}
+
+test "with no other tab, an edit that there was no room for is saved with the next" {
+  set_time_limit(120s)
+  tab = open_tab("/")
+  add_without_room(tab, "From A")
+  tab.hide()
+  tab.show()
+  tab.click("Delete Gift cards")
+  tab.reload()
+  expect last_on_ticker(tab) == "From A" and not tab.is_visible("Delete Gift cards")
+}
