@@ -1,5 +1,6 @@
 import json
-import test_tabs { BrowserTab, css, open_tab, role }
+import random
+import test_tabs { BrowserTab, css, open_tab, role, wait }
 import ./fixture { enter, open_small_plan, save_in_another_tab, saved_plan, small_plan }
 import ./rules/helpers { spot }
 
@@ -200,4 +201,129 @@ test "with no other tab, an edit that there was no room for is saved with the ne
   tab.click("Delete Gift cards")
   tab.reload()
   expect last_on_ticker(tab) == "From A" and not tab.is_visible("Delete Gift cards")
+}
+
+type Step =
+  | rename(has_room: Bool)
+  | undo(has_room: Bool)
+  | redo(has_room: Bool)
+  | save_elsewhere(is_heard: Bool)
+  | show_again
+
+// What a tab should do, where each version of the plan goes by its first advertiser's name.
+data Model {
+  shown: Text = "Ann",
+  saved: Text = "Ann",
+  past: List<Text> = [],
+  undone: List<Text> = [],
+  is_behind: Bool = false,
+  is_unsaved: Bool = false,
+  has_dropped: Bool = false,
+}
+
+fn Model.catch_up(edit self) {
+  if @is_behind {
+    self = Model { shown: @saved, saved: @saved, has_dropped: @is_unsaved }
+  }
+}
+
+fn Model.save(edit self, name: Text, has_room: Bool) {
+  if @is_behind { return @catch_up() }
+  @shown = name
+  if has_room { @saved = name }
+  @is_unsaved = name != @saved
+}
+
+fn plan_named(name: Str) -> Plan {
+  var renamed = small_plan()
+  expect renamed.rename_advertiser(1, name)
+  renamed
+}
+
+fn take_step(tab: BrowserTab, edit model: Model, step: Step, name: Text) {
+  tab.set_storage_full(step is :rename(false) | :undo(false) | :redo(false))
+  match step {
+    :rename(has_room) => {
+      enter(tab, "Name of {model.shown}", name)
+      model.past.push(model.shown)
+      model.undone.clear()
+      model.save(name, has_room)
+    }
+    :undo(has_room) => {
+      earlier = model.past.pop() else return
+      tab.click("Undo")
+      model.undone.push(model.shown)
+      model.save(earlier, has_room)
+    }
+    :redo(has_room) => {
+      later = model.undone.pop() else return
+      tab.click("Redo")
+      model.past.push(model.shown)
+      model.save(later, has_room)
+    }
+    :save_elsewhere(is_heard) => {
+      tab.store(:local, "plan", json.encode(plan_named(name)), is_heard: is_heard)
+      model = Model { ..model, saved: name, is_behind: true }
+      if is_heard { model.catch_up() }
+    }
+    :show_again => {
+      tab.hide()
+      tab.show()
+      model.catch_up()
+    }
+  }
+}
+
+fn draw_step(edit rng: random.Rng) -> Step {
+  is_so = rng.below(2) == 0
+  match rng.below(8) {
+    0..=2 => :rename(is_so)
+    3 => :undo(is_so)
+    4 => :redo(is_so)
+    5 | 6 => :save_elsewhere(is_so)
+    else => :show_again
+  }
+}
+
+// A page is slow to open, so this draws a few long sessions and not hundreds of short ones.
+test "whichever saves fail, a tab saves only over what it has shown" {
+  set_time_limit(10m)
+  var rng = random.new(each(1, 2, 3, 4))
+  tab = open_small_plan()
+  tab.click("Advertisers and rivals")
+  var model = Model {}
+  for index in 0..80 {
+    take_step(tab, edit model, draw_step(edit rng), "Version {index}")
+    expect saved_plan(tab) == plan_named(model.saved)
+    expect tab.value("Name of {model.shown}") == model.shown
+    expect tab.is_disabled("Undo") == model.past.is_empty()
+    expect tab.is_disabled("Redo") == model.undone.is_empty()
+    expect tab.is_visible("Your changes couldn't be saved on this device.") == model.is_unsaved
+    expect tab.is_visible(dropped) == model.has_dropped
+    wait(1m)  // The notice of dropped edits outlasts the others.
+    if replace(edit model.has_dropped, false) { tab.click(css("[data-kind=warning] button")) }
+  }
+
+  tab.reload()
+  expect tab.browser_messages().has("Leave site?") == model.is_unsaved
+}
+
+test "clearing the storage to make room keeps the unsaved edits, and their Undo" {
+  set_time_limit(120s)
+  tab = open_small_plan()
+  add_without_room(tab, "From A")
+  tab.store(:local, "plan", none)
+  expect last_on_ticker(tab) == "From A" and not tab.is_visible(dropped)
+  tab.click("Undo")
+  expect saved_plan(tab) == small_plan()
+}
+
+test "after a failed save, another tab's plan that can't be read is still put aside" {
+  set_time_limit(120s)
+  tab = open_small_plan()
+  add_without_room(tab, "From A")
+  tab.store(:local, "plan", "damaged")
+  expect tab.is_visible("The plan in this browser couldn't be read, so this is the sample.")
+  tab.click("Delete Gift cards")
+  expect tab.stored(:local, "plan.unread") == "damaged" and tab.count(css(".alert")) == 0
 }
