@@ -21,6 +21,8 @@ It opens on a sample plan that has three pairs of rivals to get apart.
 
 The plan is kept in the browser, and can be exported and opened as a file. Edits can be undone until you reload, or another tab changes the plan. The browser asks before you leave a changed item's form, or edits that it had no room to save. Press `?` for the keys.
 
+Edits that there's no room to save stay in their tab, with their Undo, and go in with its next save. But if another tab saves first, this one takes that plan, and says that its own unsaved edits were dropped. No tab saves over work that it hasn't shown you.
+
 New and Open ask before they replace a plan of your own, and say how many items it has. You can cancel, export it first, or replace it, which can be undone. They don't ask if the plan is exactly the sample, the empty plan or the one that would replace it, or if the file is refused.
 
 It plans a day, and doesn't play real media: each item is drawn as a poster from its words and a picture.
@@ -89,7 +91,7 @@ These are proved for every plan, about the code in site/src/rules unless another
 - The form takes "Cut from start" off the clip's start and "Cut from end" off its end, and gives the item to the advertiser that was named. A form that's refused changes nothing (item_draft.stet).
 - In the form, choosing what a takeover does to one zone leaves the other zones' choices as they were (item_draft.stet).
 - The form replaces an item only if that item and its advertiser's name are as they were when it was opened (item_draft.stet).
-- No control saves without first passing the check for another tab's changes (site/src/app.stet). The check itself is only tested, and has a known bug: a tab whose last save failed for lack of room can erase what another has saved since (REVIEWS.md).
+- No control saves without first passing the check for another tab's changes (site/src/app.stet). The check itself is only tested, against a model, with saves that fail or go unheard.
 - A rivalry goes both ways, whichever side declares or withdraws it. A new advertiser has no rivals and no items (plan.stet).
 - Setting a pair to "Keep apart" or "Report only", from either side, changes just that pair. Keeping all rivals apart sets just the pairs that are rivals. A new rivalry is "Report only", and no other edit changes a setting, except to forget it with its rivalry (plan.stet).
 - Every edit leaves a *sound* plan. No two items share an id, no two advertisers share an id or a name, no name or title is blank, every rival and every item's advertiser is listed, only rivals are kept apart, and the counter for new ids is in range. A sound plan reads back from JSON as it was written (plan.stet).

@@ -1,4 +1,5 @@
 // The plan that's being edited, and the day that follows from it.
+import json
 import router
 import storage
 import extra/undo { History }
@@ -12,49 +13,86 @@ import ./rules/sample
 const storage_key = "plan"
 
 var history = History<Plan>.new()
-pub var is_mended = needs_mending()
 
-fn needs_mending() -> Bool {
-  loose_plan.needs_mending(Storage.get(:local, storage_key) else return false)
-}
+// What the browser had when this tab last read or saved it.
+var saved_text = Storage.get(:local, storage_key)
 
-live saved = storage.slot(
+// The plan with this tab's edits, while there's no room to save them.
+var unsaved: Plan? = none
+
+// This only writes. Once a save has failed, a slot stops following the other tabs, and its notice
+// stays even if the unsaved edits are dropped.
+live writer = storage.slot(
   storage_key,
   sample.shopping_center(),
   from_text: loose_plan.read_saved,
-  on.outside_change: hear_other_tab(),
+  shows_notice: false,
 )
 
-fn hear_other_tab() {
-  @history.clear()  // Undo mustn't erase what it has done.
-  @is_mended = needs_mending()
-}
+live other_tabs = storage.watch(storage_key, on.outside_change: catch_up())
 
-pub live plan = @saved.value
+live saved = if @saved_text is some(text) { loose_plan.read_saved(text) } else { none }
+
+pub live plan = @unsaved else @saved else sample.shopping_center()
 pub live today = Day.of(@plan)
 pub live rival_overlaps = overlaps.of_rivals(@today, @plan)
 
-pub live is_unreadable = @saved.is_unreadable
+pub live is_unreadable = @saved is none and @saved_text is not none
+
+pub live is_mended =
+  @unsaved is none and @saved_text is some(text) and loose_plan.needs_mending(text)
+
 pub live can_undo = @history.can_undo()
 pub live can_redo = @history.can_redo()
 
-// A tab that's frozen, or in the back/forward cache, doesn't hear what another saves.
-task catch_up {
-  loop {
-    await Window.wait_for(["visibilitychange", "pageshow"])
-    @saved.read_again()
+// Takes what another tab has saved, if any has.
+fn catch_up() {
+  text = Storage.get(:local, storage_key)
+  if text == @saved_text { return }
+  @saved_text = text
+
+  // Clearing the storage is one way to make room, and leaves nobody's work to save over.
+  if text is none and @unsaved is not none { return }
+
+  @history.clear()  // Undo mustn't erase what it has done.
+  if @unsaved.take() is some(mine) and mine != @plan {
+    // This tab may be out of sight, so the notice stays until it's dismissed.
+    toasts.show(
+      "Another tab has changed the plan, so this tab's unsaved edits were dropped.",
+      kind: :warning,
+      duration: 0s,
+    )
   }
 }
 
+// A tab that's frozen, or in the back/forward cache, doesn't hear what another saves.
+task catch_up_when_shown {
+  loop {
+    await Window.wait_for(["visibilitychange", "pageshow"])
+    catch_up()
+  }
+}
+
+task warn_of_unsaved_edits {
+  run while @unsaved is not none
+
+  _ = await toasts.show_with_button(
+    "Your changes couldn't be saved on this device.",
+    "OK",
+    kind: :error,
+    duration: 0s,
+  )
+}
+
 task guard_unsaved_edits {
-  run while @saved.has_failed
+  run while @unsaved is not none
 
   await router.ask_before_leaving("The plan couldn't be saved. Leave anyway?")
 }
 
 // Whether the saved plan is still the one that the manager saw. If it isn't, he's told.
 pub fn is_still(take seen: Plan) -> Bool {
-  @saved.read_again()
+  catch_up()
   if @plan == seen { return true }
   toasts.show("Another tab has changed the plan. Look it over, and try again.", kind: :warning)
   false
@@ -62,8 +100,14 @@ pub fn is_still(take seen: Plan) -> Bool {
 
 fn store(next: Plan) -> ignorable Bool {
   if not is_still(@plan) { return false }
-  @saved.set(next)
-  @is_mended = false
+  @writer.set(next)
+  if @writer.has_failed {
+    @unsaved = next
+  } else {
+    @unsaved = none
+    @saved_text = json.encode(next)
+  }
+
   true
 }
 

@@ -50,6 +50,7 @@ const rules = [
   "Waiting items go first once they're free to, if their hours allow. A restart forgets them.",
   "A play is interrupted if a takeover breaks into it, or if the screen turns off.",
   "Your plan is kept in this browser. Export it to keep a copy or to move it.",
+  "Edits that couldn't be saved are dropped, with a notice, if another tab saves first.",
 ]
 
 pub view Help() {
