@@ -45,6 +45,19 @@ pub fn apart_plan(items: [Item]) -> Plan {
   plan
 }
 
+// Once Apples is allowed, at 10:00, the sidebar only ever chooses just as Apples starts.
+pub fn in_step_plan(gifts: Length = 30, boots: Hours = all_day) -> Plan {
+  var plan = apart_plan([
+    spot("Apples", 15, hours("10", "21")),
+    spot("Map", 15),
+    side("Boots", 15, boots),
+    side("Gifts", gifts),
+    news,
+  ])
+  plan.set_open(hours("9", "21"))
+  plan
+}
+
 pub const parking = spot("Parking", 25, area: :ticker)
 pub const news = spot("News", 15, area: :ticker)
 

@@ -1,4 +1,6 @@
-import ./helpers { apart_plan, hours, side, spot }
+import ./helpers { apart_plan, hours, in_step_plan, side, spot }
+import ./item { Item, Takeover }
+import ./plan { Plan }
 import ./sample
 
 test "the sample has nothing to warn of" {
@@ -45,4 +47,43 @@ test "a zone's other blank time is counted apart, and a takeover's is in neither
     "Sidebar is blank for 15s to keep rivals apart.",
     "“Apples” is always interrupted.",
   ]
+}
+
+fn boots_waits(length: Str) -> List<Text> {
+  ["“Boots” is held back at 10:00:00, and doesn't play for {length}."]
+}
+
+// Its complete plays, and how many times it's held back.
+fn boots_counts(plan: Plan) -> (Int, Int) {
+  day = Day.of(plan)
+  (day.track(:sidebar).complete_plays(0), day.held_back(:sidebar, 0))
+}
+
+test "an item is warned of when the loops fall into step and keep it off" {
+  expect boots_counts(in_step_plan()) == (80, 1)
+  expect about(Day.of(in_step_plan())) == boots_waits("11h")
+  expect boots_counts(in_step_plan(gifts: 29)).0 == 976
+  expect about(Day.of(in_step_plan(gifts: 29))) == []
+}
+
+test "a wait ends when the screen turns off, and needs 15 minutes to be warned of" {
+  var plan = in_step_plan()
+  plan.set_open(hours("9", "10:15"))
+  expect about(Day.of(plan)) == boots_waits("15m")
+  plan.set_open(hours("9", "10:14"))
+  expect about(Day.of(plan)) == []
+}
+
+test "a wait ends with the item's hours" {
+  expect about(Day.of(in_step_plan(boots: hours("9", "12")))) == boots_waits("2h")
+}
+
+test "a restart neither ends a wait nor begins it afresh" {
+  var plan = in_step_plan()
+  plan.add_item(Item {
+    ..spot("Notice", 30, hours("10:05", "21"), :takeover),
+    takeover: Takeover { repeat: 10, restarts: item.zones },
+  })
+
+  expect boots_counts(plan) == (80, 67) and about(Day.of(plan)) == boots_waits("11h")
 }

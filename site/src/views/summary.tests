@@ -1,6 +1,6 @@
 import test_tabs { BrowserTab, css, open_tab }
 import ../fixture { open_plan, open_small_plan, save_in_another_tab, small_plan }
-import ../rules/helpers { hours, spot }
+import ../rules/helpers { hours, in_step_plan, spot }
 import ../rules/item { Item }
 import ../rules/plan { Plan }
 
@@ -38,6 +38,14 @@ test "one edit keeps all the sample's rivals apart, and one Undo brings the over
   expect tab.texts(css(".totals strong")) == ["7,568", "76"]
   tab.click("Undo")
   expect tab.texts(css(".verdict strong")) == ["70 rival overlaps"] and tab.is_disabled("Undo")
+}
+
+test "the summary isn't all clear when keeping rivals apart keeps an item off" {
+  set_time_limit(120s)
+  tab = open_plan(in_step_plan())
+  expect tab.is_visible("No rival overlaps") and tab.is_visible("1 warning")
+  expect tab.texts(css(".caution"))
+    == ["“Boots” is held back at 10:00:00, and doesn't play for 11h."]
 }
 
 // Each of Ann's items makes a pair with Bob's, and the ticker is blank.
