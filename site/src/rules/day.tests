@@ -144,6 +144,36 @@ data Deck {
   joins: List<Size> = [],
   seconds_waiting: Int = 0,
   is_hidden: Bool = false,
+  waiting_since: Map<Size, Int> = Map(),
+  waits: List<(Size, Int, Int)> = [],  // Each has a slot, a start and a length.
+}
+
+fn Deck.end_wait(edit self, slot: Size, time: Int) {
+  if @waiting_since.swap_remove(slot) is some(since) { @waits.push((slot, since, time - since)) }
+}
+
+fn Deck.end_waits(edit self, time: Int) {
+  for slot in @waiting_since.keys() {
+    if @playing == Frame { slot, elapsed: 0 } or not may_start(@items[slot], time) {
+      @end_wait(slot, time)
+    }
+  }
+}
+
+fn Deck.long_waits(edit self, closing: Int) -> List<Text> {
+  var found = List<Text>()
+  for slot in 0..@items.size {
+    @end_wait(slot, closing)
+    (_, since, length) =
+      @waits.filter(it => it.0 == slot).sorted_by(it => (-it.2, it.1)).first() else continue
+    if length < 900 { continue }
+    (from, for_how_long) = (clock.time_text(since), clock.length_text(length))
+    found.push(
+      "“{@items[slot].title}” is held back at {from}, and doesn't play for {for_how_long}."
+    )
+  }
+
+  found
 }
 
 fn Deck.begin(edit self, time: Int, cover: Frame?, above: [Item], zone: Area) {
@@ -183,6 +213,7 @@ fn Deck.start(edit self, time: Int, is_blocked: fn(Item) -> Bool) {
     if not @line.has(slot) {
       @line.push(slot)
       @joins.push(slot)
+      if not @waiting_since.has(slot) { @waiting_since[slot] = time }
     }
   }
 
@@ -259,8 +290,16 @@ fn expect_as_ticked(items: [Item], open: Hours, pairs: [(Int, Int)]) {
       expect day.frame_at(zone, time) == decks[index].playing
     }
 
-    for edit deck in decks { deck.advance() }
+    for edit deck in decks {
+      deck.end_waits(time)
+      deck.advance()
+    }
   }
+
+  var long_waits = List<Text>()
+  for edit deck in decks { long_waits.append(deck.long_waits(open.end())) }
+  expect warnings.about(day)
+    == warnings.about(day).filter(it => not it.contains("held back")) + long_waits
 
   for index, zone in item.zones {
     expect day.seconds_waiting(zone) == decks[index].seconds_waiting
@@ -308,4 +347,25 @@ test "a ticker looks ahead just as it does in a plain player" (sketches: [Sketch
   })
 
   expect_as_ticked(sketched(busy), short_day, [(1, 2), (3, 4)])
+}
+
+// This day lasts 40 minutes, and most plays a few whole minutes, so waits often tie or last
+// just 15.
+test "long waits are warned of just as a plain player times them" (sketches: [Sketch; 10]) {
+  set_time_limit(5m)
+  slow = sketched(sketches).map(it => {
+    area = Area.all[it.id % 4]
+    is_brief = area is :ticker | :takeover or it.clip.from == 3
+    Item {
+      ..it,
+      area,
+      advertiser: it.advertiser else it.id % 3 + 1,
+      clip: item.Clip.whole(
+        if is_brief { it.duration() % 7 + 1 } else { (it.duration() % 6 + 1) * 180 }
+      ),
+      hours: it.hours.map(hours => Hours { from: hours.from * 5, to: hours.to * 5 }),
+    }
+  })
+
+  expect_as_ticked(slow, Hours { from: 5, to: 45 }, [(1, 2), (3, 1), (2, 3)])
 }
