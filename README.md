@@ -16,7 +16,7 @@ It opens on a sample plan that has three pairs of rivals to get apart.
 - **Preview.** Drag either strip of the timeline, type a time, press Play, or jump to the next overlap.
 - **Edit.** Drag items within a playlist or between them. The pencil sets an item's trim and hours, and for a takeover, its repeats, which zones it pauses or restarts, and whether the ticker keeps playing. The form says what a change would do before you save it.
 - **Declare rivals** under "Advertisers and rivals", and choose which pairs to keep apart.
-- **Check the summary** beside the preview. If there are warnings, such as a blank zone or missed turns, it says how many at the top, and pressing that shows them.
+- **Check the summary** beside the preview. If there are warnings, such as a blank zone, missed turns or a long wait, it says how many at the top, and pressing that shows them.
 - **Read the reports** under the timeline: the rival overlaps, each item's plays, and every pair of messages that shows together. The first two download as CSV. Long names and titles wrap, so in a window 1024 wide or more, the times and counts are always in view.
 
 The plan is kept in the browser, and can be exported and opened as a file. Edits can be undone until you reload, or another tab changes the plan. The browser asks before you leave a changed item's form, or edits that it had no room to save. Press `?` for the keys.
@@ -57,6 +57,12 @@ Each zone has a waiting line, and chooses like this:
 A pause keeps the zone's line, and a restart empties it. Takeovers are never blocked, and one that fills the screen blocks nothing.
 
 "Held back", in the play report and last in its CSV, is how many times an item joined its line. Waiting is neither a complete play nor an interrupted one. When a zone is blank only because its allowed items are blocked, the preview says that it's waiting for a rival to finish, and that time has a warning of its own.
+
+A *wait* begins when an item joins its line. It ends when the item next starts, at the first second outside its hours, or when the screen turns off. Time under a takeover counts, and a restart neither ends a wait nor begins it afresh. Each item with a wait of 15 minutes or more gets one warning, for its longest, or the earliest of equals:
+
+    “Boots” is held back at 10:00:00, and doesn't play for 11h.
+
+These follow the other warnings, by zone and then in playlist order.
 
 ## The rules that it keeps
 
@@ -116,7 +122,7 @@ These are proved for every plan, about the code in site/src/rules unless another
 - A turn is also missed if it falls due while an earlier turn of the same takeover is waiting or playing, even at the second when that one starts. One that's due just as the play has finished is an ordinary turn. A missed turn is neither a complete play nor an interrupted one, and restarts no zone. A warning counts them all.
 - Hours are whole minutes on the 24-hour clock, and leave out their end. There's one day, from midnight to midnight, so an item's hours that cross midnight are entered in two parts, and the screen's own can't cross it.
 - An overlap is one pair of showings, so when either item starts a new play, that's a new overlap.
-- A waiting line changes only when its zone needs an item, or is restarted. So an item whose hours end and begin again during another's play keeps its place.
+- A waiting line changes only when its zone needs an item, or is restarted. So an item whose hours end and begin again during another's play keeps its place. Its wait ended with its hours, and no new one begins until it joins the line again.
 - Keeping rivals apart comes before "Keep playing". It's the ticker's item that waits, so the takeover is on time and the ticker stays in view. If it has nothing else to play, it's blank, perhaps from a little before the takeover.
 - "Keep all rivals apart" sets the pairs that there are at the time, even those with no overlaps.
 - The forms take names to be the same if they differ only in case, spacing or invisible characters. "The center" means the center's own messages, which have no rivals.
@@ -127,7 +133,7 @@ These are proved for every plan, about the code in site/src/rules unless another
 
 ## Limits
 
-- A rival who's always on can hold an item back all day. It has the warning that it never plays, but "Held back" may be just 1, since it never leaves the line.
+- An item can be held back all day by a rival who's always on. Loops can also fall into step and hold an item back although its rival is often off, if its zone only ever chooses while the rival is on. Changing a clip's length by a second may part them. There's a warning of the long wait, but "Held back" may be just 1, since the item never leaves the line.
 - A ticker item that's longer than every gap between a kept-apart rival's "Keep playing" takeovers waits until the last is over. Dozens of hour-long items that wait like this, among takeovers every minute, make each edit take seconds.
 - The plan is in the browser's ordinary storage, and Export is the backup. A browser that's killed can lose the last minute of edits.
 - A saved plan that can't be read is put aside under the key "plan.unread" at the next edit, and the page has no way to get it back.

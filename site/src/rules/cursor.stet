@@ -5,16 +5,16 @@ import ./outlook { Outlook }
 import ./player { Chooser, Queue }
 
 // `next` is where the loop has got to, and `line` has the slots of the items that are waiting.
-// `held_back` counts how many times each item has joined the line.
-pub data Cursor { next: Size = 0, line: List<Int> = [], held_back: List<Int> }
+// `held_back` has, for each item, the seconds at which it has joined the line.
+pub data Cursor { next: Size = 0, line: List<Int> = [], held_back: List<List<Int>> }
 
 pub spec fn Cursor.queue(self) -> Queue { Queue { next: @next, line: @line } }
 
-// Each item that's new in the line has been counted once more, and no other has.
-pub spec fn Cursor.has_counted_since(self, earlier: Cursor) -> Bool {
-  @held_back.size == earlier.held_back.size and every slot, count in earlier.held_back {
+// Each item that's new in the line has been noted as joining it now, and no other has.
+pub spec fn Cursor.has_noted_joins(self, earlier: Cursor, now: Second) -> Bool {
+  @held_back.size == earlier.held_back.size and every slot, times in earlier.held_back {
     @held_back[slot]
-      == if @line.has(slot) and not earlier.line.has(slot) { count + 1 } else { count }
+      == if @line.has(slot) and not earlier.line.has(slot) { times + [now] } else { times }
   }
 }
 
@@ -45,7 +45,7 @@ fn Options.can_play(self, slot: Int) -> Bool {
 pub fn Cursor.choose(edit self, options: Options, plain: ProofOnly<Chooser>) -> Int? {
   proved require options.match_up_with(plain)
   proved require @next <= options.items.size
-  claim @has_counted_since(old self)
+  claim @has_noted_joins(old self, options.now)
   claim result == plain.choose((old self).queue()).slot
   claim @queue() == plain.choose((old self).queue()).queue
 
@@ -89,15 +89,15 @@ fn go_round(next: Size, size: Size, is_wanted: fn(Int) -> Bool) -> Int? {
 fn Cursor.pass_over(edit self, from: Int, to: Int, options: Options, plain: ProofOnly<Chooser>) {
   proved require options.match_up_with(plain)
   claim @next == old @next and @line == plain.joined(old @line, from, to)
-  claim @has_counted_since(old self)
+  claim @has_noted_joins(old self, options.now)
 
   for slot in from..to {
     invariant @next == old @next and @line == plain.joined(old @line, from, slot)
-    invariant @has_counted_since(old self)
+    invariant @has_noted_joins(old self, options.now)
 
     if options.is_allowed(slot) and not @line.has(slot) {
       @line.push(slot)
-      @held_back[slot] += 1
+      @held_back[slot].push(options.now)
     }
   }
 }

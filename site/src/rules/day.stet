@@ -107,13 +107,18 @@ fn Day.lane(self, area: Area) -> read Lane? {
 
 // How many times the item joined its zone's waiting line. A takeover never waits for a rival.
 pub spec fn Day.times_joined(self, area: Area, slot: Size) -> Int {
-  if area == :takeover { 0 } else { @player().times_held_back(area, slot, @open.end()) }
+  if area == :takeover { 0 } else { @player().held_back_at(area, slot, @open.end()).size }
 }
 
 pub fn Day.held_back(self, area: Area, slot: Size) -> Int {
   claim result == @times_joined(area, slot)
 
-  lane = @lane(area) else return 0
+  @held_back_at(area, slot).size
+}
+
+// The seconds at which it joined, in order.
+pub fn Day.held_back_at(self, area: Area, slot: Size) -> [Int] {
+  lane = @lane(area) else return []
   lane.cursor.held_back[slot]
 }
 

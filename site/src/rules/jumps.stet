@@ -6,7 +6,7 @@ import ./item { Area }
 import ./player { Chooser, Place, Player, Queue }
 import ./track { Showing }
 
-// The zone's loop, line and counts are the same at both times.
+// The zone's loop and line are the same at both times, and nothing has joined the line in between.
 pub spec fn is_unmoved(plain: Player, zone: Area, from: Second, to: Second) -> Bool {
   plain.state_at(zone, to).queue == plain.state_at(zone, from).queue
     and none_join(plain, zone, from, to)
@@ -14,7 +14,7 @@ pub spec fn is_unmoved(plain: Player, zone: Area, from: Second, to: Second) -> B
 
 pub spec fn none_join(plain: Player, zone: Area, from: Second, to: Second) -> Bool {
   every slot in 0..plain.items(zone).size {
-    plain.times_held_back(zone, slot, to) == plain.times_held_back(zone, slot, from)
+    plain.held_back_at(zone, slot, to) == plain.held_back_at(zone, slot, from)
   }
 }
 

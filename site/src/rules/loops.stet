@@ -28,7 +28,7 @@ fn Lane.new(zone: Area, items: [Item], open: Hours, takeovers: Track) -> Lane {
   Lane {
     zone,
     track: Track(items),
-    cursor: Cursor { held_back: List.filled(items.size, 0) },
+    cursor: Cursor { held_back: List.filled(items.size, List<Int>()) },
     now: open.start(),
     until: covers.in_view_until(takeovers, zone, open.start(), open.end()),
   }

@@ -8,11 +8,11 @@ spec fn end_before(index: Int, plain: Player) -> Second {
   plain.takeovers.showings.get(index - 1)?.end else plain.open.start()
 }
 
-// The loop, the line and the counts are the player's, as this second begins.
+// The loop, the line and who has joined it are the player's, as this second begins.
 pub spec fn Lane.has_cursor_of(self, time: Second, plain: Player) -> Bool {
   @cursor.queue() == plain.state_at(@zone, time).queue
     and @cursor.held_back.size == plain.items(@zone).size
-    and every slot, count in @cursor.held_back { count == plain.times_held_back(@zone, slot, time) }
+    and every slot, times in @cursor.held_back { times == plain.held_back_at(@zone, slot, time) }
 }
 
 pub spec fn Lane.has_played_as(self, plain: Player) -> Bool {

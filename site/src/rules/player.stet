@@ -249,8 +249,8 @@ pub spec fn Player.joins_line_at(self, zone: Area, slot: Int, time: Int) -> Bool
     and @chosen_at(zone, time).queue.line.has(slot)
 }
 
-pub spec fn Player.times_held_back(self, zone: Area, slot: Int, until: Second) -> Int {
-  range_list(@open.start(), until).count(time => @joins_line_at(zone, slot, time))
+pub spec fn Player.held_back_at(self, zone: Area, slot: Int, until: Second) -> [Int] {
+  range_list(@open.start(), until).filter(time => @joins_line_at(zone, slot, time))
 }
 
 // The screen is on, and the zone is in view, for all of this stretch.

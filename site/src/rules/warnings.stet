@@ -5,11 +5,13 @@ import ./day { Day }
 import ./item { Area }
 import ./takeovers
 import ./track { Track }
+import ./waits
 
 pub fn about(day: Day) -> List<Text> {
   item.zones.flat_map(zone => blank_time(day, zone))
     + Area.all.flat_map(area => unplayed(day.track(area)))
     + missed_takeovers(day)
+    + item.zones.flat_map(zone => long_waits(day, zone))
 }
 
 fn blank_time(day: Day, zone: Area) -> List<Text> {
@@ -50,6 +52,17 @@ fn missed_takeovers(day: Day) -> List<Text> {
         "“{item.title}” misses {missed.with_noun("turn", "turns")} waiting for the screen."
       )
     }
+  }
+
+  found
+}
+
+fn long_waits(day: Day, zone: Area) -> List<Text> {
+  var found = List<Text>()
+  for slot, item in day.track(zone).items {
+    wait = waits.long_wait(day, zone, slot) else continue
+    (start, length) = (clock.time_text(wait.start), clock.length_text(wait.seconds()))
+    found.push("“{item.title}” is held back at {start}, and doesn't play for {length}.")
   }
 
   found

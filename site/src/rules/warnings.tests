@@ -87,3 +87,24 @@ test "a restart neither ends a wait nor begins it afresh" {
 
   expect boots_counts(plan) == (80, 67) and about(Day.of(plan)) == boots_waits("11h")
 }
+
+// Ann's Apples is always on, so nothing of Bob's ever plays.
+test "each item has one warning, for the earliest of its longest waits, after the other warnings" {
+  spells: List<clock.Hours> = [
+    hours("9", "9:20"), hours("10", "10:20"), hours("10:20", "10:30"), hours("11", "11:30"),
+  ]
+  var plan = apart_plan([
+    spot("Belts", 10, hours("9:45", "10"), :ticker),
+    helpers.news,
+    spot("Apples", 30),
+    Item { ..side("Boots", 10), hours: spells },
+    side("Gifts", 10),
+  ])
+  plan.set_open(hours("9", "12"))
+  expect about(Day.of(plan)) == [
+    "“Boots” never plays.",
+    "“Belts” never plays.",
+    "“Boots” is held back at 10:00:00, and doesn't play for 30m.",
+    "“Belts” is held back at 09:45:00, and doesn't play for 15m.",
+  ]
+}

@@ -48,6 +48,7 @@ const rules = [
   "Rivals who are kept apart never share the screen. An item waits while its rival is on.",
   "A ticker item also waits if it would meet that rival's takeover, or its paused item as that resumes.",
   "Waiting items go first once they're free to, if their hours allow. A restart forgets them.",
+  "There's a warning if an item waits for 15 minutes or more, as it can when two loops fall into step.",
   "A play is interrupted if a takeover breaks into it, or if the screen turns off.",
   "Your plan is kept in this browser. Export it to keep a copy or to move it.",
   "Edits that couldn't be saved are dropped, with a notice, if another tab saves first.",
