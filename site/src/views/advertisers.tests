@@ -3,8 +3,9 @@ import ../fixture {
   enter, exported_plan, on_screen, open_plan, open_small_plan, save_in_another_tab, saved_plan,
   small_plan, style_of,
 }
-import ../rules/helpers { spot }
+import ../rules/helpers { hours, side, spot }
 import ../rules/item { Item }
+import ../rules/plan { Plan }
 
 with test_tabs
 
@@ -168,4 +169,27 @@ test "an older plan opens with no notice, and has every pair only reported" {
   tab.click("Advertisers and rivals")
   expect settings(tab) == ["Report only", "Report only"] and tab.count(css(".alert")) == 0
   expect tab.texts(css(".verdict strong")) == ["8 rival overlaps"]
+}
+
+fn gap_plan() -> Plan {
+  var plan = Plan()
+  plan.set_open(hours("9", "9:03"))
+  shops = ["Stride", "Gap Kids", "Gap"].map(name => plan.find_or_add_advertiser(name))
+  plan.add_item(Item { ..spot("Shoes", 30), advertiser: shops[0] })
+  plan.add_item(Item { ..side("Jeans", 30), advertiser: shops[2] })
+  plan
+}
+
+fn offered(tab: BrowserTab) -> List<Text> { tab.texts(css("[role=option]")) }
+
+test "typing a rival's whole name and Enter declares that rival" {
+  set_time_limit(120s)
+  tab = open_plan(gap_plan())
+  tab.click("Advertisers and rivals")
+  tab.type("Rivals of Stride", "Ga")
+  expect offered(tab) == ["Gap Kids", "Gap"]
+  tab.type("Rivals of Stride", each("Gap", "gap"))
+  expect offered(tab) == ["Gap", "Gap Kids"]
+  tab.press("enter")
+  expect tab.texts(css(".verdict strong")) == ["6 rival overlaps"]
 }
