@@ -1,4 +1,5 @@
 import test_tabs { BrowserTab, css, open_tab, role }
+import text_search
 import ../fixture {
   enter, exported_plan, on_screen, open_plan, open_small_plan, save_in_another_tab, saved_plan,
   small_plan, style_of,
@@ -192,4 +193,23 @@ test "typing a rival's whole name and Enter declares that rival" {
   expect offered(tab) == ["Gap", "Gap Kids"]
   tab.press("enter")
   expect tab.texts(css(".verdict strong")) == ["6 rival overlaps"]
+}
+
+// Several of these are inside another, or match it if accents are ignored.
+const close_names: List<Text> = ["Cafe Gap", "Gap Kids", "Café", "Cafe", "Gap", "Kids", "Ga"]
+
+test "every list of advertisers offers the one that's named first, and then the rest in order" {
+  set_time_limit(5m)
+  names = if each(false, true) { close_names.reversed() } else { close_names }
+  var plan = Plan()
+  for name in names + ["Stride"] { _ = plan.find_or_add_advertiser(name) }
+  tab = open_plan(plan)
+  (opener, field) =
+    each(("Advertisers and rivals", "Rivals of Stride"), ("Add to Ticker", "Advertiser"))
+  tab.click(opener)
+  for name in names {
+    tab.type(field, name.upper_ascii())
+    expect offered(tab)
+      == [name] + names.filter(it => it != name and text_search.contains(it, name))
+  }
 }
