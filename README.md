@@ -15,7 +15,7 @@ It opens on a sample plan that has three pairs of rivals to get apart.
 
 - **Preview.** Drag either strip of the timeline, type a time, press Play, or jump to the next overlap.
 - **Edit.** Drag items within a playlist or between them. The pencil sets an item's trim and hours, and for a takeover, its repeats, which zones it pauses or restarts, and whether the ticker keeps playing. The form says what a change would do before you save it.
-- **Declare rivals** under "Advertisers and rivals", and choose which pairs to keep apart.
+- **Declare rivals** under "Advertisers and rivals", and choose which pairs to keep apart. As you type a name, here or in an item's form, the advertiser who has just that name is offered first, and then the other matches in their order.
 - **Check the summary** beside the preview. If there are warnings, such as a blank zone, missed turns or a long wait, it says how many at the top, and pressing that shows them.
 - **Read the reports** under the timeline: the rival overlaps, each item's plays, and every pair of messages that shows together. The first two download as CSV. Long names and titles wrap, so in a window 1024 wide or more, the times and counts are always in view.
 

@@ -1,5 +1,6 @@
 // The plan is all that the manager edits, and all that's saved.
 import json { Json }
+import text_search
 import unicode
 import ./clock { Hours }
 import ./item { Area, Item }
@@ -222,6 +223,18 @@ pub fn Plan.owner_name(self, item: Item) -> Text { @advertiser_of(item)?.name el
 pub fn Plan.advertiser_named(self, name: Str) -> Int? {
   if @advertisers.first_where(it => it.is_spelled(name)) is some(exact) { return exact.id }
   @advertisers.first_where(it => it.is_called(name))?.id
+}
+
+// Who to offer for what has been typed so far. Enter takes the first, so whoever it names leads.
+pub fn Plan.advertisers_matching(self, typed: Str) -> List<Advertiser> {
+  claim if not typed.is_empty() and @advertiser_named(typed) is some(id) { result.first()?.id == id }
+
+  if typed.is_empty() { return @advertisers }
+  named = @advertiser_named(typed)
+  others = @advertisers.filter(it => it.id != named)
+  @advertisers.filter(it => it.id == named)
+    + others.filter(it => it.is_called(typed))
+    + others.filter(it => text_search.contains(it.name, typed) and not it.is_called(typed))
 }
 
 pub fn Plan.means_the_center(self, name: Str) -> Bool {

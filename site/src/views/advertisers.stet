@@ -1,6 +1,5 @@
 // The advertisers, who is whose rival, and which rivals are kept apart.
 import icons { Icon }
-import text_search
 import widgets/combobox { MultiSelect, Option }
 import widgets/dialog
 import widgets/menus
@@ -114,8 +113,9 @@ fn option_for(advertiser: Advertiser) -> Option {
 
 view Rivals(advertiser: Advertiser) {
   var search = ""
-  live others = document.plan.advertisers.filter(it => it.id != advertiser.id)
-  live rivals = @others.filter(it => document.plan.are_rivals(advertiser.id, it.id))
+  live matches = document.plan.advertisers_matching(@search).filter(it => it.id != advertiser.id)
+  live rivals =
+    document.plan.advertisers.filter(it => document.plan.are_rivals(advertiser.id, it.id))
 
   fn declare(chosen: [Option]) {
     document.change(
@@ -127,7 +127,7 @@ view Rivals(advertiser: Advertiser) {
     aria-label="Rivals of {advertiser.name}"
     placeholder="Add a rival"
     chosen={@rivals.map(option_for)}
-    options={@others.filter(it => text_search.contains(it.name, @search)).map(option_for)}
+    options={@matches.map(option_for)}
     on.search={@search = value}
     on.change={declare(value)}
   />

@@ -1,6 +1,5 @@
 // The parts of the item editor's form.
 import icons { Icon }
-import text_search
 import widgets/combobox
 import widgets/range_slider { Range }
 import ../document
@@ -11,9 +10,7 @@ import ../rules/plan { house_name }
 import ./poster { PictureIcon }
 
 pub view MessageFields(edit draft: ItemDraft) {
-  live names = document.plan.advertisers
-    .map(it => it.name)
-    .filter(name => text_search.contains(name, @draft.advertiser))
+  live names = document.plan.advertisers_matching(@draft.advertiser).map(it => it.name)
 
   <div class="side-by-side">
     <label>"Title" <input autofocus maxlength="40" value={edit @draft.title}/></label>
