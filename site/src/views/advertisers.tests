@@ -213,3 +213,15 @@ test "every list of advertisers offers the one that's named first, and then the 
       == [name] + names.filter(it => it != name and text_search.contains(it, name))
   }
 }
+
+test "a curly apostrophe makes no new name, but a missing one does" {
+  tab = open_advertisers()
+  enter(tab, "New advertiser", "Joe's")
+  tab.type("New advertiser", "Joe’s")
+  expect tab.is_disabled("Add advertiser") and tab.is_visible("That name is already on the list.")
+  tab.type("Rivals of Ann", "Joe’s")
+  expect offered(tab) == ["Joe's"]
+  tab.press("escape")
+  tab.type("New advertiser", "Joes")
+  expect not tab.is_disabled("Add advertiser")
+}

@@ -1,9 +1,11 @@
+import json
 import test_tabs { BrowserTab, css, open_tab }
 import ../fixture {
   exported_plan, on_screen_at, open_file, open_plan, open_small_plan, save_in_another_tab,
   saved_plan, small_plan, waiting_plan,
 }
 import ../rules/helpers { hours }
+import ../rules/sample
 
 with test_tabs
 
@@ -325,4 +327,43 @@ test "a takeover's Save row has room below it at 1366 by 768, however many hours
     expect not tab.overflows_horizontally(css("dialog.editor"))
     tab.click("Add hours")
   }
+}
+
+test "a space that's left out of an advertiser's name doesn't hide its overlaps" {
+  set_time_limit(120s)
+  tab = open_tab("/")
+  tab.click("Edit Iced latte")
+  tab.type("Advertiser", "DailyGrind")
+  expect not tab.is_visible("New, with no rivals yet")
+  tab.click("Save")
+  expect saved_plan(tab) == sample.shopping_center()
+  expect tab.texts(css(".verdict strong")) == ["70 rival overlaps"]
+}
+
+// The page used to take DailyGrind for a new advertiser, and Iced latte was given to it.
+fn with_both_spellings() -> Text {
+  var plan = sample.shopping_center()
+  twin = plan.find_or_add_advertiser("Twin")
+  plan.save_item(Item { ..plan.items[6], advertiser: twin })
+  json.encode(plan).replace("Twin", "DailyGrind")
+}
+
+test "a plan that has both spellings keeps both advertisers, and an item keeps its own" {
+  set_time_limit(120s)
+  tab = open_tab("/")
+  if each(false, true) {
+    tab.store(:local, "plan", with_both_spellings())
+    tab.reload()
+  } else {
+    open_file(tab, "plan.json", with_both_spellings())
+  }
+
+  expect tab.count(css(".alert")) == 0
+  expect tab.texts(css(".verdict strong")) == ["48 rival overlaps"]
+  tab.click("Edit Iced latte")
+  tab.type("Title", "Iced mocha")
+  tab.click("Save")
+  plan = saved_plan(tab)
+  expect plan.advertisers.size == 9
+  expect (plan.items[6].title, plan.owner_name(plan.items[6])) == ("Iced mocha", "DailyGrind")
 }
