@@ -113,3 +113,63 @@ test "an exported plan whose names look alike still opens, and its items keep th
   for item in before.items { _ = ItemDraft.of(item, before).save_in(edit plan) }
   expect plan == before
 }
+
+// How one letter of a name is typed, and what's slipped in before it.
+data Keystroke { before: Unseen?, is_capital: Bool, apostrophe: Apostrophe }
+
+table Apostrophe | text: Str {
+  straight       | "'"
+  closing        | "’"
+  opening        | "‘"
+}
+
+// The name's own spaces are left out, and others may go anywhere.
+fn retyped(name: Str, keys: [Keystroke; 12]) -> Text {
+  var text = ""
+  for at, char in name.replace(" ", "").chars.list() {
+    letter = if char == '\'' { "{keys[at].apostrophe.text}" } else { "{char}" }
+    text += keys[at].before?.text else ""
+    text += if keys[at].is_capital { unicode.upper(letter) } else { unicode.lower(letter) }
+  }
+
+  text
+}
+
+// No two of these are the same name.
+const near_names: List<Text> = [
+  "Joe's Café", "Joes Café", "Joe's Cafe", "Joe`s Café", "Joe\"s Café", "Joe's-Café", "Joe's Café.",
+  "Joe''s Café", "J0e's Café",
+]
+
+test "just case, spaces, unseen characters and curly apostrophes make no new name" (
+  keys: [Keystroke; 12],
+) {
+  var plan = Plan()
+  ids = near_names.map(name => plan.find_or_add_advertiser(name))
+  other = plan.find_or_add_advertiser("Ann")
+  expect plan.advertisers.size == near_names.size + 1
+    and plan.means_the_center(retyped("The center", keys))
+  for index, name in near_names {
+    advertiser = retyped(name, keys)
+    _ = ItemDraft { ..typed, advertiser }.save_in(edit plan)
+    expect plan.items[index].advertiser == ids[index]
+    expect plan.advertisers_matching(advertiser).first()?.id == ids[index]
+    expect not plan.rename_advertiser(other, advertiser)
+  }
+}
+
+test "where a plan has two spellings of a name, the one that's typed decides" {
+  (one, other) = each(("Daily Grind", "DailyGrind"), ("Joe's Bar", "Joe’s Bar"))
+  (first, second) = if each(false, true) { (one, other) } else { (other, one) }
+  text = json.encode(sample.shopping_center())
+    .replace("Daily Grind", second)
+    .replace("Bean There", first)
+  var plan = json.decode<Plan>(text)
+  for (name, id) in [(first, 1), (second, 2)] {
+    for advertiser in ["{name}", unicode.lower(name), name.replace(" ", "  ")] {
+      _ = ItemDraft { ..typed, advertiser }.save_in(edit plan)
+      expect plan.items.last()?.advertiser == id
+      expect plan.advertisers_matching(advertiser).map(it => it.id) == [id, 3 - id]
+    }
+  }
+}

@@ -60,3 +60,16 @@ test "mending keeps rivals apart under their new ids, and drops the settings of 
   expect mended.kept_apart == [(3, 2)]
   expect mended.advertiser_named("Slice Pizza") == 3 and mended.advertiser_named("Noodle Bar") == 2
 }
+
+test "a mended plan keeps the names that earlier versions of the page gave it" {
+  (name, kept) = each(
+    ("BeanThere", "BeanThere"),
+    ("Thecenter", "Thecenter"),
+    ("Bean  There", "Bean  There (2)"),
+    ("the  center", "the  center (2)"),
+  )
+  text = saved.replace("Daily Grind", name).replace("Welcome in", "")
+  mended = read_saved(text) else panic("it wasn't mended")
+  expect mended.advertisers[..2].map(it => it.name) == ["Bean There", kept]
+  expect mended.are_rivals(1, 2) and mended.items[6].advertiser == 2
+}
