@@ -125,7 +125,9 @@ These are proved for every plan, about the code in site/src/rules unless another
 - A waiting line changes only when its zone needs an item, or is restarted. So an item whose hours end and begin again during another's play keeps its place. Its wait ended with its hours, and no new one begins until it joins the line again.
 - Keeping rivals apart comes before "Keep playing". It's the ticker's item that waits, so the takeover is on time and the ticker stays in view. If it has nothing else to play, it's blank, perhaps from a little before the takeover.
 - "Keep all rivals apart" sets the pairs that there are at the time, even those with no overlaps.
-- The forms take names to be the same if they differ only in case, spacing or invisible characters. "The center" means the center's own messages, which have no rivals.
+- Wherever you type an advertiser's name, it's the same name if it differs only in case, invisible characters, spaces (added or left out), or straight and curly apostrophes (' ‘ ’). Any other difference makes another name. A plan that already has two such spellings keeps both advertisers, and the exact spelling decides between them. The tables' search boxes look for text, and don't go by this rule.
+- The rivals' box leaves out the advertiser itself and those who are already its rivals, so typing one of their names offers just the other matches.
+- "The center" means the center's own messages, which have no rivals.
 - An edit is dropped, with a notice, if another tab has changed the plan unseen, or while "Delete?" or "Replace?" was being asked. An item's form can't be saved once another tab has changed that item, except as a copy.
 - Escape in a form is Cancel, and doesn't ask first.
 - A file whose plan isn't sound is refused, and nothing changes.

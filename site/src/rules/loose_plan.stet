@@ -3,7 +3,7 @@
 import json { Json }
 import ./clock { Hours }
 import ./item { Item }
-import ./plan { Advertiser, Plan, looks_blank }
+import ./plan { Advertiser, Plan, house_name, look_alike, looks_blank }
 
 data LoosePlan is Json {
   open: Hours,
@@ -22,12 +22,12 @@ pub fn read_saved(text: Str) -> Plan? {
   mend(try json.try_decode<LoosePlan>(text))
 }
 
-// Enters it all again, as the forms would.
+// Enters it all again, through the Plan's own edits.
 fn mend(loose: LoosePlan) -> Plan {
   var plan = Plan(), new_ids = Map<Int, Int>()
   plan.set_open(loose.open)
   for advertiser in loose.advertisers {
-    id = plan.find_or_add_advertiser(free_name(advertiser.name, plan))
+    id = plan.add_advertiser(free_name(advertiser.name, plan))
     plan.recolor_advertiser(id, advertiser.color)
     new_ids[advertiser.id] = id
   }
@@ -54,10 +54,11 @@ fn mend(loose: LoosePlan) -> Plan {
 }
 
 // Two advertisers with one name may have different rivals, so they're numbered and not merged.
+// Names that are only the same when typed are left alone, so a plan opens as it always has.
 fn free_name(wanted: Str, plan: Plan) -> Text {
   stem = if looks_blank(wanted) { "Unnamed" } else { wanted }
   var name = "{stem}", number = 1
-  while plan.advertiser_named(name) is not none or plan.means_the_center(name) {
+  while plan.advertisers.any(it => it.looks_like(name)) or look_alike(name, house_name) {
     number += 1
     name = "{stem} ({number})"
   }

@@ -24,21 +24,37 @@ fn key_as_drawn(text: Str) -> Text? {
   name_key(unicode.words(drawn).join(" "))
 }
 
-fn look_alike(one: Str, other: Str) -> Bool { key_as_drawn(one) == key_as_drawn(other) }
+pub fn look_alike(one: Str, other: Str) -> Bool { key_as_drawn(one) == key_as_drawn(other) }
 
-fn Advertiser.is_spelled(self, typed: Str) -> Bool {
+// Typed names are the same if they differ only in case, invisible characters, spaces, or straight
+// and curly apostrophes.
+fn key_as_typed(name: Str) -> Text? {
+  var bare = ""
+  for char in unicode.words(name).join("").chars {
+    if unicode.is_default_ignorable(char) { continue }
+    bare.push_char(if char is '‘' | '’' { '\'' } else { char })
+  }
+
+  name_key(bare)
+}
+
+pub fn Advertiser.is_spelled(self, typed: Str) -> Bool {
   name = unicode.trim(typed)
   @name == name or name_key(@name) == name_key(name)
 }
 
-pub fn Advertiser.is_called(self, typed: Str) -> Bool {
+pub fn Advertiser.looks_like(self, typed: Str) -> Bool {
   @is_spelled(typed) or look_alike(@name, typed)
+}
+
+pub fn Advertiser.is_called(self, typed: Str) -> Bool {
+  @looks_like(typed) or key_as_typed(@name) == key_as_typed(typed)
 }
 
 // Other programs that read JSON round a number that's larger than this.
 const id_limit = (1 << 53) - 1
 
-// A Plan's claims go by `is_blank` and `name_key`, while the forms go by how words look. Making
+// A Plan's claims go by `is_blank` and `name_key`, while the forms are stricter. Making
 // those two as strict would refuse plans that have already been exported.
 pub fn is_blank(text: Str) -> Bool { unicode.trim(text).is_empty() }
 
@@ -219,15 +235,18 @@ pub const house_name = "The center"
 
 pub fn Plan.owner_name(self, item: Item) -> Text { @advertiser_of(item)?.name else house_name }
 
-// A plan from a file may have two names that look alike, and then the spelling decides.
+// An older plan, or one from a file, may have two spellings of a name. Then the closer one decides.
 pub fn Plan.advertiser_named(self, name: Str) -> Int? {
   if @advertisers.first_where(it => it.is_spelled(name)) is some(exact) { return exact.id }
+  if @advertisers.first_where(it => it.looks_like(name)) is some(alike) { return alike.id }
   @advertisers.first_where(it => it.is_called(name))?.id
 }
 
 // Who to offer for what has been typed so far. Enter takes the first, so whoever it names leads.
 pub fn Plan.advertisers_matching(self, typed: Str) -> List<Advertiser> {
-  claim if not typed.is_empty() and @advertiser_named(typed) is some(id) { result.first()?.id == id }
+  claim if not typed.is_empty() and @advertiser_named(typed) is some(id) {
+    result.first()?.id == id
+  }
 
   if typed.is_empty() { return @advertisers }
   named = @advertiser_named(typed)
@@ -239,10 +258,11 @@ pub fn Plan.advertisers_matching(self, typed: Str) -> List<Advertiser> {
 
 pub fn Plan.means_the_center(self, name: Str) -> Bool {
   // An advertiser's item never falls to the center, which has no rivals.
-  claim if result and not is_blank(name) { not @advertisers.any(it => it.is_called(name)) }
+  claim if result and not is_blank(name) { not @advertisers.any(it => it.looks_like(name)) }
 
   is_blank(name)
-    or (@advertiser_named(name) is none and (looks_blank(name) or look_alike(name, house_name)))
+    or ((looks_blank(name) or key_as_typed(name) == key_as_typed(house_name))
+      and not @advertisers.any(it => it.looks_like(name)))
 }
 
 pub spec fn Plan.differs_in_advertisers_alone(self, earlier: Plan) -> Bool {
@@ -265,7 +285,12 @@ pub fn Plan.find_or_add_advertiser(edit self, name: Str) -> Int {
       and every other: Int { not @are_rivals(result, other) }
   }
 
-  if @advertiser_named(name) is some(known) { return known }
+  @advertiser_named(name) else @add_advertiser(name)
+}
+
+// This can add a second spelling of a name, so it isn't for names that are typed.
+pub fn Plan.add_advertiser(edit self, name: Str) -> Int {
+  require not is_blank(unicode.trim(name)) and not @advertisers.any(it => it.is_spelled(name))
 
   color = Color.all.min_by(color => @advertisers.count(it => it.color == color))
     else panic("there are colors")

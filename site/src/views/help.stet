@@ -50,6 +50,7 @@ const rules = [
   "Waiting items go first once they're free to, if their hours allow. A restart forgets them.",
   "There's a warning if an item waits for 15 minutes or more, as it can when two loops fall into step.",
   "A play is interrupted if a takeover breaks into it, or if the screen turns off.",
+  "Names are the same if they differ only in case, spaces, invisible characters or curly apostrophes.",
   "Your plan is kept in this browser. Export it to keep a copy or to move it.",
   "Edits that couldn't be saved are dropped, with a notice, if another tab saves first.",
 ]
