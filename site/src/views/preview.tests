@@ -113,3 +113,17 @@ test "a takeover and a rival below it are marked and listed, and can be kept apa
   expect on_screen(tab) == ["Sale"] and tab.is_visible("No rival overlaps")
   expect tab.texts(css("#preview .blank")) == ["Ticker: waiting for a rival to finish"]
 }
+
+// Boots would run into Sale from 0:50 on, and so the ticker is blank until Sale is over, at 1:30.
+test "a ticker that's blank for a rival who's still to come doesn't say that one is on" {
+  tab = open_plan(ticker_plan([
+    spot("Boots", 25, area: :ticker),
+    Item { ..sale(:keep_playing), advertiser: 1 },
+  ]))
+  for time in ["9:00:55", "9:01:10"] {
+    enter(tab, "Time of day", time)
+    expect tab.texts(css("#preview .blank")) == ["Ticker: blank to keep rivals apart"]
+  }
+
+  expect tab.texts(css("#warnings li")) == ["Ticker is blank for 40s to keep rivals apart."]
+}
