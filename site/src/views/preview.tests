@@ -2,8 +2,8 @@ import test_tabs { css, open_tab, wait }
 import ../fixture {
   enter, on_screen, on_screen_at, open_plan, open_small_plan, style_of, waiting_plan,
 }
-import ../rules/helpers { film, hours, news, parking, sale, spot, ticker_plan }
-import ../rules/item { Item }
+import ../rules/helpers { apart_plan, film, hours, news, parking, sale, spot, ticker_plan }
+import ../rules/item { Area, Item }
 
 with test_tabs
 
@@ -126,4 +126,25 @@ test "a ticker that's blank for a rival who's still to come doesn't say that one
   }
 
   expect tab.texts(css("#warnings li")) == ["Ticker is blank for 40s to keep rivals apart."]
+}
+
+// Boots is allowed from 1:00, and is blocked by Apples in each of the zones that it can be in.
+test "every blank zone gives the reason that its warning does, for as long as that says" {
+  set_time_limit(5m)
+  (rivals_zone, zone) = each((Area.sidebar, Area.main), (:main, :sidebar), (:main, :ticker))
+  tab = open_plan(apart_plan([
+    spot("Apples", 80, hours("9", "9:01"), rivals_zone),
+    spot("Boots", 20, hours("9:01", "10"), zone),
+  ]))
+  var reasons = List<Text>()
+  for time in ["9:00:00", "9:00:20", "9:00:40", "9:01:00", "9:01:20", "9:01:40"] {
+    enter(tab, "Time of day", time)
+    reasons.append(tab.texts(css("#preview .at-{zone.name} .blank")))
+  }
+
+  expect reasons
+    == List.filled(3, "{zone.label}: nothing to play")
+      + ["{zone.label}: blank to keep rivals apart"]
+  expect tab.texts(css("#warnings li")).filter(it => it.starts_with(zone.label))
+    == ["{zone.label} is blank for 1m.", "{zone.label} is blank for 20s to keep rivals apart."]
 }
