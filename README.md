@@ -56,7 +56,7 @@ Each zone has a waiting line, and chooses like this:
 
 A pause keeps the zone's line, and a restart empties it. Takeovers are never blocked, and one that fills the screen blocks nothing.
 
-"Held back", in the play report and last in its CSV, is how many times an item joined its line. Waiting is neither a complete play nor an interrupted one. When a zone is blank only because its allowed items are blocked, the preview says that it's waiting for a rival to finish, and that time has a warning of its own.
+"Held back", in the play report and last in its CSV, is how many times an item joined its line. Waiting is neither a complete play nor an interrupted one. When a zone is blank only because its allowed items are blocked, the preview says, for instance, "Ticker: blank to keep rivals apart", and that time has a warning of its own.
 
 A *wait* begins when an item joins its line. It ends when the item next starts, at the first second outside its hours, or when the screen turns off. Time under a takeover counts, and a restart neither ends a wait nor begins it afresh. Each item with a wait of 15 minutes or more gets one warning, for its longest, or the earliest of equals:
 

@@ -31,7 +31,7 @@ view Panel(area: Area) {
       <span class="progress" style.width="{100.0 * progress}%"></span>
       if @has_rival { <span class="rival"><span>"Rival"</span></span> }
     } else if document.today.is_waiting(area, playhead.time) {
-      <span class="blank">"{area.label}: waiting for a rival to finish"</span>
+      <span class="blank">"{area.label}: blank to keep rivals apart"</span>
     } else {
       <span class="blank">"{area.label}: nothing to play"</span>
     }

@@ -64,7 +64,7 @@ test "a zone that's blank for a rival says so" {
   tab = open_plan(waiting_plan())
   expect on_screen_at(tab, "9:00:10") == ["Apples"]
   expect tab.texts(css("#preview .blank"))
-    == ["Sidebar: waiting for a rival to finish", "Ticker: nothing to play"]
+    == ["Sidebar: blank to keep rivals apart", "Ticker: nothing to play"]
   expect on_screen_at(tab, "9:00:30") == ["Map", "Boots"]
 }
 
@@ -111,7 +111,7 @@ test "a takeover and a rival below it are marked and listed, and can be kept apa
     == ["Bob Belts · Ticker", "Ann Sale · Takeover", "09:01:00", "09:01:30", "30s"]
   tab.click("Keep all rivals apart")
   expect on_screen(tab) == ["Sale"] and tab.is_visible("No rival overlaps")
-  expect tab.texts(css("#preview .blank")) == ["Ticker: waiting for a rival to finish"]
+  expect tab.texts(css("#preview .blank")) == ["Ticker: blank to keep rivals apart"]
 }
 
 // Boots would run into Sale from 0:50 on, and so the ticker is blank until Sale is over, at 1:30.
