@@ -118,6 +118,9 @@ pub fn Day.held_back(self, area: Area, slot: Size) -> Int {
 
 // The seconds at which it joined, in order.
 pub fn Day.held_back_at(self, area: Area, slot: Size) -> [Int] {
+  claim result
+    == if area == :takeover { [] } else { @player().held_back_at(area, slot, @open.end()) }
+
   lane = @lane(area) else return []
   lane.cursor.held_back[slot]
 }
