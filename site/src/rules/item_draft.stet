@@ -2,7 +2,7 @@
 import unicode
 import ./clock { Hours, Second, all_day }
 import ./item { Area, Clip, Effect, Item, Length, Picture, Repeat, Takeover }
-import ./plan { Plan, looks_blank }
+import ./plan { Plan, is_blank, looks_blank }
 
 pub data TypedHours { from: Text, to: Text }
 
@@ -167,6 +167,15 @@ pub fn ItemDraft.save_in(self, edit plan: Plan) -> Int fails Mistake {
   claim every index, it in old plan.items {
     if succeeds {
       (it.id == result) == (it.id == @original?.item.id) and plan.items.get(index)?.id == it.id
+    }
+  }
+
+  // If the plan has two spellings of a name, the item goes to the one that was typed.
+  claim every owner in old plan.advertisers {
+    if succeeds
+        and not is_blank(unicode.trim(@advertiser))
+        and owner.is_spelled(unicode.trim(@advertiser)) {
+      any it in plan.items { it.id == result and it.advertiser == owner.id }
     }
   }
 

@@ -237,6 +237,10 @@ pub fn Plan.owner_name(self, item: Item) -> Text { @advertiser_of(item)?.name el
 
 // An older plan, or one from a file, may have two spellings of a name. Then the closer one decides.
 pub fn Plan.advertiser_named(self, name: Str) -> Int? {
+  claim every it in @advertisers {
+    if it.is_spelled(name) { result == it.id }
+  }
+
   if @advertisers.first_where(it => it.is_spelled(name)) is some(exact) { return exact.id }
   if @advertisers.first_where(it => it.looks_like(name)) is some(alike) { return alike.id }
   @advertisers.first_where(it => it.is_called(name))?.id
@@ -276,6 +280,10 @@ pub spec fn Plan.differs_in_advertisers_alone(self, earlier: Plan) -> Bool {
 pub fn Plan.find_or_add_advertiser(edit self, name: Str) -> Int {
   require not is_blank(unicode.trim(name)) and not @means_the_center(name)
   claim any it in @advertisers { it.id == result and it.is_called(name) }
+  claim if (old self).advertiser_named(name) is some(known) {
+    result == known and identical(self, old self)
+  }
+
   claim every index, it in old @advertisers { @advertisers.get(index) == it }
   claim @differs_in_advertisers_alone(old self)
 
