@@ -66,7 +66,7 @@ These follow the other warnings, by zone and then in playlist order.
 
 ## The rules that it keeps
 
-These are proved for every plan, about the code in site/src/rules unless another file is named. "The preview" here is the function that says which item is on, and how far into its play. Rivals are the advertisers that you've declared, so a shop that's entered again under another spelling has none.
+These are proved for every plan, about the code in site/src/rules unless another file is named. "The preview" here is the function that says which item is on, and how far into its play. Rivals are the advertisers that you've declared, so a shop that's entered again under another name, such as "Joes" for "Joe's", has none.
 
 **What plays**
 
@@ -89,12 +89,14 @@ These are proved for every plan, about the code in site/src/rules unless another
 - **Only uninterrupted showings are complete plays, and the counts match the preview.** An item's complete plays equal the number of times that the preview shows each of its seconds in a row. Its interrupted plays equal the number of times that the preview shows its first second and doesn't go straight on to its last. That goes for the ticker during takeovers too (counts_match.stet).
 - **Every turn that falls due either starts a play or is counted as missed.** A takeover's plays equal the turns that it took, and its missed turns are all the others (takeovers.stet). Putting that count in a warning is only tested.
 - **Every overlap between declared rivals is listed with its time.** If the preview has rivals in two zones at some second, or in a takeover and the ticker, the list has those two items at that second. The list is in order of time, and has no false alarms (overlaps.stet).
+- **An item's long wait is found just when it has one of 15 minutes or more,** and it's the longest, or the earliest of equals (waits.stet). Putting it in a warning is only tested.
 - The play report has one row for each item, with those counts, and the number of times that it was held back. The overlap report has one for each overlap, with its times. Each row has the right items' titles, advertisers and zones (report.stet).
 
 **What an edit does**
 
 - Adding, saving, moving or deleting an item leaves the other items' hours, trims and order as they were, and the rivalries too. A moved item changes only its place. Deleting an advertiser takes just its own items and rivalries, and renaming or recoloring one changes nothing else (plan.stet).
-- The form takes "Cut from start" off the clip's start and "Cut from end" off its end, and gives the item to the advertiser that was named. A form that's refused changes nothing (item_draft.stet).
+- The form takes "Cut from start" off the clip's start and "Cut from end" off its end, and gives the item to the advertiser that was named. Where a plan has two spellings of a name and one is typed exactly, it's that one. A form that's refused changes nothing (item_draft.stet).
+- The advertiser that a typed name means comes first among its matches (plan.stet).
 - In the form, choosing what a takeover does to one zone leaves the other zones' choices as they were (item_draft.stet).
 - The form replaces an item only if that item and its advertiser's name are as they were when it was opened (item_draft.stet).
 - No control saves without first passing the check for another tab's changes (site/src/app.stet). The check itself is only tested, against a model, with saves that fail or go unheard.
@@ -107,7 +109,7 @@ These are proved for every plan, about the code in site/src/rules unless another
 **The rest is only tested:**
 
 - That the form opens with an item's own values, and saves the hours, the repeat and the Pause, Restart or "Keep playing" choices that it shows.
-- Reading numbers and times from what's typed, and which names count as blank, as the same or as the center's.
+- Reading numbers and times from what's typed, and which names count as blank, as the same or as the center's, and the order of the other matches.
 - That older plans play exactly as they did before "Keep apart" and "Keep playing". The rules that they follow are proved, but no proof compares this page with an older one.
 - That an overlap is listed just once, "Time on screen" and the other totals, the form's forecast, the "Shown together" report, the warnings, and which reason the preview gives for a blank zone.
 - Saving, files, asking before a plan is replaced, Undo, keeping up with other tabs, and mending an unsound plan.
@@ -123,7 +125,7 @@ These are proved for every plan, about the code in site/src/rules unless another
 - Hours are whole minutes on the 24-hour clock, and leave out their end. There's one day, from midnight to midnight, so an item's hours that cross midnight are entered in two parts, and the screen's own can't cross it.
 - An overlap is one pair of showings, so when either item starts a new play, that's a new overlap.
 - A waiting line changes only when its zone needs an item, or is restarted. So an item whose hours end and begin again during another's play keeps its place. Its wait ended with its hours, and no new one begins until it joins the line again.
-- Keeping rivals apart comes before "Keep playing". It's the ticker's item that waits, so the takeover is on time and the ticker stays in view. If it has nothing else to play, it's blank, perhaps from a little before the takeover.
+- Keeping rivals apart comes before "Keep playing". It's the ticker's item that waits, so the takeover is on time and the ticker stays in view. If it has nothing else to play, it's blank, perhaps from before the takeover, and even all day.
 - "Keep all rivals apart" sets the pairs that there are at the time, even those with no overlaps.
 - Wherever you type an advertiser's name, it's the same name if it differs only in case, invisible characters, spaces (added or left out), or straight and curly apostrophes (' ‘ ’). Any other difference makes another name. A plan that already has two such spellings keeps both advertisers, and the exact spelling decides between them. The tables' search boxes look for text, and don't go by this rule.
 - The rivals' box leaves out the advertiser itself and those who are already its rivals, so typing one of their names offers just the other matches.
@@ -137,12 +139,14 @@ These are proved for every plan, about the code in site/src/rules unless another
 
 - An item can be held back all day by a rival who's always on. Loops can also fall into step and hold an item back although its rival is often off, if its zone only ever chooses while the rival is on. Changing a clip's length by a second may part them. There's a warning of the long wait, but "Held back" may be just 1, since the item never leaves the line.
 - A ticker item that's longer than every gap between a kept-apart rival's "Keep playing" takeovers waits until the last is over. Dozens of hour-long items that wait like this, among takeovers every minute, make each edit take seconds.
+- Typing in a very large plan's form is slow, since the forecast plays the whole day again for each letter. With 240 items from 80 shops that are all kept apart, over 24 hours, a letter can take a second or more.
+- A misspelled field in a hand-edited file can be passed over without a notice. With "hour" for "hours", an item is allowed all day.
 - The plan is in the browser's ordinary storage, and Export is the backup. A browser that's killed can lose the last minute of edits.
 - A saved plan that can't be read is put aside under the key "plan.unread" at the next edit, and the page has no way to get it back.
 - A file may hold longer words than the forms accept, or names that only look alike or look blank. The tables and the CSVs have them in full.
 
 ## The code
 
-site/src/rules has no vars or views. There, loops.stet plays the zones side by side, and cursor.stet makes each one's choices. covers.stet says when a takeover hides a zone, and outlook.stet looks ahead for the ticker's rivals. document.stet and playhead.stet hold the state, and site/src/views draws it.
+site/src/rules has no vars or views. There, loops.stet plays the zones side by side, and cursor.stet makes each one's choices. covers.stet says when a takeover hides a zone, and outlook.stet looks ahead for the ticker's rivals. waits.stet finds the long waits. document.stet and playhead.stet hold the state, and site/src/views draws it.
 
 The page uses Stet's look, data_table, sortable, undo, gestures, uploads and icons, and its dialog, toasts, tabs, menus, tooltips, shortcuts, combobox and range_slider. It leaves out extra/zoomable, since the close-up moves through time and draws only the three minutes in view, and extra/panes, since the page scrolls as a whole and stacks on a phone.

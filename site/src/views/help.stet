@@ -46,7 +46,7 @@ const rules = [
   "A restarted zone goes back to the top of its playlist.",
   "Set a takeover's ticker to “Keep playing”, and it stays in view below, and goes on as usual.",
   "Rivals who are kept apart never share the screen. An item waits while its rival is on.",
-  "A ticker item also waits if it would meet that rival's takeover, or its paused item as that resumes.",
+  "A ticker item also waits if it would meet that rival's takeover, or its paused item as that resumes. That can last all day.",
   "A zone whose allowed items all have to wait is “blank to keep rivals apart”, even with no rival on yet.",
   "Waiting items go first once they're free to, if their hours allow. A restart forgets them.",
   "There's a warning if an item waits for 15 minutes or more, as it can when two loops fall into step.",
