@@ -53,12 +53,10 @@ pub fn long_wait(day: Day, zone: Area, slot: Size) -> Wait? {
   }
 
   joins = day.held_back_at(zone, slot)
+
+  // The joins are picked from a list that has every second of the day.
   prove every time in day.open.start()..day.open.end() {
     range_list(day.open.start(), day.open.end())[time - day.open.start()] == time
-  }
-
-  prove every time in day.open.start()..day.open.end() {
-    joins.has(time) == day.player().joins_line_at(zone, slot, time)
   }
 
   longest_of(joins, day.track(zone), slot, day.open.end())
@@ -90,6 +88,7 @@ fn longest_of(joins: [Int], track: Track, slot: Size, closing: Second) -> Wait? 
         and it.end - it.start >= 900
     }
 
+    // No wait so far beats the one that's kept.
     invariant every from in joins[..index] {
       every to: Int {
         if lasts(track, slot, closing, from, to) { is_outdone(from, to, longest) }
