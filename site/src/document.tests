@@ -300,7 +300,10 @@ test "whichever saves fail, a tab saves only over what it has shown" {
     expect tab.is_disabled("Redo") == model.undone.is_empty()
     expect tab.is_visible("Your changes couldn't be saved on this device.") == model.is_unsaved
     expect tab.is_visible(dropped) == model.has_dropped
-    wait(1m)  // The notice of dropped edits outlasts the others.
+
+    // The notice of dropped edits outlasts the others, which go unless the pointer rests on them.
+    tab.hover(css("h1"))
+    wait(1m)
     if replace(edit model.has_dropped, false) { tab.click(css("[data-kind=warning] button")) }
   }
 
