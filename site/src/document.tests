@@ -330,3 +330,33 @@ test "after a failed save, another tab's plan that can't be read is still put as
   tab.click("Delete Gift cards")
   expect tab.stored(:local, "plan.unread") == "damaged" and tab.count(css(".alert")) == 0
 }
+
+test "a plan that was mended isn't put aside as one that couldn't be read" {
+  tab = open_small_plan()
+  tab.store(:local, "plan", json.encode(small_plan()).replace("Cat", "Bob"))
+  tab.reload()
+  tab.click("Delete Map")
+  expect tab.stored(:local, "plan.unread") is none and saved_plan(tab).items.size == 5
+}
+
+test "an edit that isn't saved ends the warning of a mended plan, but not of an unreadable one" {
+  set_time_limit(120s)
+  (text, alerts) = each((json.encode(small_plan()).replace("Cat", "Bob"), 0), ("damaged", 1))
+  tab = open_small_plan()
+  tab.store(:local, "plan", text)
+  expect tab.count(css(".alert")) == 1
+  add_without_room(tab, "From A")
+  expect tab.count(css(".alert")) == alerts
+  tab.store(:local, "plan", none)
+  expect tab.count(css(".alert")) == 0 and last_on_ticker(tab) == "From A"
+}
+
+test "the notice that edits couldn't be saved can be dismissed, and the edits stay" {
+  set_time_limit(120s)
+  tab = open_small_plan()
+  add_without_room(tab, "From A")
+  expect tab.is_visible("Your changes couldn't be saved on this device.")
+  tab.click("OK")
+  expect not tab.is_visible("Your changes couldn't be saved on this device.")
+  expect last_on_ticker(tab) == "From A"
+}

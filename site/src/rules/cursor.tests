@@ -1,5 +1,5 @@
 import ./day { Day }
-import ./helpers { apart_plan, hours, side, spot, starts }
+import ./helpers { apart_plan, hours, news, side, spot, starts }
 import ./item { Area, Takeover }
 import ./overlaps
 import ./plan { Plan }
@@ -112,4 +112,20 @@ test "a rival who's always on holds an item back all day" {
   var plan = apart_plan([spot("Apples", 7), side("Boots", 20)])
   plan.set_open(clock.all_day)
   expect starts(plan, :sidebar) == "" and held_back(plan) == [0, 1]
+}
+
+test "an item keeps its place in line through a gap in its hours, if its zone doesn't choose then" {
+  var plan = apart_plan([
+    spot("Apples", 60, hours("9", "9:01")),
+    spot("Map", 300),
+    Item { ..side("Boots", 30), hours: [hours("9", "9:01"), hours("9:02", "9:06")] },
+    side("Gifts", 150),
+    side("Cakes", 30),
+    news,
+  ])
+  plan.set_open(hours("9", "9:06"))
+  day = Day.of(plan)
+  expect starts(plan, :sidebar) == "Gifts 0:00, Boots 2:30, Cakes 3:00, Boots 3:30, Gifts 4:00"
+  expect day.track(:sidebar).complete_plays(0) == 2 and day.held_back(:sidebar, 0) == 1
+  expect warnings.about(day) == []
 }

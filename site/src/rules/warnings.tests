@@ -1,4 +1,4 @@
-import ./helpers { apart_plan, hours, in_step_plan, side, spot }
+import ./helpers { apart_plan, hours, in_step_plan, news, side, spot, takeover }
 import ./item { Item, Takeover }
 import ./plan { Plan }
 import ./sample
@@ -95,7 +95,7 @@ test "each item has one warning, for the earliest of its longest waits, after th
   ]
   var plan = apart_plan([
     spot("Belts", 10, hours("9:45", "10"), :ticker),
-    helpers.news,
+    news,
     spot("Apples", 30),
     Item { ..side("Boots", 10), hours: spells },
     side("Gifts", 10),
@@ -106,5 +106,22 @@ test "each item has one warning, for the earliest of its longest waits, after th
     "“Belts” never plays.",
     "“Boots” is held back at 10:00:00, and doesn't play for 30m.",
     "“Belts” is held back at 09:45:00, and doesn't play for 15m.",
+  ]
+}
+
+test "the five kinds of warning come in their order" {
+  var plan = apart_plan([
+    spot("Apples", 30),
+    side("Boots", 30, hours("9:05", "24")),
+    news,
+    takeover("Promo", 90, hours("9", "9:02"), repeat: 1),
+  ])
+  plan.set_open(hours("9", "9:20"))
+  expect about(Day.of(plan)) == [
+    "Sidebar is blank for 3m 30s.",
+    "Sidebar is blank for 15m to keep rivals apart.",
+    "“Boots” never plays.",
+    "“Promo” misses 1 turn waiting for the screen.",
+    "“Boots” is held back at 09:05:00, and doesn't play for 15m.",
   ]
 }

@@ -1,12 +1,13 @@
 import test_tabs { BrowserTab, css, open_tab, role }
 import text_search
 import ../fixture {
-  enter, exported_plan, on_screen, open_plan, open_small_plan, save_in_another_tab, saved_plan,
-  small_plan, style_of,
+  enter, exported_plan, on_screen, open_file, open_plan, open_small_plan, save_in_another_tab,
+  saved_plan, small_plan, style_of,
 }
 import ../rules/helpers { hours, side, spot }
 import ../rules/item { Item }
 import ../rules/plan { Plan }
+import ../rules/sample
 
 with test_tabs
 
@@ -84,7 +85,7 @@ test "deleting an advertiser takes no more than was agreed to" {
 
 test "no advertiser can have the name of the center's own messages" {
   tab = open_advertisers()
-  tab.type("New advertiser", "The center")
+  tab.type("New advertiser", each("The center", "TheCenter"))
   expect tab.is_disabled("Add advertiser")
   expect tab.is_visible("That name is kept for the center's own messages.")
 }
@@ -224,4 +225,16 @@ test "a curly apostrophe makes no new name, but a missing one does" {
   tab.press("escape")
   tab.type("New advertiser", "Joes")
   expect not tab.is_disabled("Add advertiser")
+}
+
+test "one of two spellings of a name can be renamed, but not to a third spelling" {
+  set_time_limit(120s)
+  tab = open_tab("/")
+  tab.click("Export")
+  open_file(tab, "plan.json", tab.downloads()[0].text().replace("Page One", "DailyGrind"))
+  tab.click("Advertisers and rivals")
+  enter(tab, "Name of DailyGrind", "Dailygrind")
+  expect tab.is_visible("Each advertiser needs a name of its own.")
+  enter(tab, "Name of DailyGrind", "Page One")
+  expect saved_plan(tab) == sample.shopping_center()
 }

@@ -367,3 +367,48 @@ test "a plan that has both spellings keeps both advertisers, and an item keeps i
   expect plan.advertisers.size == 9
   expect (plan.items[6].title, plan.owner_name(plan.items[6])) == ("Iced mocha", "DailyGrind")
 }
+
+test "a takeover that's moved to a zone and back keeps its repeat and its choices" {
+  set_time_limit(120s)
+  tab = open_tab("/")
+  keep_ticker_playing(tab, "Flash sale")
+  before = saved_plan(tab)
+  tab.click("Edit Flash sale")
+  tab.type("Shown in", "sidebar")
+  tab.click("Save")
+  expect tab.texts(css("#playlist-sidebar small")).last() == "45s · 17:10–19:00"
+
+  tab.reload()
+  tab.click("Edit Flash sale")
+  tab.type("Shown in", "takeover")
+  expect tab.value("Minutes between repeats") == "20"
+  expect chosen_effects(tab) == ["Restart", "Pause", "Keep playing"]
+  tab.click("Save")
+  expect saved_plan(tab) == before
+}
+
+test "an item can be left with no hours, and then it never plays" {
+  set_time_limit(120s)
+  tab = open_tab("/")
+  tab.click("Edit Iced latte")
+  tab.click("Remove hours 1")
+  expect tab.is_visible("With no hours, it never plays.")
+  expect tab.texts(css(".forecast")) == [
+    "It would get 0 complete plays and 0 interrupted. The day would have 51 rival overlaps (now 70).",
+  ]
+  tab.click("Save")
+  expect tab.texts(css("#playlist-sidebar small"))[1] == "10s · No hours"
+  expect tab.texts(css(".caution")) == ["“Iced latte” never plays."]
+}
+
+test "an item that's given to “THECENTER” is the center's" {
+  set_time_limit(120s)
+  tab = open_tab("/")
+  tab.click("Edit Iced latte")
+  tab.type("Advertiser", "THECENTER")
+  expect not tab.is_visible("New, with no rivals yet")
+  tab.click("Save")
+  plan = saved_plan(tab)
+  expect plan.items[6].advertiser is none and plan.advertisers.size == 8
+  expect tab.texts(css(".verdict strong")) == ["48 rival overlaps"]
+}

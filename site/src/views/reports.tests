@@ -1,4 +1,4 @@
-import test_tabs { BrowserTab, css }
+import test_tabs { BrowserTab, css, open_tab }
 import ../fixture { on_screen, open_plan, open_small_plan, two_rivals, waiting_plan }
 import ../rules/helpers { hours, spot }
 import ../rules/item { Item, zones }
@@ -200,4 +200,16 @@ test "the counts stay in view when the play report is sorted, and filtered by a 
   tab.press("escape")
   expect rows(tab) == ["Coats | {name} | Main panel | 6 | 0 | 3m | 0"]
   expect_in_view(tab)
+}
+
+test "a search looks for text, and doesn't go by the rule for names" {
+  set_time_limit(120s)
+  tab = open_tab("/")
+  tab.click("Play report")
+  for (words, count) in [("daily grind", 1), ("DailyGrind", 0)] {
+    tab.type(css(".reports input[type=search]"), words)
+    test_tabs.wait(1s)
+    expect tab.count(css(".reports tbody .swatch")) == count
+    expect tab.has_text(css(".reports"), "Iced latte") == (count == 1)
+  }
 }

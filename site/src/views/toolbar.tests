@@ -246,3 +246,10 @@ test "another tab's unheard work isn't replaced, with a question or without" {
   expect tab.is_visible("Another tab has changed the plan. Look it over, and try again.")
   expect saved_plan(tab) == theirs
 }
+
+test "asking for the plan that's already there changes nothing, and says so" {
+  tab = open_tab("/")
+  choose_new(tab, "Sample plan")
+  expect question(tab) is none and tab.is_visible("That's the plan you already have.")
+  expect tab.is_disabled("Undo")
+}
