@@ -2,7 +2,8 @@
 import unicode
 import ./clock { Hours, Second, all_day }
 import ./item { Area, Clip, Effect, Item, Length, Picture, Repeat, Takeover }
-import ./plan { Plan, is_blank, looks_blank }
+import ./names { is_strictly_blank, is_visibly_blank, match_loosely, match_strictly }
+import ./plan { Plan }
 
 pub data TypedHours { from: Text, to: Text }
 
@@ -120,7 +121,7 @@ pub spec fn ItemDraft.describes(self, item: Item, plan: Plan) -> Bool {
   has_owner = if plan.means_the_center(name) {
     item.advertiser is none
   } else {
-    plan.advertisers.any(it => it.id == item.advertiser and it.is_called(name))
+    plan.advertisers.any(it => it.id == item.advertiser and match_loosely(it.name, name))
   }
 
   has_owner
@@ -156,7 +157,7 @@ pub fn ItemDraft.save_in(self, edit plan: Plan) -> Int fails Mistake {
 
   // A form is refused only for a mistake in one of its fields, or because it's outdated.
   claim if @clip() returns _ and @allowed_hours() returns _ and @takeover() returns _ {
-    fails == (looks_blank(unicode.trim(@title)) or @is_outdated(old plan))
+    fails == (is_visibly_blank(unicode.trim(@title)) or @is_outdated(old plan))
   }
 
   // The item gets what was typed, and keeps its id unless it's new or was deleted meanwhile.
@@ -173,8 +174,8 @@ pub fn ItemDraft.save_in(self, edit plan: Plan) -> Int fails Mistake {
   // If the plan has two spellings of a name, the item goes to the one that was typed.
   claim every owner in old plan.advertisers {
     if succeeds
-        and not is_blank(unicode.trim(@advertiser))
-        and owner.is_spelled(unicode.trim(@advertiser)) {
+        and not is_strictly_blank(unicode.trim(@advertiser))
+        and match_strictly(owner.name, unicode.trim(@advertiser)) {
       any it in plan.items { it.id == result and it.advertiser == owner.id }
     }
   }
@@ -197,7 +198,7 @@ pub fn ItemDraft.save_in(self, edit plan: Plan) -> Int fails Mistake {
   }
 
   title = unicode.trim(@title)
-  if looks_blank(title) { fail Mistake.title }
+  if is_visibly_blank(title) { fail Mistake.title }
   (clip, hours, takeover) = (@clip(), @allowed_hours(), @takeover())
   if @is_outdated(plan) { fail Mistake.outdated }
 

@@ -3,7 +3,8 @@
 import json { Json }
 import ./clock { Hours }
 import ./item { Item }
-import ./plan { Advertiser, Plan, house_name, look_alike, looks_blank }
+import ./names { is_visibly_blank, match_visibly }
+import ./plan { Advertiser, Plan, house_name }
 
 data LoosePlan is Json {
   open: Hours,
@@ -45,7 +46,7 @@ fn mend(loose: LoosePlan) -> Plan {
   for item in loose.items {
     plan.add_item(Item {
       ..item,
-      title: if looks_blank(item.title) { "Untitled" } else { item.title },
+      title: if is_visibly_blank(item.title) { "Untitled" } else { item.title },
       advertiser: if item.advertiser is some(id) { new_ids.get(id) } else { none },
     })
   }
@@ -54,11 +55,12 @@ fn mend(loose: LoosePlan) -> Plan {
 }
 
 // Two advertisers with one name may have different rivals, so they're numbered and not merged.
-// Names that are only the same when typed are left alone, so a plan opens as it always has.
+// Names that match only loosely are left alone, as they are in a sound plan.
 fn free_name(wanted: Str, plan: Plan) -> Text {
-  stem = if looks_blank(wanted) { "Unnamed" } else { wanted }
+  stem = if is_visibly_blank(wanted) { "Unnamed" } else { wanted }
   var name = "{stem}", number = 1
-  while plan.advertisers.any(it => it.looks_like(name)) or look_alike(name, house_name) {
+  while match_visibly(house_name, name)
+      or plan.advertisers.any(it => match_visibly(it.name, name)) {
     number += 1
     name = "{stem} ({number})"
   }

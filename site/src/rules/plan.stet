@@ -4,6 +4,7 @@ import text_search
 import unicode
 import ./clock { Hours }
 import ./item { Area, Item }
+import ./names { is_strictly_blank, is_visibly_blank, match_loosely, match_strictly, match_visibly }
 
 pub type Color = red | orange | brown | olive | green | teal | sky | blue | violet | pink
 
@@ -11,54 +12,8 @@ pub Color is Json
 
 pub data Advertiser is Json { key id: Int, name: Text, color: Color }
 
-// This is never none. It's optional so that a type's claim can use it (stet doc PROVE-MORE.grows).
-pub fn name_key(name: Str) -> Text? { unicode.name_key(name) }
-
-// A page draws any run of spaces as one, and some characters as nothing.
-fn key_as_drawn(text: Str) -> Text? {
-  var drawn = ""
-  for char in text.chars {
-    if not unicode.is_default_ignorable(char) { drawn.push_char(char) }
-  }
-
-  name_key(unicode.words(drawn).join(" "))
-}
-
-pub fn look_alike(one: Str, other: Str) -> Bool { key_as_drawn(one) == key_as_drawn(other) }
-
-// Typed names are the same if they differ only in case, invisible characters, spaces, or straight
-// and curly apostrophes.
-fn key_as_typed(name: Str) -> Text? {
-  var bare = ""
-  for char in unicode.words(name).join("").chars {
-    if unicode.is_default_ignorable(char) { continue }
-    bare.push_char(if char is '‘' | '’' { '\'' } else { char })
-  }
-
-  name_key(bare)
-}
-
-pub fn Advertiser.is_spelled(self, typed: Str) -> Bool {
-  name = unicode.trim(typed)
-  @name == name or name_key(@name) == name_key(name)
-}
-
-pub fn Advertiser.looks_like(self, typed: Str) -> Bool {
-  @is_spelled(typed) or look_alike(@name, typed)
-}
-
-pub fn Advertiser.is_called(self, typed: Str) -> Bool {
-  @looks_like(typed) or key_as_typed(@name) == key_as_typed(typed)
-}
-
 // Other programs that read JSON round a number that's larger than this.
 const id_limit = (1 << 53) - 1
-
-// A Plan's claims go by `is_blank` and `name_key`, while the forms are stricter. Making
-// those two as strict would refuse plans that have already been exported.
-pub fn is_blank(text: Str) -> Bool { unicode.trim(text).is_empty() }
-
-pub fn looks_blank(text: Str) -> Bool { is_blank(text) or look_alike(text, "") }
 
 pub fn is_listed(id: Int, advertisers: [Advertiser]) -> Bool { advertisers.any(it => it.id == id) }
 
@@ -80,11 +35,11 @@ pub type Plan {
     a.id < @next_id and every j, b in @advertisers { i == j or a.id != b.id }
   }
   claim 1 <= @next_id <= id_limit
-  claim every it in @items { not is_blank(it.title) }
-  claim every it in @advertisers { not is_blank(it.name) }
+  claim every it in @items { not is_strictly_blank(it.title) }
+  claim every it in @advertisers { not is_strictly_blank(it.name) }
   // If one shop were entered twice, its rivals would be declared for only some of its items.
   // allow(slow-guard): Each name's key is worked out just once.
-  claim all_differ(@advertisers.map(it => name_key(it.name)))
+  claim all_differ(@advertisers.map(it => names.strict_key(it.name)))
   // Without these two, a new advertiser could come into items or rivals along with its id.
   // allow(slow-guard): This only compares ids.
   claim every it in @items {
@@ -161,7 +116,7 @@ fn Plan.uses_id(self, id: Int) -> Bool {
 
 // Gives the item a new id, and returns that.
 pub fn Plan.add_item(edit self, take item: Item) -> ignorable Int {
-  require not is_blank(item.title) and @has_owner_of(item)
+  require not is_strictly_blank(item.title) and @has_owner_of(item)
   claim every it in old @items { it.id != result }
   claim @items == old @items + [Item { ..old item, id: result }]
   claim @differs_in_items_alone(old self)
@@ -173,7 +128,7 @@ pub fn Plan.add_item(edit self, take item: Item) -> ignorable Int {
 
 // Replaces the item that has this id, or adds it if it has been deleted meanwhile.
 pub fn Plan.save_item(edit self, item: Item) -> ignorable Int {
-  require not is_blank(item.title) and @has_owner_of(item)
+  require not is_strictly_blank(item.title) and @has_owner_of(item)
   claim if (old @items).any(it => it.id == item.id) {
     result == item.id and @items == (old @items).map(it => if it.id == item.id { item } else { it })
   } else {
@@ -238,12 +193,15 @@ pub fn Plan.owner_name(self, item: Item) -> Text { @advertiser_of(item)?.name el
 // An older plan, or one from a file, may have two spellings of a name. Then the closer one decides.
 pub fn Plan.advertiser_named(self, name: Str) -> Int? {
   claim every it in @advertisers {
-    if it.is_spelled(name) { result == it.id }
+    if match_strictly(it.name, name) { result == it.id }
   }
 
-  if @advertisers.first_where(it => it.is_spelled(name)) is some(exact) { return exact.id }
-  if @advertisers.first_where(it => it.looks_like(name)) is some(alike) { return alike.id }
-  @advertisers.first_where(it => it.is_called(name))?.id
+  if @advertisers.first_where(it => match_strictly(it.name, name)) is some(exact) {
+    return exact.id
+  }
+
+  if @advertisers.first_where(it => match_visibly(it.name, name)) is some(alike) { return alike.id }
+  @advertisers.first_where(it => match_loosely(it.name, name))?.id
 }
 
 // Who to offer for what has been typed so far. Enter takes the first, so whoever it names leads.
@@ -255,18 +213,23 @@ pub fn Plan.advertisers_matching(self, typed: Str) -> List<Advertiser> {
   if typed.is_empty() { return @advertisers }
   named = @advertiser_named(typed)
   others = @advertisers.filter(it => it.id != named)
+  containing = others.filter(it => text_search.contains(it.name, typed))
   @advertisers.filter(it => it.id == named)
-    + others.filter(it => it.is_called(typed))
-    + others.filter(it => text_search.contains(it.name, typed) and not it.is_called(typed))
+    + others.filter(it => match_loosely(it.name, typed))
+    + containing.filter(it => not match_loosely(it.name, typed))
 }
 
+// The center goes by its own name, or by none. But a file may give an advertiser such a name, and
+// then whatever looks like that advertiser's name is the advertiser's.
 pub fn Plan.means_the_center(self, name: Str) -> Bool {
   // An advertiser's item never falls to the center, which has no rivals.
-  claim if result and not is_blank(name) { not @advertisers.any(it => it.looks_like(name)) }
+  claim if result and not is_strictly_blank(name) {
+    not @advertisers.any(it => match_visibly(it.name, name))
+  }
 
-  is_blank(name)
-    or ((looks_blank(name) or key_as_typed(name) == key_as_typed(house_name))
-      and not @advertisers.any(it => it.looks_like(name)))
+  if is_strictly_blank(name) { return true }
+  could_mean_it = is_visibly_blank(name) or match_loosely(house_name, name)
+  could_mean_it and not @advertisers.any(it => match_visibly(it.name, name))
 }
 
 pub spec fn Plan.differs_in_advertisers_alone(self, earlier: Plan) -> Bool {
@@ -278,8 +241,8 @@ pub spec fn Plan.differs_in_advertisers_alone(self, earlier: Plan) -> Bool {
 
 // Returns the id of the advertiser with this name, who's added if need be.
 pub fn Plan.find_or_add_advertiser(edit self, name: Str) -> Int {
-  require not is_blank(unicode.trim(name)) and not @means_the_center(name)
-  claim any it in @advertisers { it.id == result and it.is_called(name) }
+  require not is_strictly_blank(unicode.trim(name)) and not @means_the_center(name)
+  claim any it in @advertisers { it.id == result and match_loosely(it.name, name) }
   claim if (old self).advertiser_named(name) is some(known) {
     result == known and identical(self, old self)
   }
@@ -298,7 +261,8 @@ pub fn Plan.find_or_add_advertiser(edit self, name: Str) -> Int {
 
 // This can add a second spelling of a name, so it isn't for names that are typed.
 pub fn Plan.add_advertiser(edit self, name: Str) -> Int {
-  require not is_blank(unicode.trim(name)) and not @advertisers.any(it => it.is_spelled(name))
+  require not is_strictly_blank(unicode.trim(name))
+    and not @advertisers.any(it => match_strictly(it.name, name))
 
   color = Color.all.min_by(color => @advertisers.count(it => it.color == color))
     else panic("there are colors")
@@ -312,7 +276,7 @@ pub fn Plan.rename_advertiser(edit self, id: Int, name: Str) -> Bool {
   claim result
     == (is_listed(id, old @advertisers)
       and not (old self).means_the_center(unicode.trim(name))
-      and every it in old @advertisers { it.id == id or not it.is_called(name) })
+      and every it in old @advertisers { it.id == id or not match_loosely(it.name, name) })
 
   claim @advertisers == (old @advertisers).map(it => if result and it.id == id {
     Advertiser { ..it, name: unicode.trim(name) }
@@ -324,7 +288,7 @@ pub fn Plan.rename_advertiser(edit self, id: Int, name: Str) -> Bool {
 
   index = @advertisers.find_where(it => it.id == id) else return false
   if @means_the_center(unicode.trim(name)) { return false }
-  if @advertisers.any(it => it.id != id and it.is_called(name)) { return false }
+  if @advertisers.any(it => it.id != id and match_loosely(it.name, name)) { return false }
   @advertisers[index].name = unicode.trim(name)
   true
 }

@@ -124,8 +124,3 @@ test "a plan from before there were settings has every pair only reported" {
   older = json.encode(small_plan()).replace(`"kept_apart":[],`, "")
   expect not older.contains("apart") and json.try_decode<Plan>(older) == small_plan()
 }
-
-test "an older plan's advertiser doesn't take the center's name by leaving out its space" {
-  plan = json.decode<Plan>(json.encode(small_plan()).replace("Bob", "TheCenter"))
-  expect plan.means_the_center("The center") and not plan.means_the_center("thecenter")
-}

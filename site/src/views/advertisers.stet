@@ -5,7 +5,8 @@ import widgets/dialog
 import widgets/menus
 import widgets/toasts
 import ../document
-import ../rules/plan { Advertiser, Color, looks_blank }
+import ../rules/names { is_visibly_blank }
+import ../rules/plan { Advertiser, Color }
 import ./poster
 
 pub view Advertisers() {
@@ -45,7 +46,7 @@ view NewAdvertiser() {
       <button disabled={@is_the_center or @is_taken}>"Add advertiser"</button>
     </div>
     if @is_the_center {
-      if not looks_blank(@name) {
+      if not is_visibly_blank(@name) {
         <small class="muted">"That name is kept for the center's own messages."</small>
       }
     } else if @is_taken {
