@@ -2,7 +2,7 @@ import widgets/dialog
 import widgets/tabs
 import widgets/toasts
 import widgets/tooltips
-import ./document
+import ./saving
 import ./views/advertisers { Advertisers }
 import ./views/help { Help }
 import ./views/item_editor { ItemEditor }
@@ -16,7 +16,7 @@ import ./views/toolbar { Toolbar }
 import ./views/transport { Transport }
 
 // Nothing is saved without first looking for another tab's work.
-claim before Storage.set { document.is_still returned true }
+claim before Storage.set { saving.stored_plan.catch_up_before_editing returned true }
 
 view Page() {
   <div class="dark" on.keydown={help.hear_key(event)}>

@@ -68,8 +68,8 @@ action delete(advertiser: Advertiser) {
   count = seen.items.count(item => item.advertiser == advertiser.id)
   question = "Delete {advertiser.name} and its {count.with_noun("item", "items")}?"
   is_agreed = count == 0 or await dialog.confirm(question, accept: "Delete", is_destructive: true)
-  if is_agreed and document.is_still(seen) {
-    document.change(plan => plan.remove_advertiser(advertiser.id))
+  if is_agreed {
+    document.change_as_agreed(seen, plan => plan.remove_advertiser(advertiser.id))
   }
 }
 

@@ -19,7 +19,7 @@ var asking: Question? = none
 fn offer_plan(next: Plan) {
   if next == document.plan { return toasts.show("That's the plan you already have.") }
   if document.plan == Plan() or document.plan == sample.shopping_center() {
-    replace_plan(next)
+    if document.change(plan => plan = copy next) { say_replaced() }
   } else {
     @asking = Question { seen: document.plan, next }
   }
@@ -27,11 +27,10 @@ fn offer_plan(next: Plan) {
 
 fn agree() {
   question = @asking.take() else return
-  if document.is_still(question.seen) { replace_plan(question.next) }
+  if document.change_as_agreed(question.seen, plan => plan = copy question.next) { say_replaced() }
 }
 
-fn replace_plan(next: Plan) {
-  if not document.change(plan => plan = copy next) { return }
+fn say_replaced() {
   toasts.show("The plan was replaced. Undo brings back the old one.")
 }
 
