@@ -13,8 +13,21 @@ pub fn spot(title: Str, seconds: Length, allowed: Hours = all_day, area: Area = 
   Item { id: 0, area, title, clip: Clip.whole(seconds), hours: [allowed] }
 }
 
-pub fn takeover(title: Str, seconds: Length, allowed: Hours, repeat: Repeat? = none) -> Item {
-  Item { ..spot(title, seconds, allowed, :takeover), takeover: Takeover { repeat } }
+pub fn takeover(
+  title: Str,
+  seconds: Length,
+  allowed: Hours,
+  repeat: Repeat? = none,
+  main: Effect = :pause,
+  sidebar: Effect = :pause,
+  ticker: Effect = :pause,
+) -> Item {
+  var made = Item { ..spot(title, seconds, allowed, :takeover), takeover: Takeover { repeat } }
+  for (zone, effect) in [(Area.main, main), (Area.sidebar, sidebar), (Area.ticker, ticker)] {
+    made.takeover.set_effect(zone, effect)
+  }
+
+  made
 }
 
 pub fn side(title: Str, seconds: Length, allowed: Hours = all_day) -> Item {
@@ -62,19 +75,11 @@ pub const parking = spot("Parking", 25, area: :ticker)
 pub const news = spot("News", 15, area: :ticker)
 
 // Both of these are due once, at 9:01. Sale restarts the sidebar, and Film pauses it.
-pub fn sale(ticker: Effect) -> Item { once("Sale", 30, [:sidebar], ticker) }
-pub fn film(ticker: Effect) -> Item { once("Film", 10, [], ticker) }
-
-fn once(title: Str, seconds: Length, restarts: List<Area>, ticker: Effect) -> Item {
-  Item {
-    ..spot(title, seconds, hours("9:01", "9:02"), :takeover),
-    takeover: Takeover {
-      repeat: none,
-      restarts: if ticker == :restart { restarts + [Area.ticker] } else { restarts },
-      keeps_ticker: ticker == :keep_playing,
-    },
-  }
+pub fn sale(ticker: Effect) -> Item {
+  takeover("Sale", 30, hours("9:01", "9:02"), sidebar: :restart, ticker: ticker)
 }
+
+pub fn film(ticker: Effect) -> Item { takeover("Film", 10, hours("9:01", "9:02"), ticker: ticker) }
 
 pub fn ticker_plan(items: List<Item>) -> Plan {
   apart_plan(items + [spot("Map", 40), side("Gifts", 25)])

@@ -47,8 +47,9 @@ pub spec fn Clip.seconds_kept(self) -> Int { @to - @from }
 
 pub type Repeat = Int where 1 <= it <= clock.minutes_a_day
 
-// A takeover comes back every `repeat` minutes. It restarts the zones in `restarts`, and pauses
-// the others, except that it may leave the ticker playing.
+// A takeover comes back every `repeat` minutes. The other two fields are how its Effects are saved:
+// it restarts the zones in `restarts` and pauses the others, unless it keeps the ticker playing.
+// Code goes through `effect_on` and `set_effect`, and leaves those fields to the claims and models.
 pub data Takeover is Json {
   repeat: Repeat? = 60,
   restarts: List<Area> = [],
@@ -69,6 +70,16 @@ pub fn effects_for(zone: Area) -> List<Effect> {
 pub fn Takeover.effect_on(self, zone: Area) -> Effect {
   if zone == :ticker and @keeps_ticker { return :keep_playing }
   if @restarts.has(zone) { :restart } else { :pause }
+}
+
+pub fn Takeover.set_effect(edit self, zone: Area, effect: Effect) {
+  require effects_for(zone).has(effect)
+  claim every it in zones {
+    @effect_on(it) == if it == zone { effect } else { (old self).effect_on(it) }
+  }
+
+  @restarts = zones.filter(it => if it == zone { effect == :restart } else { @restarts.has(it) })
+  if zone == :ticker { @keeps_ticker = effect == :keep_playing }
 }
 
 pub data Item is Json {

@@ -17,3 +17,12 @@ test "an item is allowed in any of its hours, and not between them" {
 test "an item with no hours is never allowed" (time: Int) {
   expect not Item { ..lunch, hours: [] }.is_allowed_at(time)
 }
+
+test "a takeover's Effects are saved as the zones that it restarts, and whether it keeps the ticker" {
+  var takeover = Takeover { repeat: 5 }
+  takeover.set_effect(:ticker, :restart)
+  takeover.set_effect(:main, :restart)
+  expect takeover == Takeover { repeat: 5, restarts: [:main, :ticker] }
+  takeover.set_effect(:ticker, :keep_playing)
+  expect takeover == Takeover { repeat: 5, restarts: [:main], keeps_ticker: true }
+}

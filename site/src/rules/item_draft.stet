@@ -1,7 +1,7 @@
 // An item as it's being typed into the form, when it may not make sense yet.
 import unicode
 import ./clock { Hours, Second, all_day }
-import ./item { Area, Clip, Effect, Item, Length, Picture, Repeat, Takeover }
+import ./item { Area, Clip, Item, Length, Picture, Repeat, Takeover }
 import ./names { is_strictly_blank, is_visibly_blank, match_loosely, match_strictly }
 import ./plan { Plan }
 
@@ -27,8 +27,7 @@ pub data ItemDraft {
   is_all_day: Bool = true,
   hours: List<TypedHours>,
   repeat: Text = "60",
-  restarts: List<Area> = [],
-  keeps_ticker: Bool = false,
+  takeover: Takeover = Takeover {},  // The form sets its Effects. `repeat` goes in when it's saved.
 }
 
 pub table Mistake | message: Str {
@@ -59,24 +58,8 @@ pub fn ItemDraft.of(item: Item, plan: Plan) -> ItemDraft {
     is_all_day,
     hours: if is_all_day { [TypedHours.of(plan.open)] } else { item.hours.map(TypedHours.of) },
     repeat: item.takeover.repeat.map(minutes => "{minutes}") else "",
-    restarts: item.takeover.restarts,
-    keeps_ticker: item.takeover.keeps_ticker,
+    takeover: item.takeover,
   }
-}
-
-pub fn ItemDraft.effect_on(self, zone: Area) -> Effect {
-  Takeover { restarts: @restarts, keeps_ticker: @keeps_ticker }.effect_on(zone)
-}
-
-pub fn ItemDraft.set_effect(edit self, zone: Area, effect: Effect) {
-  require item.effects_for(zone).has(effect)
-  claim every it in item.zones {
-    @effect_on(it) == if it == zone { effect } else { (old self).effect_on(it) }
-  }
-
-  @restarts =
-    item.zones.filter(it => if it == zone { effect == :restart } else { @restarts.has(it) })
-  if zone == :ticker { @keeps_ticker = effect == :keep_playing }
 }
 
 fn read_number(text: Str) -> Second? {
@@ -108,12 +91,12 @@ fn ItemDraft.allowed_hours(self) -> List<Hours> fails Mistake {
   @hours.map(it => clock.read_hours(it.from, it.to) else fail Mistake.hours)
 }
 
-fn ItemDraft.takeover(self) -> Takeover fails Mistake {
+fn ItemDraft.takeover_with_repeat(self) -> Takeover fails Mistake {
   repeat = if read_number(@repeat) is some(minutes) { Repeat.of(minutes) } else { none }
 
   // The form hides this field for an item in a zone, so there it can't be a mistake.
   if repeat is none and not @repeat.is_blank() and @area == :takeover { fail Mistake.repeat }
-  Takeover { repeat, restarts: @restarts, keeps_ticker: @keeps_ticker }
+  Takeover { ..@takeover, repeat }
 }
 
 pub spec fn ItemDraft.describes(self, item: Item, plan: Plan) -> Bool {
@@ -133,7 +116,7 @@ pub spec fn ItemDraft.describes(self, item: Item, plan: Plan) -> Bool {
     and item.clip == clip
     and @allowed_hours() returns hours
     and item.hours == hours
-    and @takeover() returns takeover
+    and @takeover_with_repeat() returns takeover
     and item.takeover == takeover
 }
 
@@ -156,7 +139,7 @@ pub fn ItemDraft.save_in(self, edit plan: Plan) -> Int fails Mistake {
   claim if fails { identical(plan, old plan) }
 
   // A form is refused only for a mistake in one of its fields, or because it's outdated.
-  claim if @clip() returns _ and @allowed_hours() returns _ and @takeover() returns _ {
+  claim if @clip() returns _ and @allowed_hours() returns _ and @takeover_with_repeat() returns _ {
     fails == (is_visibly_blank(unicode.trim(@title)) or @is_outdated(old plan))
   }
 
@@ -199,7 +182,7 @@ pub fn ItemDraft.save_in(self, edit plan: Plan) -> Int fails Mistake {
 
   title = unicode.trim(@title)
   if is_visibly_blank(title) { fail Mistake.title }
-  (clip, hours, takeover) = (@clip(), @allowed_hours(), @takeover())
+  (clip, hours, takeover) = (@clip(), @allowed_hours(), @takeover_with_repeat())
   if @is_outdated(plan) { fail Mistake.outdated }
 
   name = unicode.trim(@advertiser)

@@ -90,8 +90,10 @@ fn ad(
   }
 }
 
-fn repeating(item: Item, repeat: Repeat, restarts: List<Area>) -> Item {
-  Item { ..item, takeover: Takeover { repeat, restarts } }
+fn repeating(item: Item, repeat: Repeat, restarted: List<Area>) -> Item {
+  var takeover = Takeover { repeat }
+  for zone in restarted { takeover.set_effect(zone, :restart) }
+  Item { ..item, takeover }
 }
 
 fn hours(from: Str, to: Str) -> Hours {

@@ -104,7 +104,9 @@ view Mockup(draft: ItemDraft) {
     clip: Clip.whole(1),
   }
 
-  <div class="screen" class.with-ticker={draft.keeps_ticker} aria-hidden="true">
+  has_ticker = draft.takeover.effect_on(:ticker) == :keep_playing
+
+  <div class="screen" class.with-ticker={has_ticker} aria-hidden="true">
     for zone in zones { <div class="area at-{zone.name}"></div> }
     <div class="area at-{draft.area.name}">
       <Poster item={item} advertiser={advertiser_for(draft.advertiser)}/>

@@ -150,6 +150,7 @@ test "only the ticker can keep playing, and a new takeover pauses it" {
     tab.click("{choice} Ticker")
     tab.click("Restart Sidebar")
     expect chosen_effects(tab) == ["Pause", "Restart", choice]
+    expect tab.count(css("dialog .with-ticker")) == if choice == "Keep playing" { 1 } else { 0 }
   }
 }
 

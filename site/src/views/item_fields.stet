@@ -167,8 +167,8 @@ pub view TakeoverFields(edit draft: ItemDraft) {
             <button
               type="button"
               aria-label="{effect.label} {zone.label}"
-              aria-pressed={@draft.effect_on(zone) == effect}
-              on.click={@draft.set_effect(zone, effect)}
+              aria-pressed={@draft.takeover.effect_on(zone) == effect}
+              on.click={@draft.takeover.set_effect(zone, effect)}
             >
               {effect.label}
             </button>
