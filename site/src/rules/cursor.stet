@@ -5,15 +5,15 @@ import ./outlook { Outlook }
 import ./player { Chooser, Queue }
 
 // `next` is where the loop has got to, and `line` has the slots of the items that are waiting.
-// `held_back` has, for each item, the seconds at which it has joined the line.
-pub data Cursor { next: Size = 0, line: List<Int> = [], held_back: List<List<Int>> }
+// `join_times` has, for each item, the seconds at which it has joined the line.
+pub data Cursor { next: Size = 0, line: List<Int> = [], join_times: List<List<Int>> }
 
 pub spec fn Cursor.queue(self) -> Queue { Queue { next: @next, line: @line } }
 
 // Each item that's new in the line has been noted as joining it now, and no other has.
 pub spec fn Cursor.has_noted_joins(self, earlier: Cursor, now: Second) -> Bool {
-  @held_back.size == earlier.held_back.size and every slot, times in earlier.held_back {
-    @held_back[slot]
+  @join_times.size == earlier.join_times.size and every slot, times in earlier.join_times {
+    @join_times[slot]
       == if @line.has(slot) and not earlier.line.has(slot) { times + [now] } else { times }
   }
 }
@@ -97,7 +97,7 @@ fn Cursor.pass_over(edit self, from: Int, to: Int, options: Options, plain: Proo
 
     if options.is_allowed(slot) and not @line.has(slot) {
       @line.push(slot)
-      @held_back[slot].push(options.now)
+      @join_times[slot].push(options.now)
     }
   }
 }

@@ -6,10 +6,10 @@ import ./plan { Plan }
 import ./warnings
 
 // The counts for all the items, zone by zone.
-fn held_back(plan: Plan) -> List<Int> {
+fn held_back_counts(plan: Plan) -> List<Int> {
   day = Day.of(plan)
   Area.all.flat_map(
-    area => List.filled_by(day.track(area).items.size, it => day.held_back(area, it))
+    area => List.filled_by(day.track(area).items.size, it => day.held_back_count(area, it))
   )
 }
 
@@ -30,18 +30,18 @@ test "an item that's blocked waits, and plays as soon as it can" {
   expect starts(plan, :main) == "Apples 0:00, Map 0:30, Apples 1:00, Map 1:30"
   expect starts(plan, :sidebar)
     == "Cakes 0:00, Gifts 0:20, Boots 0:40, News 1:00, Cakes 1:20, Boots 1:40"
-  expect overlap_count(plan) == 0 and held_back(plan) == [0, 0, 2, 0, 0, 0]
+  expect overlap_count(plan) == 0 and held_back_counts(plan) == [0, 0, 2, 0, 0, 0]
   expect Day.of(plan).track(:sidebar).complete_plays(0) == 2
 
   plan.set_kept_apart(1, 2, false)
-  expect overlap_count(plan) == 2 and held_back(plan) == [0, 0, 0, 0, 0, 0]
+  expect overlap_count(plan) == 2 and held_back_counts(plan) == [0, 0, 0, 0, 0, 0]
 }
 
 test "a zone with nothing else to play is blank until the rival finishes" {
   plan = apart_plan([spot("Apples", 30), spot("Map", 30), side("Boots", 45)])
   expect starts(plan, :main) == "Apples 0:00, Map 0:30, Map 1:00, Map 1:30"
   expect starts(plan, :sidebar) == "Boots 0:30, Boots 1:15"
-  expect held_back(plan) == [1, 0, 1]
+  expect held_back_counts(plan) == [1, 0, 1]
 }
 
 test "a paused item resumes before any zone chooses" {
@@ -54,7 +54,7 @@ test "a paused item resumes before any zone chooses" {
   ])
   expect starts(plan, :main) == "Apples 0:00, Map 0:20, Map 1:10"
   expect starts(plan, :sidebar) == "Gifts 0:00, Boots 0:30, Boots 1:10 +30, Gifts 1:25, Boots 1:55"
-  expect overlap_count(plan) == 0 and held_back(plan) == [1, 0, 0, 0, 0]
+  expect overlap_count(plan) == 0 and held_back_counts(plan) == [1, 0, 0, 0, 0]
 }
 
 test "a pause keeps the line, and a restart empties it" {
@@ -75,7 +75,7 @@ test "a pause keeps the line, and a restart empties it" {
   }
 
   expect starts(plan, :sidebar) == "Gifts 0:00, Cakes 0:20, News 0:40, {after}"
-  expect held_back(plan) == [0, 0, 0, 1, 0, 0, 0]
+  expect held_back_counts(plan) == [0, 0, 0, 1, 0, 0, 0]
 }
 
 test "an item whose hours end while it waits never plays" {
@@ -85,7 +85,7 @@ test "an item whose hours end while it waits never plays" {
   day = Day.of(plan)
   track = day.track(:sidebar)
   expect (track.complete_plays(0), track.interrupted_plays(0), track.complete_plays(1)) == (0, 0, 6)
-  expect held_back(plan) == [0, 0, 1, 0]
+  expect held_back_counts(plan) == [0, 0, 1, 0]
   expect warnings.about(day) == ["Ticker is blank for 2m.", "“Boots” never plays."]
 }
 
@@ -100,7 +100,7 @@ test "the line keeps its order, and rivals who are only reported still overlap" 
   ])
   plan.set_rivals(3, [1])
   expect starts(plan, :sidebar) == "Gifts 0:00, Boots 0:30, Belts 0:50, Gifts 1:10, Boots 1:40"
-  expect held_back(plan) == [0, 0, 1, 1, 0, 0]
+  expect held_back_counts(plan) == [0, 0, 1, 1, 0, 0]
 
   day = Day.of(plan)
   [only] = overlaps.of_rivals(day, plan) else panic("there should be one overlap")
@@ -111,7 +111,7 @@ test "the line keeps its order, and rivals who are only reported still overlap" 
 test "a rival who's always on holds an item back all day" {
   var plan = apart_plan([spot("Apples", 7), side("Boots", 20)])
   plan.set_open(clock.all_day)
-  expect starts(plan, :sidebar) == "" and held_back(plan) == [0, 1]
+  expect starts(plan, :sidebar) == "" and held_back_counts(plan) == [0, 1]
 }
 
 test "an item keeps its place in line through a gap in its hours, if its zone doesn't choose then" {
@@ -126,6 +126,6 @@ test "an item keeps its place in line through a gap in its hours, if its zone do
   plan.set_open(hours("9", "9:06"))
   day = Day.of(plan)
   expect starts(plan, :sidebar) == "Gifts 0:00, Boots 2:30, Cakes 3:00, Boots 3:30, Gifts 4:00"
-  expect day.track(:sidebar).complete_plays(0) == 2 and day.held_back(:sidebar, 0) == 1
+  expect day.track(:sidebar).complete_plays(0) == 2 and day.held_back_count(:sidebar, 0) == 1
   expect warnings.about(day) == []
 }

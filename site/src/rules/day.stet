@@ -106,30 +106,32 @@ fn Day.lane(self, area: Area) -> read Lane? {
 }
 
 // How many times the item joined its zone's waiting line. A takeover never waits for a rival.
-pub spec fn Day.times_joined(self, area: Area, slot: Size) -> Int {
-  if area == :takeover { 0 } else { @player().held_back_at(area, slot, @open.end()).size }
+pub spec fn Day.join_count(self, area: Area, slot: Size) -> Int {
+  if area == :takeover { 0 } else { @player().join_times_before(area, slot, @open.end()).size }
 }
 
-pub fn Day.held_back(self, area: Area, slot: Size) -> Int {
-  claim result == @times_joined(area, slot)
+pub fn Day.held_back_count(self, area: Area, slot: Size) -> Int {
+  claim result == @join_count(area, slot)
 
-  @held_back_at(area, slot).size
+  @join_times(area, slot).size
 }
 
-// The seconds at which it joined, in order.
-pub fn Day.held_back_at(self, area: Area, slot: Size) -> [Int] {
+// The seconds at which the item joined its line, in order.
+pub fn Day.join_times(self, area: Area, slot: Size) -> [Int] {
   claim result
-    == if area == :takeover { [] } else { @player().held_back_at(area, slot, @open.end()) }
+    == if area == :takeover { [] } else { @player().join_times_before(area, slot, @open.end()) }
 
   lane = @lane(area) else return []
-  lane.cursor.held_back[slot]
+  lane.cursor.join_times[slot]
 }
 
 // How long the zone is blank only because its allowed items are blocked.
-pub fn Day.seconds_waiting(self, area: Area) -> Int { @lane(area)?.seconds_waiting else 0 }
+pub fn Day.seconds_blank_for_rivals(self, area: Area) -> Int {
+  @lane(area)?.seconds_blank_for_rivals else 0
+}
 
 // Whether that's so at this second. A blank zone has no other reason to leave an allowed item off.
-pub fn Day.is_waiting(self, zone: Area, time: Int) -> Bool {
+pub fn Day.is_blank_for_rivals(self, zone: Area, time: Int) -> Bool {
   @open.has(time)
     and not @is_hidden(zone, time)
     and @frame_at(zone, time) is none
@@ -137,7 +139,11 @@ pub fn Day.is_waiting(self, zone: Area, time: Int) -> Bool {
 }
 
 // So no play is counted, and no overlap is found, where a takeover hides it.
-pub proof fn nothing_plays_under_a_takeover(day: Day, zone: Area, time: Second) {
+pub proof fn a_takeover_hides_all_but_a_ticker_that_keeps_playing(
+  day: Day,
+  zone: Area,
+  time: Second,
+) {
   require zone != :takeover
   claim if day.frame_at(:takeover, time) is some(above) and day.frame_at(zone, time) is not none {
     zone == :ticker and day.track(:takeover).items[above.slot].takeover.keeps_ticker

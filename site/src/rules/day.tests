@@ -142,7 +142,7 @@ data Deck {
   playing: Frame? = none,
   line: List<Size> = [],
   joins: List<Size> = [],
-  seconds_waiting: Int = 0,
+  seconds_blank_for_rivals: Int = 0,
   is_hidden: Bool = false,
   waiting_since: Map<Size, Int> = Map(),
   waits: List<(Size, Int, Int)> = [],  // Each has a slot, a start and a length.
@@ -217,7 +217,7 @@ fn Deck.start(edit self, time: Int, is_blocked: fn(Item) -> Bool) {
     }
   }
 
-  if not round.is_empty() { @seconds_waiting += 1 }
+  if not round.is_empty() { @seconds_blank_for_rivals += 1 }
 }
 
 fn clash(one: Item, other: Item, pairs: [(Int, Int)]) -> Bool {
@@ -302,9 +302,9 @@ fn expect_as_ticked(items: [Item], open: Hours, pairs: [(Int, Int)]) {
     == warnings.about(day).filter(it => not it.contains("held back")) + long_waits
 
   for index, zone in item.zones {
-    expect day.seconds_waiting(zone) == decks[index].seconds_waiting
+    expect day.seconds_blank_for_rivals(zone) == decks[index].seconds_blank_for_rivals
     for slot in 0..decks[index].items.size {
-      expect day.held_back(zone, slot) == decks[index].joins.count(it => it == slot)
+      expect day.held_back_count(zone, slot) == decks[index].joins.count(it => it == slot)
     }
   }
 }

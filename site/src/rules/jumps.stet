@@ -14,7 +14,7 @@ pub spec fn is_unmoved(plain: Player, zone: Area, from: Second, to: Second) -> B
 
 pub spec fn none_join(plain: Player, zone: Area, from: Second, to: Second) -> Bool {
   every slot in 0..plain.items(zone).size {
-    plain.held_back_at(zone, slot, to) == plain.held_back_at(zone, slot, from)
+    plain.join_times_before(zone, slot, to) == plain.join_times_before(zone, slot, from)
   }
 }
 

@@ -112,10 +112,10 @@ proof fn comes_back(day: Day, zone: Area, from: Second, back: Second) {
 }
 
 // With no pair kept apart, each zone plays by itself, and nothing is held back.
-pub proof fn with_none_kept_apart_nothing_changes(day: Day, zone: Area) {
+pub proof fn with_none_kept_apart_each_zone_plays_alone(day: Day, zone: Area) {
   require zone != :takeover and day.kept_apart.is_empty()
   claim lone_player.would_show(day.track(zone), zone, day.open, day.track(:takeover))
-  claim every slot in 0..day.track(zone).items.size { day.times_joined(zone, slot) == 0 }
+  claim every slot in 0..day.track(zone).items.size { day.join_count(zone, slot) == 0 }
 
   prove every time in day.open.start()..day.open.end() {
     lone_player.plays_alike(day.player(), zone, time)

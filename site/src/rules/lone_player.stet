@@ -1,5 +1,5 @@
-// How a zone plays if it never waits for a rival: by itself, straight round its playlist. This is
-// how every zone played before rivals could be kept apart. Nothing here runs.
+// How a zone plays if it never waits for a rival: by itself, straight round its playlist. A zone
+// is proved to play like this until one of its items is blocked. Nothing here runs.
 import ./clock { Hours, Second }
 import ./covers
 import ./item { Area, Item }

@@ -18,8 +18,8 @@ pub data Lane {
   cursor: Cursor,
   now: Second,
   until: Second,
-  paused: Frame? = none,     // This is where it goes on from, if a takeover broke into a play.
-  seconds_waiting: Int = 0,  // It has been blank for this long with items that were allowed.
+  paused: Frame? = none,  // This is where it goes on from, if a takeover broke into a play.
+  seconds_blank_for_rivals: Int = 0,  // All its allowed items were blocked for this long.
 }
 
 pub data Lanes { main: Lane, sidebar: Lane, ticker: Lane }
@@ -28,7 +28,7 @@ fn Lane.new(zone: Area, items: [Item], open: Hours, takeovers: Track) -> Lane {
   Lane {
     zone,
     track: Track(items),
-    cursor: Cursor { held_back: List.filled(items.size, List<Int>()) },
+    cursor: Cursor { join_times: List.filled(items.size, List<Int>()) },
     now: open.start(),
     until: covers.in_view_until(takeovers, zone, open.start(), open.end()),
   }
@@ -227,7 +227,7 @@ fn Lane.play_next(edit self, screen: Screen, outlook: Outlook, plain: ProofOnly<
   var until = min((@now / 60 + 1) * 60, @until)
   if not @cursor.line.is_empty() {
     until = min(until, screen.until)
-    @seconds_waiting += until - @now
+    @seconds_blank_for_rivals += until - @now
   }
 
   proof jumps.stays_blank(plain, @zone, @now, until)

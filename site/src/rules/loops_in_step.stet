@@ -11,8 +11,10 @@ spec fn end_before(index: Int, plain: Player) -> Second {
 // The loop, the line and who has joined it are the player's, as this second begins.
 pub spec fn Lane.has_cursor_of(self, time: Second, plain: Player) -> Bool {
   @cursor.queue() == plain.state_at(@zone, time).queue
-    and @cursor.held_back.size == plain.items(@zone).size
-    and every slot, times in @cursor.held_back { times == plain.held_back_at(@zone, slot, time) }
+    and @cursor.join_times.size == plain.items(@zone).size
+    and every slot, times in @cursor.join_times {
+      times == plain.join_times_before(@zone, slot, time)
+    }
 }
 
 pub spec fn Lane.has_played_as(self, plain: Player) -> Bool {

@@ -13,14 +13,14 @@ test "a ticker item waits if it would run into a rival's takeover, which plays o
   expect starts(plan, :ticker)
     == "Belts 0:00, News 0:25, News 0:40, News 0:55, News 1:10, News 1:25, Belts 1:40"
   expect starts(plan, :takeover) == "Sale 1:00"
-  expect Day.of(plan).held_back(:ticker, 0) == 1
+  expect Day.of(plan).held_back_count(:ticker, 0) == 1
   expect overlaps.of_rivals(Day.of(plan), plan).is_empty()
 }
 
 test "it may finish just as that takeover starts, and start just as it ends" {
   plan = ticker_plan([belts(30), anns(sale(:keep_playing))])
   expect starts(plan, :ticker) == "Belts 0:00, Belts 0:30, Belts 1:30"
-  expect Day.of(plan).is_waiting(:ticker, at("9:01:10"))
+  expect Day.of(plan).is_blank_for_rivals(:ticker, at("9:01:10"))
   expect warnings.about(Day.of(plan)) == ["Ticker is blank for 30s to keep rivals apart."]
 }
 

@@ -5,8 +5,8 @@ import ./item { Area, Item }
 import ./plan { Plan }
 import ./track { Showing, Track }
 
-// An item, by its zone and its place in that zone's playlist.
-pub data Side { zone: Area, slot: Size }
+// An item, by its area and its place in that area's playlist.
+pub data Side { area: Area, slot: Size }
 
 // The time for which two showings are on the screen together.
 pub data Overlap { first: Side, second: Side, start: Second, end: Second }
@@ -14,19 +14,19 @@ pub data Overlap { first: Side, second: Side, start: Second, end: Second }
 pub fn Overlap.covers(self, time: Int) -> Bool { @start <= time < @end }
 pub fn Overlap.seconds(self) -> Int { @end - @start }
 
-pub fn Side.item(self, day: Day) -> read Item { day.track(@zone).items[@slot] }
+pub fn Side.item(self, day: Day) -> read Item { day.track(@area).items[@slot] }
 
 fn overlap_of(first: Area, one: Showing, second: Area, other: Showing) -> Overlap {
   Overlap {
-    first: Side { zone: first, slot: one.slot },
-    second: Side { zone: second, slot: other.slot },
+    first: Side { area: first, slot: one.slot },
+    second: Side { area: second, slot: other.slot },
     start: max(one.start, other.start),
     end: min(one.end, other.end),
   }
 }
 
 pub spec fn shows(day: Day, side: Side, time: Second) -> Bool {
-  day.frame_at(side.zone, time) is some(frame) and frame.slot == side.slot
+  day.frame_at(side.area, time) is some(frame) and frame.slot == side.slot
 }
 
 // The preview shows both items for every second of the overlap.
@@ -36,7 +36,7 @@ spec fn is_real(overlap: Overlap, day: Day) -> Bool {
   }
 }
 
-// Walks down two zones' tracks together, and always moves on in the one that ends sooner.
+// Walks down two areas' tracks together, and always moves on in the one that ends sooner.
 fn between(day: Day, first: Area, second: Area) -> List<Overlap> {
   claim every overlap in result { is_real(overlap, day) }
   claim every one in day.track(first).showings {
@@ -77,14 +77,14 @@ pub fn all(day: Day) -> List<Overlap> {
 }
 
 pub fn are_rivals(first: Side, second: Side, day: Day, plan: Plan) -> Bool {
-  day.track(first.zone).items.get(first.slot) is some(one)
-    and day.track(second.zone).items.get(second.slot) is some(other)
+  day.track(first.area).items.get(first.slot) is some(one)
+    and day.track(second.area).items.get(second.slot) is some(other)
     and plan.are_rival_items(one, other)
 }
 
 pub spec fn are_declared_rivals(first: Side, second: Side, day: Day, plan: Plan) -> Bool {
-  one = day.track(first.zone).items.get(first.slot)?.advertiser else return false
-  other = day.track(second.zone).items.get(second.slot)?.advertiser else return false
+  one = day.track(first.area).items.get(first.slot)?.advertiser else return false
+  other = day.track(second.area).items.get(second.slot)?.advertiser else return false
   plan.are_rivals(one, other)
 }
 
@@ -113,16 +113,16 @@ pub proof fn every_rival_overlap_is_listed(
   second: Side,
   time: Second,
 ) {
-  require Int(first.zone) < Int(second.zone)
+  require Int(first.area) < Int(second.area)
   require shows(day, first, time) and shows(day, second, time)
   require are_declared_rivals(first, second, day, plan)
   claim any it in of_rivals(day, plan) {
     it.first == first and it.second == second and it.start <= time < it.end
   }
 
-  one = day.track(first.zone).showing_at(time) else return
-  other = day.track(second.zone).showing_at(time) else return
-  prove all(day).has(overlap_of(first.zone, one, second.zone, other))
+  one = day.track(first.area).showing_at(time) else return
+  other = day.track(second.area).showing_at(time) else return
+  prove all(day).has(overlap_of(first.area, one, second.area, other))
 }
 
 // How long the screen has any of these overlaps on it. They have to be in order of their starts.

@@ -18,7 +18,7 @@ test "only rivals are listed, in order, and a second with two overlaps counts on
     ad(1, :ticker, 45),
   ]
   found = of_rivals(Day(items, hours("0", "0:01")), feud())
-  expect found.map(it => "{it.first.zone.name} {it.second.zone.name} {it.start}-{it.end}")
+  expect found.map(it => "{it.first.area.name} {it.second.area.name} {it.start}-{it.end}")
     == ["main ticker 10-20", "sidebar ticker 10-55"]
   expect total_seconds(found) == 45
 }
@@ -34,7 +34,7 @@ test "a takeover overlaps a rival in the ticker only if it keeps that playing" {
   found = of_rivals(Day([ad(2, :main, 50), ad(2, :ticker, 40), above], hours("9", "9:02")), feud())
   expect found
       .map(
-        it => "{it.first.zone.name} {it.second.zone.name} {clock.time_text(it.start)} {it.seconds()}s"
+        it => "{it.first.area.name} {it.second.area.name} {clock.time_text(it.start)} {it.seconds()}s"
       )
       .join(", ")
     == if is_kept { "ticker takeover 09:01:00 20s, ticker takeover 09:01:20 10s" } else { "" }

@@ -95,7 +95,12 @@ pub proof fn a_play_in_view_runs_on(day: Day, zone: Area, time: Second, last: Fr
 
 // With no takeover set to keep the ticker playing, each one hides every zone, and restarts those on
 // its list. And no item waits for a rival who isn't on yet.
-pub proof fn with_no_ticker_kept_nothing_changes(day: Day, zone: Area, item: Item, time: Second) {
+pub proof fn with_no_ticker_kept_takeovers_fill_the_screen(
+  day: Day,
+  zone: Area,
+  item: Item,
+  time: Second,
+) {
   require every it in day.track(:takeover).items { not it.takeover.keeps_ticker }
   claim day.is_covered(zone, time) == (day.frame_at(:takeover, time) is not none)
   claim day.player().is_restarted_at(zone, time)

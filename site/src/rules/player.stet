@@ -249,7 +249,8 @@ pub spec fn Player.joins_line_at(self, zone: Area, slot: Int, time: Int) -> Bool
     and @chosen_at(zone, time).queue.line.has(slot)
 }
 
-pub spec fn Player.held_back_at(self, zone: Area, slot: Int, until: Second) -> [Int] {
+// The seconds before `until` at which the item joins its zone's line.
+pub spec fn Player.join_times_before(self, zone: Area, slot: Int, until: Second) -> [Int] {
   range_list(@open.start(), until).filter(time => @joins_line_at(zone, slot, time))
 }
 

@@ -55,7 +55,7 @@ pub spec fn are_rows_of(rows: [PlayRow], area: Area, day: Day, plan: Plan) -> Bo
       and row.item.names(day, plan, area, slot)
       and row.complete == counts_match.complete_plays_seen(track, slot)
       and row.interrupted == counts_match.interrupted_plays_seen(track, slot)
-      and row.held_back == day.times_joined(area, slot)
+      and row.held_back == day.join_count(area, slot)
   }
 }
 
@@ -89,7 +89,7 @@ fn plays_in(area: Area, day: Day, plan: Plan) -> List<PlayRow> {
     complete: track.complete_plays(slot),
     interrupted: track.interrupted_plays(slot),
     seconds: track.seconds_shown(slot),
-    held_back: day.held_back(area, slot),
+    held_back: day.held_back_count(area, slot),
   })
 }
 
@@ -103,16 +103,16 @@ pub fn overlap_rows(found: [Overlap], day: Day, plan: Plan) -> List<OverlapRow> 
     row.start == found[index].start
       and row.end == found[index].end
       and row.seconds == row.end - row.start
-      and row.first.names(day, plan, found[index].first.zone, found[index].first.slot)
-      and row.second.names(day, plan, found[index].second.zone, found[index].second.slot)
+      and row.first.names(day, plan, found[index].first.area, found[index].first.slot)
+      and row.second.names(day, plan, found[index].second.area, found[index].second.slot)
   }
 
   found.map(it => OverlapRow {
     start: it.start,
     end: it.end,
     seconds: it.seconds(),
-    first: credit(day, plan, it.first.zone, it.first.slot),
-    second: credit(day, plan, it.second.zone, it.second.slot),
+    first: credit(day, plan, it.first.area, it.first.slot),
+    second: credit(day, plan, it.second.area, it.second.slot),
   })
 }
 
@@ -124,14 +124,14 @@ pub proof fn every_rival_overlap_has_a_row(
   second: Side,
   time: Second,
 ) {
-  require Int(first.zone) < Int(second.zone)
+  require Int(first.area) < Int(second.area)
   require overlaps.shows(day, first, time) and overlaps.shows(day, second, time)
   require overlaps.are_declared_rivals(first, second, day, plan)
   claim if overlap_rows(overlaps.of_rivals(day, plan), day, plan) returns rows {
     any row in rows {
       row.start <= time < row.end
-        and row.first.names(day, plan, first.zone, first.slot)
-        and row.second.names(day, plan, second.zone, second.slot)
+        and row.first.names(day, plan, first.area, first.slot)
+        and row.second.names(day, plan, second.area, second.slot)
     }
   }
 
@@ -152,8 +152,8 @@ pub PairRow is Fields
 // Any two items that ever share the screen. Rivals come first, and then the longest together.
 pub fn pair_rows(day: Day, plan: Plan) -> List<PairRow> {
   rows = overlaps.by_pair(overlaps.all(day)).map(it => PairRow {
-    first: credit(day, plan, it.first.zone, it.first.slot),
-    second: credit(day, plan, it.second.zone, it.second.slot),
+    first: credit(day, plan, it.first.area, it.first.slot),
+    second: credit(day, plan, it.second.area, it.second.slot),
     are_rivals: overlaps.are_rivals(it.first, it.second, day, plan),
     start: it.start,
     count: it.count,

@@ -52,7 +52,7 @@ pub fn long_wait(day: Day, zone: Area, slot: Size) -> Wait? {
     }
   }
 
-  joins = day.held_back_at(zone, slot)
+  joins = day.join_times(zone, slot)
 
   // The joins are picked from a list that has every second of the day.
   prove every time in day.open.start()..day.open.end() {

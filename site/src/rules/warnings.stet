@@ -17,15 +17,15 @@ pub fn about(day: Day) -> List<Text> {
 fn blank_time(day: Day, zone: Area) -> List<Text> {
   filled = day.track(zone).showings.sum(it => it.seconds())
   hidden = covers.seconds_hidden(day.track(:takeover), zone)
-  waiting = day.seconds_waiting(zone)
-  blank = day.open.end() - day.open.start() - filled - hidden - waiting
+  for_rivals = day.seconds_blank_for_rivals(zone)
+  blank = day.open.end() - day.open.start() - filled - hidden - for_rivals
   var found = List<Text>()
   if blank > 0 {
     found.push("{zone.label} is blank for {clock.length_text(blank)}.")
   }
 
-  if waiting > 0 {
-    found.push("{zone.label} is blank for {clock.length_text(waiting)} to keep rivals apart.")
+  if for_rivals > 0 {
+    found.push("{zone.label} is blank for {clock.length_text(for_rivals)} to keep rivals apart.")
   }
 
   found

@@ -56,7 +56,7 @@ fn boots_waits(length: Str) -> List<Text> {
 // Its complete plays, and how many times it's held back.
 fn boots_counts(plan: Plan) -> (Int, Int) {
   day = Day.of(plan)
-  (day.track(:sidebar).complete_plays(0), day.held_back(:sidebar, 0))
+  (day.track(:sidebar).complete_plays(0), day.held_back_count(:sidebar, 0))
 }
 
 test "an item is warned of when the loops fall into step and keep it off" {

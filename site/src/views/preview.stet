@@ -20,7 +20,7 @@ pub view Preview() {
 }
 
 view Panel(area: Area) {
-  live has_rival = playhead.overlaps_now.any(it => it.first.zone == area or it.second.zone == area)
+  live has_rival = playhead.overlaps_now.any(it => it.first.area == area or it.second.area == area)
 
   <div class="area at-{area.name}">
     if document.today.frame_at(area, playhead.time) is some(frame) {
@@ -30,7 +30,7 @@ view Panel(area: Area) {
       <span class="timecode">"clip at {shown.clip_second(frame.elapsed)}s"</span>
       <span class="progress" style.width="{100.0 * progress}%"></span>
       if @has_rival { <span class="rival"><span>"Rival"</span></span> }
-    } else if document.today.is_waiting(area, playhead.time) {
+    } else if document.today.is_blank_for_rivals(area, playhead.time) {
       <span class="blank">"{area.label}: blank to keep rivals apart"</span>
     } else {
       <span class="blank">"{area.label}: nothing to play"</span>
