@@ -2,7 +2,7 @@
 import ./clock { Second }
 import ./item { Area, Item }
 import ./outlook { Outlook }
-import ./player { Chooser, Queue }
+import ./specs/player { Chooser, Queue }
 
 // `next` is where the loop has got to, and `line` has the slots of the items that are waiting.
 // `join_times` has, for each item, the seconds at which it has joined the line.
@@ -26,7 +26,7 @@ pub spec fn Options.match_up_with(self, plain: Chooser) -> Bool {
   @items == plain.items
     and @now == plain.time
     and @zone == plain.zone
-    and identical(@outlook.prospect(), plain.prospect)
+    and identical(@outlook.as_plain(), plain.outlook)
     and @outlook.has_ticker_at(@now)
     and every id: Int { @barred.has(id) == plain.bars(id) }
 }

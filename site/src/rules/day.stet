@@ -4,7 +4,7 @@ import ./covers
 import ./item { Area, Item }
 import ./loops { Lane, Lanes }
 import ./plan { Plan }
-import ./player { Place, Player }
+import ./specs/player { Place, Player }
 import ./takeovers
 import ./track { Frame, Track }
 

@@ -4,12 +4,12 @@ import ./clock { Hours, Second }
 import ./covers
 import ./cursor { Cursor, Options }
 import ./item { Area, Item }
-import ./jumps
 import ./outlook { Outlook }
-import ./player { Place, Player }
+import ./specs/jumps
+import ./specs/player { Place, Player }
 import ./track { Frame, Showing, Track }
 
-part loops_in_step
+part specs/loops_in_step
 
 // One zone, which has been played as far as `now`, and stays in view from then to `until`.
 pub data Lane {

@@ -1,11 +1,12 @@
 // What the ticker can see coming. Takeovers and paused items don't wait for rivals, and nothing is
 // cut short for one. So a ticker item mustn't start if it would be on screen with such a rival.
+// This is the code that runs, and specs/plain_outlook.stet is what it's proved against.
 import ./clock { Second }
 import ./covers
 import ./item { Area, Item }
 import ./plan { has_pair }
-import ./player
-import ./prospect { Prospect, over_at }
+import ./specs/plain_outlook { PlainOutlook, over_at }
+import ./specs/player
 import ./track { Track }
 
 // `main` and `sidebar` are the items that are paused in those zones.
@@ -17,8 +18,8 @@ pub data Outlook {
   sidebar: Item? = none,
 }
 
-pub spec fn Outlook.prospect(self) -> Prospect {
-  Prospect {
+pub spec fn Outlook.as_plain(self) -> PlainOutlook {
+  PlainOutlook {
     takeovers: @takeovers,
     closing: @closing,
     kept_apart: @kept_apart,
@@ -35,7 +36,7 @@ pub spec fn Outlook.has_ticker_at(self, time: Second) -> Bool {
 
 pub fn Outlook.blocks(self, item: Item, now: Second) -> Bool {
   proved require @has_ticker_at(now) and item.is_allowed_at(now)
-  claim result == @prospect().would_meet_a_rival(item, now)
+  claim result == @as_plain().would_meet_a_rival(item, now)
 
   if @kept_apart.is_empty() { return false }
   id = item.advertiser else return false
@@ -54,7 +55,7 @@ fn Outlook.is_kept_from(self, id: Int, item: Item) -> Bool {
 // When a play in the ticker would finish, or be dropped. Each pause puts that off.
 fn Outlook.end_of_play(self, item: Item, start: Second) -> Second {
   proved require @has_ticker_at(start) and item.is_allowed_at(start)
-  claim result == @prospect().end_of_play(item, start)
+  claim result == @as_plain().end_of_play(item, start)
 
   var time = start, left: Int = item.duration()
   loop {
@@ -67,11 +68,11 @@ fn Outlook.end_of_play(self, item: Item, start: Second) -> Second {
 
     // The rest of the play is over when the whole of it would be.
     invariant over_at(@takeovers, @closing, item, left, time)
-      == @prospect().end_of_play(item, start)
+      == @as_plain().end_of_play(item, start)
 
     finish = min(time + left, @closing)
     next = covers.first(@takeovers, :ticker, time, finish)
-    proof prospect.runs_down_in_view(
+    proof plain_outlook.runs_down_in_view(
       @takeovers,
       @closing,
       item,
@@ -84,7 +85,7 @@ fn Outlook.end_of_play(self, item: Item, start: Second) -> Second {
 
     left -= cover.start - time
     time = cover.end
-    proof prospect.stands_still_paused(@takeovers, @closing, item, left, cover.start, time)
+    proof plain_outlook.stands_still_paused(@takeovers, @closing, item, left, cover.start, time)
     if not item.is_allowed_at(time) and covers.first(@takeovers, :ticker, time, time + 1) is none {
       return time
     }
@@ -94,13 +95,14 @@ fn Outlook.end_of_play(self, item: Item, start: Second) -> Second {
 // Whether a rival's takeover keeps the ticker playing for any of this stretch.
 fn Outlook.shares_with_a_rival(self, id: Int, from: Second, to: Second) -> Bool {
   proved require from < to
-  claim result
-    == (any time in from..to { prospect.has_rival_above(@takeovers, id, @kept_apart, time) })
+  claim result == (any time in from..to {
+    plain_outlook.has_rival_above(@takeovers, id, @kept_apart, time)
+  })
 
   prove every it in @takeovers.during(from, to) {
     covers.hides(@takeovers.items[it.slot], :ticker)
       or not @is_kept_from(id, @takeovers.items[it.slot])
-      or prospect.has_rival_above(@takeovers, id, @kept_apart, max(from, it.start))
+      or plain_outlook.has_rival_above(@takeovers, id, @kept_apart, max(from, it.start))
   }
 
   @takeovers.during(from, to).any(it => {
@@ -120,8 +122,9 @@ fn Outlook.resumes_a_rival(
 ) -> Bool {
   proved require zone != :ticker
   claim result
-    == (player.is_kept_from(id, paused, @kept_apart)
-      and any time in from..to { prospect.resumes_at(@takeovers, zone, paused, from, time) })
+    == (player.is_kept_from(id, paused, @kept_apart) and any time in from..to {
+      plain_outlook.resumes_at(@takeovers, zone, paused, from, time)
+    })
 
   item = paused else return false
   if not @is_kept_from(id, item) { return false }

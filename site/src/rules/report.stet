@@ -2,11 +2,11 @@
 import csv
 import fields { Fields }
 import ./clock { Second }
-import ./counts_match
 import ./day { Day }
 import ./item { Area }
 import ./overlaps { Overlap, Side }
 import ./plan { Color, Plan, house_name }
+import ./specs/counts_match
 
 // How a report names an item.
 pub data Credit { title: Text, advertiser: Text, area: Text, color: Color? }

@@ -1,12 +1,12 @@
 // What keeping rivals apart promises, as someone who watches the preview would put it. These would
 // be refused if the loops and the plain player shared a mistake. Nothing here runs.
-import ./clock { Second }
-import ./day { Day, the_preview_is_the_players }
-import ./item { Area, Item }
+import ../clock { Second }
+import ../day { Day, the_preview_is_the_players }
+import ../item { Area, Item }
+import ../plan { Plan }
 import ./lone_player
-import ./plan { Plan }
+import ./plain_outlook { has_rival_above, resumes_at }
 import ./player { Place, Player }
-import ./prospect { has_rival_above, resumes_at }
 
 pub spec fn item_at(day: Day, zone: Area, time: Second) -> Item? {
   day.track(zone).items.get((try day.frame_at(zone, time)).slot)
@@ -32,7 +32,7 @@ pub spec fn is_blocked(day: Day, zone: Area, item: Item, time: Second) -> Bool {
 
 pub spec fn would_meet_a_rival(day: Day, item: Item, time: Second) -> Bool {
   not day.player().is_hidden_at(:ticker, time)
-    and day.player().prospect_at(time).would_meet_a_rival(item, time)
+    and day.player().outlook_at(time).would_meet_a_rival(item, time)
 }
 
 pub proof fn they_never_share_the_screen(
@@ -78,7 +78,7 @@ pub proof fn a_blank_zone_has_nothing_to_play(day: Day, zone: Area, time: Second
 pub proof fn a_foreseen_rival_comes(day: Day, item: Item, start: Second) {
   require day.open.has(start) and would_meet_a_rival(day, item, start)
 
-  spec ahead = day.player().prospect_at(start)
+  spec ahead = day.player().outlook_at(start)
   claim any time in start..ahead.end_of_play(item, start) { is_beside_a_rival(day, item, time) }
 
   id = item.advertiser else return
@@ -181,7 +181,7 @@ spec fn item_of(plain: Player, zone: Area, place: Place?) -> Item? {
 spec fn over_at(plain: Player, place: Place?, time: Second) -> Second {
   at = place else return time
   item = plain.ticker.get(at.slot) else return time
-  prospect.over_at(
+  plain_outlook.over_at(
     plain.takeovers,
     plain.open.end(),
     item,

@@ -1,11 +1,11 @@
 // What a takeover does to the zones beneath it, as someone who watches the preview would put it.
 // These would be refused if the loop and the plain player shared a mistake. Nothing here runs.
-import ./clock { Second }
-import ./day { Day, the_preview_is_the_players }
-import ./item { Area, Item }
+import ../clock { Second }
+import ../day { Day, the_preview_is_the_players }
+import ../item { Area, Item }
+import ../track { Frame }
 import ./kept_apart { is_blocked, is_unhindered }
 import ./player { Chooser }
-import ./track { Frame }
 
 // The takeover that's on is set to pause this zone.
 pub spec fn is_paused(day: Day, zone: Area, time: Second) -> Bool {

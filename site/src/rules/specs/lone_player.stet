@@ -1,10 +1,10 @@
 // How a zone plays if it never waits for a rival: by itself, straight round its playlist. A zone
 // is proved to play like this until one of its items is blocked. Nothing here runs.
-import ./clock { Hours, Second }
-import ./covers
-import ./item { Area, Item }
+import ../clock { Hours, Second }
+import ../covers
+import ../item { Area, Item }
+import ../track { Track }
 import ./player { Chooser, Place, Player, Queue, first_allowed }
-import ./track { Track }
 
 pub spec data LonePlayer { items: [Item], zone: Area, open: Hours, takeovers: Track }
 

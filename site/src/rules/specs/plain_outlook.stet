@@ -1,10 +1,10 @@
 // When a ticker item would meet a rival who can't wait, said one second at a time. outlook.stet is
 // proved to find just this. Nothing here runs.
-import ./clock { Second }
-import ./covers { is_hidden, is_restarted }
-import ./item { Area, Item }
+import ../clock { Second }
+import ../covers { is_hidden, is_restarted }
+import ../item { Area, Item }
+import ../track { Track }
 import ./player { is_kept_from }
-import ./track { Track }
 
 // The takeover that's on restarts the ticker, or the item's hours ended while it was paused.
 spec fn is_dropped(takeovers: Track, item: Item, time: Second) -> Bool {
@@ -61,7 +61,7 @@ pub spec fn has_rival_above(
 }
 
 // `main` and `sidebar` are the items that are paused in those zones.
-pub spec data Prospect {
+pub spec data PlainOutlook {
   takeovers: Track,
   closing: Second,
   kept_apart: [(Int, Int)],
@@ -70,18 +70,18 @@ pub spec data Prospect {
 }
 
 // As things stand at `from`, a rival is bound to be on with the ticker at `time`.
-pub spec fn Prospect.has_rival_at(self, id: Int, from: Second, time: Second) -> Bool {
+pub spec fn PlainOutlook.has_rival_at(self, id: Int, from: Second, time: Second) -> Bool {
   has_rival_above(@takeovers, id, @kept_apart, time)
     or (is_kept_from(id, @main, @kept_apart) and resumes_at(@takeovers, :main, @main, from, time))
     or (is_kept_from(id, @sidebar, @kept_apart)
       and resumes_at(@takeovers, :sidebar, @sidebar, from, time))
 }
 
-pub spec fn Prospect.end_of_play(self, item: Item, start: Second) -> Second {
+pub spec fn PlainOutlook.end_of_play(self, item: Item, start: Second) -> Second {
   over_at(@takeovers, @closing, item, item.clip.seconds_kept(), start)
 }
 
-pub spec fn Prospect.would_meet_a_rival(self, item: Item, start: Second) -> Bool {
+pub spec fn PlainOutlook.would_meet_a_rival(self, item: Item, start: Second) -> Bool {
   item.advertiser is some(id)
     and any time in start..@end_of_play(item, start) { @has_rival_at(id, start, time) }
 }
@@ -145,7 +145,7 @@ proof fn more_ends_no_sooner(
 }
 
 // Starting later doesn't help, until a takeover begins or ends.
-pub proof fn Prospect.would_still_meet(self, item: Item, from: Second, later: Second) {
+pub proof fn PlainOutlook.would_still_meet(self, item: Item, from: Second, later: Second) {
   require from <= later < @closing and from / 60 == later / 60 and item.is_allowed_at(from)
   require covers.is_steady(@takeovers, from, later + 1) and not is_hidden(@takeovers, :ticker, from)
   require @would_meet_a_rival(item, from)

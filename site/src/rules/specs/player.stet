@@ -1,10 +1,10 @@
 // What the zones should show, said one second at a time. loops.stet and cursor.stet are proved to
 // show just this, and share none of it. Nothing here runs.
-import ./clock { Hours, Second }
-import ./covers
-import ./item { Area, Item }
-import ./prospect { Prospect }
-import ./track { Track }
+import ../clock { Hours, Second }
+import ../covers
+import ../item { Area, Item }
+import ../track { Track }
+import ./plain_outlook { PlainOutlook }
 
 // The first item from `slot` on that's allowed, or else the first from the top.
 pub spec fn first_allowed(items: [Item], slot: Int, time: Second) -> Int? {
@@ -31,7 +31,7 @@ pub spec data Chooser {
   main: Item?,
   sidebar: Item?,
   ticker: Item?,
-  prospect: Prospect,
+  outlook: PlainOutlook,
 }
 
 pub spec fn is_kept_from(id: Int, shown: Item?, kept_apart: [(Int, Int)]) -> Bool {
@@ -51,7 +51,7 @@ pub spec fn Chooser.is_allowed(self, slot: Int) -> Bool {
 }
 
 pub spec fn Chooser.foresees_a_rival(self, item: Item) -> Bool {
-  @zone == :ticker and @prospect.would_meet_a_rival(item, @time)
+  @zone == :ticker and @outlook.would_meet_a_rival(item, @time)
 }
 
 // The item is allowed, and isn't blocked.
@@ -199,10 +199,10 @@ pub spec fn Player.paused_at(self, zone: Area, time: Second) -> Item? {
   @items(zone).get((try @state_at(zone, time).playing).slot)
 }
 
-pub spec fn Player.prospect_at(self, time: Second) -> Prospect {
+pub spec fn Player.outlook_at(self, time: Second) -> PlainOutlook {
   decreases (time, 0, 2)
 
-  Prospect {
+  PlainOutlook {
     takeovers: @takeovers,
     closing: @open.end(),
     kept_apart: @kept_apart,
@@ -222,7 +222,7 @@ pub spec fn Player.chooser_at(self, zone: Area, time: Second) -> Chooser {
     main: @seen_at(zone, :main, time),
     sidebar: @seen_at(zone, :sidebar, time),
     ticker: @seen_at(zone, :ticker, time),
-    prospect: @prospect_at(time),
+    outlook: @outlook_at(time),
   }
 }
 

@@ -1,10 +1,10 @@
 // The loops jump over a stretch of time in one step, where the plain player takes one for each
 // second. These say that it comes to the same thing. Nothing here runs.
-import ./clock { Second }
-import ./covers
-import ./item { Area }
+import ../clock { Second }
+import ../covers
+import ../item { Area }
+import ../track { Showing }
 import ./player { Chooser, Place, Player, Queue }
-import ./track { Showing }
 
 // The zone's loop and line are the same at both times, and nothing has joined the line in between.
 pub spec fn is_unmoved(plain: Player, zone: Area, from: Second, to: Second) -> Bool {
@@ -54,14 +54,14 @@ pub proof fn stays_blank(plain: Player, zone: Area, from: Second, to: Second) {
     bars_as_many(plain.chooser_at(zone, time), plain.chooser_at(zone, from))
   }
 
-  require plain.chosen_at(zone, from).queue.line.is_empty() or has_one_prospect(plain, from, to)
+  require plain.chosen_at(zone, from).queue.line.is_empty() or has_one_outlook(plain, from, to)
 
   claim every time in from..to { plain.shown_at(zone, time) is none }
   claim is_unmoved(plain, zone, from + 1, to) and plain.state_at(zone, to).playing is none
 
   if to - 1 > from {
     stays_blank(plain, zone, from, to - 1)
-    if has_one_prospect(plain, from, to) { foresees_no_fewer(plain, zone, from, to - 1) }
+    if has_one_outlook(plain, from, to) { foresees_no_fewer(plain, zone, from, to - 1) }
     stays_stuck(
       plain.chooser_at(zone, from),
       plain.chooser_at(zone, to - 1),
@@ -75,10 +75,10 @@ pub spec fn bars_as_many(later: Chooser, earlier: Chooser) -> Bool {
 }
 
 // The same takeover is on, or none is, and the same items are paused, for all of this stretch.
-pub spec fn has_one_prospect(plain: Player, from: Second, to: Second) -> Bool {
+pub spec fn has_one_outlook(plain: Player, from: Second, to: Second) -> Bool {
   to <= plain.open.end()
     and covers.is_steady(plain.takeovers, from, to)
-    and every time in from..to { identical(plain.prospect_at(time), plain.prospect_at(from)) }
+    and every time in from..to { identical(plain.outlook_at(time), plain.outlook_at(from)) }
 }
 
 spec fn foresees_as_many(later: Chooser, earlier: Chooser) -> Bool {
@@ -91,11 +91,11 @@ spec fn foresees_as_many(later: Chooser, earlier: Chooser) -> Bool {
 
 proof fn foresees_no_fewer(plain: Player, zone: Area, from: Second, later: Second) {
   require from <= later < plain.open.end() and from / 60 == later / 60
-  require has_one_prospect(plain, from, later + 1) and not plain.is_hidden_at(zone, from)
+  require has_one_outlook(plain, from, later + 1) and not plain.is_hidden_at(zone, from)
   claim foresees_as_many(plain.chooser_at(zone, later), plain.chooser_at(zone, from))
 
   if zone != :ticker { return }
-  ahead = plain.prospect_at(from)
+  ahead = plain.outlook_at(from)
   prove every it in plain.ticker {
     if it.is_allowed_at(from) and ahead.would_meet_a_rival(it, from) {
       ahead.would_meet_a_rival(it, later)

@@ -105,7 +105,7 @@ spec fn holds_for(outlook: Outlook, from: Second, to: Second, plain: Player) -> 
   to <= plain.open.end()
     and plain.takeovers.lies_within(0, plain.open.end())
     and covers.is_steady(plain.takeovers, from, to)
-    and every time in from..to { identical(outlook.prospect(), plain.prospect_at(time)) }
+    and every time in from..to { identical(outlook.as_plain(), plain.outlook_at(time)) }
 }
 
 spec fn Lanes.next_to_choose(self) -> Area {

@@ -1,7 +1,7 @@
 // The proof that the report's counts are the ones you'd get by watching every second of the
 // preview. Nothing here runs.
-import ./clock { seconds_a_day }
-import ./track { Showing, Track }
+import ../clock { seconds_a_day }
+import ../track { Showing, Track }
 
 pub spec fn shows(track: Track, time: Int, slot: Size, elapsed: Int) -> Bool {
   0 <= time <= seconds_a_day
