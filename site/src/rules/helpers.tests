@@ -111,7 +111,7 @@ pub fn log(track: Track) -> List<Text> {
 }
 
 // Generated days last a few minutes, so that items, hours and takeovers often run into each other.
-type Few = Int where 0 <= it <= 3
+pub type Few = Int where 0 <= it <= 3
 type Minutes = Int where 1 <= it <= 8
 type Seconds = Int where 1 <= it <= 90
 
