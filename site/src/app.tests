@@ -30,7 +30,7 @@ test "a screen that's on all day, with ninety items, lists all its overlaps" {
   for index, zone in zones {
     plan.set_rivals(shops[index], shops)
     for number in 1..=30 {
-      plan.add_item(Item { ..spot("Ad {number}", 10, area: zone), advertiser: shops[index] })
+      plan.add_item(spot("Ad {number}", 10, area: zone, owner: shops[index]))
     }
   }
 

@@ -2,7 +2,7 @@ import json
 import random
 import test_tabs { BrowserTab, css, open_tab, role, wait }
 import ./fixture { enter, open_small_plan, save_in_another_tab, saved_plan, small_plan }
-import ./rules/helpers { spot }
+import ./rules/helpers { ann, spot }
 
 with test_tabs
 
@@ -236,7 +236,7 @@ fn Model.save(edit self, name: Text, has_room: Bool) {
 
 fn plan_named(name: Str) -> Plan {
   var renamed = small_plan()
-  expect renamed.rename_advertiser(1, name)
+  expect renamed.rename_advertiser(ann, name)
   renamed
 }
 

@@ -7,33 +7,21 @@
 //   Ticker    Belts 0:00, Belts* 0:50–1:00 and 1:30–2:10, and then nothing, as its hours end at 2:00
 import json
 import test_tabs { BrowserTab, css, open_blank_tab }
-import ./rules/helpers { apart_plan, hours, side, spot }
+import ./rules/helpers { ann, bob, cat, hours, rivals_plan, side, spot, takeover }
 import ./rules/item { Clip, Item, Takeover }
 import ./rules/plan { Plan }
 
 pub fn small_plan() -> Plan {
-  var plan = Plan()
-  plan.set_open(hours("9", "9:03"))
-  ann = plan.find_or_add_advertiser("Ann")
-  bob = plan.find_or_add_advertiser("Bob")
-  cat = plan.find_or_add_advertiser("Cat")
-  plan.set_rivals(ann, [bob])
-  plan.add_item(Item {
-    ..spot("Apples", 60),
-    advertiser: ann,
-    clip: Clip { length: 60, from: 5, to: 45 },
-  })
+  items = [
+    Item { ..spot("Apples", 60, owner: ann), clip: Clip { length: 60, from: 5, to: 45 } },
+    spot("Map", 30),
+    side("Cakes", 25, owner: cat),
+    side("Boots", 45, owner: bob),
+    spot("Belts", 50, hours("9", "9:02"), :ticker, owner: bob),
+    takeover("Sale", 30, hours("9:01", "10"), sidebar: :restart),
+  ]
 
-  plan.add_item(spot("Map", 30))
-  plan.add_item(Item { ..spot("Cakes", 25, area: :sidebar), advertiser: cat })
-  plan.add_item(Item { ..spot("Boots", 45, area: :sidebar), advertiser: bob })
-  plan.add_item(Item { ..spot("Belts", 50, hours("9", "9:02"), :ticker), advertiser: bob })
-  plan.add_item(Item {
-    ..spot("Sale", 30, hours("9:01", "10"), :takeover),
-    takeover: Takeover { repeat: none, restarts: [:sidebar] },
-  })
-
-  plan
+  rivals_plan(items, hours("9", "9:03"))
 }
 
 // Two rivals, each with one item, who overlap 8 times in three minutes.
@@ -42,14 +30,9 @@ pub fn two_rivals(name: Str, title: Str, rival: Str, rival_title: Str) -> Plan {
   plan.set_open(hours("9", "9:03"))
   (one, other) = (plan.find_or_add_advertiser(name), plan.find_or_add_advertiser(rival))
   plan.set_rivals(one, [other])
-  plan.add_item(Item { ..spot(title, 30), advertiser: one })
-  plan.add_item(Item { ..spot(rival_title, 45, area: :sidebar), advertiser: other })
+  plan.add_item(spot(title, 30, owner: one))
+  plan.add_item(spot(rival_title, 45, area: :sidebar, owner: other))
   plan
-}
-
-// Boots waits for Apples until 0:30, and then holds it back until the screen turns off at 2:00.
-pub fn waiting_plan() -> Plan {
-  apart_plan([spot("Apples", 30), spot("Map", 30), side("Boots", 45)])
 }
 
 pub fn open_plan(plan: Plan) -> BrowserTab {

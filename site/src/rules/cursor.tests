@@ -1,6 +1,8 @@
 import ./day { Day }
-import ./helpers { apart_plan, hours, news, side, spot, starts }
-import ./item { Area, Takeover }
+import ./helpers {
+  ann, apart_plan, bob, cat, hours, news, side, spot, starts, takeover, waiting_plan,
+}
+import ./item { Area, Effect }
 import ./overlaps
 import ./plan { Plan }
 import ./warnings
@@ -15,16 +17,13 @@ fn held_back_counts(plan: Plan) -> List<Int> {
 
 fn overlap_count(plan: Plan) -> Int { overlaps.of_rivals(Day.of(plan), plan).size }
 
-fn sale(restarts: List<Area>) -> Item {
-  Item {
-    ..spot("Sale", 10, hours("9:01", "9:02"), :takeover),
-    takeover: Takeover { repeat: none, restarts },
-  }
-}
-
 test "an item that's blocked waits, and plays as soon as it can" {
   var plan = apart_plan([
-    spot("Apples", 30), spot("Map", 30), side("Boots", 20), side("Cakes", 20), side("Gifts", 20),
+    spot("Apples", 30, owner: ann),
+    spot("Map", 30),
+    side("Boots", 20, owner: bob),
+    side("Cakes", 20, owner: cat),
+    side("Gifts", 20),
     side("News", 20),
   ])
   expect starts(plan, :main) == "Apples 0:00, Map 0:30, Apples 1:00, Map 1:30"
@@ -33,12 +32,12 @@ test "an item that's blocked waits, and plays as soon as it can" {
   expect overlap_count(plan) == 0 and held_back_counts(plan) == [0, 0, 2, 0, 0, 0]
   expect Day.of(plan).track(:sidebar).complete_plays(0) == 2
 
-  plan.set_kept_apart(1, 2, false)
+  plan.set_kept_apart(ann, bob, false)
   expect overlap_count(plan) == 2 and held_back_counts(plan) == [0, 0, 0, 0, 0, 0]
 }
 
 test "a zone with nothing else to play is blank until the rival finishes" {
-  plan = apart_plan([spot("Apples", 30), spot("Map", 30), side("Boots", 45)])
+  plan = waiting_plan()
   expect starts(plan, :main) == "Apples 0:00, Map 0:30, Map 1:00, Map 1:30"
   expect starts(plan, :sidebar) == "Boots 0:30, Boots 1:15"
   expect held_back_counts(plan) == [1, 0, 1]
@@ -46,11 +45,11 @@ test "a zone with nothing else to play is blank until the rival finishes" {
 
 test "a paused item resumes before any zone chooses" {
   plan = apart_plan([
-    spot("Apples", 20),
+    spot("Apples", 20, owner: ann),
     spot("Map", 50),
     side("Gifts", 30),
-    side("Boots", 45),
-    sale([:main]),
+    side("Boots", 45, owner: bob),
+    takeover("Notice", 10, hours("9:01", "9:02"), main: :restart),
   ])
   expect starts(plan, :main) == "Apples 0:00, Map 0:20, Map 1:10"
   expect starts(plan, :sidebar) == "Gifts 0:00, Boots 0:30, Boots 1:10 +30, Gifts 1:25, Boots 1:55"
@@ -58,17 +57,17 @@ test "a paused item resumes before any zone chooses" {
 }
 
 test "a pause keeps the line, and a restart empties it" {
-  is_restarted = each(false, true)
+  effect = each(Effect.pause, Effect.restart)
   plan = apart_plan([
-    spot("Apples", 60),
+    spot("Apples", 60, owner: ann),
     spot("Map", 60),
     side("Gifts", 20),
-    side("Boots", 20),
-    side("Cakes", 20),
+    side("Boots", 20, owner: bob),
+    side("Cakes", 20, owner: cat),
     side("News", 20),
-    sale(if is_restarted { [:sidebar] } else { [] }),
+    takeover("Notice", 10, hours("9:01", "9:02"), sidebar: effect),
   ])
-  after = if is_restarted {
+  after = if effect == :restart {
     "Gifts 1:10, Boots 1:30, Cakes 1:50"
   } else {
     "Boots 1:10, Gifts 1:30, Boots 1:50"
@@ -80,7 +79,10 @@ test "a pause keeps the line, and a restart empties it" {
 
 test "an item whose hours end while it waits never plays" {
   plan = apart_plan([
-    spot("Apples", 60), spot("Map", 60), side("Boots", 20, hours("9", "9:01")), side("Gifts", 20),
+    spot("Apples", 60, owner: ann),
+    spot("Map", 60),
+    side("Boots", 20, hours("9", "9:01"), owner: bob),
+    side("Gifts", 20),
   ])
   day = Day.of(plan)
   track = day.track(:sidebar)
@@ -91,14 +93,14 @@ test "an item whose hours end while it waits never plays" {
 
 test "the line keeps its order, and rivals who are only reported still overlap" {
   var plan = apart_plan([
-    spot("Apples", 30),
+    spot("Apples", 30, owner: ann),
     spot("Map", 90),
-    side("Boots", 20),
-    side("Belts", 20),
+    side("Boots", 20, owner: bob),
+    side("Belts", 20, owner: bob),
     side("Gifts", 30),
-    spot("Cakes", 60, area: :ticker),
+    spot("Cakes", 60, area: :ticker, owner: cat),
   ])
-  plan.set_rivals(3, [1])
+  plan.set_rivals(cat, [ann])
   expect starts(plan, :sidebar) == "Gifts 0:00, Boots 0:30, Belts 0:50, Gifts 1:10, Boots 1:40"
   expect held_back_counts(plan) == [0, 0, 1, 1, 0, 0]
 
@@ -109,18 +111,18 @@ test "the line keeps its order, and rivals who are only reported still overlap" 
 }
 
 test "a rival who's always on holds an item back all day" {
-  var plan = apart_plan([spot("Apples", 7), side("Boots", 20)])
+  var plan = apart_plan([spot("Apples", 7, owner: ann), side("Boots", 20, owner: bob)])
   plan.set_open(clock.all_day)
   expect starts(plan, :sidebar) == "" and held_back_counts(plan) == [0, 1]
 }
 
 test "an item keeps its place in line through a gap in its hours, if its zone doesn't choose then" {
   var plan = apart_plan([
-    spot("Apples", 60, hours("9", "9:01")),
+    spot("Apples", 60, hours("9", "9:01"), owner: ann),
     spot("Map", 300),
-    Item { ..side("Boots", 30), hours: [hours("9", "9:01"), hours("9:02", "9:06")] },
+    Item { ..side("Boots", 30, owner: bob), hours: [hours("9", "9:01"), hours("9:02", "9:06")] },
     side("Gifts", 150),
-    side("Cakes", 30),
+    side("Cakes", 30, owner: cat),
     news,
   ])
   plan.set_open(hours("9", "9:06"))

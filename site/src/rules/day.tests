@@ -1,6 +1,6 @@
 // Day jumps from one showing to the next. These tests compare it with the three slow models in
 // models/, which tick through every second, on plans that are drawn at random.
-import ./helpers { Few, Sketch, short_day, sketched, spot }
+import ./helpers { Few, Sketch, misses, short_day, sketched, spot }
 import ./models/solo_zone
 import ./models/takeover_queue
 import ./models/waiting_zones { Tick, Zone }
@@ -38,14 +38,14 @@ test "crowded takeovers play and miss the turns that the takeover queue does" (
     expect day.frame_at(:takeover, short_day.start() + tick) == frame
   }
 
-  var misses = List<Text>()
+  var warned = List<Text>()
   for slot, item in items {
     count = expected.missed.count(it => it == slot)
     if count == 0 { continue }
-    misses.push("“{item.title}” misses {count.with_noun("turn", "turns")} waiting for the screen.")
+    warned.push("“{item.title}” misses {count.with_noun("turn", "turns")} waiting for the screen.")
   }
 
-  expect warnings.about(day).filter(it => it.contains("misses")) == misses
+  expect misses(day) == warned
 }
 
 // The four tests below all make these checks. They differ only in the plans that they draw.

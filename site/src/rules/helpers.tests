@@ -1,16 +1,30 @@
+// What the tests of the rules build their plans from, and read their days with. The page's tests
+// use these too, and have more in ../fixture.tests.
 import ./clock { Hours, Second, all_day }
 import ./day { Day }
 import ./item { Area, Clip, Effect, Item, Length, Repeat, Takeover }
 import ./plan { Plan }
 import ./report
-import ./track { Track }
+import ./track { Showing, Track }
+import ./warnings
 
 pub fn at(time: Str) -> Second { clock.read_time(time) else panic("that isn't a time") }
 
 pub fn hours(from: Str, to: Str) -> Hours { Hours { from: at(from) / 60, to: at(to) / 60 } }
 
-pub fn spot(title: Str, seconds: Length, allowed: Hours = all_day, area: Area = :main) -> Item {
-  Item { id: 0, area, title, clip: Clip.whole(seconds), hours: [allowed] }
+// An item is the center's unless it's given an owner.
+pub fn spot(
+  title: Str,
+  seconds: Length,
+  allowed: Hours = all_day,
+  area: Area = :main,
+  owner: Int? = none,
+) -> Item {
+  Item { id: 0, area, title, advertiser: owner, clip: Clip.whole(seconds), hours: [allowed] }
+}
+
+pub fn side(title: Str, seconds: Length, allowed: Hours = all_day, owner: Int? = none) -> Item {
+  spot(title, seconds, allowed, :sidebar, owner)
 }
 
 pub fn takeover(
@@ -21,49 +35,63 @@ pub fn takeover(
   main: Effect = :pause,
   sidebar: Effect = :pause,
   ticker: Effect = :pause,
+  owner: Int? = none,
 ) -> Item {
-  var made = Item { ..spot(title, seconds, allowed, :takeover), takeover: Takeover { repeat } }
-  for (zone, effect) in [(Area.main, main), (Area.sidebar, sidebar), (Area.ticker, ticker)] {
-    made.takeover.set_effect(zone, effect)
-  }
-
-  made
+  var above = Takeover { repeat }
+  above.set_effect(:main, main)
+  above.set_effect(:sidebar, sidebar)
+  above.set_effect(:ticker, ticker)
+  Item { ..spot(title, seconds, allowed, :takeover, owner), takeover: above }
 }
 
-pub fn side(title: Str, seconds: Length, allowed: Hours = all_day) -> Item {
-  spot(title, seconds, allowed, :sidebar)
+pub const parking = spot("Parking", 25, area: :ticker)
+pub const news = spot("News", 15, area: :ticker)
+
+// Both of these are due once, at 9:01. Sale restarts the sidebar, and Film pauses it.
+pub fn sale(ticker: Effect, owner: Int? = none) -> Item {
+  takeover("Sale", 30, hours("9:01", "9:02"), sidebar: :restart, ticker: ticker, owner: owner)
 }
 
-// The screen is on for two minutes from 9:00. Ann and Bob, who are 1 and 2, are kept apart. Apples
-// is Ann's, Boots and Belts are Bob's, Cakes is Cat's, and the rest keep their owners.
-pub fn apart_plan(items: [Item]) -> Plan {
+pub fn film(ticker: Effect) -> Item { takeover("Film", 10, hours("9:01", "9:02"), ticker: ticker) }
+
+// The advertisers of the plans below, whose ids count up as they're added.
+pub const ann = 1
+pub const bob = 2
+pub const cat = 3
+
+// Ann and Bob are rivals, who are only reported.
+pub fn rivals_plan(items: [Item], open: Hours) -> Plan {
   var plan = Plan()
-  plan.set_open(hours("9", "9:02"))
-  ann = plan.find_or_add_advertiser("Ann")
-  bob = plan.find_or_add_advertiser("Bob")
-  cat = plan.find_or_add_advertiser("Cat")
+  plan.set_open(open)
+  for name in ["Ann", "Bob", "Cat"] { _ = plan.find_or_add_advertiser(name) }
   plan.set_rivals(ann, [bob])
-  plan.set_kept_apart(ann, bob, true)
-  for item in items {
-    advertiser: Int? = match item.title {
-      "Apples" => ann
-      "Boots" | "Belts" => bob
-      "Cakes" => cat
-      else => item.advertiser
-    }
-
-    plan.add_item(Item { ..item, advertiser })
-  }
-
+  for item in items { plan.add_item(item) }
   plan
+}
+
+// The screen is on for two minutes from 9:00, and Ann and Bob are kept apart.
+pub fn apart_plan(items: [Item]) -> Plan {
+  var plan = rivals_plan(items, hours("9", "9:02"))
+  plan.set_kept_apart(ann, bob, true)
+  plan
+}
+
+// For tests of the ticker, this fills the other two zones with the center's own items.
+pub fn ticker_plan(items: List<Item>) -> Plan {
+  apart_plan(items + [spot("Map", 40), side("Gifts", 25)])
+}
+
+// Boots waits for Apples until 0:30, and then holds it back until the screen turns off at 2:00.
+pub fn waiting_plan() -> Plan {
+  apart_plan([spot("Apples", 30, owner: ann), spot("Map", 30), side("Boots", 45, owner: bob)])
 }
 
 // Once Apples is allowed, at 10:00, the sidebar only ever chooses just as Apples starts.
 pub fn in_step_plan(gifts: Length = 30, boots: Hours = all_day) -> Plan {
   var plan = apart_plan([
-    spot("Apples", 15, hours("10", "21")),
+    spot("Apples", 15, hours("10", "21"), owner: ann),
     spot("Map", 15),
-    side("Boots", 15, boots),
+    side("Boots", 15, boots, owner: bob),
     side("Gifts", gifts),
     news,
   ])
@@ -71,30 +99,22 @@ pub fn in_step_plan(gifts: Length = 30, boots: Hours = all_day) -> Plan {
   plan
 }
 
-pub const parking = spot("Parking", 25, area: :ticker)
-pub const news = spot("News", 15, area: :ticker)
-
-// Both of these are due once, at 9:01. Sale restarts the sidebar, and Film pauses it.
-pub fn sale(ticker: Effect) -> Item {
-  takeover("Sale", 30, hours("9:01", "9:02"), sidebar: :restart, ticker: ticker)
-}
-
-pub fn film(ticker: Effect) -> Item { takeover("Film", 10, hours("9:01", "9:02"), ticker: ticker) }
-
-pub fn ticker_plan(items: List<Item>) -> Plan {
-  apart_plan(items + [spot("Map", 40), side("Gifts", 25)])
-}
-
-// Writes each showing's start in minutes and seconds, with "+4" if it resumes four seconds in.
-pub fn starts(plan: Plan, zone: Area) -> Text {
-  day = Day.of(plan)
-  track = day.track(zone)
-  lines = track.showings.map(it => {
+// Writes each showing as its title and its `timing`, with "+4" if it resumes four seconds in.
+fn write_showings(track: Track, timing: fn(Showing) -> Text) -> List<Text> {
+  track.showings.map(it => {
     resumed = if it.played > 0 { " +{it.played}" } else { "" }
-    "{track.items[it.slot].title} {clock.time_text(it.start)[4..]}{resumed}"
+    "{track.items[it.slot].title} {timing(it)}{resumed}"
   })
+}
 
-  lines.join(", ")
+// As in "Map 0:00, Boots 1:10", which are minutes and seconds, for a day of under ten minutes.
+pub fn starts(plan: Plan, area: Area) -> Text {
+  write_showings(Day.of(plan).track(area), it => clock.time_text(it.start)[4..]).join(", ")
+}
+
+// As in "Map 09:00:00 15s".
+pub fn starts_and_lengths(track: Track) -> List<Text> {
+  write_showings(track, it => "{clock.time_text(it.start)} {it.seconds()}s")
 }
 
 // Writes each row of the play report as its title, its complete plays and its interrupted ones.
@@ -102,13 +122,8 @@ pub fn counts(plan: Plan) -> List<Text> {
   report.plays(Day.of(plan), plan).map(it => "{it.item.title} {it.complete} {it.interrupted}")
 }
 
-// Writes each showing as "A 09:00:00 15s", with "+4" after it if it resumes four seconds in.
-pub fn log(track: Track) -> List<Text> {
-  track.showings.map(it => {
-    resumed = if it.played > 0 { " +{it.played}" } else { "" }
-    "{track.items[it.slot].title} {clock.time_text(it.start)} {it.seconds()}s{resumed}"
-  })
-}
+// The warnings of missed turns.
+pub fn misses(day: Day) -> List<Text> { warnings.about(day).filter(it => it.contains("misses")) }
 
 // Generated days last a few minutes, so that items, hours and takeovers often run into each other.
 pub type Few = Int where 0 <= it <= 3

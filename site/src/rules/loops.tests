@@ -1,25 +1,21 @@
-import ./helpers { hours, log, spot }
-import ./item { Takeover }
+import ./helpers { hours, spot, starts_and_lengths, takeover }
+import ./item { Effect }
 import ./takeovers
 
 // Plays the main panel from 9:00 to 9:02, under a takeover from 9:01:00 to 9:01:30.
-fn play(items: List<Item>, restarts: List<Area> = []) -> List<Text> {
+fn play(items: List<Item>, main: Effect = :pause, sidebar: Effect = :pause) -> List<Text> {
   open = hours("9", "9:02")
-  sale = Item {
-    ..spot("Sale", 30, hours("9:01", "10"), :takeover),
-    takeover: Takeover { restarts },
-  }
-
-  log(schedule(items, [], [], open, takeovers.schedule([sale], open), []).main.track)
+  sale = takeover("Sale", 30, hours("9:01", "10"), main: main, sidebar: sidebar)
+  starts_and_lengths(schedule(items, [], [], open, takeovers.schedule([sale], open), []).main.track)
 }
 
 test "a paused zone picks up where it left off" {
-  expect play([spot("A", 40), spot("B", 25)], restarts: [:sidebar])
+  expect play([spot("A", 40), spot("B", 25)], sidebar: :restart)
     == ["A 09:00:00 40s", "B 09:00:40 20s", "B 09:01:30 5s +20", "A 09:01:35 25s"]
 }
 
 test "a restarted zone goes back to the top of its playlist" {
-  expect play([spot("A", 40), spot("B", 25)], restarts: [:main])
+  expect play([spot("A", 40), spot("B", 25)], main: :restart)
     == ["A 09:00:00 40s", "B 09:00:40 20s", "A 09:01:30 30s"]
 }
 
@@ -39,7 +35,7 @@ test "a paused item doesn't come back after its hours" {
 
 test "an item that starts in time may finish, and then the zone is blank" {
   lanes = schedule([spot("A", 45, hours("9:01", "9:02"))], [], [], hours("9", "17"), Track([]), [])
-  expect log(lanes.main.track) == ["A 09:01:00 45s", "A 09:01:45 45s"]
+  expect starts_and_lengths(lanes.main.track) == ["A 09:01:00 45s", "A 09:01:45 45s"]
 }
 
 expect play([]) == []

@@ -9,7 +9,7 @@ fn feud() -> Plan {
 }
 
 fn ad(advertiser: Int, zone: Area, seconds: item.Length) -> Item {
-  Item { ..spot("Ad {advertiser}", seconds, area: zone), advertiser }
+  spot("Ad {advertiser}", seconds, area: zone, owner: advertiser)
 }
 
 test "only rivals are listed, in order, and a second with two overlaps counts once" {
@@ -30,7 +30,7 @@ test "rivals that only hand over to each other don't overlap" {
 
 test "a takeover overlaps a rival in the ticker only if it keeps that playing" {
   is_kept = each(false, true)
-  above = Item { ..sale(if is_kept { :keep_playing } else { :pause }), advertiser: 1 }
+  above = sale(if is_kept { :keep_playing } else { :pause }, owner: 1)
   found = of_rivals(Day([ad(2, :main, 50), ad(2, :ticker, 40), above], hours("9", "9:02")), feud())
   expect found
       .map(

@@ -2,12 +2,12 @@ import ./day { playlist }
 import ./helpers { spot }
 
 // Ann and Bob are 1 and 2, and are rivals. The items A, B and C are 3, 4 and 5.
-fn small_plan() -> Plan {
+fn abc_plan() -> Plan {
   var plan = Plan()
   (ann, bob) = (plan.find_or_add_advertiser("Ann"), plan.find_or_add_advertiser("Bob"))
   plan.set_rivals(ann, [bob])
-  plan.add_item(Item { ..spot("A", 10), advertiser: ann })
-  plan.add_item(Item { ..spot("B", 10, area: :ticker), advertiser: bob })
+  plan.add_item(spot("A", 10, owner: ann))
+  plan.add_item(spot("B", 10, area: :ticker, owner: bob))
   plan.add_item(spot("C", 10))
   plan
 }
@@ -15,7 +15,7 @@ fn small_plan() -> Plan {
 fn titles(plan: Plan, area: Area) -> List<Text> { playlist(plan.items, area).map(it => it.title) }
 
 test "an item moves within its playlist, or to another" {
-  var plan = small_plan()
+  var plan = abc_plan()
   plan.move_item(5, :main, 3)
   expect titles(plan, :main) == ["C", "A"]
   plan.move_item(5, :ticker, none)
@@ -23,14 +23,14 @@ test "an item moves within its playlist, or to another" {
 }
 
 test "either side can withdraw a rivalry" {
-  var plan = small_plan()
+  var plan = abc_plan()
   expect plan.are_rivals(2, 1)
   plan.set_rivals(2, [])
   expect not plan.are_rivals(1, 2)
 }
 
 test "one name is one advertiser, however it's typed" {
-  var plan = small_plan()
+  var plan = abc_plan()
   expect plan.find_or_add_advertiser(" ANN ") == 1
   expect not plan.rename_advertiser(2, "ann") and not plan.rename_advertiser(2, " ")
   expect plan.rename_advertiser(2, "BOB")
@@ -38,14 +38,14 @@ test "one name is one advertiser, however it's typed" {
 }
 
 test "an advertiser is removed with its items and rivalries" {
-  var plan = small_plan()
+  var plan = abc_plan()
   plan.remove_advertiser(1)
   expect plan.items.map(it => it.title) == ["B", "C"] and plan.rivalries.is_empty()
 }
 
 test "a plan reads back from JSON, unless it's been damaged" {
-  text = json.encode(small_plan())
-  expect json.try_decode<Plan>(text) == small_plan()
+  text = json.encode(abc_plan())
+  expect json.try_decode<Plan>(text) == abc_plan()
   expect json.try_decode<Plan>(text.replace(`"id":4`, `"id":3`)) is none
   expect json.try_decode<Plan>(text.replace(`"next_id":6`, `"next_id":5`)) is none
   expect json.try_decode<Plan>(text.replace(`"to":10}`, `"to":11}`)) is none
@@ -65,25 +65,25 @@ test "a plan is refused if it holds what the forms rule out" {
     (`"title":"C"`, `"title":" "`),
     (`"next_id":6`, `"next_id":9007199254740992`),
   )
-  expect json.try_decode<Plan>(json.encode(small_plan()).replace(before, after)) is none
+  expect json.try_decode<Plan>(json.encode(abc_plan()).replace(before, after)) is none
 }
 
 test "only a listed advertiser can be a rival" {
-  var plan = small_plan()
+  var plan = abc_plan()
   plan.set_rivals(1, [2, 6])
   plan.set_rivals(6, [1])
-  expect plan == small_plan()
+  expect plan == abc_plan()
 }
 
 test "a deleted item's id isn't given to the next" {
-  var plan = small_plan()
+  var plan = abc_plan()
   plan.remove_item(5)
   expect plan.add_item(spot("D", 10)) == 6
 }
 
 // Cat is 6, and all three are rivals who are kept apart.
 fn three_kept_apart() -> Plan {
-  var plan = small_plan()
+  var plan = abc_plan()
   cat = plan.find_or_add_advertiser("Cat")
   plan.set_rivals(cat, [1, 2, cat])
   plan.keep_all_rivals_apart()
@@ -121,6 +121,6 @@ test "deleting an advertiser forgets just its own pairs' settings" {
 }
 
 test "a plan from before there were settings has every pair only reported" {
-  older = json.encode(small_plan()).replace(`"kept_apart":[],`, "")
-  expect not older.contains("apart") and json.try_decode<Plan>(older) == small_plan()
+  older = json.encode(abc_plan()).replace(`"kept_apart":[],`, "")
+  expect not older.contains("apart") and json.try_decode<Plan>(older) == abc_plan()
 }

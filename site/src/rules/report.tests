@@ -26,8 +26,8 @@ test "a sheet has each figure under its heading, whatever is in the names" {
   var plan = Plan()
   (ann, bob) = (plan.find_or_add_advertiser("Ann, Ltd"), plan.find_or_add_advertiser("Böb"))
   plan.set_rivals(ann, [bob])
-  plan.add_item(Item { ..spot(`12" pies`, 25), advertiser: ann })
-  plan.add_item(Item { ..spot("=1+1", 90, area: :ticker), advertiser: bob })
+  plan.add_item(spot(`12" pies`, 25, owner: ann))
+  plan.add_item(spot("=1+1", 90, area: :ticker, owner: bob))
   day = Day(plan.items, hours("9", "9:01"))
   expect plays_sheet([]).starts_with("\u{feff}")
   expect plays_sheet(plays(day, plan)).lines() == [

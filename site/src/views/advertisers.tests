@@ -4,8 +4,7 @@ import ../fixture {
   enter, exported_plan, on_screen, open_file, open_plan, open_small_plan, save_in_another_tab,
   saved_plan, small_plan, style_of,
 }
-import ../rules/helpers { hours, side, spot }
-import ../rules/item { Item }
+import ../rules/helpers { ann, bob, cat, hours, side, spot }
 import ../rules/plan { Plan }
 import ../rules/sample
 
@@ -59,7 +58,6 @@ test "deleting an advertiser asks before it takes their items" {
 }
 
 test "deleting an advertiser leaves the other items and rivalries as they were" {
-  (ann, bob, cat) = (1, 2, 3)
   var before = small_plan()
   before.set_rivals(cat, [ann, bob])
   tab = open_plan(before)
@@ -76,7 +74,7 @@ test "deleting an advertiser takes no more than was agreed to" {
   tab = open_advertisers()
   tab.click("Delete Bob")
   var theirs = small_plan()
-  theirs.add_item(Item { ..spot("Bags", 10), advertiser: 2 })
+  theirs.add_item(spot("Bags", 10, owner: bob))
   save_in_another_tab(tab, theirs)
   expect tab.is_visible("Delete Bob and its 2 items?")
   tab.click("Delete")
@@ -177,8 +175,8 @@ fn gap_plan() -> Plan {
   var plan = Plan()
   plan.set_open(hours("9", "9:03"))
   shops = ["Stride", "Gap Kids", "Gap"].map(name => plan.find_or_add_advertiser(name))
-  plan.add_item(Item { ..spot("Shoes", 30), advertiser: shops[0] })
-  plan.add_item(Item { ..side("Jeans", 30), advertiser: shops[2] })
+  plan.add_item(spot("Shoes", 30, owner: shops[0]))
+  plan.add_item(side("Jeans", 30, owner: shops[2]))
   plan
 }
 

@@ -2,9 +2,9 @@ import json
 import test_tabs { BrowserTab, css, open_tab }
 import ../fixture {
   exported_plan, on_screen_at, open_file, open_plan, open_small_plan, save_in_another_tab,
-  saved_plan, small_plan, waiting_plan,
+  saved_plan, small_plan,
 }
-import ../rules/helpers { hours }
+import ../rules/helpers { ann, hours, waiting_plan }
 import ../rules/sample
 
 with test_tabs
@@ -276,7 +276,7 @@ test "a form doesn't take an item from an advertiser that another tab has rename
   tab = open_small_plan()
   tab.click("Edit Apples")
   var theirs = small_plan()
-  expect theirs.rename_advertiser(1, "Anna")
+  expect theirs.rename_advertiser(ann, "Anna")
   save_in_another_tab(tab, theirs)
   tab.click("Save")
   expect tab.texts(css(".verdict strong")) == ["4 rival overlaps"]

@@ -1,8 +1,8 @@
 import test_tabs { css, open_tab, wait }
-import ../fixture {
-  enter, on_screen, on_screen_at, open_plan, open_small_plan, style_of, waiting_plan,
+import ../fixture { enter, on_screen, on_screen_at, open_plan, open_small_plan, style_of }
+import ../rules/helpers {
+  ann, apart_plan, bob, film, hours, news, parking, sale, spot, ticker_plan, waiting_plan,
 }
-import ../rules/helpers { apart_plan, film, hours, news, parking, sale, spot, ticker_plan }
 import ../rules/item { Area, Item }
 
 with test_tabs
@@ -103,8 +103,8 @@ test "a ticker that's blank below a takeover says so, and is warned of" {
 test "a takeover and a rival below it are marked and listed, and can be kept apart" {
   set_time_limit(120s)
   var plan =
-    ticker_plan([spot("Belts", 30, area: :ticker), Item { ..sale(:keep_playing), advertiser: 1 }])
-  plan.set_kept_apart(1, 2, false)
+    ticker_plan([spot("Belts", 30, area: :ticker, owner: bob), sale(:keep_playing, owner: ann)])
+  plan.set_kept_apart(ann, bob, false)
   tab = open_plan(plan)
   expect tab.texts(css("#preview .area:has(.rival) strong")) == ["Sale", "Belts"]
   expect tab.texts(css("tbody td"))
@@ -117,8 +117,8 @@ test "a takeover and a rival below it are marked and listed, and can be kept apa
 // Boots would run into Sale from 0:50 on, and so the ticker is blank until Sale is over, at 1:30.
 test "a ticker that's blank for a rival who's still to come doesn't say that one is on" {
   tab = open_plan(ticker_plan([
-    spot("Boots", 25, area: :ticker),
-    Item { ..sale(:keep_playing), advertiser: 1 },
+    spot("Boots", 25, area: :ticker, owner: bob),
+    sale(:keep_playing, owner: ann),
   ]))
   for time in ["9:00:55", "9:01:10"] {
     enter(tab, "Time of day", time)
@@ -133,8 +133,8 @@ test "every blank zone gives the reason that its warning does, for as long as th
   set_time_limit(5m)
   (rivals_zone, zone) = each((Area.sidebar, Area.main), (:main, :sidebar), (:main, :ticker))
   tab = open_plan(apart_plan([
-    spot("Apples", 80, hours("9", "9:01"), rivals_zone),
-    spot("Boots", 20, hours("9:01", "10"), zone),
+    spot("Apples", 80, hours("9", "9:01"), rivals_zone, owner: ann),
+    spot("Boots", 20, hours("9:01", "10"), zone, owner: bob),
   ]))
   var reasons = List<Text>()
   for time in ["9:00:00", "9:00:20", "9:00:40", "9:01:00", "9:01:20", "9:01:40"] {

@@ -1,6 +1,6 @@
 import test_tabs { BrowserTab, css, open_tab }
-import ../fixture { on_screen, open_plan, open_small_plan, two_rivals, waiting_plan }
-import ../rules/helpers { hours, spot }
+import ../fixture { on_screen, open_plan, open_small_plan, two_rivals }
+import ../rules/helpers { hours, spot, waiting_plan }
 import ../rules/item { Item, zones }
 import ../rules/plan { Plan }
 
@@ -71,7 +71,7 @@ test "overlaps that begin together each get a row, and a download has every page
   shops = ["A", "B", "C"].map(name => plan.find_or_add_advertiser(name))
   for index, zone in zones {
     plan.set_rivals(shops[index], shops)
-    plan.add_item(Item { ..spot("Ad", 60, area: zone), advertiser: shops[index] })
+    plan.add_item(spot("Ad", 60, area: zone, owner: shops[index]))
   }
 
   tab = open_plan(plan)

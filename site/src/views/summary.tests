@@ -1,7 +1,6 @@
 import test_tabs { BrowserTab, css, open_tab }
 import ../fixture { open_plan, open_small_plan, save_in_another_tab, small_plan }
-import ../rules/helpers { hours, in_step_plan, spot }
-import ../rules/item { Item }
+import ../rules/helpers { ann, bob, hours, in_step_plan, rivals_plan, spot }
 import ../rules/plan { Plan }
 
 with test_tabs
@@ -50,15 +49,10 @@ test "the summary isn't all clear when keeping rivals apart keeps an item off" {
 
 // Each of Ann's items makes a pair with Bob's, and the ticker is blank.
 fn plan_with_pairs(count: Int) -> Plan {
-  var plan = Plan()
-  plan.set_open(hours("9", "9:{count.zero_pad(2)}"))
-  (ann, bob) = (plan.find_or_add_advertiser("Ann"), plan.find_or_add_advertiser("Bob"))
-  plan.set_rivals(ann, [bob])
-  for number in 1..=count {
-    plan.add_item(Item { ..spot("Ad {number}", 60), advertiser: ann })
-  }
+  var plan = rivals_plan([], hours("9", "9:{count.zero_pad(2)}"))
+  for number in 1..=count { plan.add_item(spot("Ad {number}", 60, owner: ann)) }
 
-  plan.add_item(Item { ..spot("Boots", 60, area: :sidebar), advertiser: bob })
+  plan.add_item(spot("Boots", 60, area: :sidebar, owner: bob))
   plan
 }
 

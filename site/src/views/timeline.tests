@@ -1,6 +1,6 @@
 import test_tabs { css }
-import ../fixture { enter, on_screen, open_plan, open_small_plan, style_of, waiting_plan }
-import ../rules/helpers { at, news, parking, sale, ticker_plan }
+import ../fixture { enter, on_screen, open_plan, open_small_plan, style_of }
+import ../rules/helpers { at, news, parking, sale, ticker_plan, waiting_plan }
 import ../rules/plan { Color }
 
 with test_tabs
