@@ -1,5 +1,5 @@
 import test_tabs { css, open_tab }
-import ./fixture { on_screen_at, open_plan, open_small_plan, saved_plan }
+import ./fixture { enter, on_screen_at, open_plan, open_small_plan, saved_plan }
 import ./rules/clock
 import ./rules/helpers { spot }
 import ./rules/item { Item, zones }
@@ -44,7 +44,7 @@ test "a screen that's on all day, with ninety items, lists all its overlaps" {
 fn plan_after_removing(path: [Text], is_doubled: Bool) -> Plan {
   tab = open_tab("/", browser: "{is_doubled}")
   tab.click("Advertisers and rivals")
-  for name in ["Dee", "Eve"] { fixture.enter(tab, "New advertiser", name) }
+  for name in ["Dee", "Eve"] { enter(tab, "New advertiser", name) }
   for index, target in path {
     if is_doubled and index == path.size - 1 { tab.double_click(target) } else { tab.click(target) }
   }

@@ -1,7 +1,9 @@
 import json
 import random
 import test_tabs { BrowserTab, css, open_tab, role, wait }
-import ./fixture { enter, open_small_plan, save_in_another_tab, saved_plan, small_plan }
+import ./fixture {
+  add_to_ticker, enter, exported_plan, open_small_plan, save_in_another_tab, saved_plan, small_plan,
+}
 import ./rules/helpers { ann, spot }
 
 with test_tabs
@@ -12,10 +14,7 @@ fn their_plan() -> Plan {
   theirs
 }
 
-// A tab that's frozen, or in the back/forward cache, doesn't hear what another saves.
-fn miss_a_save(tab: BrowserTab) {
-  tab.store(:local, "plan", json.encode(their_plan()), is_heard: false)
-}
+fn miss_a_save(tab: BrowserTab) { save_in_another_tab(tab, their_plan(), is_heard: false) }
 
 fn main_titles(tab: BrowserTab) -> List<Text> { tab.texts(css("#playlist-main strong")) }
 
@@ -131,8 +130,7 @@ test "there's a warning just when the plan that's shown isn't the one that's sav
   tab = open_small_plan()
   tab.store(:local, "plan", text)
   if each(false, true) { tab.reload() }
-  expect tab.count(css(".alert"))
-    == if json.encode(fixture.exported_plan(tab)) == text { 0 } else { 1 }
+  expect tab.count(css(".alert")) == if json.encode(exported_plan(tab)) == text { 0 } else { 1 }
 
   tab.click(css("#playlist-main li:first-child [data-tip=Delete]"))
   expect tab.count(css(".alert")) == 0
@@ -153,12 +151,6 @@ test "catching up keeps edits that there was no room to save, and their Undo" {
 }
 
 const dropped = "Another tab has changed the plan, so this tab's unsaved edits were dropped."
-
-fn add_to_ticker(tab: BrowserTab, title: Str) {
-  tab.click("Add to Ticker")
-  tab.type("Title", title)
-  tab.click("Save")
-}
 
 fn add_without_room(tab: BrowserTab, title: Str) {
   tab.set_storage_full(true)
@@ -262,7 +254,7 @@ fn take_step(tab: BrowserTab, edit model: Model, step: Step, name: Text) {
       model.save(later, has_room)
     }
     :save_elsewhere(is_heard) => {
-      tab.store(:local, "plan", json.encode(plan_named(name)), is_heard: is_heard)
+      save_in_another_tab(tab, plan_named(name), is_heard: is_heard)
       model = Model { ..model, saved: name, is_behind: true }
       if is_heard { model.catch_up() }
     }

@@ -6,7 +6,7 @@
 //   Sidebar   Cakes 0:00, Boots* 0:25–1:00, Cakes 1:30, Boots 1:55, Cakes* 2:40
 //   Ticker    Belts 0:00, Belts* 0:50–1:00 and 1:30–2:10, and then nothing, as its hours end at 2:00
 import json
-import test_tabs { BrowserTab, css, open_blank_tab }
+import test_tabs { BrowserTab, css, open_blank_tab, open_tab }
 import ./rules/helpers { ann, bob, cat, hours, rivals_plan, side, spot, takeover }
 import ./rules/item { Clip, Item, Takeover }
 import ./rules/plan { Plan }
@@ -24,17 +24,6 @@ pub fn small_plan() -> Plan {
   rivals_plan(items, hours("9", "9:03"))
 }
 
-// Two rivals, each with one item, who overlap 8 times in three minutes.
-pub fn two_rivals(name: Str, title: Str, rival: Str, rival_title: Str) -> Plan {
-  var plan = Plan()
-  plan.set_open(hours("9", "9:03"))
-  (one, other) = (plan.find_or_add_advertiser(name), plan.find_or_add_advertiser(rival))
-  plan.set_rivals(one, [other])
-  plan.add_item(spot(title, 30, owner: one))
-  plan.add_item(spot(rival_title, 45, area: :sidebar, owner: other))
-  plan
-}
-
 pub fn open_plan(plan: Plan) -> BrowserTab {
   tab = open_blank_tab()
   tab.store(:local, "plan", json.encode(plan))
@@ -49,23 +38,55 @@ pub fn open_file(tab: BrowserTab, name: Str, text: Str) {
   tab.type(css("input[type=file]"), name)
 }
 
-pub fn save_in_another_tab(tab: BrowserTab, plan: Plan) {
-  tab.store(:local, "plan", json.encode(plan))
+pub type Origin = storage | file
+
+// A first visit that gets its plan from this text, in one of the two ways that it can.
+pub fn open_text(text: Str, origin: Origin) -> BrowserTab {
+  tab = open_tab("/")
+  match origin {
+    :storage => {
+      tab.store(:local, "plan", text)
+      tab.reload()
+    }
+    :file => open_file(tab, "plan.json", text)
+  }
+
+  tab
+}
+
+// Exports the tab's plan, and opens that file in a browser that has never seen it.
+pub fn open_export_elsewhere(tab: BrowserTab) -> BrowserTab {
+  other = open_tab("/", browser: "another")
+  open_file(other, "plan.json", exported_text(tab))
+  other
+}
+
+// A tab that's frozen, or in the back/forward cache, doesn't hear what another saves.
+pub fn save_in_another_tab(tab: BrowserTab, plan: Plan, is_heard: Bool = true) {
+  tab.store(:local, "plan", json.encode(plan), is_heard: is_heard)
 }
 
 pub fn saved_plan(tab: BrowserTab) -> Plan {
   json.decode<Plan>(tab.stored(:local, "plan") else panic("nothing was saved"))
 }
 
-pub fn exported_plan(tab: BrowserTab) -> Plan {
+pub fn exported_text(tab: BrowserTab) -> Text {
   tab.click("Export")
-  file = tab.downloads().last() else panic("nothing was exported")
-  json.decode<Plan>(file.text())
+  tab.downloads().last()?.text() else panic("nothing was exported")
 }
+
+pub fn exported_plan(tab: BrowserTab) -> Plan { json.decode<Plan>(exported_text(tab)) }
 
 pub fn enter(tab: BrowserTab, field: Str, text: Str) {
   tab.type(field, text)
   tab.press("enter")
+}
+
+pub fn add_to_ticker(tab: BrowserTab, title: Str, advertiser: Str? = none) {
+  tab.click("Add to Ticker")
+  tab.type("Title", title)
+  if advertiser is some(name) { tab.type("Advertiser", name) }
+  tab.click("Save")
 }
 
 // The titles that the preview shows.
@@ -81,4 +102,17 @@ pub fn style_of(tab: BrowserTab, selector: Str, property: Str) -> Text? {
   style = try tab.attribute(css(selector), "style")
   rest = try style.cut_text("{property}:").1
   rest.cut(';').0.trim()
+}
+
+// The summary's complete plays and interrupted ones.
+pub fn totals(tab: BrowserTab) -> List<Text> { tab.texts(css(".totals strong")) }
+
+// What the open form does to the main panel, the sidebar and the ticker.
+pub fn chosen_effects(tab: BrowserTab) -> List<Text> {
+  tab.texts(css("dialog .segmented [aria-pressed=true]"))
+}
+
+// Each pair's setting comes twice, once under each of its advertisers.
+pub fn rival_settings(tab: BrowserTab) -> List<Text> {
+  tab.texts(css(".setting [aria-pressed=true]"))
 }

@@ -1,8 +1,8 @@
 import test_tabs { BrowserTab, css, open_tab, role }
 import text_search
 import ../fixture {
-  enter, exported_plan, on_screen, open_file, open_plan, open_small_plan, save_in_another_tab,
-  saved_plan, small_plan, style_of,
+  enter, exported_plan, exported_text, on_screen, open_export_elsewhere, open_file, open_plan,
+  open_small_plan, rival_settings, save_in_another_tab, saved_plan, small_plan, style_of,
 }
 import ../rules/helpers { ann, bob, cat, hours, side, spot }
 import ../rules/plan { Plan }
@@ -88,9 +88,6 @@ test "no advertiser can have the name of the center's own messages" {
   expect tab.is_visible("That name is kept for the center's own messages.")
 }
 
-// Each pair's setting comes twice, once under each of its advertisers.
-fn settings(tab: BrowserTab) -> List<Text> { tab.texts(css(".setting [aria-pressed=true]")) }
-
 fn is_pressed(tab: BrowserTab, label: Str) -> Bool {
   tab.attribute(label, "aria-pressed") == "true"
 }
@@ -98,16 +95,18 @@ fn is_pressed(tab: BrowserTab, label: Str) -> Bool {
 test "a pair that one side keeps apart, the other can go back to reporting" {
   set_time_limit(120s)
   tab = open_advertisers()
-  expect settings(tab) == ["Report only", "Report only"]
+  expect rival_settings(tab) == ["Report only", "Report only"]
   tab.click("Keep apart: Ann and Bob")
-  expect settings(tab) == ["Keep apart", "Keep apart"] and on_screen(tab) == ["Apples", "Cakes"]
+  expect rival_settings(tab) == ["Keep apart", "Keep apart"]
+    and on_screen(tab) == ["Apples", "Cakes"]
   tab.click("Report only: Bob and Ann")
-  expect settings(tab) == ["Report only", "Report only"] and marked(tab) == ["Apples", "Belts"]
+  expect rival_settings(tab) == ["Report only", "Report only"]
+    and marked(tab) == ["Apples", "Belts"]
 
   // Choosing what's already chosen leaves nothing more to undo.
   tab.click("Report only: Ann and Bob")
   tab.click("Undo")
-  expect settings(tab) == ["Keep apart", "Keep apart"]
+  expect rival_settings(tab) == ["Keep apart", "Keep apart"]
 }
 
 fn expect_coffee_kept_apart(tab: BrowserTab) {
@@ -125,11 +124,8 @@ test "a setting outlasts a reload, an export and another rivalry, but not its ow
   expect_coffee_kept_apart(first)
   first.reload()
   expect_coffee_kept_apart(first)
-  first.click("Export")
 
-  tab = open_tab("/", browser: "another")
-  tab.add_file("plan.json", "application/json", first.downloads()[0].text().bytes)
-  tab.type(css("input[type=file]"), "plan.json")
+  tab = open_export_elsewhere(first)
   expect_coffee_kept_apart(tab)
 
   tab.click("Advertisers and rivals")
@@ -142,33 +138,6 @@ test "a setting outlasts a reload, an export and another rivalry, but not its ow
   tab.type("Rivals of Bean There", "daily")
   tab.click(role(:option, "Daily Grind"))
   expect is_pressed(tab, "Report only: Bean There and Daily Grind")
-}
-
-// The page wrote this before it had the setting.
-const older_plan = `{"open":{"from":540,"to":543},"items":[`
-  + `{"id":3,"area":"main","title":"Apples","detail":"","picture":"star","advertiser":1,`
-  + `"clip":{"length":30,"from":0,"to":30},"hours":[{"from":0,"to":1440}],`
-  + `"takeover":{"repeat":60,"restarts":[]}},`
-  + `{"id":4,"area":"sidebar","title":"Boots","detail":"","picture":"star","advertiser":2,`
-  + `"clip":{"length":45,"from":0,"to":45},"hours":[{"from":0,"to":1440}],`
-  + `"takeover":{"repeat":60,"restarts":[]}}],`
-  + `"advertisers":[{"id":1,"name":"Ann","color":"red"},{"id":2,"name":"Bob","color":"orange"}],`
-  + `"rivalries":[[1,2]],"next_id":5}`
-
-test "an older plan opens with no notice, and has every pair only reported" {
-  set_time_limit(120s)
-  tab = open_tab("/")
-  if each(false, true) {
-    tab.store(:local, "plan", older_plan)
-    tab.reload()
-  } else {
-    tab.add_file("plan.json", "application/json", older_plan.bytes)
-    tab.type(css("input[type=file]"), "plan.json")
-  }
-
-  tab.click("Advertisers and rivals")
-  expect settings(tab) == ["Report only", "Report only"] and tab.count(css(".alert")) == 0
-  expect tab.texts(css(".verdict strong")) == ["8 rival overlaps"]
 }
 
 fn gap_plan() -> Plan {
@@ -228,8 +197,7 @@ test "a curly apostrophe makes no new name, but a missing one does" {
 test "one of two spellings of a name can be renamed, but not to a third spelling" {
   set_time_limit(120s)
   tab = open_tab("/")
-  tab.click("Export")
-  open_file(tab, "plan.json", tab.downloads()[0].text().replace("Page One", "DailyGrind"))
+  open_file(tab, "plan.json", exported_text(tab).replace("Page One", "DailyGrind"))
   tab.click("Advertisers and rivals")
   enter(tab, "Name of DailyGrind", "Dailygrind")
   expect tab.is_visible("Each advertiser needs a name of its own.")

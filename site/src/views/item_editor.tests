@@ -1,8 +1,7 @@
-import json
 import test_tabs { BrowserTab, css, open_tab }
 import ../fixture {
-  exported_plan, on_screen_at, open_file, open_plan, open_small_plan, save_in_another_tab,
-  saved_plan, small_plan,
+  chosen_effects, exported_plan, on_screen_at, open_export_elsewhere, open_plan, open_small_plan,
+  save_in_another_tab, saved_plan, small_plan, totals,
 }
 import ../rules/helpers { ann, hours, waiting_plan }
 import ../rules/sample
@@ -124,10 +123,6 @@ test "an advertiser whose name is invisible is the center" {
   expect exported_plan(tab) == small_plan()
 }
 
-fn chosen_effects(tab: BrowserTab) -> List<Text> {
-  tab.texts(css("dialog .segmented [aria-pressed=true]"))
-}
-
 test "the form shows which zones a takeover restarts, and a restart can become a pause" {
   tab = open_small_plan()
   tab.click("Edit Sale")
@@ -169,8 +164,6 @@ fn keep_ticker_playing(tab: BrowserTab, takeover: Str) {
   tab.click("Save")
 }
 
-fn totals(tab: BrowserTab) -> List<Text> { tab.texts(css(".totals strong")) }
-
 test "the parking notice can stay on at closing, and one Undo takes that back" {
   set_time_limit(120s)
   tab = open_tab("/")
@@ -199,37 +192,9 @@ test "a ticker that keeps playing outlasts a reload and an export" {
   expect_ticker_unbroken(first)
   first.reload()
   expect_ticker_unbroken(first)
-  first.click("Export")
 
-  tab = open_tab("/", browser: "another")
-  open_file(tab, "plan.json", first.downloads()[0].text())
+  tab = open_export_elsewhere(first)
   expect_ticker_unbroken(tab)
-}
-
-// The page wrote this before it had the choice. Sale restarts the ticker.
-const older_plan = `{"open":{"from":540,"to":542},"items":[`
-  + `{"id":1,"area":"ticker","title":"Parking","detail":"","picture":"star",`
-  + `"clip":{"length":25,"from":0,"to":25},"hours":[{"from":0,"to":1440}],`
-  + `"takeover":{"repeat":60,"restarts":[]}},`
-  + `{"id":2,"area":"takeover","title":"Sale","detail":"","picture":"star",`
-  + `"clip":{"length":30,"from":0,"to":30},"hours":[{"from":541,"to":600}],`
-  + `"takeover":{"repeat":null,"restarts":["ticker"]}}],`
-  + `"advertisers":[],"rivalries":[],"kept_apart":[],"next_id":3}`
-
-test "an older plan opens with no notice, and plays as it did" {
-  set_time_limit(120s)
-  tab = open_tab("/")
-  if each(false, true) {
-    tab.store(:local, "plan", older_plan)
-    tab.reload()
-  } else {
-    open_file(tab, "plan.json", older_plan)
-  }
-
-  expect tab.count(css(".alert")) == 0 and totals(tab) == ["4", "2"]
-  expect on_screen_at(tab, "9:01:10") == ["Sale"]
-  tab.click("Edit Sale")
-  expect chosen_effects(tab) == ["Pause", "Pause", "Restart"]
 }
 
 test "the forecast has the overlaps that keeping the ticker playing would bring" {
@@ -339,34 +304,6 @@ test "a space that's left out of an advertiser's name doesn't hide its overlaps"
   tab.click("Save")
   expect saved_plan(tab) == sample.shopping_center()
   expect tab.texts(css(".verdict strong")) == ["70 rival overlaps"]
-}
-
-// The page used to take DailyGrind for a new advertiser, and Iced latte was given to it.
-fn with_both_spellings() -> Text {
-  var plan = sample.shopping_center()
-  twin = plan.find_or_add_advertiser("Twin")
-  plan.save_item(Item { ..plan.items[6], advertiser: twin })
-  json.encode(plan).replace("Twin", "DailyGrind")
-}
-
-test "a plan that has both spellings keeps both advertisers, and an item keeps its own" {
-  set_time_limit(120s)
-  tab = open_tab("/")
-  if each(false, true) {
-    tab.store(:local, "plan", with_both_spellings())
-    tab.reload()
-  } else {
-    open_file(tab, "plan.json", with_both_spellings())
-  }
-
-  expect tab.count(css(".alert")) == 0
-  expect tab.texts(css(".verdict strong")) == ["48 rival overlaps"]
-  tab.click("Edit Iced latte")
-  tab.type("Title", "Iced mocha")
-  tab.click("Save")
-  plan = saved_plan(tab)
-  expect plan.advertisers.size == 9
-  expect (plan.items[6].title, plan.owner_name(plan.items[6])) == ("Iced mocha", "DailyGrind")
 }
 
 test "a takeover that's moved to a zone and back keeps its repeat and its choices" {

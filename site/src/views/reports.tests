@@ -1,5 +1,5 @@
 import test_tabs { BrowserTab, css, open_tab }
-import ../fixture { on_screen, open_plan, open_small_plan, two_rivals }
+import ../fixture { on_screen, open_plan, open_small_plan }
 import ../rules/helpers { hours, spot, waiting_plan }
 import ../rules/item { Item, zones }
 import ../rules/plan { Plan }
@@ -138,6 +138,17 @@ fn expect_in_view(tab: BrowserTab) {
   }
 
   expect not tab.overflows_horizontally(css("html, .reports :has(> table), .reports tbody tr > *"))
+}
+
+// Two rivals, each with one item, who overlap 8 times in three minutes.
+fn two_rivals(name: Str, title: Str, rival: Str, rival_title: Str) -> Plan {
+  var plan = Plan()
+  plan.set_open(hours("9", "9:03"))
+  (one, other) = (plan.find_or_add_advertiser(name), plan.find_or_add_advertiser(rival))
+  plan.set_rivals(one, [other])
+  plan.add_item(spot(title, 30, owner: one))
+  plan.add_item(spot(rival_title, 45, area: :sidebar, owner: other))
+  plan
 }
 
 test "ordinary names leave the overlaps' times in view" {

@@ -1,8 +1,8 @@
 import json
 import test_tabs { BrowserTab, css, open_tab }
 import ../fixture {
-  enter, exported_plan, on_screen, on_screen_at, open_file, open_plan, open_small_plan,
-  save_in_another_tab, saved_plan, small_plan,
+  add_to_ticker, enter, exported_plan, on_screen, on_screen_at, open_file, open_plan,
+  open_small_plan, save_in_another_tab, saved_plan, small_plan,
 }
 import ../rules/clock
 import ../rules/helpers { hours, spot, takeover }
@@ -61,13 +61,6 @@ const edited_files: List<Text> = [
   json.encode(small_plan()).replace(`"next_id":10`, `"next_id":9223372036854775807`),
 ]
 
-fn add_for_dee(tab: BrowserTab, title: Str) {
-  tab.click("Add to Ticker")
-  tab.type("Title", title)
-  tab.type("Advertiser", "Dee")
-  tab.click("Save")
-}
-
 test "a file that holds what the forms rule out changes nothing" {
   tab = open_small_plan()
   open_file(tab, "plan.json", edited_files[each(0..edited_files.size)])
@@ -83,7 +76,7 @@ test "such a plan isn't lost if it's already in the browser, and a new advertise
   tab.store(:local, "plan", edited_files[each(0..edited_files.size)])
   tab.reload()
   expect tab.is_visible("4 rival overlaps")
-  add_for_dee(tab, "Drums")
+  add_to_ticker(tab, "Drums", advertiser: "Dee")
   plan = exported_plan(tab)
   expect plan.items[..6] == small_plan().items and plan.owner_name(plan.items[6]) == "Dee"
   expect not plan.items.any(it => plan.are_rival_items(it, plan.items[6]))
@@ -96,8 +89,8 @@ test "a plan whose ids have run out can still be added to, exported and read bac
   open_file(tab, "plan.json", text)
   tab.click("Replace")
   expect tab.is_visible("The plan was replaced. Undo brings back the old one.")
-  add_for_dee(tab, "Drums")
-  add_for_dee(tab, "Dolls")
+  add_to_ticker(tab, "Drums", advertiser: "Dee")
+  add_to_ticker(tab, "Dolls", advertiser: "Dee")
   expect exported_plan(tab).items[6..].map(it => it.title) == ["Drums", "Dolls"]
 }
 
@@ -240,7 +233,7 @@ test "another tab's unheard work isn't replaced, with a question or without" {
   theirs.add_item(spot("Theirs", 5))
   (present, source) = each((Plan(), Source.file), (film_plan(), Source.sample))
   tab = open_plan(present)
-  tab.store(:local, "plan", json.encode(theirs), is_heard: false)
+  save_in_another_tab(tab, theirs, is_heard: false)
   _ = ask_for(tab, source)
   if present != Plan() { tab.click("Replace") }
   expect tab.is_visible("Another tab has changed the plan. Look it over, and try again.")
