@@ -1,3 +1,10 @@
+// What the page's tests share: a plan to start from, and ways to work the page and read it.
+import json
+import test_tabs { BrowserTab, css, open_blank_tab, open_tab }
+import ./rules/helpers { ann, bob, cat, hours, rivals_plan, side, spot, takeover }
+import ./rules/item { Clip, Item }
+import ./rules/plan { Plan }
+
 // A three-minute day that's small enough to work out by hand. Ann and Bob are rivals. In minutes
 // and seconds after 9:00, it goes like this, where a star marks a play that's interrupted.
 //
@@ -5,12 +12,6 @@
 //   Main      Apples 0:00, Map* 0:40–1:00 and 1:30–1:40, Apples 1:40, Map 2:20, Apples* 2:50
 //   Sidebar   Cakes 0:00, Boots* 0:25–1:00, Cakes 1:30, Boots 1:55, Cakes* 2:40
 //   Ticker    Belts 0:00, Belts* 0:50–1:00 and 1:30–2:10, and then nothing, as its hours end at 2:00
-import json
-import test_tabs { BrowserTab, css, open_blank_tab, open_tab }
-import ./rules/helpers { ann, bob, cat, hours, rivals_plan, side, spot, takeover }
-import ./rules/item { Clip, Item, Takeover }
-import ./rules/plan { Plan }
-
 pub fn small_plan() -> Plan {
   items = [
     Item { ..spot("Apples", 60, owner: ann), clip: Clip { length: 60, from: 5, to: 45 } },
@@ -23,6 +24,13 @@ pub fn small_plan() -> Plan {
 
   rivals_plan(items, hours("9", "9:03"))
 }
+
+// The small plan's file, with an edit that the forms wouldn't make.
+pub const unsound_files: List<Text> = [
+  json.encode(small_plan()).replace(`"rivalries":[[1,2]]`, `"rivalries":[[1,2],[1,10]]`),
+  json.encode(small_plan()).replace("Cat", "Bob"),
+  json.encode(small_plan()).replace(`"next_id":10`, `"next_id":9223372036854775807`),
+]
 
 pub fn open_plan(plan: Plan) -> BrowserTab {
   tab = open_blank_tab()
@@ -88,6 +96,17 @@ pub fn add_to_ticker(tab: BrowserTab, title: Str, advertiser: Str? = none) {
   if advertiser is some(name) { tab.type("Advertiser", name) }
   tab.click("Save")
 }
+
+pub const dropped_notice =
+  "Another tab has changed the plan, so this tab's unsaved edits were dropped."
+
+pub fn add_without_room(tab: BrowserTab, title: Str) {
+  tab.set_storage_full(true)
+  add_to_ticker(tab, title)
+  tab.set_storage_full(false)
+}
+
+pub fn last_on_ticker(tab: BrowserTab) -> Text? { tab.texts(css("#playlist-ticker strong")).last() }
 
 // The titles that the preview shows.
 pub fn on_screen(tab: BrowserTab) -> List<Text> { tab.texts(css("#preview strong")) }

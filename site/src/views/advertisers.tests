@@ -2,7 +2,7 @@ import test_tabs { BrowserTab, css, open_tab, role }
 import text_search
 import ../fixture {
   enter, exported_plan, exported_text, on_screen, open_export_elsewhere, open_file, open_plan,
-  open_small_plan, rival_settings, save_in_another_tab, saved_plan, small_plan, style_of,
+  open_small_plan, rival_settings, saved_plan, small_plan, style_of,
 }
 import ../rules/helpers { ann, bob, cat, hours, side, spot }
 import ../rules/plan { Plan }
@@ -67,18 +67,6 @@ test "deleting an advertiser leaves the other items and rivalries as they were" 
   after = exported_plan(tab)
   expect after.items == [0, 1, 2, 5].map(index => before.items[index])
   expect after.are_rivals(ann, cat) and not after.are_rivals(bob, cat)
-}
-
-test "deleting an advertiser takes no more than was agreed to" {
-  set_time_limit(120s)
-  tab = open_advertisers()
-  tab.click("Delete Bob")
-  var theirs = small_plan()
-  theirs.add_item(spot("Bags", 10, owner: bob))
-  save_in_another_tab(tab, theirs)
-  expect tab.is_visible("Delete Bob and its 2 items?")
-  tab.click("Delete")
-  expect saved_plan(tab) == theirs
 }
 
 test "no advertiser can have the name of the center's own messages" {

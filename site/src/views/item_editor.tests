@@ -1,9 +1,9 @@
 import test_tabs { BrowserTab, css, open_tab }
 import ../fixture {
   chosen_effects, exported_plan, on_screen_at, open_export_elsewhere, open_plan, open_small_plan,
-  save_in_another_tab, saved_plan, small_plan, totals,
+  saved_plan, small_plan, totals,
 }
-import ../rules/helpers { ann, hours, waiting_plan }
+import ../rules/helpers { waiting_plan }
 import ../rules/sample
 
 with test_tabs
@@ -77,15 +77,6 @@ test "a copy leaves the original as it was" {
   tab.click("Save as a copy")
   expect tab.texts(css("#playlist-main strong")) == ["Apples", "Map"]
   expect tab.texts(css("#playlist-ticker strong")) == ["Belts", "Map"]
-}
-
-test "a save keeps what another tab did while the form was open" {
-  tab = open_small_plan()
-  tab.click("Edit Map")
-  tab.type("Title", "Guide")
-  open_tab("/").click("Delete Apples")
-  tab.click("Save")
-  expect tab.texts(css("#playlist-main strong")) == ["Guide"]
 }
 
 test "the forecast is about the item that's being edited" {
@@ -208,43 +199,6 @@ test "the forecast has the overlaps that keeping the ticker playing would bring"
   expect tab.texts(css(".forecast")) == [
     "It would get 1 complete play and 0 interrupted. The day would have 5 rival overlaps (now 4).",
   ]
-}
-
-test "a form doesn't save over an item of a plan that another tab has opened" {
-  set_time_limit(120s)
-  tab = open_tab("/")
-  tab.click("Edit Welcome in")
-  save_in_another_tab(tab, small_plan())  // Its Sale has the same id.
-  tab.click("Save")
-  expect saved_plan(tab) == small_plan()
-}
-
-test "a form doesn't put back hours that another tab has changed" {
-  set_time_limit(120s)
-  tab = open_small_plan()
-  tab.click("Edit Belts")
-  tab.type("Title", "Straps")
-  var theirs = small_plan()
-  theirs.save_item(Item { ..theirs.items[4], hours: [hours("9", "9:01")] })
-  save_in_another_tab(tab, theirs)
-  tab.click("Save")
-  expect saved_plan(tab) == theirs
-  expect tab.has_text(css(".outcome [role=alert]"), "Another tab has changed this item")
-
-  // What was typed here can still be kept.
-  tab.click("Save as a copy")
-  expect tab.texts(css("#playlist-ticker strong")) == ["Belts", "Straps"]
-}
-
-test "a form doesn't take an item from an advertiser that another tab has renamed" {
-  set_time_limit(120s)
-  tab = open_small_plan()
-  tab.click("Edit Apples")
-  var theirs = small_plan()
-  expect theirs.rename_advertiser(ann, "Anna")
-  save_in_another_tab(tab, theirs)
-  tab.click("Save")
-  expect tab.texts(css(".verdict strong")) == ["4 rival overlaps"]
 }
 
 test "a second space in an advertiser's name doesn't hide its overlaps" {

@@ -27,13 +27,6 @@ test "a deletion shows at once, can be undone and redone, and is saved" {
   expect tab.texts(css("#playlist-main strong")) == ["Map"]
 }
 
-test "Undo can't erase another tab's work" {
-  tab = open_small_plan()
-  tab.click("Delete Apples")
-  open_tab("/").click("Delete Cakes")
-  expect on_screen(tab) == ["Map", "Boots", "Belts"] and tab.is_disabled("Undo")
-}
-
 test "an item can be dragged to another zone" {
   tab = open_small_plan()
   tab.resize(1400, 1000)

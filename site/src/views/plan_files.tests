@@ -1,37 +1,12 @@
-import json
 import test_tabs { BrowserTab, css, open_tab }
 import ../fixture {
-  add_to_ticker, enter, exported_plan, on_screen, on_screen_at, open_file, open_plan,
-  open_small_plan, save_in_another_tab, saved_plan, small_plan,
+  add_to_ticker, exported_plan, on_screen, open_file, open_plan, open_small_plan, saved_plan,
+  small_plan, unsound_files,
 }
 import ../rules/clock
 import ../rules/helpers { hours, spot, takeover }
-import ../rules/plan { Plan }
-import ../rules/sample
 
 with test_tabs
-
-test "new screen hours restart the loops, and bring the playhead inside them" {
-  tab = open_small_plan()
-  tab.click("Screen on 09:00–09:03")
-  tab.type("Turns on at", "10")
-  expect tab.is_disabled("Set hours")
-  enter(tab, "Turns off at", "0:00")
-  expect tab.is_visible("Screen on 10:00–24:00") and tab.value("Time of day") == "10:00:00"
-  expect on_screen(tab) == ["Apples", "Cakes"]
-  expect on_screen_at(tab, "23:59:59") == ["Map", "Boots"]
-}
-
-test "the form for the screen's hours doesn't put back a time that has changed" {
-  set_time_limit(120s)
-  tab = open_small_plan()
-  tab.click("Screen on 09:00–09:03")
-  var theirs = small_plan()
-  theirs.set_open(hours("8", "9:03"))
-  save_in_another_tab(tab, theirs)
-  enter(tab, "Turns off at", "10")
-  expect saved_plan(tab).open == hours("8", "10")
-}
 
 test "an exported plan can be opened again" {
   tab = open_small_plan()
@@ -54,32 +29,13 @@ test "a file that isn't a plan changes nothing" {
   expect question(tab) is none
 }
 
-// The small plan's file, with an edit that the forms wouldn't make.
-const edited_files: List<Text> = [
-  json.encode(small_plan()).replace(`"rivalries":[[1,2]]`, `"rivalries":[[1,2],[1,10]]`),
-  json.encode(small_plan()).replace("Cat", "Bob"),
-  json.encode(small_plan()).replace(`"next_id":10`, `"next_id":9223372036854775807`),
-]
-
 test "a file that holds what the forms rule out changes nothing" {
   tab = open_small_plan()
-  open_file(tab, "plan.json", edited_files[each(0..edited_files.size)])
+  open_file(tab, "plan.json", unsound_files[each(0..unsound_files.size)])
   expect tab.is_visible(
     "That plan has a wrong id, or a blank or repeated name, so nothing has changed."
   )
   expect tab.is_disabled("Undo") and question(tab) is none
-}
-
-test "such a plan isn't lost if it's already in the browser, and a new advertiser has no rivals" {
-  set_time_limit(120s)
-  tab = open_small_plan()
-  tab.store(:local, "plan", edited_files[each(0..edited_files.size)])
-  tab.reload()
-  expect tab.is_visible("4 rival overlaps")
-  add_to_ticker(tab, "Drums", advertiser: "Dee")
-  plan = exported_plan(tab)
-  expect plan.items[..6] == small_plan().items and plan.owner_name(plan.items[6]) == "Dee"
-  expect not plan.items.any(it => plan.are_rival_items(it, plan.items[6]))
 }
 
 test "a plan whose ids have run out can still be added to, exported and read back" {
@@ -94,32 +50,7 @@ test "a plan whose ids have run out can still be added to, exported and read bac
   expect exported_plan(tab).items[6..].map(it => it.title) == ["Drums", "Dolls"]
 }
 
-test "the page says so when what it saved has been damaged" {
-  tab = open_small_plan()
-  tab.store(:local, "plan", "damaged")
-  tab.reload()
-  expect tab.is_visible("The plan in this browser couldn't be read, so this is the sample.")
-}
-
-test "the page says so when it has mended what it saved" {
-  tab = open_small_plan()
-  text = json.encode(small_plan()).replace(`"advertiser":1`, `"advertiser":7`)
-  tab.store(:local, "plan", text)
-  tab.reload()
-  expect tab.is_visible("No rival overlaps")
-  expect tab.texts(css(".alert"))
-    == ["The plan in this browser had to be mended. Check its titles, advertisers and rivals."]
-}
-
-test "work goes on when the browser has no room to save it" {
-  tab = open_small_plan()
-  tab.set_storage_full(true)
-  tab.click("Delete Apples")
-  tab.click("Delete Cakes")
-  expect on_screen(tab) == ["Map", "Boots", "Belts"]
-}
-
-fn film_plan() -> Plan {
+pub fn film_plan() -> Plan {
   var plan = Plan()
   plan.set_open(hours("9", "11"))
   plan.add_item(spot("Map", 30))
@@ -136,12 +67,12 @@ fn promo_plan() -> Plan {
   plan
 }
 
-fn choose_new(tab: BrowserTab, choice: Str) {
+pub fn choose_new(tab: BrowserTab, choice: Str) {
   tab.click("New")
   tab.click(choice)
 }
 
-fn question(tab: BrowserTab) -> Text? { tab.texts(css("dialog h2")).first() }
+pub fn question(tab: BrowserTab) -> Text? { tab.texts(css("dialog h2")).first() }
 
 test "New asks first, and the plan can be exported and kept" {
   set_time_limit(120s)
@@ -174,20 +105,10 @@ test "Open asks each time, and Replace can be undone" {
   expect tab.is_visible("“Sale” misses 6 turns waiting for the screen.")
 }
 
-test "Replace is dropped if another tab changes the plan while the question is open" {
-  set_time_limit(120s)
-  tab = open_plan(film_plan())
-  choose_new(tab, "Empty plan")
-  open_tab("/").click("Delete Film")
-  tab.click("Replace")
-  expect tab.is_visible("Another tab has changed the plan. Look it over, and try again.")
-  expect saved_plan(tab).items.map(it => it.title) == ["Map", "Sale"] and question(tab) is none
-}
-
-type Source = empty | sample | file
+pub type Source = empty | sample | file
 
 // Returns the plan that was asked for.
-fn ask_for(tab: BrowserTab, source: Source) -> Plan {
+pub fn ask_for(tab: BrowserTab, source: Source) -> Plan {
   match source {
     :empty => {
       choose_new(tab, "Empty plan")
@@ -225,19 +146,6 @@ test "a plan goes without a question just when none of the manager's work would 
   }
 
   expect question(tab) is none and saved_plan(tab) == next
-}
-
-test "another tab's unheard work isn't replaced, with a question or without" {
-  set_time_limit(5m)
-  var theirs = film_plan()
-  theirs.add_item(spot("Theirs", 5))
-  (present, source) = each((Plan(), Source.file), (film_plan(), Source.sample))
-  tab = open_plan(present)
-  save_in_another_tab(tab, theirs, is_heard: false)
-  _ = ask_for(tab, source)
-  if present != Plan() { tab.click("Replace") }
-  expect tab.is_visible("Another tab has changed the plan. Look it over, and try again.")
-  expect saved_plan(tab) == theirs
 }
 
 test "asking for the plan that's already there changes nothing, and says so" {

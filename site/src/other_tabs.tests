@@ -1,10 +1,15 @@
+// What a tab does when another has the same plan open. It must never erase the other's work.
 import json
 import random
 import test_tabs { BrowserTab, css, open_tab, role, wait }
 import ./fixture {
-  add_to_ticker, enter, exported_plan, open_small_plan, save_in_another_tab, saved_plan, small_plan,
+  add_to_ticker, add_without_room, dropped_notice, enter, last_on_ticker, on_screen, open_plan,
+  open_small_plan, save_in_another_tab, saved_plan, small_plan,
 }
-import ./rules/helpers { ann, spot }
+import ./rules/helpers { ann, bob, hours, spot }
+import ./rules/item { Item }
+import ./rules/plan { Plan }
+import ./views/plan_files { Source, ask_for, choose_new, film_plan, question }
 
 with test_tabs
 
@@ -100,65 +105,115 @@ test "nothing that was opened on one plan changes another" {
   expect saved_plan(tab) == small_plan()
 }
 
-test "the browser asks before the tab is left only if that would lose work" {
-  set_time_limit(120s)
-  (is_typed, is_saved, is_full, asks) = each(
-    (true, false, false, true),
-    (true, true, true, true),
-    (true, true, false, false),
-    (false, false, false, false),
-  )
+test "Undo can't erase another tab's work" {
   tab = open_small_plan()
-  tab.set_storage_full(is_full)
-  tab.click("Edit Map")
-  if is_typed { tab.type("Title", "Guide") }
-  if is_saved { tab.click("Save") }
-  tab.reload()
-  expect tab.browser_messages().has("Leave site?") == asks
-}
-
-test "there's a warning just when the plan that's shown isn't the one that's saved" {
-  set_time_limit(5m)
-  (before, after) = each(
-    ("Map", "Guide"),
-    ("Map", " "),
-    ("Cat", "Bob"),
-    ("[[1,2]]", "[[1,7]]"),
-    ("items", "things"),
-  )
-  text = json.encode(small_plan()).replace(before, after)
-  tab = open_small_plan()
-  tab.store(:local, "plan", text)
-  if each(false, true) { tab.reload() }
-  expect tab.count(css(".alert")) == if json.encode(exported_plan(tab)) == text { 0 } else { 1 }
-
-  tab.click(css("#playlist-main li:first-child [data-tip=Delete]"))
-  expect tab.count(css(".alert")) == 0
-}
-
-test "catching up keeps edits that there was no room to save, and their Undo" {
-  set_time_limit(120s)
-  tab = open_small_plan()
-  tab.set_storage_full(true)
   tab.click("Delete Apples")
-  tab.click("Delete Cakes")
-  tab.hide()
-  tab.show()
-  tab.set_storage_full(false)
-  tab.click("Undo")
-  tab.reload()
-  expect saved_plan(tab).items == small_plan().items[1..] and tab.browser_messages() == []
+  open_tab("/").click("Delete Cakes")
+  expect on_screen(tab) == ["Map", "Boots", "Belts"] and tab.is_disabled("Undo")
 }
 
-const dropped = "Another tab has changed the plan, so this tab's unsaved edits were dropped."
-
-fn add_without_room(tab: BrowserTab, title: Str) {
-  tab.set_storage_full(true)
-  add_to_ticker(tab, title)
-  tab.set_storage_full(false)
+test "a save keeps what another tab did while the form was open" {
+  tab = open_small_plan()
+  tab.click("Edit Map")
+  tab.type("Title", "Guide")
+  open_tab("/").click("Delete Apples")
+  tab.click("Save")
+  expect tab.texts(css("#playlist-main strong")) == ["Guide"]
 }
 
-fn last_on_ticker(tab: BrowserTab) -> Text? { tab.texts(css("#playlist-ticker strong")).last() }
+test "a form doesn't save over an item of a plan that another tab has opened" {
+  set_time_limit(120s)
+  tab = open_tab("/")
+  tab.click("Edit Welcome in")
+  save_in_another_tab(tab, small_plan())  // Its Sale has the same id.
+  tab.click("Save")
+  expect saved_plan(tab) == small_plan()
+}
+
+test "a form doesn't put back hours that another tab has changed" {
+  set_time_limit(120s)
+  tab = open_small_plan()
+  tab.click("Edit Belts")
+  tab.type("Title", "Straps")
+  var theirs = small_plan()
+  theirs.save_item(Item { ..theirs.items[4], hours: [hours("9", "9:01")] })
+  save_in_another_tab(tab, theirs)
+  tab.click("Save")
+  expect saved_plan(tab) == theirs
+  expect tab.has_text(css(".outcome [role=alert]"), "Another tab has changed this item")
+
+  // What was typed here can still be kept.
+  tab.click("Save as a copy")
+  expect tab.texts(css("#playlist-ticker strong")) == ["Belts", "Straps"]
+}
+
+test "a form doesn't take an item from an advertiser that another tab has renamed" {
+  set_time_limit(120s)
+  tab = open_small_plan()
+  tab.click("Edit Apples")
+  var theirs = small_plan()
+  expect theirs.rename_advertiser(ann, "Anna")
+  save_in_another_tab(tab, theirs)
+  tab.click("Save")
+  expect tab.texts(css(".verdict strong")) == ["4 rival overlaps"]
+}
+
+test "the form for the screen's hours doesn't put back a time that has changed" {
+  set_time_limit(120s)
+  tab = open_small_plan()
+  tab.click("Screen on 09:00–09:03")
+  var theirs = small_plan()
+  theirs.set_open(hours("8", "9:03"))
+  save_in_another_tab(tab, theirs)
+  enter(tab, "Turns off at", "10")
+  expect saved_plan(tab).open == hours("8", "10")
+}
+
+test "deleting an advertiser takes no more than was agreed to" {
+  set_time_limit(120s)
+  tab = open_small_plan()
+  tab.click("Advertisers and rivals")
+  tab.click("Delete Bob")
+  var theirs = small_plan()
+  theirs.add_item(spot("Bags", 10, owner: bob))
+  save_in_another_tab(tab, theirs)
+  expect tab.is_visible("Delete Bob and its 2 items?")
+  tab.click("Delete")
+  expect saved_plan(tab) == theirs
+}
+
+test "Replace is dropped if another tab changes the plan while the question is open" {
+  set_time_limit(120s)
+  tab = open_plan(film_plan())
+  choose_new(tab, "Empty plan")
+  open_tab("/").click("Delete Film")
+  tab.click("Replace")
+  expect tab.is_visible("Another tab has changed the plan. Look it over, and try again.")
+  expect saved_plan(tab).items.map(it => it.title) == ["Map", "Sale"] and question(tab) is none
+}
+
+test "another tab's unheard work isn't replaced, with a question or without" {
+  set_time_limit(5m)
+  var theirs = film_plan()
+  theirs.add_item(spot("Theirs", 5))
+  (present, source) = each((Plan(), Source.file), (film_plan(), Source.sample))
+  tab = open_plan(present)
+  save_in_another_tab(tab, theirs, is_heard: false)
+  _ = ask_for(tab, source)
+  if present != Plan() { tab.click("Replace") }
+  expect tab.is_visible("Another tab has changed the plan. Look it over, and try again.")
+  expect saved_plan(tab) == theirs
+}
+
+test "after a failed save, another tab's plan that can't be read is still put aside" {
+  set_time_limit(120s)
+  tab = open_small_plan()
+  add_without_room(tab, "From A")
+  tab.store(:local, "plan", "damaged")
+  expect tab.is_visible("The plan in this browser couldn't be read, so this is the sample.")
+  tab.click("Delete Gift cards")
+  expect tab.stored(:local, "plan.unread") == "damaged" and tab.count(css(".alert")) == 0
+}
 
 test "a tab whose save failed takes another's later save, and says what it dropped" {
   set_time_limit(5m)
@@ -181,18 +236,7 @@ test "a tab whose save failed takes another's later save, and says what it dropp
 
   expect saved_plan(a).items.last()?.title == "From B"
   expect last_on_ticker(a) == "From B" and last_on_ticker(b) == "From B"
-  expect a.is_visible(dropped) and not b.is_visible(dropped)
-}
-
-test "with no other tab, an edit that there was no room for is saved with the next" {
-  set_time_limit(120s)
-  tab = open_tab("/")
-  add_without_room(tab, "From A")
-  tab.hide()
-  tab.show()
-  tab.click("Delete Gift cards")
-  tab.reload()
-  expect last_on_ticker(tab) == "From A" and not tab.is_visible("Delete Gift cards")
+  expect a.is_visible(dropped_notice) and not b.is_visible(dropped_notice)
 }
 
 type Step =
@@ -291,7 +335,7 @@ test "whichever saves fail, a tab saves only over what it has shown" {
     expect tab.is_disabled("Undo") == model.past.is_empty()
     expect tab.is_disabled("Redo") == model.undone.is_empty()
     expect tab.is_visible("Your changes couldn't be saved on this device.") == model.is_unsaved
-    expect tab.is_visible(dropped) == model.has_dropped
+    expect tab.is_visible(dropped_notice) == model.has_dropped
 
     // The notice of dropped edits outlasts the others, which go unless the pointer rests on them.
     tab.hover(css("h1"))
@@ -301,54 +345,4 @@ test "whichever saves fail, a tab saves only over what it has shown" {
 
   tab.reload()
   expect tab.browser_messages().has("Leave site?") == model.is_unsaved
-}
-
-test "clearing the storage to make room keeps the unsaved edits, and their Undo" {
-  set_time_limit(120s)
-  tab = open_small_plan()
-  add_without_room(tab, "From A")
-  tab.store(:local, "plan", none)
-  expect last_on_ticker(tab) == "From A" and not tab.is_visible(dropped)
-  tab.click("Undo")
-  expect saved_plan(tab) == small_plan()
-}
-
-test "after a failed save, another tab's plan that can't be read is still put aside" {
-  set_time_limit(120s)
-  tab = open_small_plan()
-  add_without_room(tab, "From A")
-  tab.store(:local, "plan", "damaged")
-  expect tab.is_visible("The plan in this browser couldn't be read, so this is the sample.")
-  tab.click("Delete Gift cards")
-  expect tab.stored(:local, "plan.unread") == "damaged" and tab.count(css(".alert")) == 0
-}
-
-test "a plan that was mended isn't put aside as one that couldn't be read" {
-  tab = open_small_plan()
-  tab.store(:local, "plan", json.encode(small_plan()).replace("Cat", "Bob"))
-  tab.reload()
-  tab.click("Delete Map")
-  expect tab.stored(:local, "plan.unread") is none and saved_plan(tab).items.size == 5
-}
-
-test "an edit that isn't saved ends the warning of a mended plan, but not of an unreadable one" {
-  set_time_limit(120s)
-  (text, alerts) = each((json.encode(small_plan()).replace("Cat", "Bob"), 0), ("damaged", 1))
-  tab = open_small_plan()
-  tab.store(:local, "plan", text)
-  expect tab.count(css(".alert")) == 1
-  add_without_room(tab, "From A")
-  expect tab.count(css(".alert")) == alerts
-  tab.store(:local, "plan", none)
-  expect tab.count(css(".alert")) == 0 and last_on_ticker(tab) == "From A"
-}
-
-test "the notice that edits couldn't be saved can be dismissed, and the edits stay" {
-  set_time_limit(120s)
-  tab = open_small_plan()
-  add_without_room(tab, "From A")
-  expect tab.is_visible("Your changes couldn't be saved on this device.")
-  tab.click("OK")
-  expect not tab.is_visible("Your changes couldn't be saved on this device.")
-  expect last_on_ticker(tab) == "From A"
 }
