@@ -1,152 +1,169 @@
 # Split Screen
 
-An editor for a shopping center's screen. A main panel, a sidebar and a ticker each loop their own playlist, and now and then a takeover fills the screen, or all of it but the ticker. The page plays the whole day in advance, shows you any second of it, and lists every moment when rival advertisers are on together.
+Split Screen is a web page for planning a shopping center's screen. A main panel, a sidebar and a ticker each loop their own playlist, and now and then a takeover fills the screen, or all of it but the ticker. The page plays the whole day in advance, shows you any second of it, counts each item's plays, and lists every moment when rival advertisers are on together. It doesn't play real media, but draws each item as a poster from its words and a picture.
 
-It's written in Stet, whose pages are experimental. It has no server, and has only been tried in Chromium.
+## Running it
+
+The page has no server. It's written in Stet, whose pages are experimental, and has only been tried in Chromium.
 
     stet run --watch    # serves it at http://127.0.0.1:8080, with Node 22.15 or later
     stet test           # runs the tests, some of them in Chromium
     stet prove          # proves the claims
     stet release        # writes the site to site/dist
 
-## Using it
+## An example: getting the sample's rivals apart
 
-It opens on a sample plan that has three pairs of rivals to get apart.
+A first visit opens on a sample plan. To get it back later, choose New, and then Sample plan.
 
-- **Preview.** Drag either strip of the timeline, type a time, press Play, or jump to the next overlap.
-- **Edit.** Drag items within a playlist or between them. The pencil sets an item's trim and hours, and for a takeover, its repeats, which zones it pauses or restarts, and whether the ticker keeps playing. The form says what a change would do before you save it.
-- **Declare rivals** under "Advertisers and rivals", and choose which pairs to keep apart. As you type a name, here or in an item's form, the advertiser who has just that name is offered first, and then the other matches in their order.
-- **Check the summary** beside the preview. If there are warnings, such as a blank zone, missed turns or a long wait, it says how many at the top, and pressing that shows them.
-- **Read the reports** under the timeline: the rival overlaps, each item's plays, and every pair of messages that shows together. The first two download as CSV. Long names and titles wrap, so in a window 1024 wide or more, the times and counts are always in view.
+1. Read the summary beside the preview. It says "70 rival overlaps", and lists the three pairs of items that cause them.
+2. Press "Ramen rush + Hot slice". The preview goes to 13:31:09, and marks both as "Rival".
+3. Press "Keep all rivals apart". The summary now says "No rival overlaps", and the complete plays go from 7,574 to 7,568.
+4. Under the timeline, choose "Play report", and press "Download CSV". The file, plays.csv, begins like this:
 
-The plan is kept in the browser, and can be exported and opened as a file. Edits can be undone until you reload, or another tab changes the plan. The browser asks before you leave a changed item's form, or edits that it had no room to save. Press `?` for the keys.
+       Item,Advertiser,Shown in,Complete,Interrupted,Seconds on screen,Held back
+       Welcome in,The center,Main panel,1024,8,12343,0
+       Morning roast,Bean There,Main panel,173,1,3480,12
 
-Edits that there's no room to save stay in their tab, with their Undo, and go in with its next save. But if another tab saves first, this one takes that plan, and says that its own unsaved edits were dropped. No tab saves over work that it hasn't shown you.
+To make a plan of your own, add items under "Playlists", and drag them within a playlist or between playlists. The pencil opens an item's form, which says what a change would do before you save it. Declare rivals under "Advertisers and rivals". To look through the day, drag either strip of the timeline, type a time, press Play, or jump to the next overlap. Press `?` for the keys.
 
-New and Open ask before they replace a plan of your own, and say how many items it has. You can cancel, export it first, or replace it, which can be undone. They don't ask if the plan is exactly the sample, the empty plan or the one that would replace it, or if the file is refused.
+## The rules
 
-It plans a day, and doesn't play real media: each item is drawn as a poster from its words and a picture.
+### Hours and loops
 
-## Keeping the ticker playing
+- There's one day, from midnight to midnight. Hours are whole minutes on the 24-hour clock, and leave out their end. An item's hours that cross midnight are entered in two parts, and the screen's own can't cross it.
+- While the screen is on, each zone goes round its playlist from the top, and passes over the items that are outside their hours. With nothing to play, it's blank.
+- No item starts outside its allowed hours, so one with no hours never plays. An item that starts within them may run on past them, so rivals whose hours only touch can still overlap.
+- A play shows each second that the trim keeps, in order, and none that it cuts. Only closing time, or a takeover that hides its zone, interrupts it.
 
-In a takeover's form, the ticker has a third choice beside Pause and Restart: "Keep playing". The takeover then takes the place of just the main panel and the sidebar. The ticker stays in view below it and goes on under its usual rules, so a play that runs on unbroken is complete, and time with nothing to play is blank.
+### What a takeover does to the zones
 
-New takeovers start at Pause, and the sample and older plans keep the choices that they have. The choice is saved, copied, exported and undone like the other two.
+A takeover's form has a choice for each zone, which starts at Pause.
 
-Where one takeover follows another, each one's choice applies while it's on. A ticker that the first paused or restarted comes back when a "Keep playing" one starts, as it would with no takeover on.
+- **Pause** hides the zone, and then its item goes on from the second where it stopped. That item is dropped if it's outside its hours by then. No other item starts partway through.
+- **Restart** hides the zone, and then it begins again from the top of its playlist.
+- **Keep playing** is only for the ticker, which stays in view below the takeover and goes on under its usual rules.
 
-Such a takeover shares the screen with the ticker. So the two are in "Shown together", and if they're rivals, that's an overlap like any other. If they're kept apart, the ticker's item waits, as below.
+Where one takeover follows another, each one's choice applies while it's on. So a ticker that the first has hidden comes back as soon as a "Keep playing" one starts. A takeover that's moved into a zone keeps its choices and its repeat, in case it's moved back.
 
-## Keeping rivals apart
+### When takeovers play
 
-Each pair of rivals is either "Report only", whose overlaps are listed, or "Keep apart", who wait for each other and never share the screen. Set that under "Advertisers and rivals", from either side. While there are overlaps, the summary offers "Keep all rivals apart", which sets every pair in one edit.
+- A takeover has a turn due when each stretch of its hours begins, and then at each repeat. One that doesn't repeat also waits for the screen to turn on. It plays at no other time, and only closing time cuts it short.
+- If another takeover is on, the turn waits, and keeps its place. Turns that are due together go in the order of their list.
+- A turn plays if the takeover is allowed when it comes, even in a later stretch of its hours, and the screen is still on. Otherwise it's missed.
+- A turn is also missed if it falls due while an earlier turn of the same takeover is waiting or playing, even at the second when that one starts. One that's due just as that play has finished is an ordinary turn.
+- A missed turn is neither a complete play nor an interrupted one, and restarts no zone.
 
-New rivalries, the sample and older plans are "Report only". Settings are saved, exported and undone like any edit. Withdrawing a rivalry or deleting an advertiser forgets just those pairs' settings.
+### Rivals
 
-An item is *blocked* while another zone shows an advertiser that its own is kept apart from. Nothing on screen is cut short for a rival, and an item that has just finished blocks nothing. After a takeover, paused items resume or are dropped first. Zones that need an item in the same second choose in the order main panel, sidebar, ticker, and each choice can block the later ones.
+Rivals are the pairs of advertisers that you've declared. A rivalry goes both ways, and either side can declare it, withdraw it or change its setting. The center's own messages have no rivals, and nor does a new advertiser.
 
-A ticker item is also blocked if, were it to start now, it would be on screen with such a rival who can't wait for it. That's either a "Keep playing" takeover, now or later in the play, or an item that's paused now and would resume before the play is over. An item that would be finished, hidden or dropped by then isn't blocked.
+A pair is either "Report only", whose overlaps are listed, or "Keep apart", who never share the screen. It's "Report only" until you change that, and its setting is forgotten with the rivalry. While there are overlaps, the summary offers "Keep all rivals apart", which is one edit that sets all the pairs that there are, even those with no overlaps.
 
-Each zone has a waiting line, and chooses like this:
+An item is *blocked* while another zone shows an advertiser that its own is kept apart from. An item that has just finished blocks nothing. After a takeover, paused items resume or are dropped before any zone chooses. Zones that need an item in the same second choose in the order main panel, sidebar, ticker, and each choice can block the later ones.
+
+Takeovers are never blocked, and one that fills the screen blocks nothing. But a ticker item is also blocked if, were it to start now, it would be on screen with a kept-apart rival who can't wait. That's either a "Keep playing" takeover, now or later in the play, or an item that's paused now and would resume during the play. The ticker item isn't blocked if it would be finished, hidden or dropped by then. So the ticker may be blank with no rival on, even all day.
+
+Each zone has a waiting line. When it needs an item, it chooses like this:
 
 1. Waiting items that aren't allowed at this second leave the line, unplayed.
 2. The first waiting item that isn't blocked leaves the line and plays. The loop keeps its place, unless this is also the loop's next allowed item: then the loop moves past it.
 3. Failing that, the loop goes on to its next item that's allowed and not blocked. Each allowed item that it passes over joins the end of the line, unless it's already there.
-4. If a whole round finds nothing, those items still join, the loop keeps its place, and the zone is blank. It chooses again the next second.
+4. If a whole round finds nothing, those items still join, the loop keeps its place, and the zone is blank. It chooses again the next second. The preview then says, for instance, "Ticker: blank to keep rivals apart".
 
-A pause keeps the zone's line, and a restart empties it. Takeovers are never blocked, and one that fills the screen blocks nothing.
+The line changes only when its zone chooses, or is restarted, which empties it. So an item keeps its place through a pause, and through a gap in its hours that falls within another's play.
 
-"Held back", in the play report and last in its CSV, is how many times an item joined its line. Waiting is neither a complete play nor an interrupted one. When a zone is blank only because its allowed items are blocked, the preview says, for instance, "Ticker: blank to keep rivals apart", and that time has a warning of its own.
+### Reports and warnings
 
-A *wait* begins when an item joins its line. It ends when the item next starts, at the first second outside its hours, or when the screen turns off. Time under a takeover counts, and a restart neither ends a wait nor begins it afresh. Each item with a wait of 15 minutes or more gets one warning, for its longest, or the earliest of equals:
+- **Rival overlaps** lists every overlap in order of time, including those of a takeover and the ticker below it. An overlap is one pair of showings, so when either item starts a new play, that's a new overlap.
+- **Play report** has a row for each item. A play is complete only if it runs unbroken from its first second to its last. One that's paused or cut short counts once, as interrupted, even if it later finishes. "Held back" is how many times the item joined its waiting line, and waiting is no kind of play.
+- **Shown together** lists every pair of items that shares the screen.
 
-    “Boots” is held back at 10:00:00, and doesn't play for 11h.
+The first two download as CSV. Long names and titles wrap, so in a window 1024 wide or more, the times and counts are always in view.
 
-These follow the other warnings, by zone and then in playlist order.
+If there are warnings, the summary says how many, and pressing that shows them. They come in this order:
 
-## The rules that it keeps
+1. Each zone's blank time is given, and its time blank to keep rivals apart has a warning of its own.
+2. Items that never play, or are always interrupted, are named.
+3. Each takeover's missed turns are counted.
+4. Each item with a wait of 15 minutes or more gets one warning, for its longest, or the earliest of equals. These go by zone, and then in playlist order.
 
-These are proved for every plan, about the code in site/src/rules unless another file is named. "The preview" here is the function that says which item is on, and how far into its play. Rivals are the advertisers that you've declared, so a shop that's entered again under another name, such as "Joes" for "Joe's", has none.
+A *wait* begins when an item joins its line. It ends when the item next starts, at the first second outside its hours, or when the screen turns off. Time under a takeover counts, and a restart neither ends a wait nor begins it afresh. If an item stays in line through a gap in its hours, no new wait begins until it joins again.
 
-**What plays**
+### Advertisers' names
 
-- **No item starts outside its allowed hours,** or resumes outside them after a pause. That goes for items that have waited, and for takeovers too (track.stet).
-- A whole play shows each second that the trim keeps, in order, and none that it cuts (item.stet).
-- **A takeover never has more than one turn waiting or playing.** It plays again only for a turn that fell due once its last play had finished (takeovers.stet).
-- A takeover that's due, and isn't already waiting or playing, plays when its turn comes, unless that's outside its hours or the screen's. It plays at no other time, and only closing time cuts it short (takeovers.stet).
-- **Rivals who are kept apart never share the screen,** at any second. That goes for a takeover and the ticker below it too (kept_apart.stet).
-- A ticker item waits for a rival who isn't on yet only if that rival does come on, with the ticker in view, before the item would have finished (kept_apart.stet).
-- At every second, the zones follow the rules for waiting that are given above (player.stet).
-- With no pair kept apart, nothing is held back, and each zone goes straight round its playlist (kept_apart.stet).
-- With no takeover set to "Keep playing", every takeover hides all three zones and restarts those that it's set to, and no item waits for a rival who isn't on yet (pauses.stet).
-- Only closing time, or a takeover that hides its zone, interrupts a play. So a "Keep playing" takeover never interrupts the ticker, and nothing is cut short for a rival (pauses.stet).
-- A paused item goes on from the second where it stopped, if it's still allowed. A restarted zone begins again from the top, passing over just the items that aren't allowed or are blocked. A pause keeps the waiting line, and a restart empties it. An item starts partway through only when it's resuming from a pause (pauses.stet).
-- Nothing plays while the screen is off, or during a takeover, except a ticker that it keeps playing (day.stet).
-- **A zone that's in view is never blank while one of its items is allowed and not blocked** (kept_apart.stet). A ticker item can be blocked by a rival who's still to come, so the ticker may be blank with no rival on.
+- Wherever you type an advertiser's name, it's the same name if it differs only in case, invisible characters, spaces (added or left out), or straight and curly apostrophes (' ‘ ’). Any other difference makes another advertiser, so "Joes" has none of the rivals of "Joe's". The tables' search boxes look for plain text, and don't go by this rule.
+- "The center", or no name, means the center's own messages. An advertiser can't be given that name, or another advertiser's.
+- An older plan or a file may have two spellings of one name, such as "Daily Grind" and "DailyGrind". It keeps both advertisers, and the exact spelling decides which one you mean. Renaming either to yet another spelling, such as "Dailygrind", is refused, since that's also the other's name.
+- As you type a name, the advertiser who has just that name is offered first, and then the other matches in their order. The rivals' box leaves out the advertiser itself and those who are already its rivals.
 
-**What's reported**
+### Editing
 
-- **Only uninterrupted showings are complete plays, and the counts match the preview.** An item's complete plays equal the number of times that the preview shows each of its seconds in a row. Its interrupted plays equal the number of times that the preview shows its first second and doesn't go straight on to its last. That goes for the ticker during takeovers too (counts_match.stet).
-- **Every turn that falls due either starts a play or is counted as missed.** A takeover's plays equal the turns that it took, and its missed turns are all the others (takeovers.stet). Putting that count in a warning is only tested.
-- **Every overlap between declared rivals is listed with its time.** If the preview has rivals in two zones at some second, or in a takeover and the ticker, the list has those two items at that second. The list is in order of time, and has no false alarms (overlaps.stet).
-- **An item's long wait is found just when it has one of 15 minutes or more,** and it's the longest, or the earliest of equals (waits.stet). Putting it in a warning is only tested.
-- The play report has one row for each item, with those counts, and the number of times that it was held back. The overlap report has one for each overlap, with its times. Each row has the right items' titles, advertisers and zones (report.stet).
+- An edit changes only what it's about. Adding, saving, moving or deleting an item leaves the other items and the rivalries alone. Deleting an advertiser takes just its own items and rivalries with it.
+- A form that's refused changes nothing. Escape in a form is Cancel, and doesn't ask first.
+- Edits can be undone until you reload, or another tab changes the plan.
+- New and Open ask before they replace a plan of your own, and say how many items it has. You can cancel, export it first, or replace it, which can be undone. They don't ask if the plan is exactly the sample or the empty plan. If it's already the one that you asked for, the page just says so.
 
-**What an edit does**
+### Saving, other tabs and files
 
-- Adding, saving, moving or deleting an item leaves the other items' hours, trims and order as they were, and the rivalries too. A moved item changes only its place. Deleting an advertiser takes just its own items and rivalries, and renaming or recoloring one changes nothing else (plan.stet).
-- The form takes "Cut from start" off the clip's start and "Cut from end" off its end, and gives the item to the advertiser that was named. Where a plan has two spellings of a name and one is typed exactly, it's that one. A form that's refused changes nothing (item_draft.stet).
-- The advertiser that a typed name means comes first among its matches (plan.stet).
-- In the form, choosing what a takeover does to one zone leaves the other zones' choices as they were (item_draft.stet).
-- The form replaces an item only if that item and its advertiser's name are as they were when it was opened (item_draft.stet).
-- No control saves without first passing the check for another tab's changes (site/src/app.stet). The check itself is only tested, against a model, with saves that fail or go unheard.
-- A rivalry goes both ways, whichever side declares or withdraws it. A new advertiser has no rivals and no items (plan.stet).
-- Setting a pair to "Keep apart" or "Report only", from either side, changes just that pair. Keeping all rivals apart sets just the pairs that are rivals. A new rivalry is "Report only", and no other edit changes a setting, except to forget it with its rivalry (plan.stet).
-- Every edit leaves a *sound* plan. No two items share an id, no two advertisers share an id or a name, no name or title is blank, every rival and every item's advertiser is listed, only rivals are kept apart, and the counter for new ids is in range. A sound plan reads back from JSON as it was written (plan.stet).
-
-**These are checked at run time:** that a plan from a file or from the browser's storage is sound, and that code doesn't try to add a blank title, a blank name or an unlisted advertiser's item. The proofs are about calls that return, so they don't rule out a panic.
-
-**The rest is only tested:**
-
-- That the form opens with an item's own values, and saves the hours, the repeat and the Pause, Restart or "Keep playing" choices that it shows.
-- Reading numbers and times from what's typed, and which names count as blank, as the same or as the center's, and the order of the other matches.
-- That older plans play exactly as they did before "Keep apart" and "Keep playing". The rules that they follow are proved, but no proof compares this page with an older one.
-- That an overlap is listed just once, "Time on screen" and the other totals, the form's forecast, the "Shown together" report, the warnings, and which reason the preview gives for a blank zone.
-- Saving, files, asking before a plan is replaced, Undo, keeping up with other tabs, and mending an unsound plan.
-- That each control calls the right rule with the right values, and all that the page draws and downloads, including the CSV text. Page tests read the preview, the timeline, the summary and the tables back, and compare them with a day that was worked out by hand (site/src/fixture.tests).
-
-## Where the brief was silent
-
-- A play that's paused and later finishes is interrupted, and counts once. So does one that's cut off when the screen turns off.
-- An item that starts within its hours may run on past them, for its whole length. So rivals whose hours only touch can still overlap, and that's listed.
-- A paused item is dropped if its hours end during the takeover. A restarted zone goes back to the top of its playlist.
-- A takeover is due when each stretch of its hours begins, and then at each repeat. If another is on, it waits, and keeps its place in line. It plays if it's allowed when its turn comes, even in a later stretch of its hours, and is missed otherwise. Those that are due together go in the order of their list. One that doesn't repeat also waits for the screen to turn on.
-- A turn is also missed if it falls due while an earlier turn of the same takeover is waiting or playing, even at the second when that one starts. One that's due just as the play has finished is an ordinary turn. A missed turn is neither a complete play nor an interrupted one, and restarts no zone. A warning counts them all.
-- Hours are whole minutes on the 24-hour clock, and leave out their end. There's one day, from midnight to midnight, so an item's hours that cross midnight are entered in two parts, and the screen's own can't cross it.
-- An overlap is one pair of showings, so when either item starts a new play, that's a new overlap.
-- A waiting line changes only when its zone needs an item, or is restarted. So an item whose hours end and begin again during another's play keeps its place. Its wait ended with its hours, and no new one begins until it joins the line again.
-- Keeping rivals apart comes before "Keep playing". It's the ticker's item that waits, so the takeover is on time and the ticker stays in view. If it has nothing else to play, it's blank, perhaps from before the takeover, and even all day.
-- "Keep all rivals apart" sets the pairs that there are at the time, even those with no overlaps.
-- Wherever you type an advertiser's name, it's the same name if it differs only in case, invisible characters, spaces (added or left out), or straight and curly apostrophes (' ‘ ’). Any other difference makes another name. A plan that already has two such spellings keeps both advertisers, and the exact spelling decides between them. The tables' search boxes look for text, and don't go by this rule.
-- The rivals' box leaves out the advertiser itself and those who are already its rivals, so typing one of their names offers just the other matches.
-- "The center" means the center's own messages, which have no rivals.
-- An edit is dropped, with a notice, if another tab has changed the plan unseen, or while "Delete?" or "Replace?" was being asked. An item's form can't be saved once another tab has changed that item, except as a copy.
-- Escape in a form is Cancel, and doesn't ask first.
-- A file whose plan isn't sound is refused, and nothing changes.
-- An unsound plan that's already in the browser is mended, so that it isn't lost, and the page says so. Unlisted rivals are dropped, as is the setting of a pair who aren't rivals, an unlisted advertiser's items become the center's, a repeated name becomes "Bob (2)", and a blank becomes "Untitled" or "Unnamed".
+- Each edit is saved in the browser, and the plan can be exported and opened as a file.
+- Edits that there's no room to save stay in their tab, with their Undo, and go in with its next save. But if another tab saves first, this one takes that plan, and says that its own edits were dropped.
+- The browser asks before you leave unsaved edits, or an item's form that you've changed.
+- No tab saves over work that it hasn't shown you. An edit is dropped, with a notice, if another tab has changed the plan unseen, or while "Delete?" or "Replace?" was being asked. An item's form can't be saved once another tab has changed that item or its advertiser's name, except as a copy.
+- A plan has to be *sound*. No two items share an id, no two advertisers share an id or a spelling of a name (whatever its case), no name or title is blank, every rival and every item's advertiser is listed, only rivals are kept apart, and the counter for new ids is in range. A file whose plan isn't sound is refused, and nothing changes.
+- An unsound plan that's already in the browser is mended, and the page says so. Unlisted rivals are dropped, as is the setting of a pair who aren't rivals. An unlisted advertiser's items become the center's, a repeated name becomes "Bob (2)", and a blank becomes "Untitled" or "Unnamed".
 
 ## Limits
 
-- An item can be held back all day by a rival who's always on. Loops can also fall into step and hold an item back although its rival is often off, if its zone only ever chooses while the rival is on. Changing a clip's length by a second may part them. There's a warning of the long wait, but "Held back" may be just 1, since the item never leaves the line.
+- A rival who's always on can hold an item back all day. So can one who's often off, if the loops fall into step and the item's zone only ever chooses while the rival is on. Changing a clip's length by a second may part them. There's a warning of the long wait, but "Held back" may be just 1, since the item never leaves the line.
 - A ticker item that's longer than every gap between a kept-apart rival's "Keep playing" takeovers waits until the last is over. Dozens of hour-long items that wait like this, among takeovers every minute, make each edit take seconds.
 - Typing in a very large plan's form is slow, since the forecast plays the whole day again for each letter. With 240 items from 80 shops that are all kept apart, over 24 hours, a letter can take a second or more.
+- The plan is in the browser's ordinary storage, so Export is the backup. A browser that's killed can lose the last minute of edits.
+- A saved plan that can't be read gives way to the sample, with a notice. It's put aside under the key "plan.unread" at the next edit, and the page has no way to get it back.
 - A misspelled field in a hand-edited file can be passed over without a notice. With "hour" for "hours", an item is allowed all day.
-- The plan is in the browser's ordinary storage, and Export is the backup. A browser that's killed can lose the last minute of edits.
-- A saved plan that can't be read is put aside under the key "plan.unread" at the next edit, and the page has no way to get it back.
 - A file may hold longer words than the forms accept, or names that only look alike or look blank. The tables and the CSVs have them in full.
 
-## The code
+## What's proved, and what's only tested
 
-site/src/rules has no vars or views. There, loops.stet plays the zones side by side, and cursor.stet makes each one's choices. covers.stet says when a takeover hides a zone, and outlook.stet looks ahead for the ticker's rivals. waits.stet finds the long waits. document.stet and playhead.stet hold the state, and site/src/views draws it.
+These are **proved** for every plan, in the files of site/src/rules that are named. "The preview" here is the function that says which item is on, and how far into its play.
+
+- No item starts or resumes outside its allowed hours, nothing plays while the screen is off, and a play is just what its trim keeps (track, day and item).
+- Pause, Restart and "Keep playing" do what's said above, and nothing else but closing time interrupts a play (day and specs/pauses).
+- Takeovers take their turns by the rules above, and every turn that falls due either starts a play or is counted as missed (takeovers).
+- At every second, the zones choose by the rules for waiting (loops, against specs/player). With no pair kept apart, nothing is held back, and each zone goes straight round its playlist.
+- Rivals who are kept apart never share the screen. A zone in view is never blank while it has an item that's allowed and not blocked, and the ticker waits for a rival who isn't on yet only if that rival does come (specs/kept_apart).
+- The counts of complete and interrupted plays are those that you'd get by watching every second of the preview (specs/counts_match).
+- Every overlap between declared rivals is listed with its time, in order, and there are no false alarms (overlaps).
+- The rows of the play report and of the overlaps have those figures, "Held back", and the right titles, advertisers and zones (report).
+- An item's long wait is found just when it has one, and is the longest, or the earliest of equals (waits).
+- Each edit of an item, an advertiser, a rivalry or a pair's setting changes only what it's about, and leaves a sound plan, which reads back from JSON as it was written (plan).
+- The advertiser that a typed name means comes first among its matches, and an exact spelling decides between two (plan and item_draft).
+- The form takes each cut off its own end of the clip, and gives the item to the advertiser that was named. It changes nothing if it's refused, and replaces an item only if that item and its advertiser's name are as they were when it was opened (item_draft). A takeover's choice for one zone leaves the others alone (item).
+- No control saves without first passing the check for another tab's changes (site/src/app.stet).
+
+The proofs are about calls that return, so they don't rule out a panic. Two things are **checked at run time**: that a plan from a file or from storage is sound, and that code doesn't try to add a blank title, a blank name or an unlisted advertiser's item.
+
+The rest is **only tested**:
+
+- Tests cover reading numbers and times from what's typed, which names count as blank, as the same or as the center's, and the order of the other matches.
+- They check that the form opens with an item's own values, and saves the hours, the repeat and the choices that it shows.
+- They check that an overlap is listed just once, and cover the totals and "Time on screen", the forecast, "Shown together", every warning, and the reason that the preview gives for a blank zone.
+- They cover saving, files, older plans, mending, Undo, asking before a plan is replaced, and the check for another tab's changes. That check is compared with a model, with saves that fail or go unheard.
+- They check that each control calls the right rule, and read back what the page draws and downloads, against a day that was worked out by hand. The example above is a test too.
+
+## A map of the code
+
+The code is in site/src. A file's tests are beside it, as plan.tests is beside plan.stet.
+
+| Where | What's there |
+|-|-|
+| app.stet and views/ | These draw the page. |
+| document.stet, saving.stet and playhead.stet | These hold the state: the plan and its Undo, the storage and other tabs, and the moment in the preview. |
+| rules/plan, item, item_draft, names and loose_plan | These have the plan and its edits, the form's draft, which names are the same, and mending. |
+| rules/day, takeovers, loops, cursor, covers and outlook | These play the day into tracks. The takeovers are placed first, and the loops fill the rest. A cursor makes a zone's choices, covers says when it's hidden, and the outlook looks ahead for the ticker. |
+| rules/overlaps, report, warnings, waits and airtime | These read the tracks, for the reports and the timeline. |
+| rules/specs/ | These specifications and proofs never run. They repeat the rules on purpose, so don't merge them with the code. |
+| rules/models/ | These slow models repeat the rules too, for rules/day.tests to compare with. |
+| rules/helpers.tests and fixture.tests | These have the helpers that the rules' tests and the page's tests share. |
+| other_tabs.tests and older_plans.tests | These test two subjects that span the whole page. |
 
 The page uses Stet's look, data_table, sortable, undo, gestures, uploads and icons, and its dialog, toasts, tabs, menus, tooltips, shortcuts, combobox and range_slider. It leaves out extra/zoomable, since the close-up moves through time and draws only the three minutes in view, and extra/panes, since the page scrolls as a whole and stacks on a phone.

@@ -1,11 +1,33 @@
 import test_tabs { css, open_tab }
-import ./fixture { enter, on_screen_at, open_plan, open_small_plan, saved_plan }
+import ./fixture { enter, on_screen_at, open_plan, open_small_plan, saved_plan, totals }
 import ./rules/clock
 import ./rules/helpers { spot }
 import ./rules/item { Item, zones }
 import ./rules/plan { Plan }
 
 with test_tabs
+
+test "README's example works as shown" {
+  set_time_limit(120s)
+  tab = open_tab("/")
+  expect tab.is_visible("70 rival overlaps") and tab.count(css(".pair")) == 3
+  tab.click(css(".pair b", text: "Ramen rush + Hot slice"))
+  expect tab.value("Time of day") == "13:31:09"
+  expect tab.texts(css("#preview .area:has(.rival) strong")) == ["Ramen rush", "Hot slice"]
+
+  expect totals(tab)[0] == "7,574"
+  tab.click("Keep all rivals apart")
+  expect tab.is_visible("No rival overlaps") and totals(tab)[0] == "7,568"
+
+  tab.click("Play report")
+  tab.click("Download CSV")
+  expect tab.downloads()[0].name == "plays.csv"
+  expect tab.downloads()[0].text().lines()[..3] == [
+    "Item,Advertiser,Shown in,Complete,Interrupted,Seconds on screen,Held back",
+    "Welcome in,The center,Main panel,1024,8,12343,0",
+    "Morning roast,Bean There,Main panel,173,1,3480,12",
+  ]
+}
 
 test "the page fits a phone" {
   set_time_limit(120s)

@@ -1,5 +1,5 @@
-// What the zones should show, said one second at a time. loops.stet and cursor.stet are proved to
-// show just this, and share none of it. Nothing here runs.
+// The plain player: what the zones should show, said one second at a time. loops.stet and
+// cursor.stet are proved to show just this, and share none of it. Nothing here runs.
 import ../clock { Hours, Second }
 import ../covers
 import ../item { Area, Item }
